@@ -1,0 +1,66 @@
+// These tests run the real server on a simulated network, disk and clock.
+import server/access_test { Customer }
+import server/request_search
+import server/scenarios { Reply, TestClient, anonymous, as_user, day, kill, start, wait }
+
+fn with_server(scenario: fn()) { scenarios.run(main, scenario) }
+
+fn sign_up(name: Str) -> TestClient {
+  as_user(name).with_login(anonymous().post("/join", "name={name}&password={name}+password", :form))
+}
+
+fn log_in(name: Str) -> TestClient {
+  as_user(name)
+    .with_login(anonymous().post("/login", "name={name}&password={name}+password", :form))
+}
+
+// Eighty sheets. A new column starts every 200 mm, and a new row every 250 mm.
+const grid = `{"rows":8,"columns":10,"sheet_width":210.00,"sheet_height":256.35,`
+  + `"column_overlap":10.00,"row_overlap":6.35}`
+
+fn pattern_json(title: Str) -> Text { `{"title":"` + title + `","grid":` + grid + "}" }
+
+// Returns the new pattern's path.
+fn add_pattern(designer: TestClient, title: Str = "Costume") -> Text {
+  "/patterns/{designer.post("/patterns", pattern_json(title)).text_at("id")}"
+}
+
+test "a pattern needs a member and a possible grid" with scenarios {
+  with_server(() => {
+    (ann, good) = (sign_up("ann"), pattern_json("Costume"))
+    expect ann.post("/patterns", good).status() == 201
+    expect anonymous().post("/patterns", good).status() == 401
+    for (from, to) in [
+      (`"rows":8`, `"rows":0`),
+      (`"rows":8,"columns":10`, `"rows":11,"columns":91`),
+      (":10.00", ":210"),
+      (":6.35", ":256.35"),
+      (":6.35", ":-1"),
+      (":6.35", ":6.351"),
+      ("210.00", "2000.01"),
+    ] {
+      expect ann.post("/patterns", good.replace(from, to)).status() == 400
+    }
+  })
+}
+
+test "an old session needs the password to delete the account" with scenarios {
+  with_server(() => {
+    ann = sign_up("ann")
+    wait(day)
+    expect ann.delete("/me").status() == 403
+    expect ann.call("DELETE", "/me", `{"password":"ann password"}`).status() == 204
+  })
+}
+
+// Gives the searches below a working request for each route that they can't guess one for.
+fn set_up_customer(name: Str) -> Customer {
+  (owner, spare) = (sign_up(name), log_in(name))
+  _ = add_pattern(owner)
+  Customer { people: [owner], leavers: [(spare, spare.new_request("POST", "/logout", ""))] }
+}
+
+// This fails if a generated request breaks a rule in state.stet, causes a panic or gets a 500.
+test "no sequence of requests breaks a rule" (seed: request_search.Seed) with scenarios {
+  request_search.run(with_server, seed, set_up_customer)
+}

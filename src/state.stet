@@ -1,0 +1,57 @@
+// The stored data, and the rules that every change to it follows.
+import server/saved_state { Tx }
+import server/store
+import ./layout { Layout }
+
+const max_patterns = 1_000
+
+pub type Title = Text where 1 <= it.char_count() <= 200
+
+pub data Pattern { designer: Text, title: Title, layout: Layout }
+
+pub data PatternIndexes { designer: store.Index<Text> }
+
+pub PatternIndexes is store.Indexes<Text, Pattern> {
+  fn add_keys(edit self, _id: Text, pattern: Pattern) { @designer.add(pattern.designer) }
+}
+
+pub type State {
+  pub patterns: store.Table<Text, Pattern, store.InMemory, PatternIndexes> = store.Table(),
+}
+
+pub State is store.Tables
+
+pub const database = saved_state.Database<State>.new()
+
+// Deletes all that a removed member had. The library calls it as that member.
+pub fn State.remove_member(edit self, edit tx: Tx, _member_id: Str) {
+  State { patterns: _ } = self  // A new table won't compile until it's listed here.
+  for id in @patterns.all_with_key(it => it.designer, tx.user_id).keys() { @patterns.remove(id) }
+}
+
+pub State is saved_state.Stored {
+  keeps_members = true
+
+  // This runs after every change, whichever route made it. If a rule is broken, nothing is saved.
+  fn rules(before: State, after: State, edit tx: Tx) {
+    State { patterns } = after  // A new table won't compile until it's listed here.
+
+    own_patterns = patterns.all_old_rows(before.patterns, row => row.designer == tx.user_id)
+      and patterns.all_new_values(before.patterns, row => row.designer, id => id == tx.user_id)
+    tx.guard_rule("only its designer can change a pattern", own_patterns)
+
+    layout_is_fixed = patterns.all_changes(before.patterns, (_, earlier, later) => {
+      earlier is none or later is none or earlier?.layout == later?.layout
+    })
+
+    tx.guard_rule("a pattern's layout never changes", layout_is_fixed)
+
+    after.guard_quotas(edit tx)
+  }
+}
+
+// These rules have messages, so a request that breaks one gets 409.
+fn State.guard_quotas(self, edit tx: Tx) {
+  patterns_fit = @patterns.count_by(it => it.designer, tx.user_id) <= max_patterns
+  tx.guard_rule("the quota of patterns", patterns_fit, message: "You have too many patterns.")
+}

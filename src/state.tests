@@ -1,0 +1,53 @@
+// These tests break each rule in `State.rules` on purpose. The routes never do, so nothing else
+// would notice if a rule were weakened or removed.
+import ./layout { Axis }
+
+fn pattern_by(designer: Str) -> Pattern {
+  axis = Axis { count: 2, length: 100, overlap: 10 }
+  Pattern { designer, title: "Cape", layout: Layout { across: axis, down: axis } }
+}
+
+// Ann has designed a cape.
+fn sample_state() -> State {
+  var state = State {}
+  state.patterns.put("cape", pattern_by("ann"))
+  state
+}
+
+// Returns whether the rules let `user_id` make this edit to the sample.
+fn is_allowed(user_id: Str, make_edit: fn(edit State)) -> Bool {
+  before = sample_state()
+  var after = copy before, tx = saved_state.fake_tx(user_id, Moment.epoch())
+  make_edit(edit after)
+  saved_state.run_rules(before, after, edit tx)
+  tx.broken_rule is none
+}
+
+test "only its designer can change a pattern" {
+  expect is_allowed("ann", state => state.patterns.remove("cape"))
+  expect not is_allowed("bo", state => state.patterns.remove("cape"))
+  expect not is_allowed("bo", state => state.patterns.put("cape", pattern_by("bo")))
+  expect not is_allowed("bo", state => state.patterns.put("hat", pattern_by("ann")))
+}
+
+test "a pattern's layout never changes" {
+  var moved = pattern_by("ann")
+  moved.layout.across.overlap = 20
+  expect not is_allowed("ann", state => state.patterns.put("cape", moved))
+}
+
+test "a designer has at most 1,000 patterns" {
+  count = each(1_000, 1_001)
+  allowed = is_allowed("bo", state => {
+    for i in 0..count { state.patterns.put("{i}", pattern_by("bo")) }
+  })
+
+  expect allowed == (count == 1_000)
+}
+
+test "a removed member's rows are deleted, and nobody else's are" {
+  var state = sample_state(), tx = saved_state.fake_tx("ann", Moment.epoch())
+  state.patterns.put("hat", pattern_by("bo"))
+  state.remove_member(edit tx, "ann")
+  expect state.patterns.all().keys() == ["hat"]
+}
