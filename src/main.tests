@@ -44,6 +44,25 @@ test "a pattern needs a member and a possible grid" with scenarios {
   })
 }
 
+test "any member can browse the catalog, but only a designer can delete from it" with scenarios {
+  with_server(() => {
+    (ann, bo) = (sign_up("ann"), sign_up("bo"))
+    (cape, hat) = (add_pattern(ann, "Cape"), add_pattern(ann, "Hat"))
+    kill()
+    start([])
+
+    first = bo.get("/patterns?limit=1")
+    expect first.int_at("patterns.size") == 1 and first.text_at("patterns.0.title") == "Cape"
+    expect bo.get("/patterns?from={first.text_at("next")}").text_at("patterns.0.title") == "Hat"
+    expect bo.get(cape).json_at("grid") == grid
+    expect anonymous().get(cape).status() == 401
+
+    expect bo.delete(cape).status() == 403
+    expect ann.delete(cape).status() == 204
+    expect bo.get(cape).status() == 404 and bo.get(hat).status() == 200
+  })
+}
+
 test "an old session needs the password to delete the account" with scenarios {
   with_server(() => {
     ann = sign_up("ann")

@@ -3,10 +3,16 @@ import error
 import json { Json }
 import server/http { Created, Reply, Request, Response, SignedIn }
 import server/verbs { Verbs }
+import ./access
 import ./layout { Axis, Layout, Millimeters, Position, max_sheets }
 import ./state { database, Pattern, Title }
 
-pub fn add_routes(edit router: http.Router<Text>) { router.write("POST /patterns", create) }
+pub fn add_routes(edit router: http.Router<Text>) {
+  router.read("GET /patterns", list)
+  router.write("POST /patterns", create)
+  router.read("GET /patterns/:id", show)
+  router.write("DELETE /patterns/:id", delete)
+}
 
 type SheetLength = Millimeters where 0 <= it <= 2_000
 
@@ -30,6 +36,17 @@ fn Grid.to_layout(self) -> Layout {
   }
 }
 
+fn Grid.of_layout(layout: Layout) -> Grid {
+  Grid {
+    rows: layout.down.count,
+    columns: layout.across.count,
+    sheet_width: Millimeters.units(layout.across.length),
+    sheet_height: Millimeters.units(layout.down.length),
+    column_overlap: Millimeters.units(layout.across.overlap),
+    row_overlap: Millimeters.units(layout.down.overlap),
+  }
+}
+
 data NewPattern is Json { title: Title, grid: Grid }
 data Summary is Json { id: Text, title: Text }
 
@@ -39,5 +56,36 @@ fn create(caller: SignedIn<Text>, request: Request, new: NewPattern) -> Response
     id = tx.new_id()
     state.patterns.insert(id, Pattern { designer: tx.user_id, title: new.title, layout })
     Created(Summary { id, title: new.title }).respond()
+  })
+}
+
+type PageSize = Int where 1 <= it <= 200
+data PageQuery is http.Query { from: Text = "", limit: PageSize = 50 }
+
+data Catalog { patterns: List<Summary>, next: Text? }
+Catalog is Json { writes_null = true }
+
+fn list(_: SignedIn<Text>, request: Request, query: PageQuery) -> Catalog {
+  database.read(request, state => {
+    rows = state.patterns.all()
+    page = rows.page(query.from, query.limit, (id, pattern) => Summary { id, title: pattern.title })
+    Catalog { patterns: page.items, next: page.next }
+  })
+}
+
+data Details is Json { id: Text, title: Text, grid: Grid }
+
+fn show(_: SignedIn<Text>, request: Request, id: Str) -> Details {
+  database.read(request, state => {
+    pattern = error.found(state.patterns.get(id))
+    Details { id, title: pattern.title, grid: Grid.of_layout(pattern.layout) }
+  })
+}
+
+fn delete(caller: SignedIn<Text>, request: Request, id: Str) -> Response {
+  database.write(request, caller, (state, tx) => {
+    _ = access.pattern_to_change(state, tx, id)
+    state.patterns.remove(id)
+    http.empty(204)
   })
 }
