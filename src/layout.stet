@@ -1,5 +1,6 @@
 // How a pattern's drawing is tiled over sheets. Lengths are whole hundredths of a millimeter, so
 // that all of the geometry is exact.
+import ./geometry { Area, Coordinate, Outline }
 
 pub const max_sheets = 1_000
 
@@ -16,4 +17,45 @@ pub type Length = Int where 0 <= it <= 200_000
 // the last `overlap` of that with the next.
 pub data Axis { count: Position, length: Length, overlap: Length } where overlap < length
 
+fn Axis.start(self, position: Position) -> Coordinate { (position - 1) * (@length - @overlap) }
+
+fn Axis.end(self, position: Position) -> Coordinate { @start(position) + @length }
+
+// The place of one sheet in the grid. Cells sort in reading order.
+pub data Cell { row: Position, column: Position }
+pub Cell is Ordered
+
 pub data Layout { across: Axis, down: Axis } where across.count * down.count <= max_sheets
+
+pub fn Layout.has(self, cell: Cell) -> Bool {
+  cell.row <= @down.count and cell.column <= @across.count
+}
+
+// The part of the drawing that a sheet shows, with its overlap margins.
+pub fn Layout.area(self, cell: Cell) -> Area {
+  Area {
+    left: @across.start(cell.column),
+    top: @down.start(cell.row),
+    right: @across.end(cell.column),
+    bottom: @down.end(cell.row),
+  }
+}
+
+// Whether the outline stays on the grid.
+pub fn Layout.holds(self, outline: Outline) -> Bool {
+  (width, height) = (@across.end(@across.count), @down.end(@down.count))
+  outline.all(corner => corner.x <= width and corner.y <= height)
+}
+
+// The cells that a piece touches, in reading order.
+pub fn Layout.footprint(self, outline: Outline) -> List<Cell> {
+  var cells = List<Cell>()
+  for row in 1..@down.count + 1 {
+    for column in 1..@across.count + 1 {
+      cell = Cell { row, column }
+      if geometry.touches(outline, @area(cell)) { cells.push(cell) }
+    }
+  }
+
+  cells
+}

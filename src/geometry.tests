@@ -1,0 +1,70 @@
+fn shape(corners: [(Int, Int)]) -> Outline { corners.map(((x, y)) => Point { x, y }) }
+
+fn square(left: Int, top: Int, size: Int) -> Area {
+  Area { left, top, right: left + size, bottom: top + size }
+}
+
+test "a piece touches what's inside it, around it or on its edge" {
+  triangle = shape([(10, 10), (110, 10), (10, 110)])
+  expect touches(triangle, square(20, 20, 10))
+  expect touches(triangle, square(0, 0, 200))
+  expect touches(triangle, square(60, 60, 10))
+  expect not touches(triangle, square(61, 60, 10))
+}
+
+test "a piece doesn't touch what's in its neckline" {
+  front = shape([(0, 0), (30, 0), (30, 60), (70, 60), (70, 0), (100, 0), (100, 100), (0, 100)])
+  expect not touches(front, square(31, 21, 38))
+  expect touches(front, square(31, 22, 38))
+}
+
+test "a strap touches an area that has none of its corners" {
+  expect touches(shape([(0, 50), (100, 50), (100, 51), (0, 51)]), square(40, 40, 20))
+}
+
+test "a part that the outline goes around twice is inside" {
+  twice = shape([(0, 0), (90, 0), (0, 90), (0, 0), (90, 0), (0, 90)])
+  expect touches(twice, square(10, 10, 10))
+}
+
+test "the answer is exact at the largest coordinates" {
+  half = shape([(0, 0), (20_000_000, 0), (0, 20_000_000)])
+  expect touches(half, square(10_000_000, 10_000_000, 5))
+  expect not touches(half, square(10_000_001, 10_000_000, 5))
+}
+
+// A slow model that shares no method with the code. It walks along each edge in steps so fine that
+// it stops on every grid line, and finds the inside by adding up angles.
+fn model_touches(outline: Outline, area: Area) -> Bool {
+  var angle = 0.0
+  for i, from in outline {
+    to = outline[(i + 1) % outline.size]
+    (dx, dy) = (to.x - from.x, to.y - from.y)
+    n = max(dx.abs(), 1) * max(dy.abs(), 1)
+    for step in 0..=n {
+      (x, y) = (from.x * n + dx * step, from.y * n + dy * step)
+      if area.left * n <= x <= area.right * n and area.top * n <= y <= area.bottom * n {
+        return true
+      }
+    }
+
+    (ax, ay) = (F64(from.x - area.right), F64(from.y - area.bottom))
+    (bx, by) = (F64(to.x - area.right), F64(to.y - area.bottom))
+    angle += (ax * by - ay * bx).atan2(ax * bx + ay * by)
+  }
+
+  angle.abs() > 3.0
+}
+
+type Small = Int where 0 <= it <= 12
+type SmallShape = List<(Small, Small)> where 3 <= it.size <= 8
+
+test "any outline touches just the areas that the model says" (corners: SmallShape) {
+  outline: Outline = corners.map(((x, y)) => Point { x, y })
+  for left in 0..12 {
+    for top in 0..12 {
+      area = Area { left, top, right: left + 1 + top % 2, bottom: top + 1 + left % 3 }
+      expect touches(outline, area) == model_touches(outline, area)
+    }
+  }
+}
