@@ -25,6 +25,9 @@ fn Axis.end(self, position: Position) -> Coordinate { @start(position) + @length
 pub data Cell { row: Position, column: Position }
 pub Cell is Ordered
 
+// Counts the files that a cell has had, so the first is 1.
+pub type Revision = Int where it >= 1
+
 pub data Layout { across: Axis, down: Axis } where across.count * down.count <= max_sheets
 
 pub fn Layout.has(self, cell: Cell) -> Bool {

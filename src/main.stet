@@ -4,6 +4,7 @@
 import cores
 import settings
 import system
+import server/attachments
 import server/auth
 import server/config
 import server/http
@@ -11,11 +12,18 @@ import server/members
 import server/saved_state
 import ./accounts
 import ./patterns
+import ./sheets
 import ./state { database }
+
+// A designer who leaves has all of their sheets removed in one change, which this keeps short.
+const store_options = saved_state.Options {
+  files: attachments.Options { max_files_per_owner: 20_000 },
+}
 
 fn add_routes(edit router: http.Router<Text>) {
   accounts.add_routes(edit router)
   patterns.add_routes(edit router)
+  sheets.add_routes(edit router)
   router.health("/healthz", () => true)
 }
 
@@ -36,7 +44,7 @@ fn main() {
 
   // Check the settings first, since opening the data may upgrade it, and that can't be undone.
   http_config.validate(host)
-  with saved_state.Store = database.open() {
+  with saved_state.Store = database.open(store_options) {
     // Up to four cores serve requests. They share what's provided above, and each has its own
     // copy of anything that's created inside this call.
     cores.each(config.core_count(port), _ => {

@@ -63,6 +63,48 @@ test "any member can browse the catalog, but only a designer can delete from it"
   })
 }
 
+fn pdf(text: Str) -> Text { "%PDF-1.7\n% {text}\n%%EOF\n" }
+
+// `cell` is a row and a column, as in "2/3".
+fn upload(designer: TestClient, pattern: Str, cell: Str, text: Str) -> Reply {
+  designer.call_with_bytes("PUT", "{pattern}/sheets/{cell}", pdf(text))
+}
+
+test "a sheet is served until another file replaces it" with scenarios {
+  with_server(() => {
+    (ann, bo) = (sign_up("ann"), sign_up("bo"))
+    pattern = add_pattern(ann)
+    first = upload(ann, pattern, "8/10", "first").text_at("url")
+    expect upload(ann, pattern, "8/10", "first").text_at("url") == first
+    expect bo.get(first).body == pdf("first")
+    expect bo.get(first).header("content-type") == "application/pdf"
+
+    second = upload(ann, pattern, "8/10", "second").text_at("url")
+    expect bo.get(first).status() == 410 and bo.get(second).body == pdf("second")
+    expect bo.get("{pattern}/sheets/8/10/3").status() == 404
+    expect upload(ann, pattern, "8/10", "first").int_at("revision") == 3
+
+    third = bo.get(pattern).text_at("sheets.0.url")
+    expect bo.get(third).body == pdf("first")
+    expect ann.delete(pattern).status() == 204
+    expect bo.get(third).status() == 404
+  })
+}
+
+test "a sheet has to be the designer's, on the grid and printable" with scenarios {
+  with_server(() => {
+    (ann, bo) = (sign_up("ann"), sign_up("bo"))
+    pattern = add_pattern(ann)
+    expect upload(bo, pattern, "1/1", "x").status() == 403
+    for cell in ["9/1", "1/11", "0/1"] { expect upload(ann, pattern, cell, "x").status() == 404 }
+    for body in ["", "<html>"] {
+      expect ann.call_with_bytes("PUT", "{pattern}/sheets/1/1", body).status() == 415
+    }
+
+    expect ann.get(pattern).int_at("sheets.size") == 0
+  })
+}
+
 test "an old session needs the password to delete the account" with scenarios {
   with_server(() => {
     ann = sign_up("ann")
@@ -75,7 +117,8 @@ test "an old session needs the password to delete the account" with scenarios {
 // Gives the searches below a working request for each route that they can't guess one for.
 fn set_up_customer(name: Str) -> Customer {
   (owner, spare) = (sign_up(name), log_in(name))
-  _ = add_pattern(owner)
+  pattern = add_pattern(owner)
+  _ = owner.get(upload(owner, pattern, "1/1", "sheet").text_at("url"))
   Customer { people: [owner], leavers: [(spare, spare.new_request("POST", "/logout", ""))] }
 }
 

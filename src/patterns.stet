@@ -5,6 +5,7 @@ import server/http { Created, Reply, Request, Response, SignedIn }
 import server/verbs { Verbs }
 import ./access
 import ./layout { Axis, Layout, Millimeters, Position, max_sheets }
+import ./sheets { SheetLink }
 import ./state { database, Pattern, Title }
 
 pub fn add_routes(edit router: http.Router<Text>) {
@@ -73,19 +74,25 @@ fn list(_: SignedIn<Text>, request: Request, query: PageQuery) -> Catalog {
   })
 }
 
-data Details is Json { id: Text, title: Text, grid: Grid }
+data Details is Json { id: Text, title: Text, grid: Grid, sheets: List<SheetLink> }
 
 fn show(_: SignedIn<Text>, request: Request, id: Str) -> Details {
   database.read(request, state => {
     pattern = error.found(state.patterns.get(id))
-    Details { id, title: pattern.title, grid: Grid.of_layout(pattern.layout) }
+    revisions = state.revisions(pattern.designer, id)
+    Details {
+      id,
+      title: pattern.title,
+      grid: Grid.of_layout(pattern.layout),
+      sheets: revisions.map((cell, revision) => sheets.link(id, cell, revision)),
+    }
   })
 }
 
 fn delete(caller: SignedIn<Text>, request: Request, id: Str) -> Response {
   database.write(request, caller, (state, tx) => {
     _ = access.pattern_to_change(state, tx, id)
-    state.patterns.remove(id)
+    state.remove_pattern(tx.user_id, id)
     http.empty(204)
   })
 }

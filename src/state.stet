@@ -1,7 +1,8 @@
 // The stored data, and the rules that every change to it follows.
+import server/attachments
 import server/saved_state { Tx }
 import server/store
-import ./layout { Layout }
+import ./layout { Cell, Layout, Revision }
 
 const max_patterns = 1_000
 
@@ -15,26 +16,42 @@ pub PatternIndexes is store.Indexes<Text, Pattern> {
   fn add_keys(edit self, _id: Text, pattern: Pattern) { @designer.add(pattern.designer) }
 }
 
+pub data Sheet { file: attachments.File, media_type: Text, revision: Revision }
+
 pub type State {
   pub patterns: store.Table<Text, Pattern, store.InMemory, PatternIndexes> = store.Table(),
+  // By designer, pattern and cell.
+  pub sheets: store.Table<(Text, Text, Cell), Sheet> = store.Table(),
 }
 
 pub State is store.Tables
 
 pub const database = saved_state.Database<State>.new()
 
+// The current revision of each sheet that has been uploaded, in reading order.
+pub fn State.revisions(self, designer: Str, id: Str) -> Map<Cell, Revision> {
+  Map.of(@sheets.all().under((designer, id)).to_list(), ((key, sheet)) => (key.2, sheet.revision))
+}
+
+pub fn State.remove_pattern(edit self, designer: Str, id: Str) {
+  @patterns.remove(id)
+  _ = @sheets.remove_range(:under((designer, id)))
+}
+
 // Deletes all that a removed member had. The library calls it as that member.
 pub fn State.remove_member(edit self, edit tx: Tx, _member_id: Str) {
-  State { patterns: _ } = self  // A new table won't compile until it's listed here.
+  State { patterns: _, sheets: _ } = self  // A new table won't compile until it's listed here.
   for id in @patterns.all_with_key(it => it.designer, tx.user_id).keys() { @patterns.remove(id) }
+  _ = @sheets.remove_range(:under(tx.user_id))
 }
 
 pub State is saved_state.Stored {
   keeps_members = true
+  keeps_files = true
 
   // This runs after every change, whichever route made it. If a rule is broken, nothing is saved.
   fn rules(before: State, after: State, edit tx: Tx) {
-    State { patterns } = after  // A new table won't compile until it's listed here.
+    State { patterns, sheets } = after  // A new table won't compile until it's listed here.
 
     own_patterns = patterns.all_old_rows(before.patterns, row => row.designer == tx.user_id)
       and patterns.all_new_values(before.patterns, row => row.designer, id => id == tx.user_id)
@@ -46,8 +63,26 @@ pub State is saved_state.Stored {
 
     tx.guard_rule("a pattern's layout never changes", layout_is_fixed)
 
+    own_sheets = sheets.all_changes(before.sheets, (key, _, _) => key.0 == tx.user_id)
+    tx.guard_rule("only its designer can change a sheet", own_sheets)
+
+    // A sheet that was removed and then uploaded again would start over at revision 1.
+    revisions_rise = sheets.all_changes(
+      before.sheets,
+      (key, earlier, later) => match (earlier, later) {
+        (none, _) => true
+        (some(_), none) => not after.is_designer(key.0, key.1)
+        (some(was), some(now)) => now.revision > was.revision or now == was
+      },
+    )
+    tx.guard_rule("a sheet's revision is never used again", revisions_rise)
+
     after.guard_quotas(edit tx)
   }
+}
+
+fn State.is_designer(self, member: Str, id: Str) -> Bool {
+  @patterns.get(id) is some(pattern) and pattern.designer == member
 }
 
 // These rules have messages, so a request that breaks one gets 409.

@@ -7,10 +7,18 @@ fn pattern_by(designer: Str) -> Pattern {
   Pattern { designer, title: "Cape", layout: Layout { across: axis, down: axis } }
 }
 
+const corner = Cell { row: 1, column: 1 }
+
+fn put_sheet(edit state: State, contents: Str, revision: Revision) {
+  file = attachments.fake_file(contents)
+  state.sheets.put(("ann", "cape", corner), Sheet { file, media_type: "image/png", revision })
+}
+
 // Ann has designed a cape.
 fn sample_state() -> State {
   var state = State {}
   state.patterns.put("cape", pattern_by("ann"))
+  put_sheet(edit state, "second", 2)
   state
 }
 
@@ -36,6 +44,18 @@ test "a pattern's layout never changes" {
   expect not is_allowed("ann", state => state.patterns.put("cape", moved))
 }
 
+test "only its designer can change a sheet" {
+  expect is_allowed("ann", state => put_sheet(edit state, "third", 3))
+  expect not is_allowed("bo", state => put_sheet(edit state, "third", 3))
+}
+
+test "a sheet's revision is never used again" {
+  expect not is_allowed("ann", state => put_sheet(edit state, "third", 2))
+  expect not is_allowed("ann", state => put_sheet(edit state, "third", 1))
+  expect not is_allowed("ann", state => state.sheets.remove(("ann", "cape", corner)))
+  expect is_allowed("ann", state => state.remove_pattern("ann", "cape"))
+}
+
 test "a designer has at most 1,000 patterns" {
   count = each(1_000, 1_001)
   allowed = is_allowed("bo", state => {
@@ -50,4 +70,5 @@ test "a removed member's rows are deleted, and nobody else's are" {
   state.patterns.put("hat", pattern_by("bo"))
   state.remove_member(edit tx, "ann")
   expect state.patterns.all().keys() == ["hat"]
+  expect state.sheets.size() == 0
 }
