@@ -1,13 +1,15 @@
 // Whether a piece touches a rectangle. x runs to the right and y runs down, in hundredths of a
 // millimeter. Nothing is divided or rounded, so the answer is exact.
 
+pub const max_corners = 2_000
+
 // Up to 200 m, which is the longest that a grid can be.
 pub type Coordinate = Int where 0 <= it <= 20_000_000
 
 pub data Point { x: Coordinate, y: Coordinate }
 
 // The corners of a piece, in either direction. The last one is joined to the first.
-pub type Outline = List<Point> where 3 <= it.size <= 2_000
+pub type Outline = List<Point> where 3 <= it.size <= max_corners
 
 // A rectangle, including its border.
 pub data Area { left: Coordinate, top: Coordinate, right: Coordinate, bottom: Coordinate }

@@ -12,6 +12,7 @@ import server/members
 import server/saved_state
 import ./accounts
 import ./patterns
+import ./pieces
 import ./sheets
 import ./state { database }
 
@@ -24,6 +25,7 @@ fn add_routes(edit router: http.Router<Text>) {
   accounts.add_routes(edit router)
   patterns.add_routes(edit router)
   sheets.add_routes(edit router)
+  pieces.add_routes(edit router)
   router.health("/healthz", () => true)
 }
 

@@ -105,6 +105,47 @@ test "a sheet has to be the designer's, on the grid and printable" with scenario
   })
 }
 
+// In S it's on the first sheet of rows 1 and 2. In M it also reaches the second sheet of row 1.
+const sleeve = `{"outlines":{"S":[[20,20],[180,20],[20,400]],"M":[[20,20],[300.25,20],[20,420]]}}`
+
+test "a designer adds, redraws and deletes a piece" with scenarios {
+  with_server(() => {
+    (ann, bo) = (sign_up("ann"), sign_up("bo"))
+    pattern = add_pattern(ann)
+    piece = "{pattern}/pieces/left%20sleeve"
+    expect ann.put(piece, sleeve).status() == 204
+    expect bo.get(pattern).json_at("pieces") == `[{"name":"left sleeve","sizes":["S","M"]}]`
+    expect bo.get(piece).json_at("outlines.M.1") == "[300.25,20.00]"
+    expect bo.put(piece, sleeve).status() == 403 and bo.delete(piece).status() == 403
+
+    expect ann.put(piece, sleeve.replace("M", "L")).status() == 204
+    expect bo.get(pattern).json_at("pieces.0.sizes") == `["S","L"]`
+    expect ann.delete(piece).status() == 204
+    expect ann.delete(piece).status() == 404 and bo.get(piece).status() == 404
+  })
+}
+
+test "a piece is refused whole if an outline is bad or leaves the grid" with scenarios {
+  with_server(() => {
+    ann = sign_up("ann")
+    pattern = add_pattern(ann)
+    for body in [
+      sleeve.replace("300.25", "2010.01"),
+      sleeve.replace("420", "2006.36"),
+      sleeve.replace("420", "-1"),
+      sleeve.replace(",[20,420]", ""),
+      sleeve.replace("M", ""),
+      sleeve.replace("M", "S"),
+      `{"outlines":{}}`,
+    ] {
+      expect ann.put("{pattern}/pieces/sleeve", body).status() == 400
+    }
+
+    expect ann.put("{pattern}/pieces/a:b", sleeve).status() == 400
+    expect ann.get(pattern).int_at("pieces.size") == 0
+  })
+}
+
 test "an old session needs the password to delete the account" with scenarios {
   with_server(() => {
     ann = sign_up("ann")
@@ -118,6 +159,7 @@ test "an old session needs the password to delete the account" with scenarios {
 fn set_up_customer(name: Str) -> Customer {
   (owner, spare) = (sign_up(name), log_in(name))
   pattern = add_pattern(owner)
+  _ = owner.put("{pattern}/pieces/sleeve", sleeve)
   _ = owner.get(upload(owner, pattern, "1/1", "sheet").text_at("url"))
   Customer { people: [owner], leavers: [(spare, spare.new_request("POST", "/logout", ""))] }
 }

@@ -6,7 +6,7 @@ import server/verbs { Verbs }
 import ./access
 import ./layout { Axis, Layout, Millimeters, Position, max_sheets }
 import ./sheets { SheetLink }
-import ./state { database, Pattern, Title }
+import ./state { database, Pattern, SizeName, Title }
 
 pub fn add_routes(edit router: http.Router<Text>) {
   router.read("GET /patterns", list)
@@ -30,7 +30,7 @@ data Grid {
 fn Grid.to_layout(self) -> Layout {
   error.check(@column_overlap < @sheet_width, "column_overlap must be less than sheet_width")
   error.check(@row_overlap < @sheet_height, "row_overlap must be less than sheet_height")
-  error.check(@columns * @rows <= max_sheets, "a grid can have at most 1,000 sheets")
+  error.check(@columns * @rows <= max_sheets, "a grid can have at most {max_sheets} sheets")
   Layout {
     across: Axis { count: @columns, length: @sheet_width.units, overlap: @column_overlap.units },
     down: Axis { count: @rows, length: @sheet_height.units, overlap: @row_overlap.units },
@@ -74,16 +74,28 @@ fn list(_: SignedIn<Text>, request: Request, query: PageQuery) -> Catalog {
   })
 }
 
-data Details is Json { id: Text, title: Text, grid: Grid, sheets: List<SheetLink> }
+data PieceSizes { name: Text, sizes: List<SizeName> }
+
+data Details is Json {
+  id: Text,
+  title: Text,
+  grid: Grid,
+  pieces: List<PieceSizes>,
+  sheets: List<SheetLink>,
+}
 
 fn show(_: SignedIn<Text>, request: Request, id: Str) -> Details {
   database.read(request, state => {
     pattern = error.found(state.patterns.get(id))
     revisions = state.revisions(pattern.designer, id)
+    pieces = state.pieces.all()
+      .under((pattern.designer, id))
+      .map(row => PieceSizes { name: row.key().2, sizes: row.value().outlines.keys() })
     Details {
       id,
       title: pattern.title,
       grid: Grid.of_layout(pattern.layout),
+      pieces,
       sheets: revisions.map((cell, revision) => sheets.link(id, cell, revision)),
     }
   })

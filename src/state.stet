@@ -2,11 +2,19 @@
 import server/attachments
 import server/saved_state { Tx }
 import server/store
+import ./geometry { Outline }
 import ./layout { Cell, Layout, Revision }
 
+// Each member's quotas.
 const max_patterns = 1_000
+const max_outlines = 50_000
+const max_total_corners = 5_000_000
 
 pub type Title = Text where 1 <= it.char_count() <= 200
+pub type SizeName = Text where 1 <= it.char_count() <= 20
+
+// A sewer chooses a piece and its size as in "sleeve:M".
+pub type PieceName = Text where 1 <= it.char_count() <= 60 and not it.contains(":")
 
 pub data Pattern { designer: Text, title: Title, layout: Layout }
 
@@ -18,10 +26,24 @@ pub PatternIndexes is store.Indexes<Text, Pattern> {
 
 pub data Sheet { file: attachments.File, media_type: Text, revision: Revision }
 
+pub data Piece { outlines: Map<SizeName, Outline> }
+
+// What each designer's pieces count toward the quotas.
+pub data PieceTotals { outlines: store.Index<Text>, corners: store.Index<Text> }
+
+pub PieceTotals is store.Indexes<(Text, Text, Text), Piece> {
+  fn add_keys(edit self, key: (Text, Text, Text), piece: Piece) {
+    @outlines.add_amount(key.0, piece.outlines.size)
+    @corners.add_amount(key.0, piece.outlines.map((_, outline) => outline.size).sum())
+  }
+}
+
 pub type State {
   pub patterns: store.Table<Text, Pattern, store.InMemory, PatternIndexes> = store.Table(),
   // By designer, pattern and cell.
   pub sheets: store.Table<(Text, Text, Cell), Sheet> = store.Table(),
+  // By designer, pattern and name.
+  pub pieces: store.Table<(Text, Text, Text), Piece, store.InMemory, PieceTotals> = store.Table(),
 }
 
 pub State is store.Tables
@@ -36,13 +58,16 @@ pub fn State.revisions(self, designer: Str, id: Str) -> Map<Cell, Revision> {
 pub fn State.remove_pattern(edit self, designer: Str, id: Str) {
   @patterns.remove(id)
   _ = @sheets.remove_range(:under((designer, id)))
+  _ = @pieces.remove_range(:under((designer, id)))
 }
 
 // Deletes all that a removed member had. The library calls it as that member.
 pub fn State.remove_member(edit self, edit tx: Tx, _member_id: Str) {
-  State { patterns: _, sheets: _ } = self  // A new table won't compile until it's listed here.
+  // A new table won't compile until it's listed here.
+  State { patterns: _, sheets: _, pieces: _ } = self
   for id in @patterns.all_with_key(it => it.designer, tx.user_id).keys() { @patterns.remove(id) }
   _ = @sheets.remove_range(:under(tx.user_id))
+  _ = @pieces.remove_range(:under(tx.user_id))
 }
 
 pub State is saved_state.Stored {
@@ -51,7 +76,7 @@ pub State is saved_state.Stored {
 
   // This runs after every change, whichever route made it. If a rule is broken, nothing is saved.
   fn rules(before: State, after: State, edit tx: Tx) {
-    State { patterns, sheets } = after  // A new table won't compile until it's listed here.
+    State { patterns, sheets, pieces } = after  // A new table won't compile until it's listed here.
 
     own_patterns = patterns.all_old_rows(before.patterns, row => row.designer == tx.user_id)
       and patterns.all_new_values(before.patterns, row => row.designer, id => id == tx.user_id)
@@ -62,6 +87,9 @@ pub State is saved_state.Stored {
     })
 
     tx.guard_rule("a pattern's layout never changes", layout_is_fixed)
+
+    own_pieces = pieces.all_changes(before.pieces, (key, _, _) => key.0 == tx.user_id)
+    tx.guard_rule("only its designer can change a piece", own_pieces)
 
     own_sheets = sheets.all_changes(before.sheets, (key, _, _) => key.0 == tx.user_id)
     tx.guard_rule("only its designer can change a sheet", own_sheets)
@@ -89,4 +117,8 @@ fn State.is_designer(self, member: Str, id: Str) -> Bool {
 fn State.guard_quotas(self, edit tx: Tx) {
   patterns_fit = @patterns.count_by(it => it.designer, tx.user_id) <= max_patterns
   tx.guard_rule("the quota of patterns", patterns_fit, message: "You have too many patterns.")
+
+  outlines_fit = @pieces.sum_by(it => it.outlines, tx.user_id) <= max_outlines
+    and @pieces.sum_by(it => it.corners, tx.user_id) <= max_total_corners
+  tx.guard_rule("the quota of outlines", outlines_fit, message: "Your outlines take too much room.")
 }

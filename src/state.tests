@@ -1,5 +1,6 @@
 // These tests break each rule in `State.rules` on purpose. The routes never do, so nothing else
 // would notice if a rule were weakened or removed.
+import ./geometry { Point }
 import ./layout { Axis }
 
 fn pattern_by(designer: Str) -> Pattern {
@@ -14,11 +15,19 @@ fn put_sheet(edit state: State, contents: Str, revision: Revision) {
   state.sheets.put(("ann", "cape", corner), Sheet { file, media_type: "image/png", revision })
 }
 
+fn put_piece(edit state: State, sizes: Int, corners: Int) {
+  outline: Outline = List.filled(corners, Point { x: 1, y: 1 })
+  var outlines = Map<SizeName, Outline>()
+  for size in 0..sizes { outlines["{size}"] = outline }
+  state.pieces.put(("ann", "cape", "hood"), Piece { outlines })
+}
+
 // Ann has designed a cape.
 fn sample_state() -> State {
   var state = State {}
   state.patterns.put("cape", pattern_by("ann"))
   put_sheet(edit state, "second", 2)
+  put_piece(edit state, sizes: 1, corners: 3)
   state
 }
 
@@ -56,6 +65,17 @@ test "a sheet's revision is never used again" {
   expect is_allowed("ann", state => state.remove_pattern("ann", "cape"))
 }
 
+test "only its designer can change a piece" {
+  expect is_allowed("ann", state => put_piece(edit state, sizes: 2, corners: 3))
+  expect not is_allowed("bo", state => put_piece(edit state, sizes: 2, corners: 3))
+}
+
+test "a designer's outlines and corners have quotas" {
+  expect is_allowed("ann", state => put_piece(edit state, sizes: 50_000, corners: 100))
+  expect not is_allowed("ann", state => put_piece(edit state, sizes: 50_001, corners: 3))
+  expect not is_allowed("ann", state => put_piece(edit state, sizes: 2_501, corners: 2_000))
+}
+
 test "a designer has at most 1,000 patterns" {
   count = each(1_000, 1_001)
   allowed = is_allowed("bo", state => {
@@ -70,5 +90,11 @@ test "a removed member's rows are deleted, and nobody else's are" {
   state.patterns.put("hat", pattern_by("bo"))
   state.remove_member(edit tx, "ann")
   expect state.patterns.all().keys() == ["hat"]
-  expect state.sheets.size() == 0
+  expect state.sheets.size() == 0 and state.pieces.size() == 0
+}
+
+test "a removed pattern leaves no sheets or pieces behind" {
+  var state = sample_state()
+  state.remove_pattern("ann", "cape")
+  expect state.sheets.size() == 0 and state.pieces.size() == 0
 }

@@ -1,0 +1,70 @@
+// The routes for a pattern's pieces, each of which has an outline for every size that it comes in.
+import error
+import json { Json }
+import server/http { Request, Response, SignedIn }
+import server/verbs { Verbs }
+import ./access
+import ./geometry { Outline, Point }
+import ./layout { Millimeters }
+import ./state { database, Piece, PieceName, SizeName }
+
+const max_sizes = 40
+
+pub fn add_routes(edit router: http.Router<Text>) {
+  router.with(http.Options { max_body: 4 << 20 }, group => {
+    group.write("PUT /patterns/:id/pieces/:name", put)
+  })
+
+  router.read("GET /patterns/:id/pieces/:name", show)
+  router.write("DELETE /patterns/:id/pieces/:name", delete)
+}
+
+type Distance = Millimeters where 0 <= it <= 200_000
+
+// An Outline, as clients send and see it.
+type Corners = List<(Distance, Distance)> where 3 <= it.size <= geometry.max_corners
+
+data Drawing is Json { outlines: Map<SizeName, Corners> }
+
+fn outline_of(corners: Corners) -> Outline {
+  corners.map(((x, y)) => Point { x: x.units, y: y.units })
+}
+
+fn corners_of(outline: Outline) -> Corners {
+  outline.map(
+    corner => (Distance(Millimeters.units(corner.x)), Distance(Millimeters.units(corner.y)))
+  )
+}
+
+fn put(caller: SignedIn<Text>, request: Request, id: Str, name: Str, drawing: Drawing) -> Response {
+  _ = error.check_field("name", PieceName.of(name), "must have 1 to 60 characters, and no colon")
+  error.check(1 <= drawing.outlines.size <= max_sizes, "a piece must have 1 to {max_sizes} sizes")
+  outlines = Map.of_pairs(drawing.outlines.map((size, corners) => (size, outline_of(corners))))
+
+  database.write(request, caller, (state, tx) => {
+    pattern = access.pattern_to_change(state, tx, id)
+    is_on_grid = outlines.all((_, outline) => pattern.layout.holds(outline))
+    error.check(is_on_grid, "an outline goes past the last sheet", code: "off_grid")
+    state.pieces.put((tx.user_id, id, name), Piece { outlines })
+    http.empty(204)
+  })
+}
+
+fn show(_: SignedIn<Text>, request: Request, id: Str, name: Str) -> Drawing {
+  database.read(request, state => {
+    pattern = error.found(state.patterns.get(id))
+    piece = error.found(state.pieces.get((pattern.designer, id, name)))
+    Drawing {
+      outlines: Map.of_pairs(piece.outlines.map((size, outline) => (size, corners_of(outline)))),
+    }
+  })
+}
+
+fn delete(caller: SignedIn<Text>, request: Request, id: Str, name: Str) -> Response {
+  database.write(request, caller, (state, tx) => {
+    _ = access.pattern_to_change(state, tx, id)
+    if not state.pieces.has((tx.user_id, id, name)) { fail error.not_found() }
+    state.pieces.remove((tx.user_id, id, name))
+    http.empty(204)
+  })
+}
