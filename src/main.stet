@@ -13,6 +13,7 @@ import server/saved_state
 import ./accounts
 import ./patterns
 import ./pieces
+import ./plans
 import ./sheets
 import ./state { database }
 
@@ -26,6 +27,7 @@ fn add_routes(edit router: http.Router<Text>) {
   patterns.add_routes(edit router)
   sheets.add_routes(edit router)
   pieces.add_routes(edit router)
+  plans.add_routes(edit router)
   router.health("/healthz", () => true)
 }
 

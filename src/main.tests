@@ -146,6 +146,76 @@ test "a piece is refused whole if an outline is bad or leaves the grid" with sce
   })
 }
 
+// It's on the second sheet of row 2, beside the sleeve.
+const cuff = `{"outlines":{"1:6":[[220,270],[380,270],[380,300],[220,300]]}}`
+
+// Returns the path of a pattern that has a sleeve, a cuff and the four sheets that they're on.
+fn add_costume(designer: TestClient) -> Text {
+  pattern = add_pattern(designer)
+  expect designer.put("{pattern}/pieces/sleeve", sleeve).status() == 204
+  expect designer.put("{pattern}/pieces/cuff", cuff).status() == 204
+  for cell in ["2/2", "2/1", "1/2", "1/1"] {
+    expect upload(designer, pattern, cell, cell).status() == 200
+  }
+
+  pattern
+}
+
+fn urls_to_print(plan: Reply) -> List<Text> {
+  List.filled_by(plan.int_at("to_print.size"), i => plan.text_at("to_print.{i}.url"))
+}
+
+// Each sheet is written as row/column/revision.
+fn to_print(sewer: TestClient, pattern: Str, choice: Str) -> Text {
+  urls = urls_to_print(sewer.get("{pattern}/plan?piece={choice}"))
+  urls.join(" ").replace("{pattern}/sheets/", "")
+}
+
+test "a plan serves each needed sheet once, map by map" with scenarios {
+  with_server(() => {
+    (pattern, bo) = (add_costume(sign_up("ann")), sign_up("bo"))
+    expect to_print(bo, pattern, "sleeve:S") == "1/1/1 2/1/1"
+
+    plan = bo.get("{pattern}/plan?piece=cuff:1:6&piece=sleeve:S&piece=sleeve:M&piece=sleeve:S")
+    files = urls_to_print(plan).map(url => bo.get(url).body)
+    expect files == ["1/1", "1/2", "2/1", "2/2"].map(cell => pdf(cell))
+    expect plan.int_at("maps.size") == 2
+    expect plan.json_at("maps.0.pieces") == `["sleeve:S","sleeve:M"]`
+    expect plan.json_at("maps.1.pieces") == `["cuff:1:6"]`
+  })
+}
+
+test "a plan is refused if any choice is unknown" with scenarios {
+  with_server(() => {
+    ann = sign_up("ann")
+    plan = "{add_costume(ann)}/plan"
+    expect ann.get(plan).status() == 400 and ann.get("{plan}?piece=sleeve").status() == 400
+    expect ann.get("{plan}?piece=sleeve:S&piece=hood:S").text_at("error") == "unknown_piece"
+    for size in ["XL", "s", "", "x".repeat(99)] {
+      expect ann.get("{plan}?piece=sleeve:{size}").text_at("error") == "unknown_size"
+    }
+
+    expect ann.get("{plan}?piece={"x".repeat(9_000)}:S").status() == 404
+    expect ann.get("/patterns/nothing/plan?piece=sleeve:S").status() == 404
+  })
+}
+
+test "there's no plan while a sheet inside a piece is missing" with scenarios {
+  with_server(() => {
+    ann = sign_up("ann")
+    pattern = add_costume(ann)
+    _ = ann.put("{pattern}/pieces/cape", `{"outlines":{"M":[[9,9],[790,9],[790,740],[9,740]]}}`)
+    for cell in ["1/3", "1/4", "2/4", "3/1", "3/2", "3/3", "3/4"] {
+      _ = upload(ann, pattern, cell, cell)
+    }
+
+    refusal = ann.get("{pattern}/plan?piece=cape:M")
+    expect refusal.status() == 409 and refusal.contains("row 2, column 3")
+    _ = upload(ann, pattern, "2/3", "blank")
+    expect ann.get("{pattern}/plan?piece=cape:M").int_at("to_print.size") == 12
+  })
+}
+
 test "an old session needs the password to delete the account" with scenarios {
   with_server(() => {
     ann = sign_up("ann")
@@ -158,9 +228,8 @@ test "an old session needs the password to delete the account" with scenarios {
 // Gives the searches below a working request for each route that they can't guess one for.
 fn set_up_customer(name: Str) -> Customer {
   (owner, spare) = (sign_up(name), log_in(name))
-  pattern = add_pattern(owner)
-  _ = owner.put("{pattern}/pieces/sleeve", sleeve)
-  _ = owner.get(upload(owner, pattern, "1/1", "sheet").text_at("url"))
+  pattern = add_costume(owner)
+  _ = owner.get(owner.get("{pattern}/plan?piece=sleeve:S").text_at("to_print.0.url"))
   Customer { people: [owner], leavers: [(spare, spare.new_request("POST", "/logout", ""))] }
 }
 
