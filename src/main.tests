@@ -182,6 +182,10 @@ test "a plan serves each needed sheet once, map by map" with scenarios {
     expect plan.int_at("maps.size") == 2
     expect plan.json_at("maps.0.pieces") == `["sleeve:S","sleeve:M"]`
     expect plan.json_at("maps.1.pieces") == `["cuff:1:6"]`
+    expect plan.json_at("maps.0.diagram") == `["r1c1 r1c2","r2c1 ."]`
+    expect plan.json_at("maps.0.sheets.2.tape")
+      == `[{"edge":"top","over_row":1,"over_column":1,"overlap":6.35}]`
+    expect plan.json_at("maps.1.sheets.0.tape") == "[]"
   })
 }
 

@@ -4,10 +4,11 @@ import json { Json }
 import server/http { Request, SignedIn }
 import server/verbs { Verbs }
 import ./geometry { Outline }
-import ./layout { Cell, Revision }
+import ./layout { Cell, Layout, Millimeters, Revision }
 import ./planner { TapingMap }
 import ./sheets { SheetLink }
 import ./state { database, State }
+import ./taping { Edge, Join }
 
 const max_choices = 200
 
@@ -17,8 +18,9 @@ pub fn add_routes(edit router: http.Router<Text>) { router.read("GET /patterns/:
 data Choices is http.Query { piece: List<Text> = [] }
 
 data PlanView is Json { to_print: List<SheetLink>, maps: List<MapView> }
-data MapView { pieces: List<Text>, sheets: List<SheetView> }
-data SheetView { row: Int, column: Int, revision: Int }
+data MapView { pieces: List<Text>, diagram: List<Text>, sheets: List<SheetView> }
+data SheetView { row: Int, column: Int, revision: Int, tape: List<JoinView> }
+data JoinView { edge: Edge, over_row: Int, over_column: Int, overlap: Millimeters }
 
 fn show(_: SignedIn<Text>, request: Request, id: Str, query: Choices) -> PlanView {
   choices = Set.of(query.piece).keys()
@@ -40,7 +42,7 @@ fn show(_: SignedIn<Text>, request: Request, id: Str, query: Choices) -> PlanVie
 
     PlanView {
       to_print: plan.to_print.map(cell => sheets.link(id, cell, current[cell])),
-      maps: plan.maps.map(map => map_view(map, choices, current)),
+      maps: plan.maps.map(map => map_view(map, choices, pattern.layout, current)),
     }
   })
 }
@@ -54,13 +56,29 @@ fn chosen_outline(state: State, designer: Str, id: Str, choice: Str) -> Outline 
     else fail error.new(404, "a piece doesn't come in that size", code: "unknown_size")
 }
 
-fn map_view(map: TapingMap, choices: [Text], current: Map<Cell, Revision>) -> MapView {
+fn map_view(
+  map: TapingMap,
+  choices: [Text],
+  layout: Layout,
+  current: Map<Cell, Revision>,
+) -> MapView {
   MapView {
     pieces: map.pieces.map(index => choices[index]),
+    diagram: taping.diagram(map.cells),
     sheets: map.cells.map(cell => SheetView {
       row: cell.row,
       column: cell.column,
       revision: current[cell],
+      tape: taping.joins(layout, map.cells, cell).map(join_view),
     }),
+  }
+}
+
+fn join_view(join: Join) -> JoinView {
+  JoinView {
+    edge: join.edge,
+    over_row: join.neighbor.row,
+    over_column: join.neighbor.column,
+    overlap: Millimeters.units(join.overlap),
   }
 }

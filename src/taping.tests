@@ -1,6 +1,10 @@
+import ./layout { Axis }
+
 // Each cell is written as two digits, its row and its column.
+fn cells_of(digits: [Int]) -> List<Cell> { digits.map(n => Cell { row: n / 10, column: n % 10 }) }
+
 fn grouped(pieces: List<List<Int>>) -> Text {
-  footprints = pieces.map(piece => piece.map(n => Cell { row: n / 10, column: n % 10 }))
+  footprints = pieces.map(piece => cells_of(piece))
   group(footprints).map(cells => cells.map(cell => "{cell.row}{cell.column}").join(" ")).join(" | ")
 }
 
@@ -35,4 +39,23 @@ test "two sheets share a map just when a chain of pieces links them" (
 
     expect maps.filter(cells => cells.has(start)) == [linked.keys().sorted()]
   }
+}
+
+test "a diagram keeps each sheet in its place" {
+  expect diagram(cells_of([24, 32, 33, 34, 42]))
+    == [".    .    r2c4", "r3c2 r3c3 r3c4", "r4c2 .    ."]
+}
+
+test "a sheet is taped over those above it and to its left, by the overlap of each" {
+  layout = Layout {
+    across: Axis { count: 3, length: 100, overlap: 10 },
+    down: Axis { count: 3, length: 100, overlap: 5 },
+  }
+
+  map = cells_of([12, 21, 22, 23])
+  expect joins(layout, map, map[0]).is_empty() and joins(layout, map, map[1]).is_empty()
+  expect joins(layout, map, map[2]) == [
+    Join { edge: :top, neighbor: map[0], overlap: 5 },
+    Join { edge: :left, neighbor: map[1], overlap: 10 },
+  ]
 }
