@@ -9,13 +9,19 @@ import server/auth
 import server/config
 import server/http
 import server/members
+import server/private_rows
 import server/saved_state
+import ./access
 import ./accounts
 import ./patterns
 import ./pieces
 import ./plans
+import ./prints
 import ./sheets
 import ./state { database }
+
+// What a sewer has printed can only be read for them.
+claim never uses private_rows.read_as except [access.printed_by_caller, access.printed_by_writer]
 
 // A designer who leaves has all of their sheets removed in one change, which this keeps short.
 const store_options = saved_state.Options {
@@ -28,6 +34,7 @@ fn add_routes(edit router: http.Router<Text>) {
   sheets.add_routes(edit router)
   pieces.add_routes(edit router)
   plans.add_routes(edit router)
+  prints.add_routes(edit router)
   router.health("/healthz", () => true)
 }
 

@@ -220,6 +220,81 @@ test "there's no plan while a sheet inside a piece is missing" with scenarios {
   })
 }
 
+// Says that the sewer has printed all that this plan told them to.
+fn record_plan(sewer: TestClient, pattern: Str, plan: Reply) -> Reply {
+  sewer.post("{pattern}/printed", `{"sheets":` + plan.json_at("to_print") + "}")
+}
+
+fn print_piece(sewer: TestClient, pattern: Str, choice: Str) {
+  expect record_plan(sewer, pattern, sewer.get("{pattern}/plan?piece={choice}")).status() == 204
+}
+
+test "changing size takes only the extra sheets" with scenarios {
+  with_server(() => {
+    (ann, bo) = (sign_up("ann"), sign_up("bo"))
+    (pattern, other) = (add_costume(ann), add_costume(ann))
+    print_piece(bo, pattern, "sleeve:S")
+    kill()
+    start([])
+
+    expect to_print(bo, pattern, "sleeve:M") == "1/2/1"
+    plan = bo.get("{pattern}/plan?piece=sleeve:M")
+    expect [0, 1, 2].map(i => plan.json_at("maps.0.sheets.{i}.printed"))
+      == ["true", "false", "true"]
+    print_piece(bo, pattern, "sleeve:M")
+    expect to_print(bo, pattern, "sleeve:M") == ""
+
+    // That counts for no other sewer, and no other pattern.
+    expect to_print(ann, pattern, "sleeve:S") == "1/1/1 2/1/1"
+    expect to_print(bo, other, "sleeve:S") == "1/1/1 2/1/1"
+  })
+}
+
+test "a replaced sheet has to be printed again" with scenarios {
+  with_server(() => {
+    (ann, bo) = (sign_up("ann"), sign_up("bo"))
+    pattern = add_costume(ann)
+    print_piece(bo, pattern, "sleeve:S")
+    _ = upload(ann, pattern, "1/1", "1/1")
+    _ = upload(ann, pattern, "2/1", "corrected")
+
+    expect to_print(bo, pattern, "sleeve:S") == "2/1/2"
+    printed = bo.get("{pattern}/printed")
+    expect [0, 1].map(i => printed.json_at("sheets.{i}.replaced")) == ["false", "true"]
+    print_piece(bo, pattern, "sleeve:S")
+    expect to_print(bo, pattern, "sleeve:S") == ""
+  })
+}
+
+test "only a current revision can be recorded, and a download records nothing" with scenarios {
+  with_server(() => {
+    (ann, bo) = (sign_up("ann"), sign_up("bo"))
+    pattern = add_costume(ann)
+    plan = bo.get("{pattern}/plan?piece=sleeve:S")
+    for url in urls_to_print(plan) { expect bo.get(url).status() == 200 }
+    _ = upload(ann, pattern, "2/1", "corrected while Bo was printing")
+
+    expect record_plan(bo, pattern, plan).status() == 409
+    for sheet in [`{"row":2,"column":1,"revision":3}`, `{"row":5,"column":5,"revision":1}`] {
+      expect bo.post("{pattern}/printed", `{"sheets":[` + sheet + "]}").status() == 409
+    }
+
+    expect to_print(bo, pattern, "sleeve:S") == "1/1/1 2/1/2"
+  })
+}
+
+test "a sewer can forget one sheet, or all" with scenarios {
+  with_server(() => {
+    (pattern, bo) = (add_costume(sign_up("ann")), sign_up("bo"))
+    print_piece(bo, pattern, "sleeve:M")
+    expect bo.delete("{pattern}/printed/1/2").status() == 204
+    expect bo.delete("{pattern}/printed/1/2").status() == 404
+    expect to_print(bo, pattern, "sleeve:M") == "1/2/1"
+    expect bo.delete("{pattern}/printed").status() == 204
+    expect to_print(bo, pattern, "sleeve:M") == "1/1/1 1/2/1 2/1/1"
+  })
+}
+
 test "an old session needs the password to delete the account" with scenarios {
   with_server(() => {
     ann = sign_up("ann")
@@ -233,7 +308,9 @@ test "an old session needs the password to delete the account" with scenarios {
 fn set_up_customer(name: Str) -> Customer {
   (owner, spare) = (sign_up(name), log_in(name))
   pattern = add_costume(owner)
-  _ = owner.get(owner.get("{pattern}/plan?piece=sleeve:S").text_at("to_print.0.url"))
+  plan = owner.get("{pattern}/plan?piece=sleeve:S")
+  _ = owner.get(plan.text_at("to_print.0.url"))
+  _ = record_plan(owner, pattern, plan)
   Customer { people: [owner], leavers: [(spare, spare.new_request("POST", "/logout", ""))] }
 }
 

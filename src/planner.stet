@@ -11,8 +11,18 @@ pub data TapingMap { pieces: List<Int>, cells: List<Cell> }
 // A piece touches this cell, but the designer hasn't uploaded a sheet for it.
 pub data MissingSheet { cell: Cell }
 
-// `current` has each sheet that the designer has uploaded.
-pub fn plan(layout: Layout, outlines: [Outline], current: Map<Cell, Revision>) -> Plan {
+// A printout counts only while it's of the sheet's current revision.
+pub fn is_printed(cell: Cell, current: Map<Cell, Revision>, printed: Map<Cell, Revision>) -> Bool {
+  printed.get(cell) is some(revision) and current.get(cell) == revision
+}
+
+// `current` has each sheet that the designer has uploaded, and `printed` those that the sewer has.
+pub fn plan(
+  layout: Layout,
+  outlines: [Outline],
+  current: Map<Cell, Revision>,
+  printed: Map<Cell, Revision>,
+) -> Plan {
   require outlines.all(outline => layout.holds(outline))
 
   footprints = outlines.map(outline => layout.footprint(outline))
@@ -22,7 +32,7 @@ pub fn plan(layout: Layout, outlines: [Outline], current: Map<Cell, Revision>) -
 
   Plan {
     maps: groups.map(cells => TapingMap { pieces: pieces_on(cells, footprints), cells }),
-    to_print: needed,
+    to_print: needed.filter(cell => not is_printed(cell, current, printed)),
   }
 }
 

@@ -3,6 +3,7 @@ import error
 import json { Json }
 import server/http { Request, SignedIn }
 import server/verbs { Verbs }
+import ./access
 import ./geometry { Outline }
 import ./layout { Cell, Layout, Millimeters, Revision }
 import ./planner { TapingMap }
@@ -19,10 +20,10 @@ data Choices is http.Query { piece: List<Text> = [] }
 
 data PlanView is Json { to_print: List<SheetLink>, maps: List<MapView> }
 data MapView { pieces: List<Text>, diagram: List<Text>, sheets: List<SheetView> }
-data SheetView { row: Int, column: Int, revision: Int, tape: List<JoinView> }
+data SheetView { row: Int, column: Int, revision: Int, printed: Bool, tape: List<JoinView> }
 data JoinView { edge: Edge, over_row: Int, over_column: Int, overlap: Millimeters }
 
-fn show(_: SignedIn<Text>, request: Request, id: Str, query: Choices) -> PlanView {
+fn show(caller: SignedIn<Text>, request: Request, id: Str, query: Choices) -> PlanView {
   choices = Set.of(query.piece).keys()
   error.check(
     1 <= choices.size <= max_choices,
@@ -33,7 +34,8 @@ fn show(_: SignedIn<Text>, request: Request, id: Str, query: Choices) -> PlanVie
     pattern = error.found(state.patterns.get(id))
     outlines = choices.map(choice => chosen_outline(state, pattern.designer, id, choice))
     current = state.revisions(pattern.designer, id)
-    plan = planner.plan(pattern.layout, outlines, current) catch e {
+    printed = access.printed_by_caller(state, caller, id)
+    plan = planner.plan(pattern.layout, outlines, current, printed) catch e {
       fail error.conflict(
         "the designer hasn't uploaded the sheet at row {e.cell.row}, column {e.cell.column}",
         code: "missing_sheet",
@@ -42,7 +44,7 @@ fn show(_: SignedIn<Text>, request: Request, id: Str, query: Choices) -> PlanVie
 
     PlanView {
       to_print: plan.to_print.map(cell => sheets.link(id, cell, current[cell])),
-      maps: plan.maps.map(map => map_view(map, choices, pattern.layout, current)),
+      maps: plan.maps.map(map => map_view(map, choices, pattern.layout, current, printed)),
     }
   })
 }
@@ -61,6 +63,7 @@ fn map_view(
   choices: [Text],
   layout: Layout,
   current: Map<Cell, Revision>,
+  printed: Map<Cell, Revision>,
 ) -> MapView {
   MapView {
     pieces: map.pieces.map(index => choices[index]),
@@ -69,6 +72,7 @@ fn map_view(
       row: cell.row,
       column: cell.column,
       revision: current[cell],
+      printed: planner.is_printed(cell, current, printed),
       tape: taping.joins(layout, map.cells, cell).map(join_view),
     }),
   }

@@ -1,5 +1,6 @@
 // The stored data, and the rules that every change to it follows.
 import server/attachments
+import server/private_rows { Private }
 import server/saved_state { Tx }
 import server/store
 import ./geometry { Outline }
@@ -9,6 +10,7 @@ import ./layout { Cell, Layout, Revision }
 const max_patterns = 1_000
 const max_outlines = 50_000
 const max_total_corners = 5_000_000
+const max_printed_patterns = 2_000
 
 pub type Title = Text where 1 <= it.char_count() <= 200
 pub type SizeName = Text where 1 <= it.char_count() <= 20
@@ -38,12 +40,17 @@ pub PieceTotals is store.Indexes<(Text, Text, Text), Piece> {
   }
 }
 
+// The revision that a sewer last printed, of each sheet of one pattern.
+pub data Printed { revisions: Map<Cell, Revision> }
+
 pub type State {
   pub patterns: store.Table<Text, Pattern, store.InMemory, PatternIndexes> = store.Table(),
   // By designer, pattern and cell.
   pub sheets: store.Table<(Text, Text, Cell), Sheet> = store.Table(),
   // By designer, pattern and name.
   pub pieces: store.Table<(Text, Text, Text), Piece, store.InMemory, PieceTotals> = store.Table(),
+  // By sewer and pattern.
+  pub printed: store.Table<(Text, Text), Private<Printed>> = store.Table(),
 }
 
 pub State is store.Tables
@@ -61,13 +68,22 @@ pub fn State.remove_pattern(edit self, designer: Str, id: Str) {
   _ = @pieces.remove_range(:under((designer, id)))
 }
 
+// Deleting a pattern leaves its sewers' rows alone, since they're not the designer's to change.
+// This keeps those from using up a sewer's quota.
+pub fn State.forget_deleted_patterns(edit self, sewer: Str) {
+  for key in @printed.keys_in(:under(sewer)) {
+    if not @patterns.has(key.1) { @printed.remove(key) }
+  }
+}
+
 // Deletes all that a removed member had. The library calls it as that member.
 pub fn State.remove_member(edit self, edit tx: Tx, _member_id: Str) {
   // A new table won't compile until it's listed here.
-  State { patterns: _, sheets: _, pieces: _ } = self
+  State { patterns: _, sheets: _, pieces: _, printed: _ } = self
   for id in @patterns.all_with_key(it => it.designer, tx.user_id).keys() { @patterns.remove(id) }
   _ = @sheets.remove_range(:under(tx.user_id))
   _ = @pieces.remove_range(:under(tx.user_id))
+  _ = @printed.remove_range(:under(tx.user_id))
 }
 
 pub State is saved_state.Stored {
@@ -76,7 +92,8 @@ pub State is saved_state.Stored {
 
   // This runs after every change, whichever route made it. If a rule is broken, nothing is saved.
   fn rules(before: State, after: State, edit tx: Tx) {
-    State { patterns, sheets, pieces } = after  // A new table won't compile until it's listed here.
+    // A new table won't compile until it's listed here.
+    State { patterns, sheets, pieces, printed } = after
 
     own_patterns = patterns.all_old_rows(before.patterns, row => row.designer == tx.user_id)
       and patterns.all_new_values(before.patterns, row => row.designer, id => id == tx.user_id)
@@ -105,6 +122,10 @@ pub State is saved_state.Stored {
     )
     tx.guard_rule("a sheet's revision is never used again", revisions_rise)
 
+    own_printouts = printed.all_changes(before.printed, (key, _, _) => key.0 == tx.user_id)
+      and printed.all_new_values(before.printed, row => row.owner, id => id == tx.user_id)
+    tx.guard_rule("only a sewer can change what they've printed", own_printouts)
+
     after.guard_quotas(edit tx)
   }
 }
@@ -121,4 +142,11 @@ fn State.guard_quotas(self, edit tx: Tx) {
   outlines_fit = @pieces.sum_by(it => it.outlines, tx.user_id) <= max_outlines
     and @pieces.sum_by(it => it.corners, tx.user_id) <= max_total_corners
   tx.guard_rule("the quota of outlines", outlines_fit, message: "Your outlines take too much room.")
+
+  printouts_fit = @printed.count_under(tx.user_id) <= max_printed_patterns
+  tx.guard_rule(
+    "the quota of printed patterns",
+    printouts_fit,
+    message: "You have printed sheets of too many patterns. Forget some first.",
+  )
 }

@@ -22,12 +22,17 @@ fn put_piece(edit state: State, sizes: Int, corners: Int) {
   state.pieces.put(("ann", "cape", "hood"), Piece { outlines })
 }
 
-// Ann has designed a cape.
+fn printed_by(sewer: Str) -> Private<Printed> {
+  Private(sewer, Printed { revisions: Map.of_pairs([(corner, Revision(1))]) })
+}
+
+// Ann has designed a cape, which she and Bo have printed.
 fn sample_state() -> State {
   var state = State {}
   state.patterns.put("cape", pattern_by("ann"))
   put_sheet(edit state, "second", 2)
   put_piece(edit state, sizes: 1, corners: 3)
+  for sewer in ["ann", "bo"] { state.printed.put((sewer, "cape"), printed_by(sewer)) }
   state
 }
 
@@ -91,10 +96,28 @@ test "a removed member's rows are deleted, and nobody else's are" {
   state.remove_member(edit tx, "ann")
   expect state.patterns.all().keys() == ["hat"]
   expect state.sheets.size() == 0 and state.pieces.size() == 0
+  expect state.printed.size() == 1 and state.printed.has(("bo", "cape"))
 }
 
 test "a removed pattern leaves no sheets or pieces behind" {
   var state = sample_state()
   state.remove_pattern("ann", "cape")
   expect state.sheets.size() == 0 and state.pieces.size() == 0
+}
+
+test "only a sewer can change what they've printed" {
+  expect is_allowed("bo", state => state.printed.remove(("bo", "cape")))
+  expect not is_allowed("ann", state => state.printed.remove(("bo", "cape")))
+  expect not is_allowed("bo", state => state.printed.put(("bo", "cape"), printed_by("ann")))
+}
+
+test "a sewer's quota is 2,000 patterns, and deleted ones are dropped from it" {
+  (count, drops) = (each(2_000, 2_001), each(false, true))
+  allowed = is_allowed("bo", state => {
+    for i in 1..count { state.printed.put(("bo", "{i}"), printed_by("bo")) }
+    if drops { state.forget_deleted_patterns("bo") }
+    expect state.printed.has(("bo", "cape"))
+  })
+
+  expect allowed == (count == 2_000 or drops)
 }

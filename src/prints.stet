@@ -1,0 +1,93 @@
+// The routes for what each sewer has printed.
+import error
+import json { Json }
+import server/http { Request, Response, SignedIn }
+import server/private_rows { Private }
+import server/verbs { Verbs }
+import ./access
+import ./layout { Cell, Position, Revision }
+import ./planner
+import ./state { database, Printed }
+
+pub fn add_routes(edit router: http.Router<Text>) {
+  router.read("GET /patterns/:id/printed", list)
+
+  // A client can send back a plan's `to_print` as it is, with each sheet's url.
+  router.with(http.Options { max_body: 1 << 20, ignores_unknown_names: true }, group => {
+    group.write("POST /patterns/:id/printed", record)
+  })
+
+  router.write("DELETE /patterns/:id/printed", forget_all)
+  router.write("DELETE /patterns/:id/printed/:row/:column", forget_sheet)
+}
+
+data Printout { row: Int, column: Int, revision: Int, replaced: Bool }
+data Printouts is Json { sheets: List<Printout> }
+
+fn list(caller: SignedIn<Text>, request: Request, id: Str) -> Printouts {
+  database.read(request, state => {
+    pattern = error.found(state.patterns.get(id))
+    current = state.revisions(pattern.designer, id)
+    printed = access.printed_by_caller(state, caller, id)
+    Printouts {
+      sheets: printed.keys().sorted().map(cell => Printout {
+        row: cell.row,
+        column: cell.column,
+        revision: printed[cell],
+        replaced: not planner.is_printed(cell, current, printed),
+      }),
+    }
+  })
+}
+
+data NewPrintout { row: Position, column: Position, revision: Revision }
+data NewPrintouts is Json { sheets: List<NewPrintout> }
+
+// Records all of the sheets, or none. Only a current revision is taken: an earlier one is of no
+// use, and a later one would count as printed once the designer got that far.
+fn record(caller: SignedIn<Text>, request: Request, id: Str, new: NewPrintouts) -> Response {
+  database.write(request, caller, (state, tx) => {
+    pattern = error.found(state.patterns.get(id))
+    current = state.revisions(pattern.designer, id)
+    var revisions = access.printed_by_writer(state, tx, id)
+    for sheet in new.sheets {
+      cell = Cell { row: sheet.row, column: sheet.column }
+      if current.get(cell) != sheet.revision {
+        fail error.conflict(
+          "that isn't the current sheet at row {cell.row}, column {cell.column}",
+          code: "not_current",
+        )
+      }
+
+      revisions[cell] = sheet.revision
+    }
+
+    state.forget_deleted_patterns(tx.user_id)
+    state.printed.put((tx.user_id, id), Private(tx.user_id, Printed { revisions }))
+    http.empty(204)
+  })
+}
+
+fn forget_all(caller: SignedIn<Text>, request: Request, id: Str) -> Response {
+  database.write(request, caller, (state, tx) => {
+    if not state.patterns.has(id) { fail error.not_found() }
+    state.printed.remove((tx.user_id, id))
+    http.empty(204)
+  })
+}
+
+// For a sheet that was lost, or cut down to a smaller size.
+fn forget_sheet(
+  caller: SignedIn<Text>,
+  request: Request,
+  id: Str,
+  row: Position,
+  column: Position,
+) -> Response {
+  database.write(request, caller, (state, tx) => {
+    var revisions = access.printed_by_writer(state, tx, id)
+    _ = error.found(revisions.swap_remove(Cell { row, column }))
+    state.printed.put((tx.user_id, id), Private(tx.user_id, Printed { revisions }))
+    http.empty(204)
+  })
+}
