@@ -1,7 +1,9 @@
 // These tests run the real server on a simulated network, disk and clock.
+import tasks
 import server/access_test { Customer }
 import server/request_search
 import server/scenarios { Reply, TestClient, anonymous, as_user, day, kill, start, wait }
+import server/two_worlds
 
 fn with_server(scenario: fn()) { scenarios.run(main, scenario) }
 
@@ -295,6 +297,66 @@ test "a sewer can forget one sheet, or all" with scenarios {
   })
 }
 
+test "a sheet that's replaced just as it's recorded doesn't count as printed" with scenarios {
+  with_server(() => {
+    (ann, bo) = (sign_up("ann"), sign_up("bo"))
+    pattern = add_costume(ann)
+    plans = ["sleeve:S", "cuff:1:6"].map(choice => bo.get("{pattern}/plan?piece={choice}"))
+    replies = simulate(only: [], () => tasks.map_index(3, i => {
+      if i < 2 { record_plan(bo, pattern, plans[i]) } else { upload(ann, pattern, "2/1", "new") }
+    }))
+
+    expected = if replies[0].status() == 204 { "2/1/2" } else { "1/1/1 2/1/2" }
+    expect to_print(bo, pattern, "sleeve:S&piece=cuff:1:6") == expected
+  })
+}
+
+test "two uploads of one sheet at once get a revision each" with scenarios {
+  with_server(() => {
+    ann = sign_up("ann")
+    pattern = add_pattern(ann)
+    revisions = simulate(only: [], () => tasks.map_index(2, i => {
+      upload(ann, pattern, "1/1", "{i}").int_at("revision")
+    }))
+
+    expect revisions.sorted() == [1, 2]
+    expect ann.get("{pattern}/sheets/1/1/2").body == pdf(if revisions[0] == 2 { "0" } else { "1" })
+  })
+}
+
+test "whatever fails during a replacement, a sheet counts as printed only if its file is the old one"
+    with scenarios {
+  with_server(() => {
+    ann = sign_up("ann")
+    pattern = add_costume(ann)
+    print_piece(ann, pattern, "cuff:1:6")
+    reply = simulate(() => upload(ann, pattern, "2/2", "new"))
+
+    if to_print(ann, pattern, "cuff:1:6") == "" {
+      expect reply.end is not :status(200)
+      expect ann.get("{pattern}/sheets/2/2/1").body == pdf("2/2")
+    } else {
+      expect ann.get("{pattern}/sheets/2/2/2").body == pdf("new")
+    }
+
+    // A designer who got no reply tries again, and that doesn't replace the sheet twice.
+    expect upload(ann, pattern, "2/2", "new").status() == 200
+    expect to_print(ann, pattern, "cuff:1:6") == "2/2/2"
+  })
+}
+
+test "a designer's patterns leave with them" with scenarios {
+  with_server(() => {
+    (ann, bo) = (sign_up("ann"), sign_up("bo"))
+    (gone, kept) = (add_costume(ann), add_costume(bo))
+    print_piece(bo, gone, "sleeve:S")
+    expect ann.delete("/me").status() == 204
+    wait(1m)
+    expect bo.get(gone).status() == 404
+    print_piece(bo, kept, "sleeve:S")
+  })
+}
+
 test "an old session needs the password to delete the account" with scenarios {
   with_server(() => {
     ann = sign_up("ann")
@@ -317,4 +379,31 @@ fn set_up_customer(name: Str) -> Customer {
 // This fails if a generated request breaks a rule in state.stet, causes a panic or gets a 500.
 test "no sequence of requests breaks a rule" (seed: request_search.Seed) with scenarios {
   request_search.run(with_server, seed, set_up_customer)
+}
+
+// Ann prints in only one of two worlds. Then Bo, who designed the pattern, and a guest try every
+// route, and the test fails if they're sent anything different. They try each of the scene's words
+// in each input, so it has as few as it can.
+test "nobody else can tell what Ann has printed" with scenarios {
+  set_time_limit(5m)
+  two_worlds.run(with_server, worlds => {
+    (ann, bo) = (sign_up("ann"), sign_up("bo"))
+    pattern = add_pattern(bo)
+    _ = upload(bo, pattern, "1/1", "1")
+    _ = bo.put("{pattern}/pieces/1", `{"outlines":{"1":[[1,1],[1,8],[8,1]]}}`)
+    worlds.also_get(["{pattern}/plan?piece=1:1"])
+    _ = worlds.secretly(
+      owner: ann,
+      outsiders: [bo, anonymous()],
+      () => ann.post("{pattern}/printed", `{"sheets":[{"row":1,"column":1,"revision":1}]}`),
+    )
+  })
+}
+
+test "each route keeps members apart, but for the catalog that they share" with scenarios {
+  set_time_limit(5m)
+  access_test.run(with_server, set_up_customer, [
+    :shared("GET /patterns/*"),
+    :shared_input("/patterns/:id/printed/*", "id"),
+  ])
 }
