@@ -1,5 +1,6 @@
 // Whether a piece touches a rectangle. x runs to the right and y runs down, in hundredths of a
 // millimeter. Nothing is divided or rounded, so the answer is exact.
+part proofs/geometry
 
 pub const max_corners = 2_000
 
@@ -15,16 +16,63 @@ pub type Outline = List<Point> where 3 <= it.size <= max_corners
 pub data Area { left: Coordinate, top: Coordinate, right: Coordinate, bottom: Coordinate }
   where left <= right and top <= bottom
 
+pub spec fn Area.has(self, point: Point) -> Bool {
+  @left <= point.x <= @right and @top <= point.y <= @bottom
+}
+
+// What it means for a point to be part of a piece: the outline runs through it, or winds around it.
+pub spec fn is_in_piece(outline: Outline, point: Point) -> Bool {
+  winding(outline, outline.size, point) != 0
+    or any i in 0..outline.size { is_on_edge(edge_start(outline, i), outline[i], point) }
+}
+
+// Edge i ends at corner i.
+spec fn edge_start(outline: Outline, i: Int) -> Point {
+  outline.get(i - 1) else outline[outline.size - 1]
+}
+
+spec fn cross_product(from: Point, to: Point, point: Point) -> Int {
+  (to.x - from.x) * (point.y - from.y) - (to.y - from.y) * (point.x - from.x)
+}
+
+spec fn is_on_edge(from: Point, to: Point, point: Point) -> Bool {
+  cross_product(from, to, point) == 0
+    and min(from.x, to.x) <= point.x <= max(from.x, to.x)
+    and min(from.y, to.y) <= point.y <= max(from.y, to.y)
+}
+
+// The winding number, counting only the first `edges` edges.
+spec fn winding(outline: Outline, edges: Int, point: Point) -> Int {
+  if edges <= 0 or edges > outline.size { return 0 }
+  winding(outline, edges - 1, point)
+    + edge_winding(edge_start(outline, edges - 1), outline[edges - 1], point)
+}
+
+spec fn edge_winding(from: Point, to: Point, point: Point) -> Int {
+  if (from.y > point.y) == (to.y > point.y) { return 0 }
+  product = cross_product(from, to, point)
+  if from.y < to.y and product > 0 { 1 } else if from.y > to.y and product < 0 { -1 } else { 0 }
+}
+
 // Whether any part of the piece, its inside included, lies in the area.
 pub fn touches(outline: Outline, area: Area) -> Bool {
+  claim every point: Point {
+    if area.has(point) and is_in_piece(outline, point) { result }
+  }
+
+  spec corner = Point { x: area.left, y: area.top }
   var turns = 0
   for i in 0..outline.size {
+    invariant turns == winding(outline, i, corner)
+    invariant every j in 0..i { not edge_touches(edge_start(outline, j), outline[j], area) }
+
     (from, to) = (corner_before(outline, i), outline[i])
     if edge_touches(from, to, area) { return true }
     turns += crossing(from, to, area.left, area.top)
   }
 
   // No edge reaches the area, so it's all inside the piece or all outside, and one corner tells.
+  proof one_corner_tells(outline, area)
   turns != 0
 }
 
