@@ -1,6 +1,6 @@
 // How a pattern's drawing is tiled over sheets. Lengths are whole hundredths of a millimeter, so
 // that all of the geometry is exact.
-import ./geometry { Area, Coordinate, Outline }
+import ./geometry { Area, Coordinate, Outline, Point, is_in_piece }
 
 pub const max_sheets = 1_000
 
@@ -50,15 +50,66 @@ pub fn Layout.holds(self, outline: Outline) -> Bool {
   outline.all(corner => corner.x <= width and corner.y <= height)
 }
 
+// Whether a point of the drawing is on the sheet at `cell`. This is worked out apart from `area`,
+// so that the claims check that too.
+pub spec fn Layout.shows(self, cell: Cell, point: Point) -> Bool {
+  @across.shows(cell.column, point.x) and @down.shows(cell.row, point.y)
+}
+
+spec fn Axis.shows(self, position: Int, at: Int) -> Bool {
+  1 <= position <= @count and 0 <= at - (position - 1) * (@length - @overlap) <= @length
+}
+
+// The last sheet that starts at or before `at`.
+spec fn Axis.position_of(self, at: Coordinate) -> Position {
+  claim if at <= @end(@count) { @shows(result, at) }
+
+  min(at / (@length - @overlap) + 1, @count)
+}
+
+pub spec fn Layout.cell_of(self, point: Point) -> Cell {
+  Cell { row: @down.position_of(point.y), column: @across.position_of(point.x) }
+}
+
+pub proof fn sheets_leave_no_gap(layout: Layout, outline: Outline, point: Point) {
+  require layout.holds(outline), is_in_piece(outline, point)
+  claim layout.shows(layout.cell_of(point), point)
+
+  Layout { across, down } = layout
+  geometry.stays_within_corners(outline, point, across.end(across.count), down.end(down.count))
+}
+
+pub spec fn Layout.needs(self, outline: Outline, cell: Cell) -> Bool {
+  @has(cell) and geometry.touches(outline, @area(cell))
+}
+
 // The cells that a piece touches, in reading order.
 pub fn Layout.footprint(self, outline: Outline) -> List<Cell> {
+  claim every other: Cell { result.has(other) == @needs(outline, other) }
+
   var cells = List<Cell>()
   for row in 1..@down.count + 1 {
+    invariant every other: Cell {
+      cells.has(other) == (other.row < row and @needs(outline, other))
+    }
+
     for column in 1..@across.count + 1 {
+      invariant every other: Cell {
+        is_done = other.row < row or (other.row == row and other.column < column)
+        cells.has(other) == (is_done and @needs(outline, other))
+      }
+
       cell = Cell { row, column }
       if geometry.touches(outline, @area(cell)) { cells.push(cell) }
     }
   }
 
   cells
+}
+
+pub proof fn shown_point_is_needed(layout: Layout, outline: Outline, cell: Cell, point: Point) {
+  require layout.shows(cell, point), is_in_piece(outline, point)
+  claim layout.needs(outline, cell)
+
+  prove layout.area(cell).has(point)
 }
