@@ -71,14 +71,6 @@ pub spec fn Layout.cell_of(self, point: Point) -> Cell {
   Cell { row: @down.position_of(point.y), column: @across.position_of(point.x) }
 }
 
-pub proof fn sheets_leave_no_gap(layout: Layout, outline: Outline, point: Point) {
-  require layout.holds(outline), is_in_piece(outline, point)
-  claim layout.shows(layout.cell_of(point), point)
-
-  Layout { across, down } = layout
-  geometry.stays_within_corners(outline, point, across.end(across.count), down.end(down.count))
-}
-
 pub spec fn Layout.needs(self, outline: Outline, cell: Cell) -> Bool {
   @has(cell) and geometry.touches(outline, @area(cell))
 }
@@ -107,9 +99,26 @@ pub fn Layout.footprint(self, outline: Outline) -> List<Cell> {
   cells
 }
 
-pub proof fn shown_point_is_needed(layout: Layout, outline: Outline, cell: Cell, point: Point) {
-  require layout.shows(cell, point), is_in_piece(outline, point)
-  claim layout.needs(outline, cell)
+// Each point of the piece is on a sheet that the piece is said to need.
+pub spec fn Layout.covers(self, outline: Outline) -> Bool {
+  every point: Point {
+    if is_in_piece(outline, point) {
+      @shows(@cell_of(point), point) and @needs(outline, @cell_of(point))
+    }
+  }
+}
 
-  prove layout.area(cell).has(point)
+pub proof fn needed_sheets_cover(layout: Layout, outline: Outline) {
+  require layout.holds(outline)
+  claim layout.covers(outline)
+
+  Layout { across, down } = layout
+  prove every point: Point {
+    if is_in_piece(outline, point) {
+      layout.shows(layout.cell_of(point), point) and layout.needs(outline, layout.cell_of(point))
+    }
+  } by {
+    geometry.stays_within_corners(outline, point, across.end(across.count), down.end(down.count))
+    prove layout.area(layout.cell_of(point)).has(point)
+  }
 }
