@@ -67,6 +67,13 @@ fn save(
   file: attachments.File,
   media_type: Str,
 ) -> Revision {
+  claim state.sheets.row(key) is some(sheet)
+    and sheet.revision == result
+    and sheet.file.sha256 == file.sha256
+  claim if (old state).sheets.row(key) is some(was) {
+    if was.file.sha256 == file.sha256 { result == was.revision } else { result > was.revision }
+  }
+
   revision = match state.sheets.get(key) {
     none => 1
     some(current) if current.file.sha256 == file.sha256 => return current.revision

@@ -80,7 +80,15 @@ pub fn State.forget_deleted_patterns(edit self, sewer: Str) {
 pub fn State.remove_member(edit self, edit tx: Tx, _member_id: Str) {
   // A new table won't compile until it's listed here.
   State { patterns: _, sheets: _, pieces: _, printed: _ } = self
-  for id in @patterns.all_with_key(it => it.designer, tx.user_id).keys() { @patterns.remove(id) }
+  ids = @patterns.all_with_key(it => it.designer, tx.user_id).keys()
+  for done, id in ids {
+    invariant every other: Text {
+      if @patterns.row(other)?.designer == tx.user_id { ids[done..].has(other) }
+    }
+
+    @patterns.remove(id)
+  }
+
   _ = @sheets.remove_range(:under(tx.user_id))
   _ = @pieces.remove_range(:under(tx.user_id))
   _ = @printed.remove_range(:under(tx.user_id))
@@ -97,19 +105,23 @@ pub State is saved_state.Stored {
 
     own_patterns = patterns.all_old_rows(before.patterns, row => row.designer == tx.user_id)
       and patterns.all_new_values(before.patterns, row => row.designer, id => id == tx.user_id)
-    tx.guard_rule("only its designer can change a pattern", own_patterns)
+    kept_own_patterns = tx.keeps_rule("only its designer can change a pattern", own_patterns)
+    proved require kept_own_patterns
 
     layout_is_fixed = patterns.all_changes(before.patterns, (_, earlier, later) => {
       earlier is none or later is none or earlier?.layout == later?.layout
     })
 
-    tx.guard_rule("a pattern's layout never changes", layout_is_fixed)
+    kept_layout_is_fixed = tx.keeps_rule("a pattern's layout never changes", layout_is_fixed)
+    proved require kept_layout_is_fixed
 
     own_pieces = pieces.all_changes(before.pieces, (key, _, _) => key.0 == tx.user_id)
-    tx.guard_rule("only its designer can change a piece", own_pieces)
+    kept_own_pieces = tx.keeps_rule("only its designer can change a piece", own_pieces)
+    proved require kept_own_pieces
 
     own_sheets = sheets.all_changes(before.sheets, (key, _, _) => key.0 == tx.user_id)
-    tx.guard_rule("only its designer can change a sheet", own_sheets)
+    kept_own_sheets = tx.keeps_rule("only its designer can change a sheet", own_sheets)
+    proved require kept_own_sheets
 
     // A sheet that was removed and then uploaded again would start over at revision 1.
     revisions_rise = sheets.all_changes(
@@ -120,11 +132,14 @@ pub State is saved_state.Stored {
         (some(was), some(now)) => now.revision > was.revision or now == was
       },
     )
-    tx.guard_rule("a sheet's revision is never used again", revisions_rise)
+    kept_revisions_rise = tx.keeps_rule("a sheet's revision is never used again", revisions_rise)
+    proved require kept_revisions_rise
 
     own_printouts = printed.all_changes(before.printed, (key, _, _) => key.0 == tx.user_id)
       and printed.all_new_values(before.printed, row => row.owner, id => id == tx.user_id)
-    tx.guard_rule("only a sewer can change what they've printed", own_printouts)
+    kept_own_printouts =
+      tx.keeps_rule("only a sewer can change what they've printed", own_printouts)
+    proved require kept_own_printouts
 
     after.guard_quotas(edit tx)
   }
