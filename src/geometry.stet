@@ -64,7 +64,6 @@ pub fn touches(outline: Outline, area: Area) -> Bool {
   var turns = 0
   for i in 0..outline.size {
     invariant turns == winding(outline, i, corner)
-    invariant every j in 0..i { not edge_touches(edge_start(outline, j), outline[j], area) }
 
     (from, to) = (corner_before(outline, i), outline[i])
     if edge_touches(from, to, area) { return true }

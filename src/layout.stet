@@ -81,10 +81,6 @@ pub fn Layout.footprint(self, outline: Outline) -> List<Cell> {
 
   var cells = List<Cell>()
   for row in 1..@down.count + 1 {
-    invariant every other: Cell {
-      cells.has(other) == (other.row < row and @needs(outline, other))
-    }
-
     for column in 1..@across.count + 1 {
       invariant every other: Cell {
         is_done = other.row < row or (other.row == row and other.column < column)
@@ -119,6 +115,5 @@ pub proof fn needed_sheets_cover(layout: Layout, outline: Outline) {
     }
   } by {
     geometry.stays_within_corners(outline, point, across.end(across.count), down.end(down.count))
-    prove layout.area(layout.cell_of(point)).has(point)
   }
 }

@@ -45,13 +45,11 @@ fn split_by_label(cells: [Cell], labels: Map<Cell, Int>) -> List<List<Cell>> {
 
   var maps = List<List<Cell>>()
   for done, first in cells {
-    invariant lists_each_once(maps)
     invariant every map in maps { has_whole_labels(map, cells, labels) }
     invariant every i in 0..done { is_in_any(maps, cells[i]) }
 
     if maps.any(map => map.has(first)) { continue }
     next = with_same_label(cells, labels, first)
-    prove next.has(first)
     maps.push(next)
   }
 
@@ -113,9 +111,6 @@ fn with_piece(labels: Map<Cell, Int>, footprint: [Cell], new_label: Int) -> Map<
   }
 
   joined = Set.of(footprint.filter_map(cell => labels.get(cell)))
-  prove every cell in footprint {
-    if labels.get(cell) is some(label) { joined.has(label) }
-  }
 
   var merged = Map<Cell, Int>()
   for cell, label in labels {

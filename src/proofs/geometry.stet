@@ -9,11 +9,6 @@ proof fn one_corner_tells(outline: Outline, area: Area) {
     }
   } by {
     windings_differ_by_ends(outline, outline.size, area, point)
-    prove every i in 0..outline.size {
-      not is_on_edge(edge_start(outline, i), outline[i], point)
-    } by {
-      edge_misses_point(edge_start(outline, i), outline[i], area, point)
-    }
   }
 }
 
@@ -24,13 +19,6 @@ proof fn is_between_corners(from: Point, to: Point, area: Area, point: Point) {
   spec (a, b) = (side(from, to, area.left, area.top), side(from, to, area.right, area.top))
   spec (c, d) = (side(from, to, area.left, area.bottom), side(from, to, area.right, area.bottom))
   claim min(min(a, b), min(c, d)) <= cross_product(from, to, point) <= max(max(a, b), max(c, d))
-}
-
-proof fn edge_misses_point(from: Point, to: Point, area: Area, point: Point) {
-  require area.has(point), not edge_touches(from, to, area)
-  claim not is_on_edge(from, to, point)
-
-  is_between_corners(from, to, area, point)
 }
 
 // The rays from the area's top left and from `point` enclose a band to the right of the area. This
@@ -45,14 +33,11 @@ proof fn edge_differs_by_ends(from: Point, to: Point, area: Area, point: Point) 
   claim edge_winding(from, to, point) - edge_winding(from, to, Point { x: area.left, y: area.top })
     == in_band(from, area, point) - in_band(to, area, point)
 
-  is_between_corners(from, to, area, point)
   winding_of_edge_to_one_side(from, to, point)
   winding_of_edge_to_one_side(from, to, Point { x: area.left, y: area.top })
   (by_from, by_to) = (Point { x: area.right, y: from.y }, Point { x: area.right, y: to.y })
   if area.has(by_from) { is_between_corners(from, to, area, by_from) }
   if area.has(by_to) { is_between_corners(from, to, area, by_to) }
-  prove cross_product(from, to, by_from) == (to.y - from.y) * (from.x - area.right)
-  prove cross_product(from, to, by_to) == (to.y - from.y) * (to.x - area.right)
 }
 
 proof fn winding_of_edge_to_one_side(from: Point, to: Point, point: Point) {
@@ -97,8 +82,5 @@ proof fn no_winding_beyond(outline: Outline, edges: Int, point: Point, width: In
   require every corner in outline { corner.x <= width and corner.y <= height }
   claim winding(outline, edges, point) == 0
 
-  if edges > 0 {
-    no_winding_beyond(outline, edges - 1, point, width, height)
-    prove edge_winding(edge_start(outline, edges - 1), outline[edges - 1], point) == 0
-  }
+  if edges > 0 { no_winding_beyond(outline, edges - 1, point, width, height) }
 }
