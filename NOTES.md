@@ -18,3 +18,22 @@
 4. I'm never told to print a sheet that my pieces don't touch, or one that I already have.
 5. Each of my pieces is whole on one taping map.
 6. Only its designer can change a pattern, and only I can see or change what I've printed.
+
+## Other rules
+- Touching a sheet's very edge counts, so a cutting line is never lost between two sheets.
+- A blank sheet in the middle of a piece is needed like any other, so the designer has to upload it.
+  Positions that no piece touches can stay empty.
+- An outline may cross itself. Whatever it winds around, once or more, is inside the piece.
+- An outline that leaves the grid is refused. Sending a piece again replaces all of its sizes, and
+  doesn't change which sheets count as printed.
+- Pieces share a map only if they share a sheet, directly or through other chosen pieces.
+- Sheets come map by map, in reading order. Maps are in the order of their first sheets.
+- Names of pieces and sizes are matched exactly. One unknown choice refuses the whole plan, with 404.
+- A pattern is in the catalog as soon as it's added. Its sheets can be replaced, but not removed.
+- A designer's patterns are deleted with their account.
+- A grid has at most 100 rows, 100 columns and 1,000 sheets, each up to 2 m a side and 20 MiB.
+- A piece has 1 to 40 sizes, and an outline 3 to 2,000 corners. A plan takes up to 200 choices, in
+  a request whose address and headers fit in 32 KB.
+- A title has up to 200 characters, a size's name 20, and a piece's name 60, with no colon.
+- A member may have 1,000 patterns, 50,000 outlines with 5 million corners in all, and printed
+  sheets of 2,000 patterns (409 past those), and 20,000 files (507) that total 1 GiB (403).

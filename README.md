@@ -1,3 +1,94 @@
 # Only the Pattern Sheets Needed
 
-An HTTP store of sewing patterns, which works out the sheets to print for the pieces that you choose.
+An HTTP store of sewing patterns. Choose some pieces and sizes, and it works out which sheets to
+print and how to tape them together. It remembers what you've printed, so another size takes only
+the extra sheets.
+
+## Running it
+
+`stet build` writes the server to tmp/main. It listens on `HOST` and `PORT` (127.0.0.1:8080), and
+keeps its data in the folder `DATA` (data). To serve it under a name, list that in `HOSTS`.
+
+```sh
+field() { grep -o "\"$1\":\"[^\"]*" | cut -d'"' -f4; }
+site=http://127.0.0.1:8080
+token=$(curl -s $site/join --json '{"name":"ann","password":"a long password"}' | field token)
+api() { route=$1; shift; curl -s -H "Authorization: Bearer $token" "$site$route" "$@"; }
+
+# A designer adds a pattern of eighty sheets, a sleeve in two sizes and three stand-in files.
+pattern=/patterns/$(api /patterns --json '{"title":"Wizard robe","grid":{"rows":8,"columns":10,
+  "sheet_width":190,"sheet_height":270,"column_overlap":10,"row_overlap":10}}' | field id)
+api $pattern/pieces/sleeve -X PUT --json '{"outlines":{
+  "S":[[20,20],[170,20],[20,400]],"M":[[20,20],[300,20],[20,420]]}}'
+for cell in 1/1 1/2 2/1; do api $pattern/sheets/$cell -X PUT --data-binary "%PDF-1.7 $cell"; done
+
+# A sewer downloads the small sleeve's sheets in order, and says that they've printed them.
+for url in $(api "$pattern/plan?piece=sleeve:S" | field url); do api $url -OJ; done
+api $pattern/printed --json '{"sheets":[
+  {"row":1,"column":1,"revision":1},{"row":2,"column":1,"revision":1}]}'
+
+# The medium sleeve then takes one more sheet.
+api "$pattern/plan?piece=sleeve:M"
+```
+```json
+{"to_print": [{"row": 1, "column": 2, "revision": 1, "url": "/patterns/…/sheets/1/2/1"}],
+ "maps": [{
+   "pieces": ["sleeve:M"],
+   "diagram": ["r1c1 r1c2",
+               "r2c1 ."],
+   "sheets": [
+     {"row": 1, "column": 1, "revision": 1, "printed": true, "tape": []},
+     {"row": 1, "column": 2, "revision": 1, "printed": false,
+      "tape": [{"edge": "left", "over_row": 1, "over_column": 1, "overlap": 10.00}]},
+     {"row": 2, "column": 1, "revision": 1, "printed": true,
+      "tape": [{"edge": "top", "over_row": 1, "over_column": 1, "overlap": 10.00}]}]}]}
+```
+
+## The API
+
+Lengths are millimeters, with up to two decimal places. Rows and columns count from 1. A sheet's
+width and height are those of its printed area, overlaps included. An outline is a closed polygon
+of `[x, y]` corners, measured right and down from the top left of the first sheet.
+
+| Route | What it does |
+|-|-|
+| `POST /join`, `POST /login` | Take a `name` and a `password`, and return the token that the routes below need |
+| `POST /logout`, `DELETE /me` | End the session, or the account. Ten minutes after login, that takes the `password` |
+| `GET /patterns?from=&limit=` | Lists the catalog. Pass its `next` as `from` |
+| `POST /patterns` | Adds a pattern, with you as its designer |
+| `GET`, `DELETE /patterns/:id` | Shows its grid, pieces, sizes and sheets, or deletes it |
+| `PUT`, `GET`, `DELETE /patterns/:id/pieces/:name` | A piece, with its outline in every size |
+| `PUT /patterns/:id/sheets/:row/:column` | Uploads or replaces a sheet: a PDF, PNG or JPEG |
+| `GET /patterns/:id/sheets/:row/:column/:revision` | Downloads a sheet. 410 if it has been replaced |
+| `GET /patterns/:id/plan?piece=sleeve:M&piece=cuff:L` | Makes a plan. 409 if a needed sheet hasn't been uploaded |
+| `POST /patterns/:id/printed` | Records `sheets`, such as a plan's `to_print`. 409, with none recorded, if any isn't current |
+| `GET`, `DELETE /patterns/:id/printed` | Lists what you've printed, or forgets it all |
+| `DELETE /patterns/:id/printed/:row/:column` | Forgets one sheet, such as one that you've lost or cut up |
+
+`GET /healthz` needs no token. An error looks like `{"error":"missing_sheet","message":"…"}`.
+NOTES.md has the limits.
+
+## What's proved, and what's tested
+
+**Proved of the planner,** for any grid, outlines, uploaded sheets and printed sheets:
+- Every point on or inside a chosen outline, to the hundredth of a millimeter, is on an uploaded
+  sheet that you're told to print, or whose current revision you've printed.
+- No sheet is listed twice to print, twice on a map, or on two maps.
+- A needed sheet is left off the list to print just when you've printed its current revision.
+- All of a piece's sheets are on one map.
+- It refuses only when a needed sheet is missing.
+
+**Proved of the stored data,** trusting the store, and also checked at every change:
+- A sheet whose file changes gets a higher revision, and a pattern's grid never changes.
+- A member can change only their own patterns, pieces, sheets and record of what they've printed.
+
+**Only tested:**
+- That a piece really touches each sheet that it's said to need, which is compared with a slow model.
+- That unrelated pieces get separate maps, and each map's order, piece names, diagram and seams.
+- That the routes give the planner the right data and send its answer faithfully, and that only a
+  current revision can be recorded as printed.
+- That nobody else can tell what you've printed.
+- Races, crashes, disk faults and the largest sizes. The slowest plan that we could make takes
+  about a second.
+
+**Not checked:** that a file shows what its designer says it does, or that it's printed at full size.
