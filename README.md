@@ -71,8 +71,8 @@ NOTES.md has the limits.
 ## What's proved, and what's tested
 
 **Proved of the planner,** for any grid, outlines, uploaded sheets and printed sheets:
-- Every point on or inside a chosen outline, to the hundredth of a millimeter, is on an uploaded
-  sheet that you're told to print, or whose current revision you've printed.
+- Every point on or inside a chosen outline is on an uploaded sheet that you're told to print, or
+  whose current revision you've printed.
 - No sheet is listed twice to print, twice on a map, or on two maps.
 - A needed sheet is left off the list to print just when you've printed its current revision.
 - All of a piece's sheets are on one map.

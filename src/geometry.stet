@@ -16,12 +16,19 @@ pub type Outline = List<Point> where 3 <= it.size <= max_corners
 pub data Area { left: Coordinate, top: Coordinate, right: Coordinate, bottom: Coordinate }
   where left <= right and top <= bottom
 
-pub spec fn Area.has(self, point: Point) -> Bool {
-  @left <= point.x <= @right and @top <= point.y <= @bottom
+// The point (x / scale, y / scale). The claims use these, since an edge can cross a sheet between
+// two whole hundredths.
+pub spec data ExactPoint { x: Int, y: Int, scale: Int } where scale >= 1
+
+pub spec fn exactly(x: Int, y: Int) -> ExactPoint { ExactPoint { x, y, scale: 1 } }
+
+pub spec fn Area.has(self, point: ExactPoint) -> Bool {
+  ExactPoint { x, y, scale } = point
+  @left * scale <= x <= @right * scale and @top * scale <= y <= @bottom * scale
 }
 
 // What it means for a point to be part of a piece: the outline runs through it, or winds around it.
-pub spec fn is_in_piece(outline: Outline, point: Point) -> Bool {
+pub spec fn is_in_piece(outline: Outline, point: ExactPoint) -> Bool {
   winding(outline, outline.size, point) != 0
     or any i in 0..outline.size { is_on_edge(edge_start(outline, i), outline[i], point) }
 }
@@ -31,36 +38,38 @@ spec fn edge_start(outline: Outline, i: Int) -> Point {
   outline.get(i - 1) else outline[outline.size - 1]
 }
 
-spec fn cross_product(from: Point, to: Point, point: Point) -> Int {
-  (to.x - from.x) * (point.y - from.y) - (to.y - from.y) * (point.x - from.x)
+spec fn cross_product(from: Point, to: Point, point: ExactPoint) -> Int {
+  ExactPoint { x, y, scale } = point
+  (to.x - from.x) * (y - from.y * scale) - (to.y - from.y) * (x - from.x * scale)
 }
 
-spec fn is_on_edge(from: Point, to: Point, point: Point) -> Bool {
+spec fn is_on_edge(from: Point, to: Point, point: ExactPoint) -> Bool {
+  ExactPoint { x, y, scale } = point
   cross_product(from, to, point) == 0
-    and min(from.x, to.x) <= point.x <= max(from.x, to.x)
-    and min(from.y, to.y) <= point.y <= max(from.y, to.y)
+    and min(from.x, to.x) * scale <= x <= max(from.x, to.x) * scale
+    and min(from.y, to.y) * scale <= y <= max(from.y, to.y) * scale
 }
 
 // The winding number, counting only the first `edges` edges.
-spec fn winding(outline: Outline, edges: Int, point: Point) -> Int {
+spec fn winding(outline: Outline, edges: Int, point: ExactPoint) -> Int {
   if edges <= 0 or edges > outline.size { return 0 }
   winding(outline, edges - 1, point)
     + edge_winding(edge_start(outline, edges - 1), outline[edges - 1], point)
 }
 
-spec fn edge_winding(from: Point, to: Point, point: Point) -> Int {
-  if (from.y > point.y) == (to.y > point.y) { return 0 }
+spec fn edge_winding(from: Point, to: Point, point: ExactPoint) -> Int {
+  if (from.y * point.scale > point.y) == (to.y * point.scale > point.y) { return 0 }
   product = cross_product(from, to, point)
   if from.y < to.y and product > 0 { 1 } else if from.y > to.y and product < 0 { -1 } else { 0 }
 }
 
 // Whether any part of the piece, its inside included, lies in the area.
 pub fn touches(outline: Outline, area: Area) -> Bool {
-  claim every point: Point {
+  claim every point: ExactPoint {
     if area.has(point) and is_in_piece(outline, point) { result }
   }
 
-  spec corner = Point { x: area.left, y: area.top }
+  spec corner = exactly(area.left, area.top)
   var turns = 0
   for i in 0..outline.size {
     invariant turns == winding(outline, i, corner)

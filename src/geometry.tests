@@ -22,6 +22,10 @@ test "a strap touches an area that has none of its corners" {
   expect touches(shape([(0, 50), (100, 50), (100, 51), (0, 51)]), square(40, 40, 20))
 }
 
+test "a sliver touches an area that it crosses between two whole points" {
+  expect touches(shape([(0, 10), (100, 11), (99, 11)]), square(50, 10, 1))
+}
+
 test "a part that the outline goes around twice is inside" {
   twice = shape([(0, 0), (90, 0), (0, 90), (0, 0), (90, 0), (0, 90)])
   expect touches(twice, square(10, 10, 10))

@@ -1,6 +1,6 @@
 // How a pattern's drawing is tiled over sheets. Lengths are whole hundredths of a millimeter, so
 // that all of the geometry is exact.
-import ./geometry { Area, Coordinate, Outline, Point, is_in_piece }
+import ./geometry { Area, Coordinate, ExactPoint, Outline, is_in_piece }
 
 pub const max_sheets = 1_000
 
@@ -52,23 +52,28 @@ pub fn Layout.holds(self, outline: Outline) -> Bool {
 
 // Whether a point of the drawing is on the sheet at `cell`. This is worked out apart from `area`,
 // so that the claims check that too.
-pub spec fn Layout.shows(self, cell: Cell, point: Point) -> Bool {
-  @across.shows(cell.column, point.x) and @down.shows(cell.row, point.y)
+pub spec fn Layout.shows(self, cell: Cell, point: ExactPoint) -> Bool {
+  @across.shows(cell.column, point.x, point.scale) and @down.shows(cell.row, point.y, point.scale)
 }
 
-spec fn Axis.shows(self, position: Int, at: Int) -> Bool {
-  1 <= position <= @count and 0 <= at - (position - 1) * (@length - @overlap) <= @length
+spec fn Axis.shows(self, position: Int, at: Int, scale: Int) -> Bool {
+  1 <= position <= @count
+    and 0 <= at - (position - 1) * (@length - @overlap) * scale <= @length * scale
 }
 
-// The last sheet that starts at or before `at`.
-spec fn Axis.position_of(self, at: Coordinate) -> Position {
-  claim if at <= @end(@count) { @shows(result, at) }
+// The last sheet that starts at or before at / scale.
+spec fn Axis.position_of(self, at: Int, scale: Int) -> Position {
+  require scale >= 1
+  claim if 0 <= at <= @end(@count) * scale { @shows(result, at, scale) }
 
-  min(at / (@length - @overlap) + 1, @count)
+  min(max(at, 0) / ((@length - @overlap) * scale) + 1, @count)
 }
 
-pub spec fn Layout.cell_of(self, point: Point) -> Cell {
-  Cell { row: @down.position_of(point.y), column: @across.position_of(point.x) }
+pub spec fn Layout.cell_of(self, point: ExactPoint) -> Cell {
+  Cell {
+    row: @down.position_of(point.y, point.scale),
+    column: @across.position_of(point.x, point.scale),
+  }
 }
 
 pub spec fn Layout.needs(self, outline: Outline, cell: Cell) -> Bool {
@@ -97,7 +102,7 @@ pub fn Layout.footprint(self, outline: Outline) -> List<Cell> {
 
 // Each point of the piece is on a sheet that the piece is said to need.
 pub spec fn Layout.covers(self, outline: Outline) -> Bool {
-  every point: Point {
+  every point: ExactPoint {
     if is_in_piece(outline, point) {
       @shows(@cell_of(point), point) and @needs(outline, @cell_of(point))
     }
@@ -109,7 +114,7 @@ pub proof fn needed_sheets_cover(layout: Layout, outline: Outline) {
   claim layout.covers(outline)
 
   Layout { across, down } = layout
-  prove every point: Point {
+  prove every point: ExactPoint {
     if is_in_piece(outline, point) {
       layout.shows(layout.cell_of(point), point) and layout.needs(outline, layout.cell_of(point))
     }

@@ -1,5 +1,5 @@
 // Works out a plan: the sheets that some pieces need, on their taping maps, and which to print.
-import ./geometry { Outline, Point, is_in_piece }
+import ./geometry { ExactPoint, Outline, is_in_piece }
 import ./layout { Cell, Layout, Revision, needed_sheets_cover }
 import ./taping
 
@@ -39,7 +39,7 @@ pub fn plan(
 
   // Every point of a chosen piece is on a sheet that exists, and that the sewer is given or has.
   claim every outline in outlines {
-    every point: Point {
+    every point: ExactPoint {
       cell = layout.cell_of(point)
       if succeeds and is_in_piece(outline, point) {
         layout.shows(cell, point)

@@ -1,3 +1,4 @@
+import ./geometry { Point }
 import ./layout { Axis }
 
 type Small = Int where 0 <= it <= 30

@@ -3,60 +3,102 @@ part of geometry
 
 proof fn one_corner_tells(outline: Outline, area: Area) {
   require every i in 0..outline.size { not edge_touches(edge_start(outline, i), outline[i], area) }
-  claim every point: Point {
+  claim every point: ExactPoint {
     if area.has(point) and is_in_piece(outline, point) {
-      winding(outline, outline.size, Point { x: area.left, y: area.top }) != 0
+      winding(outline, outline.size, exactly(area.left, area.top)) != 0
     }
   } by {
     windings_differ_by_ends(outline, outline.size, area, point)
+    prove every i in 0..outline.size {
+      not is_on_edge(edge_start(outline, i), outline[i], point)
+    } by {
+      edge_is_found(edge_start(outline, i), outline[i], area, point)
+    }
   }
 }
 
+proof fn edge_is_found(from: Point, to: Point, area: Area, point: ExactPoint) {
+  require area.has(point), not edge_touches(from, to, area)
+  claim not is_on_edge(from, to, point)
+
+  is_between_corners(from, to, area, point)
+  scaling_keeps_order(max(from.x, to.x), area.left, point.scale)
+  scaling_keeps_order(min(from.x, to.x), area.right, point.scale)
+  scaling_keeps_order(max(from.y, to.y), area.top, point.scale)
+  scaling_keeps_order(min(from.y, to.y), area.bottom, point.scale)
+}
+
 // A cross product is linear in its point, so it's least and greatest at an area's corners.
-proof fn is_between_corners(from: Point, to: Point, area: Area, point: Point) {
+proof fn is_between_corners(from: Point, to: Point, area: Area, point: ExactPoint) {
   require area.has(point)
 
   spec (a, b) = (side(from, to, area.left, area.top), side(from, to, area.right, area.top))
   spec (c, d) = (side(from, to, area.left, area.bottom), side(from, to, area.right, area.bottom))
-  claim min(min(a, b), min(c, d)) <= cross_product(from, to, point) <= max(max(a, b), max(c, d))
+  claim if min(min(a, b), min(c, d)) > 0 { cross_product(from, to, point) > 0 }
+  claim if max(max(a, b), max(c, d)) < 0 { cross_product(from, to, point) < 0 }
+
+  ExactPoint { x, y, scale } = point
+  (dx, dy) = (to.x - from.x, to.y - from.y)
+  (low_x, high_x) = if dy >= 0 { (area.right, area.left) } else { (area.left, area.right) }
+  (low_y, high_y) = if dx >= 0 { (area.top, area.bottom) } else { (area.bottom, area.top) }
+  prove dx * (y - low_y * scale) >= 0 and dy * (x - low_x * scale) <= 0
+  prove dx * (y - high_y * scale) <= 0 and dy * (x - high_x * scale) >= 0
+  (low, high) = (side(from, to, low_x, low_y), side(from, to, high_x, high_y))
+  prove low * scale <= cross_product(from, to, point) <= high * scale
+  prove if low > 0 { low * scale > 0 }
+  prove if high < 0 { high * scale < 0 }
 }
 
 // The rays from the area's top left and from `point` enclose a band to the right of the area. This
 // is 1 for a corner in that band.
-spec fn in_band(corner: Point, area: Area, point: Point) -> Int {
-  if corner.x > area.right and area.top < corner.y <= point.y { 1 } else { 0 }
+spec fn in_band(corner: Point, area: Area, point: ExactPoint) -> Int {
+  if corner.x > area.right and area.top < corner.y and corner.y * point.scale <= point.y {
+    1
+  } else {
+    0
+  }
 }
 
 // An edge crosses one of those rays and not the other only by entering or leaving the band.
-proof fn edge_differs_by_ends(from: Point, to: Point, area: Area, point: Point) {
+proof fn edge_differs_by_ends(from: Point, to: Point, area: Area, point: ExactPoint) {
   require area.has(point), not edge_touches(from, to, area)
-  claim edge_winding(from, to, point) - edge_winding(from, to, Point { x: area.left, y: area.top })
+  claim edge_winding(from, to, point) - edge_winding(from, to, exactly(area.left, area.top))
     == in_band(from, area, point) - in_band(to, area, point)
 
+  scale = point.scale
+  scaling_keeps_order(max(from.x, to.x), area.left, scale)
+  scaling_keeps_order(area.right, min(from.x, to.x), scale)
+  scaling_keeps_order(area.top, from.y, scale)
+  scaling_keeps_order(area.top, to.y, scale)
+  scaling_keeps_order(area.bottom, from.y, scale)
+  scaling_keeps_order(area.bottom, to.y, scale)
+  scaling_keeps_order(from.y, to.y, scale)
+  is_between_corners(from, to, area, point)
   winding_of_edge_to_one_side(from, to, point)
-  winding_of_edge_to_one_side(from, to, Point { x: area.left, y: area.top })
-  (by_from, by_to) = (Point { x: area.right, y: from.y }, Point { x: area.right, y: to.y })
+  winding_of_edge_to_one_side(from, to, exactly(area.left, area.top))
+  (by_from, by_to) = (exactly(area.right, from.y), exactly(area.right, to.y))
   if area.has(by_from) { is_between_corners(from, to, area, by_from) }
   if area.has(by_to) { is_between_corners(from, to, area, by_to) }
 }
 
-proof fn winding_of_edge_to_one_side(from: Point, to: Point, point: Point) {
-  claim if max(from.x, to.x) < point.x { edge_winding(from, to, point) == 0 }
-  claim if min(from.x, to.x) > point.x and from.y <= point.y < to.y {
+proof fn winding_of_edge_to_one_side(from: Point, to: Point, point: ExactPoint) {
+  claim if max(from.x, to.x) * point.scale < point.x { edge_winding(from, to, point) == 0 }
+  claim if min(from.x, to.x) * point.scale > point.x
+      and from.y * point.scale <= point.y < to.y * point.scale {
     edge_winding(from, to, point) == 1
   }
 
-  claim if min(from.x, to.x) > point.x and to.y <= point.y < from.y {
+  claim if min(from.x, to.x) * point.scale > point.x
+      and to.y * point.scale <= point.y < from.y * point.scale {
     edge_winding(from, to, point) == -1
   }
 }
 
 // So over a run of edges, only its two ends count. For a whole outline, they're the same corner.
-proof fn windings_differ_by_ends(outline: Outline, edges: Int, area: Area, point: Point) {
+proof fn windings_differ_by_ends(outline: Outline, edges: Int, area: Area, point: ExactPoint) {
   require 0 <= edges <= outline.size, area.has(point)
   require every i in 0..edges { not edge_touches(edge_start(outline, i), outline[i], area) }
-  claim winding(outline, edges, point)
-      - winding(outline, edges, Point { x: area.left, y: area.top })
+  claim winding(outline, edges, point) - winding(outline, edges, exactly(area.left, area.top))
     == in_band(edge_start(outline, 0), area, point)
       - in_band(edge_start(outline, edges), area, point)
 
@@ -66,21 +108,51 @@ proof fn windings_differ_by_ends(outline: Outline, edges: Int, area: Area, point
   }
 }
 
-// No part of a piece is further right, or further down, than all of its corners.
-pub proof fn stays_within_corners(outline: Outline, point: Point, width: Int, height: Int) {
+pub spec fn is_within(point: ExactPoint, width: Int, height: Int) -> Bool {
+  0 <= point.x <= width * point.scale and 0 <= point.y <= height * point.scale
+}
+
+// A piece lies in any rectangle that starts at the origin and has all of its corners.
+pub proof fn stays_within_corners(outline: Outline, point: ExactPoint, width: Int, height: Int) {
   require is_in_piece(outline, point)
   require every corner in outline { corner.x <= width and corner.y <= height }
-  claim point.x <= width and point.y <= height
+  claim is_within(point, width, height)
 
-  if point.x > width or point.y > height {
-    no_winding_beyond(outline, outline.size, point, width, height)
+  if not is_within(point, width, height) {
+    winding_beyond(outline, outline.size, point, width, height)
+    prove every i in 0..outline.size {
+      not is_on_edge(edge_start(outline, i), outline[i], point)
+    } by {
+      edge_beyond(edge_start(outline, i), outline[i], point, width, height)
+    }
   }
 }
 
-proof fn no_winding_beyond(outline: Outline, edges: Int, point: Point, width: Int, height: Int) {
-  require 0 <= edges <= outline.size, point.x > width or point.y > height
-  require every corner in outline { corner.x <= width and corner.y <= height }
-  claim winding(outline, edges, point) == 0
+// This is 1 for a corner below the ray of a point that's left of the origin.
+spec fn below_ray(corner: Point, point: ExactPoint) -> Int {
+  if point.x < 0 and corner.y * point.scale > point.y { 1 } else { 0 }
+}
 
-  if edges > 0 { no_winding_beyond(outline, edges - 1, point, width, height) }
+proof fn edge_beyond(from: Point, to: Point, point: ExactPoint, width: Int, height: Int) {
+  require not is_within(point, width, height)
+  require max(from.x, to.x) <= width and max(from.y, to.y) <= height
+  claim not is_on_edge(from, to, point)
+  claim edge_winding(from, to, point) == below_ray(to, point) - below_ray(from, point)
+
+  winding_of_edge_to_one_side(from, to, point)
+  scaling_keeps_order(max(from.x, to.x), width, point.scale)
+  scaling_keeps_order(from.y, height, point.scale)
+  scaling_keeps_order(to.y, height, point.scale)
+}
+
+proof fn winding_beyond(outline: Outline, edges: Int, point: ExactPoint, width: Int, height: Int) {
+  require 0 <= edges <= outline.size, not is_within(point, width, height)
+  require every corner in outline { corner.x <= width and corner.y <= height }
+  claim winding(outline, edges, point)
+    == below_ray(edge_start(outline, edges), point) - below_ray(edge_start(outline, 0), point)
+
+  if edges > 0 {
+    winding_beyond(outline, edges - 1, point, width, height)
+    edge_beyond(edge_start(outline, edges - 1), outline[edges - 1], point, width, height)
+  }
 }
