@@ -74,7 +74,8 @@ NOTES.md has the limits.
 - Every point on or inside a chosen outline is on an uploaded sheet that you're told to print, or
   whose current revision you've printed.
 - No sheet is listed twice to print, twice on a map, or on two maps.
-- A needed sheet is left off the list to print just when you've printed its current revision.
+- A sheet is on a map just when some point of a chosen piece is on it. It's on the list to print
+  just when, besides, you haven't printed its current revision.
 - All of a piece's sheets are on one map.
 - It refuses only when a needed sheet is missing.
 
@@ -83,7 +84,6 @@ NOTES.md has the limits.
 - A member can change only their own patterns, pieces, sheets and record of what they've printed.
 
 **Only tested:**
-- That a piece really touches each sheet that it's said to need, which is compared with a slow model.
 - That unrelated pieces get separate maps, and each map's order, piece names, diagram and seams.
 - That the routes give the planner the right data and send its answer faithfully, and that only a
   current revision can be recorded as printed.

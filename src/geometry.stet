@@ -65,9 +65,7 @@ spec fn edge_winding(from: Point, to: Point, point: ExactPoint) -> Int {
 
 // Whether any part of the piece, its inside included, lies in the area.
 pub fn touches(outline: Outline, area: Area) -> Bool {
-  claim every point: ExactPoint {
-    if area.has(point) and is_in_piece(outline, point) { result }
-  }
+  claim result == any point: ExactPoint { area.has(point) and is_in_piece(outline, point) }
 
   spec corner = exactly(area.left, area.top)
   var turns = 0
@@ -75,12 +73,18 @@ pub fn touches(outline: Outline, area: Area) -> Bool {
     invariant turns == winding(outline, i, corner)
 
     (from, to) = (corner_before(outline, i), outline[i])
-    if edge_touches(from, to, area) { return true }
+    if edge_touches(from, to, area) {
+      proof edge_enters(from, to, area)
+      prove is_in_piece(outline, entry_point(from, to, area))
+      return true
+    }
+
     turns += crossing(from, to, area.left, area.top)
   }
 
   // No edge reaches the area, so it's all inside the piece or all outside, and one corner tells.
   proof one_corner_tells(outline, area)
+  prove if turns != 0 { area.has(corner) and is_in_piece(outline, corner) }
   turns != 0
 }
 

@@ -76,8 +76,17 @@ pub spec fn Layout.cell_of(self, point: ExactPoint) -> Cell {
   }
 }
 
+// Some part of the piece is on the sheet.
 pub spec fn Layout.needs(self, outline: Outline, cell: Cell) -> Bool {
-  @has(cell) and geometry.touches(outline, @area(cell))
+  any point: ExactPoint { @shows(cell, point) and is_in_piece(outline, point) }
+}
+
+fn Layout.is_touched(self, outline: Outline, cell: Cell) -> Bool {
+  require @has(cell)
+  claim result == @needs(outline, cell)
+
+  prove every point: ExactPoint { @area(cell).has(point) == @shows(cell, point) }
+  geometry.touches(outline, @area(cell))
 }
 
 // The cells that a piece touches, in reading order.
@@ -93,14 +102,14 @@ pub fn Layout.footprint(self, outline: Outline) -> List<Cell> {
       }
 
       cell = Cell { row, column }
-      if geometry.touches(outline, @area(cell)) { cells.push(cell) }
+      if @is_touched(outline, cell) { cells.push(cell) }
     }
   }
 
   cells
 }
 
-// Each point of the piece is on a sheet that the piece is said to need.
+// Each point of the piece is on a sheet, which the piece therefore needs.
 pub spec fn Layout.covers(self, outline: Outline) -> Bool {
   every point: ExactPoint {
     if is_in_piece(outline, point) {

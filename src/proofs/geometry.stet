@@ -1,5 +1,94 @@
-// Why one corner of an area that no edge reaches tells whether all of it is inside a piece.
+// Why an edge that's said to reach an area has a point in it, and why one corner of an area that no
+// edge reaches tells whether all of it is inside a piece.
 part of geometry
+
+// The point that's done / whole of the way along an edge.
+spec fn along(from: Point, to: Point, done: Int, whole: Int) -> ExactPoint {
+  require whole >= 1
+
+  ExactPoint {
+    x: from.x * whole + (to.x - from.x) * done,
+    y: from.y * whole + (to.y - from.y) * done,
+    scale: whole,
+  }
+}
+
+// How far `at` is outside the range from `low` to `high`.
+spec fn gap(at: Int, low: Int, high: Int) -> Int { max(max(low - at, at - high), 0) }
+
+// Where an edge enters an area, which is once it has closed both the gap across and the gap down.
+spec fn entry_point(from: Point, to: Point, area: Area) -> ExactPoint {
+  (gap_x, gap_y) = (gap(from.x, area.left, area.right), gap(from.y, area.top, area.bottom))
+  (span_x, span_y) = (max((to.x - from.x).abs(), 1), max((to.y - from.y).abs(), 1))
+  if gap_x * span_y >= gap_y * span_x {
+    along(from, to, gap_x, span_x)
+  } else {
+    along(from, to, gap_y, span_y)
+  }
+}
+
+proof fn is_along_edge(from: Point, to: Point, done: Int, whole: Int) {
+  require 0 <= done <= whole, whole >= 1
+  claim is_on_edge(from, to, along(from, to, done, whole))
+
+  scaling_keeps_order(0, done, (to.x - from.x).abs())
+  scaling_keeps_order(0, done, (to.y - from.y).abs())
+  scaling_keeps_order(done, whole, (to.x - from.x).abs())
+  scaling_keeps_order(done, whole, (to.y - from.y).abs())
+}
+
+proof fn edge_enters(from: Point, to: Point, area: Area) {
+  require edge_touches(from, to, area)
+  claim is_on_edge(from, to, entry_point(from, to, area))
+  claim area.has(entry_point(from, to, area))
+
+  (gap_x, gap_y) = (gap(from.x, area.left, area.right), gap(from.y, area.top, area.bottom))
+  (span_x, span_y) = (max((to.x - from.x).abs(), 1), max((to.y - from.y).abs(), 1))
+  is_along_edge(from, to, gap_x, span_x)
+  is_along_edge(from, to, gap_y, span_y)
+
+  (dx, dy) = (to.x - from.x, to.y - from.y)
+  closes_gap_in_time(from, to, area)
+  closes_gap_in_time(
+    Point { x: from.y, y: from.x },
+    Point { x: to.y, y: to.x },
+    Area { left: area.top, top: area.left, right: area.bottom, bottom: area.right },
+  )
+
+  (done, whole) = if gap_x * span_y >= gap_y * span_x { (gap_x, span_x) } else { (gap_y, span_y) }
+  is_in_range(from.x, dx, area.left, area.right, done, whole)
+  is_in_range(from.y, dy, area.top, area.bottom, done, whole)
+}
+
+// How far one can go from `at`, in the direction of `step`, before leaving the range behind.
+spec fn room(at: Int, step: Int, low: Int, high: Int) -> Int {
+  if step >= 0 { high - at } else { at - low }
+}
+
+// An edge closes the gap across before it leaves the area's rows, or it would pass a corner by.
+proof fn closes_gap_in_time(from: Point, to: Point, area: Area) {
+  require edge_touches(from, to, area)
+
+  spec (dx, dy) = (to.x - from.x, to.y - from.y)
+  claim gap(from.x, area.left, area.right) * dy.abs()
+      <= room(from.y, dy, area.top, area.bottom) * max(dx.abs(), 1) by {
+    cases dx >= 0
+    cases dy >= 0
+    scaling_keeps_order(area.left, area.right, dy.abs())
+    scaling_keeps_order(area.top, area.bottom, dx.abs())
+  }
+}
+
+proof fn is_in_range(at: Int, step: Int, low: Int, high: Int, done: Int, whole: Int) {
+  require whole >= 1, done >= 0, min(at, at + step) <= high, low <= max(at, at + step), low <= high
+  require gap(at, low, high) * whole <= done * max(step.abs(), 1)
+  require done * step.abs() <= room(at, step, low, high) * whole
+  claim low * whole <= at * whole + step * done <= high * whole
+
+  scaling_keeps_order(low, at, whole)
+  scaling_keeps_order(at, high, whole)
+  scaling_keeps_order(0, done, step.abs())
+}
 
 proof fn one_corner_tells(outline: Outline, area: Area) {
   require every i in 0..outline.size { not edge_touches(edge_start(outline, i), outline[i], area) }
