@@ -36,58 +36,69 @@ fn sample_state() -> State {
   state
 }
 
-// Returns whether the rules let `user_id` make this edit to the sample.
-fn is_allowed(user_id: Str, make_edit: fn(edit State)) -> Bool {
+// Has `user_id` edit the sample, and returns the name or message of the first rule that it breaks.
+// The tests look at which that is, or one rule could hide the loss of another.
+fn refusal(user_id: Str, make_edit: fn(edit State)) -> Text? {
   before = sample_state()
   var after = copy before, tx = saved_state.fake_tx(user_id, Moment.epoch())
   make_edit(edit after)
   saved_state.run_rules(before, after, edit tx)
-  tx.broken_rule is none
+  tx.broken_rule.map(broken => "{broken.text()}")
+}
+
+fn is_allowed(user_id: Str, make_edit: fn(edit State)) -> Bool {
+  refusal(user_id, make_edit) is none
 }
 
 test "only its designer can change a pattern" {
+  rule = "only its designer can change a pattern"
   expect is_allowed("ann", state => state.patterns.remove("cape"))
-  expect not is_allowed("bo", state => state.patterns.remove("cape"))
-  expect not is_allowed("bo", state => state.patterns.put("cape", pattern_by("bo")))
-  expect not is_allowed("bo", state => state.patterns.put("hat", pattern_by("ann")))
+  expect refusal("bo", state => state.patterns.remove("cape")) == rule
+  expect refusal("bo", state => state.patterns.put("cape", pattern_by("bo"))) == rule
+  expect refusal("bo", state => state.patterns.put("hat", pattern_by("ann"))) == rule
 }
 
 test "a pattern's layout never changes" {
+  rule = "a pattern's layout never changes"
   var moved = pattern_by("ann")
   moved.layout.across.overlap = 20
-  expect not is_allowed("ann", state => state.patterns.put("cape", moved))
+  expect refusal("ann", state => state.patterns.put("cape", moved)) == rule
 }
 
 test "only its designer can change a sheet" {
+  rule = "only its designer can change a sheet"
   expect is_allowed("ann", state => put_sheet(edit state, "third", 3))
-  expect not is_allowed("bo", state => put_sheet(edit state, "third", 3))
+  expect refusal("bo", state => put_sheet(edit state, "third", 3)) == rule
 }
 
 test "a sheet's revision is never used again" {
-  expect not is_allowed("ann", state => put_sheet(edit state, "third", 2))
-  expect not is_allowed("ann", state => put_sheet(edit state, "third", 1))
-  expect not is_allowed("ann", state => state.sheets.remove(("ann", "cape", corner)))
+  rule = "a sheet's revision is never used again"
+  expect refusal("ann", state => put_sheet(edit state, "third", 2)) == rule
+  expect refusal("ann", state => put_sheet(edit state, "third", 1)) == rule
+  expect refusal("ann", state => state.sheets.remove(("ann", "cape", corner))) == rule
   expect is_allowed("ann", state => state.remove_pattern("ann", "cape"))
 }
 
 test "only its designer can change a piece" {
+  rule = "only its designer can change a piece"
   expect is_allowed("ann", state => put_piece(edit state, sizes: 2, corners: 3))
-  expect not is_allowed("bo", state => put_piece(edit state, sizes: 2, corners: 3))
+  expect refusal("bo", state => put_piece(edit state, sizes: 2, corners: 3)) == rule
 }
 
 test "a designer's outlines and corners have quotas" {
+  rule = "Your outlines take too much room."
   expect is_allowed("ann", state => put_piece(edit state, sizes: 50_000, corners: 100))
-  expect not is_allowed("ann", state => put_piece(edit state, sizes: 50_001, corners: 3))
-  expect not is_allowed("ann", state => put_piece(edit state, sizes: 2_501, corners: 2_000))
+  expect refusal("ann", state => put_piece(edit state, sizes: 50_001, corners: 3)) == rule
+  expect refusal("ann", state => put_piece(edit state, sizes: 2_501, corners: 2_000)) == rule
 }
 
 test "a designer has at most 1,000 patterns" {
   count = each(1_000, 1_001)
-  allowed = is_allowed("bo", state => {
+  refused = refusal("bo", state => {
     for i in 0..count { state.patterns.put("{i}", pattern_by("bo")) }
   })
 
-  expect allowed == (count == 1_000)
+  expect refused == if count == 1_000 { none } else { "You have too many patterns." }
 }
 
 test "a removed member's rows are deleted, and nobody else's are" {
@@ -106,18 +117,20 @@ test "a removed pattern leaves no sheets or pieces behind" {
 }
 
 test "only a sewer can change what they've printed" {
+  rule = "only a sewer can change what they've printed"
   expect is_allowed("bo", state => state.printed.remove(("bo", "cape")))
-  expect not is_allowed("ann", state => state.printed.remove(("bo", "cape")))
-  expect not is_allowed("bo", state => state.printed.put(("bo", "cape"), printed_by("ann")))
+  expect refusal("ann", state => state.printed.remove(("bo", "cape"))) == rule
+  expect refusal("bo", state => state.printed.put(("bo", "cape"), printed_by("ann"))) == rule
 }
 
 test "a sewer's quota is 2,000 patterns, and deleted ones are dropped from it" {
   (count, drops) = (each(2_000, 2_001), each(false, true))
-  allowed = is_allowed("bo", state => {
+  refused = refusal("bo", state => {
     for i in 1..count { state.printed.put(("bo", "{i}"), printed_by("bo")) }
     if drops { state.forget_deleted_patterns("bo") }
     expect state.printed.has(("bo", "cape"))
   })
 
-  expect allowed == (count == 2_000 or drops)
+  rule = "You have printed sheets of too many patterns. Forget some first."
+  expect refused == if count == 2_000 or drops { none } else { rule }
 }
