@@ -81,12 +81,12 @@ NOTES.md has the limits.
 
 **Proved of the stored data,** trusting the store, and also checked at every change:
 - A sheet whose file changes gets a higher revision, and a pattern's grid never changes.
+- A printout is recorded only at its sheet's current revision.
 - A member can change only their own patterns, pieces, sheets and record of what they've printed.
 
 **Only tested:**
 - That unrelated pieces get separate maps, and each map's order, piece names, diagram and seams.
-- That the routes give the planner the right data and send its answer faithfully, and that only a
-  current revision can be recorded as printed.
+- That the routes give the planner the right data and send its answer faithfully.
 - That nobody else can tell what you've printed.
 - Races, crashes, disk faults and the largest sizes. The slowest plan that we could make takes
   about a second.

@@ -20,8 +20,12 @@ import ./prints
 import ./sheets
 import ./state { database }
 
-// What a sewer has printed can only be read for them.
-claim never uses private_rows.read_as except [access.printed_by_caller, access.printed_by_writer]
+// What a sewer has printed can only be read for them, or by the rules.
+claim never uses private_rows.read_as except [
+  access.printed_by_caller,
+  access.printed_by_writer,
+  state.State.rules,
+]
 
 // A designer who leaves has all of their sheets removed in one change, which this keeps short.
 const store_options = saved_state.Options {

@@ -43,14 +43,18 @@ fn list(caller: SignedIn<Text>, request: Request, id: Str) -> Printouts {
 data NewPrintout { row: Position, column: Position, revision: Revision }
 data NewPrintouts is Json { sheets: List<NewPrintout> }
 
-// Records all of the sheets, or none. Only a current revision is taken: an earlier one is of no
-// use, and a later one would count as printed once the designer got that far.
+// Records all of the sheets, or none. Only a current revision is taken.
 fn record(caller: SignedIn<Text>, request: Request, id: Str, new: NewPrintouts) -> Response {
   database.write(request, caller, (state, tx) => {
     pattern = error.found(state.patterns.get(id))
     current = state.revisions(pattern.designer, id)
     var revisions = access.printed_by_writer(state, tx, id)
+    spec earlier = revisions
     for sheet in new.sheets {
+      invariant every other: Cell {
+        revisions.get(other) == earlier.get(other) or revisions.get(other) == current.get(other)
+      }
+
       cell = Cell { row: sheet.row, column: sheet.column }
       if current.get(cell) != sheet.revision {
         fail error.conflict(

@@ -59,6 +59,10 @@ pub const database = saved_state.Database<State>.new()
 
 // The current revision of each sheet that has been uploaded, in reading order.
 pub fn State.revisions(self, designer: Str, id: Str) -> Map<Cell, Revision> {
+  claim every cell: Cell {
+    result.get(cell) == @sheets.row((designer, id, cell))?.revision
+  }
+
   Map.of(@sheets.all().under((designer, id)).to_list(), ((key, sheet)) => (key.2, sheet.revision))
 }
 
@@ -141,8 +145,29 @@ pub State is saved_state.Stored {
       tx.keeps_rule("only a sewer can change what they've printed", own_printouts)
     proved require kept_own_printouts
 
+    // An earlier revision is of no use, and a later one would count as printed once the designer
+    // got that far.
+    printed_when_current = printed.all_changes(before.printed, (key, earlier, later) => {
+      reader = private_rows.read_as(key.0)
+      now = later?.read(reader) else return true
+      was = earlier?.read(reader)
+      now.revisions.all((cell, revision) => {
+        was?.revisions.get(cell) == revision or after.revision(key.1, cell) == revision
+      })
+    })
+
+    kept_printed_when_current =
+      tx.keeps_rule("a printout is recorded only at the current revision", printed_when_current)
+    proved require kept_printed_when_current
+
     after.guard_quotas(edit tx)
   }
+}
+
+// The revision that a sheet has now, if it has been uploaded.
+fn State.revision(self, id: Str, cell: Cell) -> Revision? {
+  pattern = try @patterns.get(id)
+  @sheets.get((pattern.designer, id, cell))?.revision
 }
 
 fn State.is_designer(self, member: Str, id: Str) -> Bool {

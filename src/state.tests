@@ -9,10 +9,11 @@ fn pattern_by(designer: Str) -> Pattern {
 }
 
 const corner = Cell { row: 1, column: 1 }
+const beside = Cell { row: 1, column: 2 }
 
-fn put_sheet(edit state: State, contents: Str, revision: Revision) {
+fn put_sheet(edit state: State, contents: Str, revision: Revision, cell: Cell = corner) {
   file = attachments.fake_file(contents)
-  state.sheets.put(("ann", "cape", corner), Sheet { file, media_type: "image/png", revision })
+  state.sheets.put(("ann", "cape", cell), Sheet { file, media_type: "image/png", revision })
 }
 
 fn put_piece(edit state: State, sizes: Int, corners: Int) {
@@ -22,11 +23,11 @@ fn put_piece(edit state: State, sizes: Int, corners: Int) {
   state.pieces.put(("ann", "cape", "hood"), Piece { outlines })
 }
 
-fn printed_by(sewer: Str) -> Private<Printed> {
-  Private(sewer, Printed { revisions: Map.of_pairs([(corner, Revision(1))]) })
+fn printed_by(sewer: Str, sheets: List<(Cell, Revision)> = [(corner, 1)]) -> Private<Printed> {
+  Private(sewer, Printed { revisions: Map.of_pairs(sheets) })
 }
 
-// Ann has designed a cape, which she and Bo have printed.
+// Ann has designed a cape, and has replaced its one sheet since she and Bo printed it.
 fn sample_state() -> State {
   var state = State {}
   state.patterns.put("cape", pattern_by("ann"))
@@ -123,10 +124,32 @@ test "only a sewer can change what they've printed" {
   expect refusal("bo", state => state.printed.put(("bo", "cape"), printed_by("ann"))) == rule
 }
 
+fn record(edit state: State, sewer: Str, id: Str, sheets: List<(Cell, Revision)>) {
+  state.printed.put((sewer, id), printed_by(sewer, sheets))
+}
+
+test "a printout is recorded only at the current revision" {
+  rule = "a printout is recorded only at the current revision"
+  expect is_allowed("cy", state => record(edit state, "cy", "cape", [(corner, 2)]))
+  expect refusal("cy", state => record(edit state, "cy", "cape", [(corner, 1)])) == rule
+  expect refusal("cy", state => record(edit state, "cy", "cape", [(corner, 3)])) == rule
+  expect refusal("bo", state => record(edit state, "bo", "cape", [(corner, 3)])) == rule
+  expect refusal("bo", state => record(edit state, "bo", "hat", [(corner, 2)])) == rule
+  expect refusal("bo", state => record(edit state, "bo", "cape", [(corner, 2), (beside, 1)]))
+    == rule
+}
+
+test "a printout that's out of date can stay while another is recorded" {
+  expect is_allowed("ann", state => {
+    put_sheet(edit state, "beside", 1, beside)
+    record(edit state, "ann", "cape", [(corner, 1), (beside, 1)])
+  })
+}
+
 test "a sewer's quota is 2,000 patterns, and deleted ones are dropped from it" {
   (count, drops) = (each(2_000, 2_001), each(false, true))
   refused = refusal("bo", state => {
-    for i in 1..count { state.printed.put(("bo", "{i}"), printed_by("bo")) }
+    for i in 1..count { state.printed.put(("bo", "{i}"), printed_by("bo", [])) }
     if drops { state.forget_deleted_patterns("bo") }
     expect state.printed.has(("bo", "cape"))
   })
