@@ -81,6 +81,7 @@ NOTES.md has the limits.
 
 **Proved of the stored data,** trusting the store, and also checked at every change:
 - A sheet whose file changes gets a higher revision, and a pattern's grid never changes.
+- An outline or a sheet is saved only on its pattern's grid, and doesn't outlast the pattern.
 - A printout is recorded only at its sheet's current revision.
 - A member can change only their own patterns, pieces, sheets and record of what they've printed.
 

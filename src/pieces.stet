@@ -40,12 +40,16 @@ fn put(caller: SignedIn<Text>, request: Request, id: Str, name: Str, drawing: Dr
   _ = error.check_field("name", PieceName.of(name), "must have 1 to 60 characters, and no colon")
   error.check(1 <= drawing.outlines.size <= max_sizes, "a piece must have 1 to {max_sizes} sizes")
   outlines = Map.of_pairs(drawing.outlines.map((size, corners) => (size, outline_of(corners))))
+  piece = Piece { outlines }
 
   database.write(request, caller, (state, tx) => {
     pattern = access.pattern_to_change(state, tx, id)
-    is_on_grid = outlines.all((_, outline) => pattern.layout.holds(outline))
-    error.check(is_on_grid, "an outline goes past the last sheet", code: "off_grid")
-    state.pieces.put((tx.user_id, id, name), Piece { outlines })
+    error.check(
+      piece.is_on(pattern.layout),
+      "an outline goes past the last sheet",
+      code: "off_grid",
+    )
+    state.pieces.put((tx.user_id, id, name), piece)
     http.empty(204)
   })
 }

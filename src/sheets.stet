@@ -4,6 +4,7 @@ import json { Json }
 import server/attachments
 import server/http { Request, SignedIn }
 import server/rules
+import server/saved_state { Tx }
 import server/verbs { Verbs }
 import ./access
 import ./layout { Cell, Position, Revision }
@@ -48,16 +49,21 @@ fn upload(
     edit out,
     database,
     // This runs before the body is read, and again in the change that saves it.
-    (state, tx) => {
-      pattern = access.pattern_to_change(state, tx, id)
-      if not pattern.layout.has(cell) { fail error.not_found("the grid has no such position") }
-      pattern.designer
-    },
+    (state, tx) => uploader(state, tx, id, cell),
     (state, tx, file, file_type) => {
-      revision = save(edit state, (tx.user_id, id, cell), file, file_type.media_type)
+      // The check is repeated because the proof of the rules doesn't see the call above.
+      key = (uploader(state, tx, id, cell), id, cell)
+      revision = save(edit state, key, file, file_type.media_type)
       http.json_of(200, link(id, cell, revision))
     },
   )
+}
+
+// Returns the pattern's designer, or fails unless the change is theirs and the cell is on the grid.
+fn uploader(state: State, tx: Tx, id: Str, cell: Cell) -> Text {
+  pattern = access.pattern_to_change(state, tx, id)
+  if not pattern.layout.has(cell) { fail error.not_found("the grid has no such position") }
+  pattern.designer
 }
 
 // Returns the sheet's revision, which is a new one unless it already had this very file.

@@ -30,6 +30,10 @@ pub data Sheet { file: attachments.File, media_type: Text, revision: Revision }
 
 pub data Piece { outlines: Map<SizeName, Outline> }
 
+pub fn Piece.is_on(self, layout: Layout) -> Bool {
+  @outlines.all((_, outline) => layout.holds(outline))
+}
+
 // What each designer's pieces count toward the quotas.
 pub data PieceTotals { outlines: store.Index<Text>, corners: store.Index<Text> }
 
@@ -82,12 +86,25 @@ pub fn State.forget_deleted_patterns(edit self, sewer: Str) {
 
 // Deletes all that a removed member had. The library calls it as that member.
 pub fn State.remove_member(edit self, edit tx: Tx, _member_id: Str) {
+  claim every id: Text {
+    if (old self).patterns.row(id) is some(was) and @patterns.row(id) is none {
+      was.designer == tx.user_id
+        and @pieces.count_in(:under((was.designer, id))) == 0
+        and @sheets.count_in(:under((was.designer, id))) == 0
+    }
+  }
+
   // A new table won't compile until it's listed here.
   State { patterns: _, sheets: _, pieces: _, printed: _ } = self
   ids = @patterns.all_with_key(it => it.designer, tx.user_id).keys()
+  prove every id in ids { @patterns.row(id)?.designer == tx.user_id }
   for done, id in ids {
     invariant every other: Text {
       if @patterns.row(other)?.designer == tx.user_id { ids[done..].has(other) }
+    }
+
+    invariant every other: Text {
+      @patterns.row(other) == (old self).patterns.row(other) or ids.has(other)
     }
 
     @patterns.remove(id)
@@ -127,12 +144,37 @@ pub State is saved_state.Stored {
     kept_own_sheets = tx.keeps_rule("only its designer can change a sheet", own_sheets)
     proved require kept_own_sheets
 
+    // The planner requires this. It stays true because a layout never changes, and a pattern takes
+    // its pieces and sheets with it.
+    pieces_on_grid = pieces.all_changes(before.pieces, (key, _, later) => {
+      piece = later else return true
+      after.layout(key.0, key.1) is some(layout) and piece.is_on(layout)
+    })
+
+    kept_pieces_on_grid = tx.keeps_rule("an outline lies on its pattern's grid", pieces_on_grid)
+    proved require kept_pieces_on_grid
+
+    sheets_on_grid = sheets.all_changes(before.sheets, (key, _, later) => {
+      later is none or (after.layout(key.0, key.1) is some(layout) and layout.has(key.2))
+    })
+
+    kept_sheets_on_grid = tx.keeps_rule("a sheet lies on its pattern's grid", sheets_on_grid)
+    proved require kept_sheets_on_grid
+
+    nothing_left = patterns.all_changes(before.patterns, (id, earlier, later) => {
+      (some(was), none) = (earlier, later) else return true
+      pieces.count_under((was.designer, id)) == 0 and sheets.count_under((was.designer, id)) == 0
+    })
+
+    kept_nothing_left = tx.keeps_rule("a removed pattern leaves nothing behind", nothing_left)
+    proved require kept_nothing_left
+
     // A sheet that was removed and then uploaded again would start over at revision 1.
     revisions_rise = sheets.all_changes(
       before.sheets,
       (key, earlier, later) => match (earlier, later) {
         (none, _) => true
-        (some(_), none) => not after.is_designer(key.0, key.1)
+        (some(_), none) => after.layout(key.0, key.1) is none
         (some(was), some(now)) => now.revision > was.revision or now == was
       },
     )
@@ -170,8 +212,10 @@ fn State.revision(self, id: Str, cell: Cell) -> Revision? {
   @sheets.get((pattern.designer, id, cell))?.revision
 }
 
-fn State.is_designer(self, member: Str, id: Str) -> Bool {
-  @patterns.get(id) is some(pattern) and pattern.designer == member
+// Returns none unless the member has a pattern with that id.
+fn State.layout(self, designer: Str, id: Str) -> Layout? {
+  pattern = try @patterns.get(id)
+  if pattern.designer == designer { pattern.layout } else { none }
 }
 
 // These rules have messages, so a request that breaks one gets 409.

@@ -53,7 +53,7 @@ fn is_allowed(user_id: Str, make_edit: fn(edit State)) -> Bool {
 
 test "only its designer can change a pattern" {
   rule = "only its designer can change a pattern"
-  expect is_allowed("ann", state => state.patterns.remove("cape"))
+  expect is_allowed("ann", state => state.remove_pattern("ann", "cape"))
   expect refusal("bo", state => state.patterns.remove("cape")) == rule
   expect refusal("bo", state => state.patterns.put("cape", pattern_by("bo"))) == rule
   expect refusal("bo", state => state.patterns.put("hat", pattern_by("ann"))) == rule
@@ -84,6 +84,45 @@ test "only its designer can change a piece" {
   rule = "only its designer can change a piece"
   expect is_allowed("ann", state => put_piece(edit state, sizes: 2, corners: 3))
   expect refusal("bo", state => put_piece(edit state, sizes: 2, corners: 3)) == rule
+}
+
+// The last size has a corner at (x, y).
+fn draw(edit state: State, designer: Str, id: Str, x: Int, y: Int) {
+  origin = Point { x: 0, y: 0 }
+  var outlines = Map<SizeName, Outline>()
+  outlines["S"] = [origin, origin, origin]
+  outlines["M"] = [origin, origin, Point { x, y }]
+  state.pieces.put((designer, id, "hood"), Piece { outlines })
+}
+
+test "an outline lies on its pattern's grid" {
+  rule = "an outline lies on its pattern's grid"
+  expect is_allowed("ann", state => draw(edit state, "ann", "cape", 190, 190))
+  expect refusal("ann", state => draw(edit state, "ann", "cape", 191, 190)) == rule
+  expect refusal("ann", state => draw(edit state, "ann", "cape", 190, 191)) == rule
+  expect refusal("ann", state => draw(edit state, "ann", "hat", 1, 1)) == rule
+  expect refusal("bo", state => draw(edit state, "bo", "cape", 1, 1)) == rule
+}
+
+test "a sheet lies on its pattern's grid" {
+  (row, column) = (each(2, 3), each(2, 3))
+  refused = refusal("ann", state => put_sheet(edit state, "new", 1, Cell { row, column }))
+  expect refused
+    == if row == 2 and column == 2 { none } else { "a sheet lies on its pattern's grid" }
+}
+
+test "a pattern can't be removed without its pieces and sheets" {
+  keeps_piece = each(false, true)
+  refused = refusal("ann", state => {
+    state.patterns.remove("cape")
+    if keeps_piece {
+      state.sheets.remove(("ann", "cape", corner))
+    } else {
+      state.pieces.remove(("ann", "cape", "hood"))
+    }
+  })
+
+  expect refused == "a removed pattern leaves nothing behind"
 }
 
 test "a designer's outlines and corners have quotas" {
