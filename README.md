@@ -85,6 +85,10 @@ NOTES.md has the limits.
 - A printout is recorded only at its sheet's current revision.
 - A member can change only their own patterns, pieces, sheets and record of what they've printed.
 
+**So, in a store that began empty,** and trusting that a new pattern never gets an old one's id:
+- Every stored outline lies on its pattern's grid.
+- When a sheet's file changes, no printout that anyone has recorded counts as one of the new file.
+
 **Only tested:**
 - That unrelated pieces get separate maps, and each map's order, piece names, diagram and seams.
 - That the routes give the planner the right data and send its answer faithfully.

@@ -1,4 +1,6 @@
 // The stored data, and the rules that every change to it follows.
+part invariants
+
 import server/attachments
 import server/private_rows { Private }
 import server/saved_state { Tx }
@@ -203,6 +205,18 @@ pub State is saved_state.Stored {
     proved require kept_printed_when_current
 
     after.guard_quotas(edit tx)
+
+    // The rules above look only at the rows that change. These say what they add up to.
+    if not tx.skips_proof {
+      proved require if before.outlines_are_on_grids() { after.outlines_are_on_grids() }
+      proved require if before.no_printout_is_ahead() and new_ids_are_fresh(before, after) {
+        after.no_printout_is_ahead()
+      }
+
+      proved require if before.no_printout_is_ahead() {
+        replaced_sheets_are_unprinted(before, after)
+      }
+    }
   }
 }
 

@@ -1,0 +1,55 @@
+// What's true of the stored data as a whole. `State.rules` proves that every change keeps it so,
+// and none of this runs.
+part of state
+
+// The revision of a sheet that a sewer last printed, if any.
+pub spec fn State.printout(self, sewer: Str, id: Str, cell: Cell) -> Revision? {
+  stored = try @printed.row((sewer, id))
+  stored.read(private_rows.read_as(sewer))?.revisions.get(cell)
+}
+
+pub spec fn State.sheet(self, id: Str, cell: Cell) -> Sheet? {
+  pattern = try @patterns.row(id)
+  @sheets.row((pattern.designer, id, cell))
+}
+
+pub spec fn State.outlines_are_on_grids(self) -> Bool {
+  every key: (Text, Text, Text) {
+    if @pieces.row(key) is some(piece) {
+      @patterns.row(key.1) is some(pattern)
+        and pattern.designer == key.0
+        and piece.is_on(pattern.layout)
+    }
+  }
+}
+
+// Nobody has a printout of a revision that's yet to come. Those of deleted patterns don't matter.
+spec fn State.no_printout_is_ahead(self) -> Bool {
+  every key: (Text, Text, Cell) {
+    (sewer, id, cell) = key
+    if @printout(sewer, id, cell) is some(revision) and @patterns.has(id) {
+      @sheet(id, cell) is some(sheet) and revision <= sheet.revision
+    }
+  }
+}
+
+// A new pattern doesn't take over a deleted one's printouts. That's left to `tx.new_id`.
+spec fn new_ids_are_fresh(before: State, after: State) -> Bool {
+  every key: (Text, Text) {
+    if before.printed.has(key) and after.patterns.has(key.1) { before.patterns.has(key.1) }
+  }
+}
+
+// When a sheet's file changes, no printout that anyone had counts as one of the new file.
+spec fn replaced_sheets_are_unprinted(before: State, after: State) -> Bool {
+  every key: (Text, Text, Cell) {
+    (sewer, id, cell) = key
+    if before.sheet(id, cell) is some(was) and after.sheet(id, cell) is some(now) {
+      was.file.sha256 == now.file.sha256 or before.printout(sewer, id, cell) != now.revision
+    }
+  }
+}
+
+pub proof fn new_state_is_valid() {
+  claim State {}.outlines_are_on_grids() and State {}.no_printout_is_ahead()
+}
