@@ -90,8 +90,10 @@ NOTES.md has the limits.
 - When a sheet's file changes, no printout that anyone has recorded counts as one of the new file.
 
 **Only tested:**
-- That unrelated pieces get separate maps, and each map's order, piece names, diagram and seams.
-- That the routes give the planner the right data and send its answer faithfully.
+- That unrelated pieces get separate maps, each map's order, piece names, diagram and seams, and
+  that the routes give the planner the right data and send its answer faithfully. Whole plans are
+  compared with a slow model (src/model.tests), at every step of drawn histories of uploading,
+  redrawing, printing, forgetting, deleting and restarting.
 - That nobody else can tell what you've printed.
 - Races, crashes, disk faults and the largest sizes. The slowest plan that we could make takes
   about a second.

@@ -1,3 +1,5 @@
+import ./model { Rectangle }
+
 fn shape(corners: [(Int, Int)]) -> Outline { corners.map(((x, y)) => Point { x, y }) }
 
 fn square(left: Int, top: Int, size: Int) -> Area {
@@ -37,29 +39,6 @@ test "the answer is exact at the largest coordinates" {
   expect not touches(half, square(10_000_001, 10_000_000, 5))
 }
 
-// A slow model that shares no method with the code. It walks along each edge in steps so fine that
-// it stops on every grid line, and finds the inside by adding up angles.
-fn model_touches(outline: Outline, area: Area) -> Bool {
-  var angle = 0.0
-  for i, from in outline {
-    to = outline[(i + 1) % outline.size]
-    (dx, dy) = (to.x - from.x, to.y - from.y)
-    n = max(dx.abs(), 1) * max(dy.abs(), 1)
-    for step in 0..=n {
-      (x, y) = (from.x * n + dx * step, from.y * n + dy * step)
-      if area.left * n <= x <= area.right * n and area.top * n <= y <= area.bottom * n {
-        return true
-      }
-    }
-
-    (ax, ay) = (F64(from.x - area.right), F64(from.y - area.bottom))
-    (bx, by) = (F64(to.x - area.right), F64(to.y - area.bottom))
-    angle += (ax * by - ay * bx).atan2(ax * bx + ay * by)
-  }
-
-  angle.abs() > 3.0
-}
-
 type Small = Int where 0 <= it <= 12
 type SmallShape = List<(Small, Small)> where 3 <= it.size <= 8
 
@@ -67,8 +46,14 @@ test "any outline touches just the areas that the model says" (corners: SmallSha
   outline: Outline = corners.map(((x, y)) => Point { x, y })
   for left in 0..12 {
     for top in 0..12 {
-      area = Area { left, top, right: left + 1 + top % 2, bottom: top + 1 + left % 3 }
-      expect touches(outline, area) == model_touches(outline, area)
+      (right, bottom) = (left + 1 + top % 2, top + 1 + left % 3)
+      expect touches(outline, Area { left, top, right, bottom })
+        == model.touches(corners.map(((x, y)) => (Int(x), Int(y))), Rectangle {
+          left,
+          top,
+          right,
+          bottom,
+        })
     }
   }
 }

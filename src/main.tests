@@ -4,6 +4,7 @@ import server/access_test { Customer }
 import server/request_search
 import server/scenarios { Reply, TestClient, anonymous, as_user, day, kill, start, wait }
 import server/two_worlds
+import ./history
 
 fn with_server(scenario: fn()) { scenarios.run(main, scenario) }
 
@@ -295,6 +296,11 @@ test "a sewer can forget one sheet, or all" with scenarios {
     expect bo.delete("{pattern}/printed").status() == 204
     expect to_print(bo, pattern, "sleeve:M") == "1/1/1 1/2/1 2/1/1"
   })
+}
+
+test "every plan is the model's, whatever came before" (seed: u32) with scenarios {
+  set_time_limit(5m)
+  with_server(() => history.run(sign_up("ann"), sign_up("bo"), seed, length: 40))
 }
 
 test "a sheet that's replaced just as it's recorded doesn't count as printed" with scenarios {

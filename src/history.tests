@@ -1,0 +1,245 @@
+// Takes the server and the model through the same drawn history, and compares them at every step.
+// main.tests runs it.
+import json { Json }
+import random
+import server/scenarios { Reply, TestClient, kill, start }
+import ./model { Corners, Grid, Millimeters, Pattern, Place, millimeters }
+
+// Pieces stay in the last four of eleven columns, where the sheets' names have two lengths.
+const rows = 3
+const first_column = 8
+const columns = 11
+const names = ["sleeve", "cuff", "hood", "cape"]
+const sizes = ["S", "M"]
+const sewers = ["ann", "bo"]
+
+// The weights see to it that there's usually a plan to compare, and something printed.
+table Step   | weight: Int {
+  upload     | 4
+  draw       | 4
+  erase      | 1
+  print      | 4
+  record     | 2
+  forget     | 2
+  forget_all | 1
+  start_over | 1
+  restart    | 1
+}
+
+// Ann has designed two patterns, which she and Bo sew.
+type History { clients: Map<Text, TestClient>, patterns: List<Pattern> = [], rng: random.Rng }
+
+pub fn run(ann: TestClient, bo: TestClient, seed: u32, length: Int) {
+  var history = History { clients: Map.of_pairs([("ann", ann), ("bo", bo)]), rng: random.new(seed) }
+  for which in 0..2 { history.add_pattern(which) }
+  for _ in 0..length {
+    history.take_step()
+    history.compare()
+  }
+}
+
+fn History.pick<T: Copy>(edit self, items: [T]) -> T { items[@rng.below(items.size)] }
+
+fn History.pick_place(edit self) -> Place {
+  (1 + @rng.below(rows), first_column + @rng.below(columns - first_column + 1))
+}
+
+fn History.take_step(edit self) {
+  // Most steps are on the first pattern, so that they build on each other.
+  which = if @rng.below(4) == 0 { 1 } else { 0 }
+  sewer = @pick(sewers)
+  match @pick(Step.all.flat_map(step => List.filled(step.weight, step))) {
+    :upload => @upload(which, @pick_place(), @pick(["first", "second", "third"]))
+    :draw => @draw(which, @pick(names))
+    :erase => @erase(which, @pick(names))
+    :print => @print(which, sewer)
+    :record => @record(which, sewer)
+    :forget => @forget(which, sewer)
+    :forget_all => @forget_all(which, sewer)
+    :start_over => @start_over(which)
+    :restart => {
+      kill()
+      start([])
+    }
+  }
+}
+
+// Adds a pattern with every piece, and most of its sheets.
+fn History.add_pattern(edit self, which: Int) {
+  grid = Grid {
+    rows,
+    columns,
+    sheet_width: 9,
+    sheet_height: 12,
+    column_overlap: @pick([0, 1, 2, 5]),
+    row_overlap: @pick([0, 1, 3, 7]),
+  }
+
+  body = json.object()
+    .put("title", "Costume")
+    .object(
+      "grid",
+      json.object()
+        .put("rows", rows)
+        .put("columns", columns)
+        .put("sheet_width", millimeters(grid.sheet_width))
+        .put("sheet_height", millimeters(grid.sheet_height))
+        .put("column_overlap", millimeters(grid.column_overlap))
+        .put("row_overlap", millimeters(grid.row_overlap)),
+    )
+  id = @clients["ann"].post("/patterns", body.finish()).text_at("id")
+  @patterns.insert(which, Pattern("/patterns/{id}", grid))
+
+  for name in names { @draw(which, name) }
+  for row in 1..=rows {
+    for column in first_column - 1..=columns {
+      if @rng.below(30) > 0 { @upload(which, (row, column), "first") }
+    }
+  }
+}
+
+fn History.start_over(edit self, which: Int) {
+  path = copy @patterns[which].path
+  expect @clients["ann"].delete(path).status() == 204
+  @patterns.remove(which)
+  for _, client in @clients {
+    expect client.get("{path}/plan?piece=sleeve:S").status() == 404
+    expect client.get("{path}/printed").status() == 404
+  }
+
+  @add_pattern(which)
+}
+
+fn History.upload(edit self, which: Int, place: Place, text: Str) {
+  edit pattern = @patterns[which]
+  (url, file) = ("{pattern.path}/sheets/{place.0}/{place.1}", "%PDF-1.7 {place} {text}")
+  pattern.upload(place, file)
+  expect @clients["ann"].call_with_bytes("PUT", url, file).int_at("revision")
+    == pattern.revision(place)
+}
+
+// Outlines come in all sizes from a speck up. Some cross themselves, and a few leave the grid.
+fn History.pick_outline(edit self, grid: Grid) -> Corners {
+  (first, last) = (grid.sheet((1, first_column)), grid.sheet((rows, columns)))
+  span = @pick([2, 6, 10, 16])
+  left = first.left + @rng.below(last.right - first.left - span + 2)
+  top = @rng.below(last.bottom - span + 2)
+  var corners = Corners()
+  for _ in 0..3 + @rng.below(4) {
+    corners.push((left + @rng.below(span + 1), top + @rng.below(span + 1)))
+  }
+
+  corners
+}
+
+data Drawing is Json { outlines: Map<Text, List<(Millimeters, Millimeters)>> }
+
+fn History.draw(edit self, which: Int, name: Str) {
+  var outlines = Map<Text, Corners>(), drawing = Drawing { outlines: Map() }
+  for size in sizes {
+    if outlines.size > 0 and @rng.below(5) == 0 { continue }
+    corners = @pick_outline(@patterns[which].grid)
+    drawing.outlines[size] = corners.map(((x, y)) => (millimeters(x), millimeters(y)))
+    outlines[size] = corners
+  }
+
+  edit pattern = @patterns[which]
+  status = @clients["ann"].put("{pattern.path}/pieces/{name}", json.encode(drawing)).status()
+  expect status == if pattern.draw(name, outlines) { 204 } else { 400 }
+}
+
+fn History.erase(edit self, which: Int, name: Str) {
+  edit pattern = @patterns[which]
+  status = @clients["ann"].delete("{pattern.path}/pieces/{name}").status()
+  expect status == if pattern.erase(name) { 204 } else { 404 }
+}
+
+// Choices come in any order, may repeat, and are now and then unknown.
+fn History.pick_choices(edit self, which: Int) -> List<Text> {
+  var choices = List<Text>()
+  count = 1 + @rng.below(6)
+  while choices.size < count {
+    choice = "{@pick(names)}:{@pick(sizes)}"
+    if @patterns[which].offers(choice) or @rng.below(10) == 0 { choices.push(choice) }
+  }
+
+  choices
+}
+
+// Asks for a plan, and expects the model's whole answer.
+fn History.plan(edit self, which: Int, sewer: Str) -> model.Plan? {
+  choices = @pick_choices(which)
+  pattern = @patterns[which]
+  reply = @clients[sewer].get("{pattern.path}/plan?piece={choices.join("&piece=")}")
+  match pattern.plan(sewer, choices) {
+    :plan(plan) => {
+      expect reply.body == json.encode(plan)
+      return plan
+    }
+    :unknown_choice => expect reply.status() == 404
+    :missing(places) => {
+      expect reply.status() == 409 and reply.text_at("error") == "missing_sheet"
+      expect places.any(
+        ((row, column)) => reply.text_at("message").ends_with("row {row}, column {column}")
+      )
+    }
+  }
+
+  none
+}
+
+fn History.print(edit self, which: Int, sewer: Str) {
+  plan = @plan(which, sewer) else return
+  for link in plan.to_print {
+    expect @clients[sewer].get(link.url).body == @patterns[which].file((link.row, link.column))
+  }
+
+  @send_printed(which, sewer, plan.to_print.map(link => ((link.row, link.column), link.revision)))
+}
+
+// Says that some sheets were printed, at revisions that may be past or yet to come.
+fn History.record(edit self, which: Int, sewer: Str) {
+  var sheets = List<(Place, Int)>()
+  for _ in 0..@rng.below(4) {
+    place = @pick_place()
+    sheets.push((place, max(@patterns[which].revision(place) + @pick([-1, 0, 0, 0, 1]), 1)))
+  }
+
+  @send_printed(which, sewer, sheets)
+}
+
+data PrintedSheet { row: Int, column: Int, revision: Int }
+data Printed is Json { sheets: List<PrintedSheet> }
+
+fn History.send_printed(edit self, which: Int, sewer: Str, sheets: [(Place, Int)]) {
+  edit pattern = @patterns[which]
+  body = Printed {
+    sheets: sheets.map((((row, column), revision)) => PrintedSheet { row, column, revision }),
+  }
+
+  status = @clients[sewer].post("{pattern.path}/printed", json.encode(body)).status()
+  expect status == if pattern.record(sewer, sheets) { 204 } else { 409 }
+}
+
+fn History.forget(edit self, which: Int, sewer: Str) {
+  place = @pick_place()
+  edit pattern = @patterns[which]
+  status = @clients[sewer].delete("{pattern.path}/printed/{place.0}/{place.1}").status()
+  expect status == if pattern.forget(sewer, place) { 204 } else { 404 }
+}
+
+fn History.forget_all(edit self, which: Int, sewer: Str) {
+  edit pattern = @patterns[which]
+  expect @clients[sewer].delete("{pattern.path}/printed").status() == 204
+  pattern.forget_all(sewer)
+}
+
+fn History.compare(edit self) {
+  for which in 0..2 {
+    for sewer in sewers {
+      _ = @plan(which, sewer)
+      pattern = @patterns[which]
+      expect @clients[sewer].get("{pattern.path}/printed").body == pattern.printed_json(sewer)
+    }
+  }
+}

@@ -1,0 +1,251 @@
+// A slow, plain model of one pattern, written from SPEC.md and NOTES.md. It mustn't call the code
+// that it's compared with, or a slip there would be in both.
+import json { Json }
+
+// A row and a column.
+pub type Place = (Int, Int)
+
+pub type Corners = List<(Int, Int)>
+
+pub data Rectangle { left: Int, top: Int, right: Int, bottom: Int }
+
+// This walks along each edge in steps so fine that it stops on every grid line, and finds the
+// inside by adding up angles.
+pub fn touches(corners: Corners, area: Rectangle) -> Bool {
+  var angle = 0.0
+  for i, from in corners {
+    to = corners[(i + 1) % corners.size]
+    (dx, dy) = (to.0 - from.0, to.1 - from.1)
+    n = max(dx.abs(), 1) * max(dy.abs(), 1)
+    for step in 0..=n {
+      (x, y) = (from.0 * n + dx * step, from.1 * n + dy * step)
+      if area.left * n <= x <= area.right * n and area.top * n <= y <= area.bottom * n {
+        return true
+      }
+    }
+
+    (ax, ay) = (F64(from.0 - area.right), F64(from.1 - area.bottom))
+    (bx, by) = (F64(to.0 - area.right), F64(to.1 - area.bottom))
+    angle += (ax * by - ay * bx).atan2(ax * bx + ay * by)
+  }
+
+  angle.abs() > 3.0
+}
+
+// The model's lengths are small whole numbers, so that corners often fall on a sheet's very edge.
+pub fn millimeters(length: Int) -> Millimeters { Millimeters.units(length * 2_105) }
+
+pub type Millimeters = Decimal(2)
+
+pub data Grid {
+  rows: Int,
+  columns: Int,
+  sheet_width: Int,
+  sheet_height: Int,
+  column_overlap: Int,
+  row_overlap: Int,
+}
+
+pub fn Grid.sheet(self, place: Place) -> Rectangle {
+  var left = 0, top = 0
+  for _ in 1..place.0 { top += @sheet_height - @row_overlap }
+  for _ in 1..place.1 { left += @sheet_width - @column_overlap }
+  Rectangle { left, top, right: left + @sheet_width, bottom: top + @sheet_height }
+}
+
+// The sheets that an outline is on, or none if it leaves the grid.
+fn Grid.places_under(self, corners: Corners) -> List<Place>? {
+  last = @sheet((@rows, @columns))
+  if corners.any(((x, y)) => x > last.right or y > last.bottom) { return none }
+
+  var places = List<Place>()
+  for row in 1..=@rows {
+    for column in 1..=@columns {
+      if touches(corners, @sheet((row, column))) { places.push((row, column)) }
+    }
+  }
+
+  places
+}
+
+// A printout is marked when its sheet is replaced, so the model never compares revisions for that.
+data Printout { sewer: Text, place: Place, revision: Int, is_replaced: Bool = false }
+
+pub type Pattern {
+  pub readonly path: Text,
+  pub readonly grid: Grid,
+  // Every file that a sheet has had, oldest first.
+  files: Map<Place, List<Text>> = Map(),
+  // The sheets that each choice, such as "sleeve:S", is on.
+  choices: Map<Text, List<Place>> = Map(),
+  printouts: List<Printout> = [],
+}
+
+pub fn Pattern.new(path: Str, grid: Grid) -> Pattern { Pattern { path, grid } }
+
+pub fn Pattern.file(self, place: Place) -> Text? { @files.get(place)?.last() }
+
+// This is 0 for a sheet that hasn't been uploaded.
+pub fn Pattern.revision(self, place: Place) -> Int { @files.get(place)?.size else 0 }
+
+pub fn Pattern.offers(self, choice: Str) -> Bool { @choices.has(choice) }
+
+pub fn Pattern.upload(edit self, place: Place, file: Str) {
+  if @file(place) == file { return }
+  @files.get_or_insert(place, []).push(file)
+  for edit printout in @printouts {
+    if printout.place == place { printout.is_replaced = true }
+  }
+}
+
+// This and the next three return false if the server should refuse.
+pub fn Pattern.draw(edit self, name: Str, outlines: Map<Text, Corners>) -> Bool {
+  var drawn = Map<Text, List<Place>>()
+  for size, corners in outlines {
+    drawn["{name}:{size}"] = @grid.places_under(corners) else return false
+  }
+
+  _ = @erase(name)
+  for choice, places in drawn { @choices[choice] = places }
+  true
+}
+
+pub fn Pattern.erase(edit self, name: Str) -> Bool {
+  count = @choices.size
+  @choices.retain((choice, _) => not choice.starts_with("{name}:"))
+  @choices.size < count
+}
+
+pub fn Pattern.record(edit self, sewer: Str, sheets: [(Place, Int)]) -> Bool {
+  if sheets.any(((place, revision)) => revision != @revision(place)) { return false }
+  for (place, revision) in sheets {
+    _ = @forget(sewer, place)
+    @printouts.push(Printout { sewer, place, revision })
+  }
+
+  true
+}
+
+pub fn Pattern.forget(edit self, sewer: Str, place: Place) -> Bool {
+  found = @printouts.find_where(printout => printout.sewer == sewer and printout.place == place)
+  @printouts.remove(found else return false)
+  true
+}
+
+pub fn Pattern.forget_all(edit self, sewer: Str) {
+  @printouts.retain(printout => printout.sewer != sewer)
+}
+
+data PrintedSheet { row: Int, column: Int, revision: Int, replaced: Bool }
+data Printed is Json { sheets: List<PrintedSheet> }
+
+pub fn Pattern.printed_json(self, sewer: Str) -> Text {
+  own = @printouts.filter(printout => printout.sewer == sewer).sorted_by(printout => printout.place)
+  json.encode(Printed {
+    sheets: own.map(printout => PrintedSheet {
+      row: printout.place.0,
+      column: printout.place.1,
+      revision: printout.revision,
+      replaced: printout.is_replaced,
+    }),
+  })
+}
+
+pub data Link { row: Int, column: Int, revision: Int, url: Text }
+pub data Seam { edge: Text, over_row: Int, over_column: Int, overlap: Millimeters }
+pub data Sheet { row: Int, column: Int, revision: Int, printed: Bool, tape: List<Seam> }
+pub data TapingMap { pieces: List<Text>, diagram: List<Text>, sheets: List<Sheet> }
+pub data Plan { to_print: List<Link>, maps: List<TapingMap> }
+pub Plan is Json
+
+// `missing` has every needed sheet that hasn't been uploaded.
+pub type Answer = plan(Plan) | unknown_choice | missing(List<Place>)
+
+pub fn Pattern.plan(self, sewer: Str, asked: [Text]) -> Answer {
+  var chosen = List<Text>()
+  for choice in asked { chosen.push_unique(choice) }
+  if chosen.any(choice => not @offers(choice)) { return :unknown_choice }
+
+  needed = chosen.flat_map(choice => @choices[choice]).sorted()
+  missing = needed.filter(place => not @files.has(place))
+  if not missing.is_empty() { return :missing(missing) }
+
+  var plan = Plan { to_print: [], maps: [] }, done = List<Place>()
+  for first in needed {
+    if done.has(first) { continue }
+    places = @linked_to(first, chosen)
+    done.extend(places)
+    sheets = places.map(place => @sheet_on_map(sewer, places, place))
+    plan.to_print.extend(sheets.filter(sheet => not sheet.printed).map(sheet => @link(sheet)))
+    pieces = chosen.filter(choice => @choices[choice].all(place => places.has(place)))
+    plan.maps.push(TapingMap { pieces, diagram: diagram(places), sheets })
+  }
+
+  :plan(plan)
+}
+
+// The sheets that a chain of chosen pieces links to `first`, in reading order.
+fn Pattern.linked_to(self, first: Place, chosen: [Text]) -> List<Place> {
+  var linked = Set.of([first])
+  for _ in chosen {
+    for choice in chosen {
+      if @choices[choice].any(place => linked.has(place)) { linked.extend(@choices[choice]) }
+    }
+  }
+
+  linked.keys().sorted()
+}
+
+fn Pattern.sheet_on_map(self, sewer: Str, places: [Place], place: Place) -> Sheet {
+  (row, column) = place
+  seams = [
+    Seam {
+      edge: "top",
+      over_row: row - 1,
+      over_column: column,
+      overlap: millimeters(@grid.row_overlap),
+    },
+    Seam {
+      edge: "left",
+      over_row: row,
+      over_column: column - 1,
+      overlap: millimeters(@grid.column_overlap),
+    },
+  ]
+
+  Sheet {
+    row,
+    column,
+    revision: @revision(place),
+    printed: @printouts.any(it => it.sewer == sewer and it.place == place and not it.is_replaced),
+    tape: seams.filter(seam => places.has((seam.over_row, seam.over_column))),
+  }
+}
+
+fn Pattern.link(self, sheet: Sheet) -> Link {
+  Sheet { row, column, revision, .. } = sheet
+  Link { row, column, revision, url: "{@path}/sheets/{row}/{column}/{revision}" }
+}
+
+// Writes each sheet's name at its position, in columns that are as wide as the longest name.
+fn diagram(places: [Place]) -> List<Text> {
+  var width = 0, left = 100, right = 0
+  for (row, column) in places {
+    width = max(width, "r{row}c{column}".size)
+    left = min(left, column)
+    right = max(right, column)
+  }
+
+  var lines = List<Text>()
+  for row in places[0].0..=places[places.size - 1].0 {
+    var line = ""
+    for column in left..=right {
+      line = line.pad_end((column - left) * (width + 1))
+      line.add(if places.has((row, column)) { "r{row}c{column}" } else { "." })
+    }
+
+    lines.push(line)
+  }
+
+  lines
+}
