@@ -79,6 +79,12 @@ NOTES.md has the limits.
 - All of a piece's sheets are on one map.
 - It refuses only when a needed sheet is missing.
 
+**Proved of a plan's reply,** from the stored rows, trusting the store:
+- `to_print` has just the sheets that a chosen piece is on and whose current revision you haven't
+  printed, each once, and with that revision.
+- A sheet on a map is marked `printed` just when you've printed its current revision.
+- You're refused only if the pattern or a choice is unknown, or a needed sheet is missing.
+
 **Proved of the stored data,** trusting the store, and also checked at every change:
 - A sheet whose file changes gets a higher revision, and a pattern's grid never changes.
 - An outline or a sheet is saved only on its pattern's grid, and doesn't outlast the pattern.
@@ -91,9 +97,9 @@ NOTES.md has the limits.
 
 **Only tested:**
 - That unrelated pieces get separate maps, each map's order, piece names, diagram and seams, and
-  that the routes give the planner the right data and send its answer faithfully. Whole plans are
-  compared with a slow model (src/model.tests), at every step of drawn histories of uploading,
-  redrawing, printing, forgetting, deleting and restarting.
+  that the reply's maps are the planner's. So is that the routes read requests, save what's sent
+  and serve the right files. Whole plans are compared with a slow model (src/model.tests), at every
+  step of drawn histories of uploading, redrawing, printing, forgetting, deleting and restarting.
 - That nobody else can tell what you've printed.
 - Races, crashes, disk faults and the largest sizes. The slowest plan that we could make takes
   about a second.

@@ -17,6 +17,8 @@ pub fn pattern_to_change(state: State, tx: Tx, id: Str) -> Pattern {
 }
 
 pub fn printed_by_caller(state: State, caller: SignedIn<Text>, id: Str) -> Map<Cell, Revision> {
+  claim every cell: Cell { result.get(cell) == state.printout(caller.id, id, cell) }
+
   printed_by(state, private_rows.read_as(caller.id), id)
 }
 

@@ -16,7 +16,7 @@ pub fn is_printed(cell: Cell, current: Map<Cell, Revision>, printed: Map<Cell, R
   printed.get(cell) is some(revision) and current.get(cell) == revision
 }
 
-spec fn is_needed(layout: Layout, outlines: [Outline], cell: Cell) -> Bool {
+pub spec fn is_needed(layout: Layout, outlines: [Outline], cell: Cell) -> Bool {
   any outline in outlines { layout.needs(outline, cell) }
 }
 

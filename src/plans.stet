@@ -5,7 +5,7 @@ import server/http { Request, SignedIn }
 import server/verbs { Verbs }
 import ./access
 import ./geometry { Outline }
-import ./layout { Cell, Layout, Millimeters, Revision }
+import ./layout { Cell, Layout, Millimeters, Position, Revision }
 import ./planner { TapingMap }
 import ./sheets { SheetLink }
 import ./state { database, State }
@@ -20,7 +20,15 @@ data Choices is http.Query { piece: List<Text> = [] }
 
 data PlanView is Json { to_print: List<SheetLink>, maps: List<MapView> }
 data MapView { pieces: List<Text>, diagram: List<Text>, sheets: List<SheetView> }
-data SheetView { row: Int, column: Int, revision: Int, printed: Bool, tape: List<JoinView> }
+
+data SheetView {
+  row: Position,
+  column: Position,
+  revision: Int,
+  printed: Bool,
+  tape: List<JoinView>,
+}
+
 data JoinView { edge: Edge, over_row: Int, over_column: Int, overlap: Millimeters }
 
 fn show(caller: SignedIn<Text>, request: Request, id: Str, query: Choices) -> PlanView {
@@ -30,26 +38,97 @@ fn show(caller: SignedIn<Text>, request: Request, id: Str, query: Choices) -> Pl
     "choose 1 to {max_choices} pieces, as in ?piece=sleeve:M",
   )
 
-  database.read(request, state => {
-    pattern = error.found(state.patterns.get(id))
-    outlines = choices.map(choice => chosen_outline(state, pattern.designer, id, choice))
-    current = state.revisions(pattern.designer, id)
-    printed = access.printed_by_caller(state, caller, id)
-    plan = planner.plan(pattern.layout, outlines, current, printed) catch e {
-      fail error.conflict(
-        "the designer hasn't uploaded the sheet at row {e.cell.row}, column {e.cell.column}",
-        code: "missing_sheet",
-      )
-    }
+  database.read(request, state => plan_for(state, caller, id, choices))
+}
 
-    PlanView {
-      to_print: plan.to_print.map(cell => sheets.link(id, cell, current[cell])),
-      maps: plan.maps.map(map => map_view(map, choices, pattern.layout, current, printed)),
+// The stored outline that a choice such as "sleeve:M" names.
+spec fn stored_outline(state: State, id: Str, choice: Str) -> Outline? {
+  (name, size) = choice.cut(':')
+  pattern = try state.patterns.row(id)
+  piece = try state.pieces.row((pattern.designer, id, name))
+  piece.outlines.get(try size)
+}
+
+// Some part of a chosen piece is on the sheet.
+spec fn is_needed(state: State, id: Str, choices: [Text], cell: Cell) -> Bool {
+  pattern = state.patterns.row(id) else return false
+  any choice in choices {
+    stored_outline(state, id, choice) is some(outline) and pattern.layout.needs(outline, cell)
+  }
+}
+
+fn plan_for(state: State, caller: SignedIn<Text>, id: Str, choices: [Text]) -> PlanView {
+  // The reply lists just the needed sheets whose current revision this sewer hasn't printed.
+  claim if succeeds {
+    every cell: Cell {
+      (any link in result.to_print { link.row == cell.row and link.column == cell.column })
+        == (is_needed(state, id, choices, cell)
+          and state.printout(caller.id, id, cell) != state.sheet(id, cell)?.revision)
     }
-  })
+  }
+
+  // It lists each once, at its current revision.
+  claim if succeeds {
+    result.to_print.all_distinct(link => (link.row, link.column))
+  }
+
+  claim if succeeds {
+    every link in result.to_print {
+      state.sheet(id, Cell { row: link.row, column: link.column })?.revision == link.revision
+    }
+  }
+
+  // A sheet on a map is marked as printed just when this sewer has printed its current revision.
+  claim if succeeds {
+    every map in result.maps {
+      every sheet in map.sheets {
+        cell = Cell { row: sheet.row, column: sheet.column }
+        sheet.printed == (state.printout(caller.id, id, cell) == state.sheet(id, cell)?.revision)
+      }
+    }
+  }
+
+  // There's a plan just when the choices are known, and their sheets have been uploaded.
+  claim succeeds
+    == (state.patterns.has(id)
+      and (every choice in choices { stored_outline(state, id, choice) is not none })
+      and every cell: Cell {
+        if is_needed(state, id, choices, cell) { state.sheet(id, cell) is not none }
+      })
+
+  pattern = error.found(state.patterns.get(id))
+  outlines = choices.map(choice => chosen_outline(state, pattern.designer, id, choice))
+  current = state.revisions(pattern.designer, id)
+  printed = access.printed_by_caller(state, caller, id)
+  prove every i in 0..choices.size { stored_outline(state, id, choices[i]) == outlines[i] }
+  prove every cell: Cell { current.get(cell) == state.sheet(id, cell)?.revision }
+  prove every cell: Cell {
+    is_needed(state, id, choices, cell) == planner.is_needed(pattern.layout, outlines, cell)
+  }
+
+  plan = planner.plan(pattern.layout, outlines, current, printed) catch e {
+    fail error.conflict(
+      "the designer hasn't uploaded the sheet at row {e.cell.row}, column {e.cell.column}",
+      code: "missing_sheet",
+    )
+  }
+
+  PlanView {
+    to_print: plan.to_print.map(cell => sheets.link(id, cell, current[cell])),
+    maps: plan.maps.map(map => map_view(map, choices, pattern.layout, current, printed)),
+  }
 }
 
 fn chosen_outline(state: State, designer: Str, id: Str, choice: Str) -> Outline {
+  proved require state.patterns.row(id)?.designer == designer
+  claim succeeds == (stored_outline(state, id, choice) is not none)
+  claim if succeeds { stored_outline(state, id, choice) == result }
+
+  // The planner requires this.
+  claim if succeeds and state.outlines_are_on_grids() {
+    state.patterns.row(id) is some(pattern) and pattern.layout.holds(result)
+  }
+
   (name, rest) = choice.cut(':')
   size = error.check_field("piece", rest, "must be a name and a size, as in sleeve:M")
   piece = state.pieces.get((designer, id, name))

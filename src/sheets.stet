@@ -23,7 +23,7 @@ pub fn add_routes(edit router: http.Router<Text>) {
   router.stream("GET /patterns/:id/sheets/:row/:column/:revision", download)
 }
 
-pub data SheetLink { row: Int, column: Int, revision: Int, url: Text }
+pub data SheetLink { row: Position, column: Position, revision: Int, url: Text }
 pub SheetLink is Json
 
 pub fn link(id: Str, cell: Cell, revision: Revision) -> SheetLink {
