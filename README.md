@@ -85,6 +85,9 @@ NOTES.md has the limits.
 - A sheet on a map is marked `printed` just when you've printed its current revision.
 - You're refused only if the pattern or a choice is unknown, or a needed sheet is missing.
 
+**Proved of privacy:** what someone else has printed makes no difference to your plans or your list
+of printed sheets, refusals included. That trusts the two routes to pass on who's really asking.
+
 **Proved of the stored data,** trusting the store, and also checked at every change:
 - A sheet whose file changes gets a higher revision, and a pattern's grid never changes.
 - An outline or a sheet is saved only on its pattern's grid, and doesn't outlast the pattern.
@@ -100,7 +103,7 @@ NOTES.md has the limits.
   that the reply's maps are the planner's. So is that the routes read requests, save what's sent
   and serve the right files. Whole plans are compared with a slow model (src/model.tests), at every
   step of drawn histories of uploading, redrawing, printing, forgetting, deleting and restarting.
-- That nobody else can tell what you've printed.
+- That no other route, and no write, tells anyone else what you've printed.
 - Races, crashes, disk faults and the largest sizes. The slowest plan that we could make takes
   about a second.
 

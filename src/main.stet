@@ -17,6 +17,7 @@ import ./patterns
 import ./pieces
 import ./plans
 import ./prints
+import ./privacy
 import ./sheets
 import ./state { database }
 

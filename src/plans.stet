@@ -2,23 +2,26 @@
 import error
 import json { Json }
 import server/http { Request, SignedIn }
+import server/store
 import server/verbs { Verbs }
 import ./access
 import ./geometry { Outline }
 import ./layout { Cell, Layout, Millimeters, Position, Revision }
 import ./planner { TapingMap }
 import ./sheets { SheetLink }
-import ./state { database, State }
+import ./state { database, Piece, PieceTotals, State }
 import ./taping { Edge, Join }
 
 const max_choices = 200
+
+type Pieces = store.Table<(Text, Text, Text), Piece, store.InMemory, PieceTotals>
 
 pub fn add_routes(edit router: http.Router<Text>) { router.read("GET /patterns/:id/plan", show) }
 
 // This reads ?piece=sleeve:M&piece=cuff:L.
 data Choices is http.Query { piece: List<Text> = [] }
 
-data PlanView is Json { to_print: List<SheetLink>, maps: List<MapView> }
+pub data PlanView is Json { to_print: List<SheetLink>, maps: List<MapView> }
 data MapView { pieces: List<Text>, diagram: List<Text>, sheets: List<SheetView> }
 
 data SheetView {
@@ -43,9 +46,13 @@ fn show(caller: SignedIn<Text>, request: Request, id: Str, query: Choices) -> Pl
 
 // The stored outline that a choice such as "sleeve:M" names.
 spec fn stored_outline(state: State, id: Str, choice: Str) -> Outline? {
-  (name, size) = choice.cut(':')
   pattern = try state.patterns.row(id)
-  piece = try state.pieces.row((pattern.designer, id, name))
+  outline_among(state.pieces, pattern.designer, id, choice)
+}
+
+spec fn outline_among(pieces: Pieces, designer: Str, id: Str, choice: Str) -> Outline? {
+  (name, size) = choice.cut(':')
+  piece = try pieces.row((designer, id, name))
   piece.outlines.get(try size)
 }
 
@@ -57,7 +64,7 @@ spec fn is_needed(state: State, id: Str, choices: [Text], cell: Cell) -> Bool {
   }
 }
 
-fn plan_for(state: State, caller: SignedIn<Text>, id: Str, choices: [Text]) -> PlanView {
+pub fn plan_for(state: State, caller: SignedIn<Text>, id: Str, choices: [Text]) -> PlanView {
   // The reply lists just the needed sheets whose current revision this sewer hasn't printed.
   claim if succeeds {
     every cell: Cell {
@@ -97,7 +104,7 @@ fn plan_for(state: State, caller: SignedIn<Text>, id: Str, choices: [Text]) -> P
       })
 
   pattern = error.found(state.patterns.get(id))
-  outlines = choices.map(choice => chosen_outline(state, pattern.designer, id, choice))
+  outlines = choices.map(choice => chosen_outline(state.pieces, pattern.designer, id, choice))
   current = state.revisions(pattern.designer, id)
   printed = access.printed_by_caller(state, caller, id)
   prove every i in 0..choices.size { stored_outline(state, id, choices[i]) == outlines[i] }
@@ -106,6 +113,8 @@ fn plan_for(state: State, caller: SignedIn<Text>, id: Str, choices: [Text]) -> P
     is_needed(state, id, choices, cell) == planner.is_needed(pattern.layout, outlines, cell)
   }
 
+  // The planner requires this, and checks it too.
+  prove if state.outlines_are_on_grids() { outlines.all(outline => pattern.layout.holds(outline)) }
   plan = planner.plan(pattern.layout, outlines, current, printed) catch e {
     fail error.conflict(
       "the designer hasn't uploaded the sheet at row {e.cell.row}, column {e.cell.column}",
@@ -119,19 +128,14 @@ fn plan_for(state: State, caller: SignedIn<Text>, id: Str, choices: [Text]) -> P
   }
 }
 
-fn chosen_outline(state: State, designer: Str, id: Str, choice: Str) -> Outline {
-  proved require state.patterns.row(id)?.designer == designer
-  claim succeeds == (stored_outline(state, id, choice) is not none)
-  claim if succeeds { stored_outline(state, id, choice) == result }
-
-  // The planner requires this.
-  claim if succeeds and state.outlines_are_on_grids() {
-    state.patterns.row(id) is some(pattern) and pattern.layout.holds(result)
-  }
+// This isn't given the whole State, so that privacy.stet's proof needn't look inside it.
+fn chosen_outline(pieces: Pieces, designer: Str, id: Str, choice: Str) -> Outline {
+  claim succeeds == (outline_among(pieces, designer, id, choice) is not none)
+  claim if succeeds { outline_among(pieces, designer, id, choice) == result }
 
   (name, rest) = choice.cut(':')
   size = error.check_field("piece", rest, "must be a name and a size, as in sleeve:M")
-  piece = state.pieces.get((designer, id, name))
+  piece = pieces.get((designer, id, name))
     else fail error.new(404, "the pattern has no such piece", code: "unknown_piece")
   piece.outlines.get(size)
     else fail error.new(404, "a piece doesn't come in that size", code: "unknown_size")

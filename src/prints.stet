@@ -7,7 +7,7 @@ import server/verbs { Verbs }
 import ./access
 import ./layout { Cell, Position, Revision }
 import ./planner
-import ./state { database, Printed }
+import ./state { database, Printed, State }
 
 pub fn add_routes(edit router: http.Router<Text>) {
   router.read("GET /patterns/:id/printed", list)
@@ -22,22 +22,24 @@ pub fn add_routes(edit router: http.Router<Text>) {
 }
 
 data Printout { row: Int, column: Int, revision: Int, replaced: Bool }
-data Printouts is Json { sheets: List<Printout> }
+pub data Printouts is Json { sheets: List<Printout> }
 
 fn list(caller: SignedIn<Text>, request: Request, id: Str) -> Printouts {
-  database.read(request, state => {
-    pattern = error.found(state.patterns.get(id))
-    current = state.revisions(pattern.designer, id)
-    printed = access.printed_by_caller(state, caller, id)
-    Printouts {
-      sheets: printed.keys().sorted().map(cell => Printout {
-        row: cell.row,
-        column: cell.column,
-        revision: printed[cell],
-        replaced: not planner.is_printed(cell, current, printed),
-      }),
-    }
-  })
+  database.read(request, state => printouts_for(state, caller, id))
+}
+
+pub fn printouts_for(state: State, caller: SignedIn<Text>, id: Str) -> Printouts {
+  pattern = error.found(state.patterns.get(id))
+  current = state.revisions(pattern.designer, id)
+  printed = access.printed_by_caller(state, caller, id)
+  Printouts {
+    sheets: printed.keys().sorted().map(cell => Printout {
+      row: cell.row,
+      column: cell.column,
+      revision: printed[cell],
+      replaced: not planner.is_printed(cell, current, printed),
+    }),
+  }
 }
 
 data NewPrintout { row: Position, column: Position, revision: Revision }
