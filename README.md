@@ -76,7 +76,7 @@ NOTES.md has the limits.
 - No sheet is listed twice to print, twice on a map, or on two maps.
 - A sheet is on a map just when some point of a chosen piece is on it. It's on the list to print
   just when, besides, you haven't printed its current revision.
-- All of a piece's sheets are on one map.
+- All of a piece's sheets are on one map, and a map names just the pieces that are on it.
 - It refuses only when a needed sheet is missing.
 
 **Proved of a plan's reply,** from the stored rows, trusting the store:

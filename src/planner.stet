@@ -74,6 +74,15 @@ pub fn plan(
     }
   }
 
+  // A map names just the pieces that are on it.
+  claim if succeeds {
+    every map in result.maps {
+      every i in 0..outlines.size {
+        map.pieces.has(i) == any cell in map.cells { layout.needs(outlines[i], cell) }
+      }
+    }
+  }
+
   // A plan is refused only for a missing sheet.
   claim if fails {
     any cell: Cell { is_needed(layout, outlines, cell) and not current.has(cell) }
@@ -98,6 +107,10 @@ pub fn plan(
 
 // A piece is whole on one map, so any one of its cells says which.
 fn pieces_on(cells: [Cell], footprints: [List<Cell>]) -> List<Int> {
+  claim every i: Int {
+    result.has(i) == (footprints.get(i)?.first() is some(cell) and cells.has(cell))
+  }
+
   var pieces = List<Int>()
   for index, footprint in footprints {
     if footprint.first() is some(cell) and cells.has(cell) { pieces.push(index) }
