@@ -330,6 +330,47 @@ test "two uploads of one sheet at once get a revision each" with scenarios {
   })
 }
 
+test "what races a pattern's deletion is saved before it, or refused" with scenarios {
+  with_server(() => {
+    (ann, bo) = (sign_up("ann"), sign_up("bo"))
+    pattern = add_costume(ann)
+    plan = bo.get("{pattern}/plan?piece=sleeve:S")
+    statuses = simulate(only: [], () => tasks.map_index(4, i => {
+      reply = match i {
+        0 => upload(ann, pattern, "3/3", "new")
+        1 => ann.put("{pattern}/pieces/hood", cuff)
+        2 => record_plan(bo, pattern, plan)
+        else => ann.delete(pattern)
+      }
+
+      reply.status()
+    }))
+
+    expect statuses[0] is 200 | 404 and statuses[1] is 204 | 404 and statuses[2] is 204 | 404
+    expect statuses[3] == 204 and bo.get(pattern).status() == 404
+  })
+}
+
+// It takes many tries for one to find the old row and then miss the old file.
+test "a download that races a replacement gets the old file, or 410" with scenarios {
+  with_server(() => {
+    (ann, bo) = (sign_up("ann"), sign_up("bo"))
+    pattern = add_costume(ann)
+    _ = simulate(only: [], () => tasks.map_index(9, i => {
+      if i == 0 {
+        expect upload(ann, pattern, "1/1", "new").int_at("revision") == 2
+        return
+      }
+
+      for _ in 0..50 {
+        reply = bo.get("{pattern}/sheets/1/1/1")
+        if reply.status() == 410 { return }
+        expect reply.body == pdf("1/1")
+      }
+    }))
+  })
+}
+
 test "whatever fails during a replacement, a sheet counts as printed only if its file is the old one"
     with scenarios {
   with_server(() => {
@@ -348,6 +389,33 @@ test "whatever fails during a replacement, a sheet counts as printed only if its
     // A designer who got no reply tries again, and that doesn't replace the sheet twice.
     expect upload(ann, pattern, "2/2", "new").status() == 200
     expect to_print(ann, pattern, "cuff:1:6") == "2/2/2"
+  })
+}
+
+fn piece_json(sizes: Int, corners: Int) -> Text {
+  outline = List.filled(corners, "[1,1]").join(",")
+  `{"outlines":{` + List.filled_by(sizes, i => "\"{i}\":[{outline}]").join(",") + "}}"
+}
+
+test "a request at a limit is taken, and one just past it is refused" with scenarios {
+  with_server(() => {
+    (ann, over) = (sign_up("ann"), each(0, 1))
+    pattern = add_costume(ann)
+    (piece, taken) = ("{pattern}/pieces/hood", if over == 0 { 204 } else { 400 })
+    expect ann.put(piece, piece_json(sizes: 40 + over, corners: 3)).status() == taken
+    expect ann.put(piece, piece_json(sizes: 1, corners: 2_000 + over)).status() == taken
+    expect ann.put(piece, cuff.replace("1:6", "é".repeat(20 + over))).status() == taken
+    expect ann.put("{pattern}/pieces/{"x".repeat(60 + over)}", cuff).status() == taken
+    expect ann.put(piece, cuff.replace("380,300", "2010.0{over},2006.35")).status() == taken
+    expect ann.post("/patterns", pattern_json("é".repeat(200 + over))).status()
+      == if over == 0 { 201 } else { 400 }
+
+    for name in 0..6 {
+      _ = ann.put("{pattern}/pieces/{name}", piece_json(sizes: 40, corners: 3))
+    }
+
+    choices = List.filled_by(200 + over, i => "piece={i / 40}:{i % 40}").join("&")
+    expect ann.get("{pattern}/plan?{choices}").status() == if over == 0 { 200 } else { 400 }
   })
 }
 

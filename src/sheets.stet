@@ -100,9 +100,22 @@ fn download(
   column: Position,
   revision: Revision,
 ) {
+  cell = Cell { row, column }
+  sheet = sheet_at_revision(request, id, cell, revision)
+  extension = sheet.media_type.cut('/').1 else panic("a media type has a slash")
+  name = "row-{row.zero_pad(3)}-column-{column.zero_pad(3)}.{extension}"
+  folder = database.upload_folder()
+  attachments.send(request, folder, sheet.file, sheet.media_type, name, edit out) catch failure {
+    // The file is gone if the sheet has just been replaced or deleted, and then that's the reason.
+    _ = sheet_at_revision(request, id, cell, revision)
+    fail failure
+  }
+}
+
+fn sheet_at_revision(request: Request, id: Str, cell: Cell, revision: Revision) -> Sheet {
   sheet = database.read(request, state => {
     pattern = error.found(state.patterns.get(id))
-    error.found(state.sheets.get((pattern.designer, id, Cell { row, column })))
+    error.found(state.sheets.get((pattern.designer, id, cell)))
   })
 
   if revision > sheet.revision { fail error.not_found() }
@@ -110,7 +123,5 @@ fn download(
     fail error.new(410, "the designer has replaced this sheet, so get a new plan", code: "replaced")
   }
 
-  extension = sheet.media_type.cut('/').1 else panic("a media type has a slash")
-  name = "row-{row.zero_pad(3)}-column-{column.zero_pad(3)}.{extension}"
-  attachments.send(request, database.upload_folder(), sheet.file, sheet.media_type, name, edit out)
+  sheet
 }
