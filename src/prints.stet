@@ -2,12 +2,11 @@
 import error
 import json { Json }
 import server/http { Request, Response, SignedIn }
-import server/private_rows { Private }
 import server/verbs { Verbs }
 import ./access
 import ./layout { Cell, Position, Revision }
 import ./planner
-import ./state { database, Printed, State }
+import ./state { database, State }
 
 pub fn add_routes(edit router: http.Router<Text>) {
   router.read("GET /patterns/:id/printed", list)
@@ -69,7 +68,7 @@ fn record(caller: SignedIn<Text>, request: Request, id: Str, new: NewPrintouts) 
     }
 
     state.forget_deleted_patterns(tx.user_id)
-    state.printed.put((tx.user_id, id), Private(tx.user_id, Printed { revisions }))
+    state.set_printed(tx.user_id, id, revisions)
     http.empty(204)
   })
 }
@@ -93,7 +92,7 @@ fn forget_sheet(
   database.write(request, caller, (state, tx) => {
     var revisions = access.printed_by_writer(state, tx, id)
     _ = error.found(revisions.swap_remove(Cell { row, column }))
-    state.printed.put((tx.user_id, id), Private(tx.user_id, Printed { revisions }))
+    state.set_printed(tx.user_id, id, revisions)
     http.empty(204)
   })
 }

@@ -78,6 +78,15 @@ pub fn State.remove_pattern(edit self, designer: Str, id: Str) {
   _ = @pieces.remove_range(:under((designer, id)))
 }
 
+// An empty record isn't kept, since it would count toward the sewer's quota.
+pub fn State.set_printed(edit self, sewer: Str, id: Str, take revisions: Map<Cell, Revision>) {
+  if revisions.is_empty() {
+    @printed.remove((sewer, id))
+  } else {
+    @printed.put((sewer, id), Private(sewer, Printed { revisions }))
+  }
+}
+
 // Deleting a pattern leaves its sewers' rows alone, since they're not the designer's to change.
 // This keeps those from using up a sewer's quota.
 pub fn State.forget_deleted_patterns(edit self, sewer: Str) {

@@ -196,3 +196,10 @@ test "a sewer's quota is 2,000 patterns, and deleted ones are dropped from it" {
   rule = "You have printed sheets of too many patterns. Forget some first."
   expect refused == if count == 2_000 or drops { none } else { rule }
 }
+
+test "a pattern whose every sheet is forgotten leaves the sewer's quota" {
+  expect is_allowed("bo", state => {
+    state.set_printed("bo", "cape", Map())
+    for i in 0..2_000 { state.printed.put(("bo", "{i}"), printed_by("bo", [])) }
+  })
+}
