@@ -75,7 +75,6 @@ pub fn touches(outline: Outline, area: Area) -> Bool {
     (from, to) = (corner_before(outline, i), outline[i])
     if edge_touches(from, to, area) {
       proof edge_enters(from, to, area)
-      prove is_in_piece(outline, entry_point(from, to, area))
       return true
     }
 
@@ -84,7 +83,6 @@ pub fn touches(outline: Outline, area: Area) -> Bool {
 
   // No edge reaches the area, so it's all inside the piece or all outside, and one corner tells.
   proof one_corner_tells(outline, area)
-  prove if turns != 0 { area.has(corner) and is_in_piece(outline, corner) }
   turns != 0
 }
 

@@ -85,7 +85,6 @@ fn Layout.is_touched(self, outline: Outline, cell: Cell) -> Bool {
   require @has(cell)
   claim result == @needs(outline, cell)
 
-  prove every point: ExactPoint { @area(cell).has(point) == @shows(cell, point) }
   geometry.touches(outline, @area(cell))
 }
 

@@ -30,11 +30,6 @@ spec fn entry_point(from: Point, to: Point, area: Area) -> ExactPoint {
 proof fn is_along_edge(from: Point, to: Point, done: Int, whole: Int) {
   require 0 <= done <= whole, whole >= 1
   claim is_on_edge(from, to, along(from, to, done, whole))
-
-  scaling_keeps_order(0, done, (to.x - from.x).abs())
-  scaling_keeps_order(0, done, (to.y - from.y).abs())
-  scaling_keeps_order(done, whole, (to.x - from.x).abs())
-  scaling_keeps_order(done, whole, (to.y - from.y).abs())
 }
 
 proof fn edge_enters(from: Point, to: Point, area: Area) {
@@ -44,10 +39,12 @@ proof fn edge_enters(from: Point, to: Point, area: Area) {
 
   (gap_x, gap_y) = (gap(from.x, area.left, area.right), gap(from.y, area.top, area.bottom))
   (span_x, span_y) = (max((to.x - from.x).abs(), 1), max((to.y - from.y).abs(), 1))
-  is_along_edge(from, to, gap_x, span_x)
-  is_along_edge(from, to, gap_y, span_y)
+  (done, whole) = if gap_x * span_y >= gap_y * span_x { (gap_x, span_x) } else { (gap_y, span_y) }
 
-  (dx, dy) = (to.x - from.x, to.y - from.y)
+  // Neither gap is longer than the edge, so the point is between its ends.
+  is_along_edge(from, to, done, whole)
+
+  // The edge closes each gap in time. The second call has x and y swapped.
   closes_gap_in_time(from, to, area)
   closes_gap_in_time(
     Point { x: from.y, y: from.x },
@@ -55,9 +52,8 @@ proof fn edge_enters(from: Point, to: Point, area: Area) {
     Area { left: area.top, top: area.left, right: area.bottom, bottom: area.right },
   )
 
-  (done, whole) = if gap_x * span_y >= gap_y * span_x { (gap_x, span_x) } else { (gap_y, span_y) }
-  is_in_range(from.x, dx, area.left, area.right, done, whole)
-  is_in_range(from.y, dy, area.top, area.bottom, done, whole)
+  is_in_range(from.x, to.x - from.x, area.left, area.right, done, whole)
+  is_in_range(from.y, to.y - from.y, area.top, area.bottom, done, whole)
 }
 
 // How far one can go from `at`, in the direction of `step`, before leaving the range behind.
@@ -73,21 +69,18 @@ proof fn closes_gap_in_time(from: Point, to: Point, area: Area) {
   claim gap(from.x, area.left, area.right) * dy.abs()
       <= room(from.y, dy, area.top, area.bottom) * max(dx.abs(), 1) by {
     cases dx >= 0
-    cases dy >= 0
     scaling_keeps_order(area.left, area.right, dy.abs())
     scaling_keeps_order(area.top, area.bottom, dx.abs())
   }
 }
 
+// A move of done / whole of `step`, which closes the gap but doesn't use up the room, ends in
+// range.
 proof fn is_in_range(at: Int, step: Int, low: Int, high: Int, done: Int, whole: Int) {
   require whole >= 1, done >= 0, min(at, at + step) <= high, low <= max(at, at + step), low <= high
   require gap(at, low, high) * whole <= done * max(step.abs(), 1)
   require done * step.abs() <= room(at, step, low, high) * whole
   claim low * whole <= at * whole + step * done <= high * whole
-
-  scaling_keeps_order(low, at, whole)
-  scaling_keeps_order(at, high, whole)
-  scaling_keeps_order(0, done, step.abs())
 }
 
 proof fn one_corner_tells(outline: Outline, area: Area) {
@@ -106,15 +99,12 @@ proof fn one_corner_tells(outline: Outline, area: Area) {
   }
 }
 
+// An edge that's said to miss an area has no point in it.
 proof fn edge_is_found(from: Point, to: Point, area: Area, point: ExactPoint) {
   require area.has(point), not edge_touches(from, to, area)
   claim not is_on_edge(from, to, point)
 
   is_between_corners(from, to, area, point)
-  scaling_keeps_order(max(from.x, to.x), area.left, point.scale)
-  scaling_keeps_order(min(from.x, to.x), area.right, point.scale)
-  scaling_keeps_order(max(from.y, to.y), area.top, point.scale)
-  scaling_keeps_order(min(from.y, to.y), area.bottom, point.scale)
 }
 
 // A cross product is linear in its point, so it's least and greatest at an area's corners.
@@ -130,10 +120,10 @@ proof fn is_between_corners(from: Point, to: Point, area: Area, point: ExactPoin
   (dx, dy) = (to.x - from.x, to.y - from.y)
   (low_x, high_x) = if dy >= 0 { (area.right, area.left) } else { (area.left, area.right) }
   (low_y, high_y) = if dx >= 0 { (area.top, area.bottom) } else { (area.bottom, area.top) }
-  prove dx * (y - low_y * scale) >= 0 and dy * (x - low_x * scale) <= 0
-  prove dx * (y - high_y * scale) <= 0 and dy * (x - high_x * scale) >= 0
   (low, high) = (side(from, to, low_x, low_y), side(from, to, high_x, high_y))
   prove low * scale <= cross_product(from, to, point) <= high * scale
+
+  // A positive scale keeps each sign.
   prove if low > 0 { low * scale > 0 }
   prove if high < 0 { high * scale < 0 }
 }
@@ -157,8 +147,6 @@ proof fn edge_differs_by_ends(from: Point, to: Point, area: Area, point: ExactPo
   scale = point.scale
   scaling_keeps_order(max(from.x, to.x), area.left, scale)
   scaling_keeps_order(area.right, min(from.x, to.x), scale)
-  scaling_keeps_order(area.top, from.y, scale)
-  scaling_keeps_order(area.top, to.y, scale)
   scaling_keeps_order(area.bottom, from.y, scale)
   scaling_keeps_order(area.bottom, to.y, scale)
   scaling_keeps_order(from.y, to.y, scale)
@@ -209,11 +197,6 @@ pub proof fn stays_within_corners(outline: Outline, point: ExactPoint, width: In
 
   if not is_within(point, width, height) {
     winding_beyond(outline, outline.size, point, width, height)
-    prove every i in 0..outline.size {
-      not is_on_edge(edge_start(outline, i), outline[i], point)
-    } by {
-      edge_beyond(edge_start(outline, i), outline[i], point, width, height)
-    }
   }
 }
 
@@ -222,6 +205,8 @@ spec fn below_ray(corner: Point, point: ExactPoint) -> Int {
   if point.x < 0 and corner.y * point.scale > point.y { 1 } else { 0 }
 }
 
+// A ray from beyond the rectangle misses an edge, unless it comes from the left. Then it meets each
+// one that crosses its line, and those cancel out over a whole outline.
 proof fn edge_beyond(from: Point, to: Point, point: ExactPoint, width: Int, height: Int) {
   require not is_within(point, width, height)
   require max(from.x, to.x) <= width and max(from.y, to.y) <= height
@@ -229,9 +214,6 @@ proof fn edge_beyond(from: Point, to: Point, point: ExactPoint, width: Int, heig
   claim edge_winding(from, to, point) == below_ray(to, point) - below_ray(from, point)
 
   winding_of_edge_to_one_side(from, to, point)
-  scaling_keeps_order(max(from.x, to.x), width, point.scale)
-  scaling_keeps_order(from.y, height, point.scale)
-  scaling_keeps_order(to.y, height, point.scale)
 }
 
 proof fn winding_beyond(outline: Outline, edges: Int, point: ExactPoint, width: Int, height: Int) {
