@@ -18,6 +18,8 @@
 4. I'm never told to print a sheet that my pieces don't touch, or one that I already have.
 5. Each of my pieces is whole on one taping map.
 6. Only its designer can change a pattern, and only I can see or change what I've printed.
+7. A printout is recorded only at its sheet's current revision.
+8. Every outline and sheet lies on the grid of a pattern that exists.
 
 ## Other rules
 - Touching a sheet's very edge counts, so a cutting line is never lost between two sheets.

@@ -70,41 +70,50 @@ NOTES.md has the limits.
 
 ## What's proved, and what's tested
 
-**Proved of the planner,** for any grid, outlines, uploaded sheets and printed sheets:
+**Proved of the planner,** for any grid, outlines on it, uploaded sheets and printed sheets:
 - Every point on or inside a chosen outline is on an uploaded sheet that you're told to print, or
-  whose current revision you've printed.
+  whose current revision you've printed. That includes points between hundredths of a millimeter.
+- A sheet is on a map just when some point of a chosen piece is on it. Of those, you're told to
+  print just the ones whose current revision you haven't printed.
 - No sheet is listed twice to print, twice on a map, or on two maps.
-- A sheet is on a map just when some point of a chosen piece is on it. It's on the list to print
-  just when, besides, you haven't printed its current revision.
-- All of a piece's sheets are on one map, and a map names just the pieces that are on it.
+- All of a piece's sheets are on one map, and a map has the numbers of just the pieces on it.
 - It refuses only when a needed sheet is missing.
 
-**Proved of a plan's reply,** from the stored rows, trusting the store:
+**Proved of a plan's reply,** from the stored rows:
 - `to_print` has just the sheets that a chosen piece is on and whose current revision you haven't
-  printed, each once, and with that revision.
+  printed. Each comes once, with its current revision.
 - A sheet on a map is marked `printed` just when you've printed its current revision.
-- You're refused only if the pattern or a choice is unknown, or a needed sheet is missing.
+- Given 1 to 200 choices, it refuses just when the pattern or a choice is unknown, or a needed sheet
+  is missing.
+- What someone else has printed makes no difference to it, or to your list of printed sheets. That
+  includes their refusals.
 
-**Proved of privacy:** what someone else has printed makes no difference to your plans or your list
-of printed sheets, refusals included. That trusts the two routes to pass on who's really asking.
-
-**Proved of the stored data,** trusting the store, and also checked at every change:
+**Proved of every change to the stored data,** and also checked as each is made:
 - A sheet whose file changes gets a higher revision, and a pattern's grid never changes.
 - An outline or a sheet is saved only on its pattern's grid, and doesn't outlast the pattern.
 - A printout is recorded only at its sheet's current revision.
 - A member can change only their own patterns, pieces, sheets and record of what they've printed.
 
-**So, in a store that began empty,** and trusting that a new pattern never gets an old one's id:
-- Every stored outline lies on its pattern's grid.
-- When a sheet's file changes, no printout that anyone has recorded counts as one of the new file.
+**Proved to follow from those,** in a store that has always kept them:
+- Every stored outline lies on its pattern's grid, as the planner requires. It checks that too.
+- When a sheet's file changes, no printout that anyone had recorded counts as one of the new file.
+
+**Where the proofs stop.** They trust the store, sign-in, SHA-256 to tell files apart, and a new
+pattern never to get an old one's id. They say nothing of timing, or of a request that panics. Those
+of the reply begin once the request has been read, and end before it's written as JSON.
+
+**Only checked at each change:** the quotas of patterns, outlines and printed patterns.
 
 **Only tested:**
-- That unrelated pieces get separate maps, each map's order, piece names, diagram and seams, and
-  that the reply's maps are the planner's. So is that the routes read requests, save what's sent
-  and serve the right files. Whole plans are compared with a slow model (src/model.tests), at every
-  step of drawn histories of uploading, redrawing, printing, forgetting, deleting and restarting.
+- That unrelated pieces get separate maps, the order of maps and sheets, diagrams, seams and urls,
+  and that the reply has the planner's maps with the right names.
+- That the routes pass on the real caller, accept valid requests, save what was sent, forget what's
+  asked and serve the right file.
 - That no other route, and no write, tells anyone else what you've printed.
 - Races, crashes, disk faults and the largest sizes. The slowest plan that we could make takes
   about a second.
+
+For the first two, whole plans are compared with a slow model (src/model.tests) at every step of
+drawn histories of uploading, redrawing, printing, forgetting, deleting and restarting.
 
 **Not checked:** that a file shows what its designer says it does, or that it's printed at full size.
