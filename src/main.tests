@@ -94,6 +94,18 @@ test "a sheet is served until another file replaces it" with scenarios {
   })
 }
 
+test "a corrected sheet isn't saved under the name of the one that it replaces" with scenarios {
+  with_server(() => {
+    ann = sign_up("ann")
+    pattern = add_pattern(ann)
+    names = ["first", "corrected"].map(text => {
+      ann.get(upload(ann, pattern, "1/1", text).text_at("url")).header("content-disposition")
+    })
+
+    expect names[0] != names[1]
+  })
+}
+
 test "a sheet has to be the designer's, on the grid and printable" with scenarios {
   with_server(() => {
     (ann, bo) = (sign_up("ann"), sign_up("bo"))
