@@ -20,6 +20,7 @@
 6. Only its designer can change a pattern, and only I can see or change what I've printed.
 7. A printout is recorded only at its sheet's current revision.
 8. Every outline and sheet lies on the grid of a pattern that exists.
+9. Two different files are never downloaded under one name.
 
 ## Other rules
 - Touching a sheet's very edge counts, so a cutting line is never lost between two sheets.

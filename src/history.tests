@@ -27,7 +27,13 @@ table Step   | weight: Int {
 }
 
 // Ann has designed two patterns, which she and Bo sew.
-type History { clients: Map<Text, TestClient>, patterns: List<Pattern> = [], rng: random.Rng }
+type History {
+  clients: Map<Text, TestClient>,
+  patterns: List<Pattern> = [],
+  // One folder, with every file that has been downloaded, by the name that it was sent under.
+  downloads: Map<Text, Text> = Map(),
+  rng: random.Rng,
+}
 
 pub fn run(ann: TestClient, bo: TestClient, seed: u32, length: Int) {
   var history = History { clients: Map.of_pairs([("ann", ann), ("bo", bo)]), rng: random.new(seed) }
@@ -112,7 +118,8 @@ fn History.start_over(edit self, which: Int) {
 
 fn History.upload(edit self, which: Int, place: Place, text: Str) {
   edit pattern = @patterns[which]
-  (url, file) = ("{pattern.path}/sheets/{place.0}/{place.1}", "%PDF-1.7 {place} {text}")
+  (url, file) =
+    ("{pattern.path}/sheets/{place.0}/{place.1}", "%PDF-1.7 {pattern.path} {place} {text}")
   pattern.upload(place, file)
   expect @clients["ann"].call_with_bytes("PUT", url, file).int_at("revision")
     == pattern.revision(place)
@@ -191,7 +198,12 @@ fn History.plan(edit self, which: Int, sewer: Str) -> model.Plan? {
 fn History.print(edit self, which: Int, sewer: Str) {
   plan = @plan(which, sewer) else return
   for link in plan.to_print {
-    expect @clients[sewer].get(link.url).body == @patterns[which].file((link.row, link.column))
+    reply = @clients[sewer].get(link.url)
+    expect reply.body == @patterns[which].file((link.row, link.column))
+
+    // Like curl, the sewer keeps any file that already has that name, and that's what they print.
+    saved = @downloads.get_or_insert(reply.header("content-disposition"), reply.body)
+    expect saved == reply.body
   }
 
   @send_printed(which, sewer, plan.to_print.map(link => ((link.row, link.column), link.revision)))
