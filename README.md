@@ -59,7 +59,7 @@ of `[x, y]` corners, measured right and down from the top left of the first shee
 | `GET`, `DELETE /patterns/:id` | Shows its grid, pieces, sizes and sheets, or deletes it |
 | `PUT`, `GET`, `DELETE /patterns/:id/pieces/:name` | A piece, with its outline in every size |
 | `PUT /patterns/:id/sheets/:row/:column` | Uploads or replaces a sheet: a PDF, PNG or JPEG |
-| `GET /patterns/:id/sheets/:row/:column/:revision` | Downloads a sheet. 410 if it has been replaced |
+| `GET /patterns/:id/sheets/:row/:column/:revision` | Downloads a sheet, named for its pattern, position and revision. 410 if it has been replaced |
 | `GET /patterns/:id/plan?piece=sleeve:M&piece=cuff:L` | Makes a plan. 409 if a needed sheet hasn't been uploaded |
 | `POST /patterns/:id/printed` | Records `sheets`, such as a plan's `to_print`. 409, with none recorded, if any isn't current |
 | `GET`, `DELETE /patterns/:id/printed` | Lists what you've printed, or forgets it all |

@@ -103,7 +103,9 @@ fn download(
   cell = Cell { row, column }
   sheet = sheet_at_revision(request, id, cell, revision)
   extension = sheet.media_type.cut('/').1 else panic("a media type has a slash")
-  name = "row-{row.zero_pad(3)}-column-{column.zero_pad(3)}.{extension}"
+
+  // The name is this file's alone, so that an earlier download isn't printed in its place.
+  name = "{id}-row-{row.zero_pad(3)}-column-{column.zero_pad(3)}-revision-{revision}.{extension}"
   folder = database.upload_folder()
   attachments.send(request, folder, sheet.file, sheet.media_type, name, edit out) catch failure {
     // The file is gone if the sheet has just been replaced or deleted, and then that's the reason.
