@@ -2,10 +2,9 @@
 // 40 sizes with 2,000 corners each, and a plan for 200 of those outlines.
 import exec
 import json { Json }
-import settings
 import web
+import ./built { sign_up, start }
 
-data Joined is Json { token: Text }
 data Pattern is Json { id: Text }
 data Drawing is Json { outlines: Map<Text, List<(Int, Int)>> }
 data Sheet { row: Int, column: Int, revision: Int }
@@ -14,15 +13,6 @@ data Printed is Json { sheets: List<Sheet> }
 
 const largest_pattern = `{"title":"Tent","grid":{"rows":25,"columns":40,"sheet_width":2000,`
   + `"sheet_height":2000,"column_overlap":0,"row_overlap":0}}`
-
-// Starts the server, and waits until it says that it's ready.
-fn start() -> exec.Child {
-  program = settings.program("PROGRAM") else panic("PROGRAM isn't set")
-  options = exec.Start { output: :pipe, error: :inherit, overrides: exec.any_environment() }
-  :started(server) = exec.start(program, options) else panic("the server didn't start")
-  if Exec.stream(server, :output)?.next() is none { panic("the server didn't start") }
-  server
-}
 
 fn upload(api: web.Client, id: Str, row: Int, column: Int, file: Str) {
   request = web.Request { method: "PUT", body: :bytes("application/pdf", file) }
@@ -52,10 +42,8 @@ fn to_print(api: web.Client, id: Str) -> List<Sheet> {
 }
 
 fn main() {
-  url = settings.url("URL") else panic("URL isn't set")
-  var api = web.Client { site: web.site(url) }, server = start()
-  token = api.post_json<Joined>("/join", `{"name":"ann","password":"a long password"}`).token
-  api.auth = web.bearer_from_secret(copy token, url)
+  var server = start()
+  api = sign_up("ann")
 
   id = api.post_json<Pattern>("/patterns", largest_pattern).id
   for i in 0..1_000 {

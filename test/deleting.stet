@@ -1,0 +1,54 @@
+// Two designers each fill their whole quota of outlines with one pattern's pieces. Then one deletes
+// the pattern, and the other their account.
+import exec
+import io
+import json { Json }
+import tasks
+import web
+import ./built { sign_up, start }
+
+data Pattern is Json { id: Text }
+
+const pattern = `{"title":"Quilt","grid":{"rows":1,"columns":1,"sheet_width":190,`
+  + `"sheet_height":270,"column_overlap":0,"row_overlap":0}}`
+
+fn add_quilt(api: web.Client) -> Text {
+  id = copy api.post_json<Pattern>("/patterns", pattern).id
+  drawing = `{"outlines":{"M":[` + List.filled(100, "[1,1]").join(",") + "]}}"
+  _ = tasks.map_index(50_000, max_tasks: 32, i => {
+    name = "{i}".pad_start(60, '0')
+    _ = api.request("/patterns/{id}/pieces/{name}", web.Request {
+      method: "PUT",
+      body: :bytes("application/json", drawing),
+    })
+  })
+
+  id
+}
+
+fn is_gone(api: web.Client, id: Str) -> Bool {
+  api.send("/patterns/{id}/printed", web.Request {}).status() == some(404)
+}
+
+fn main() {
+  server = start(log: :file("server.log", :truncate))
+  (ann, bo) = (sign_up("ann"), sign_up("bo"))
+  (deleted, left) = (add_quilt(ann), add_quilt(bo))
+
+  _ = ann.request("/patterns/{deleted}", web.Request { method: "DELETE" })
+  if not is_gone(ann, deleted) { panic("the deleted pattern is still there") }
+
+  _ = bo.request("/me", web.Request { method: "DELETE" })
+  began = Clock.monotonic()
+  while not is_gone(ann, left) {
+    if Clock.monotonic() - began > 60s { panic("the pattern didn't leave with its designer") }
+    _ = tasks.sleep(100ms)
+  }
+
+  if exec.stop(server, :term, 10s) is not :exited(0) { panic("the server didn't stop cleanly") }
+
+  // How long others wait depends on the machine, but the store says when a change is too large.
+  logged = io.read("server.log")
+  if not logged.contains("was removed") { panic("the log wasn't read") }
+  if logged.contains("can make other changes wait") { panic("a deletion held up other writers") }
+}
