@@ -21,6 +21,7 @@
 7. A printout is recorded only at its sheet's current revision.
 8. Every outline and sheet lies on the grid of a pattern that exists.
 9. Two different files are never downloaded under one name.
+10. No change edits more than 5,000 rows, since everyone else's writes wait for it.
 
 ## Other rules
 - Touching a sheet's very edge counts, so a cutting line is never lost between two sheets.

@@ -14,6 +14,9 @@ const max_outlines = 50_000
 const max_total_corners = 5_000_000
 const max_printed_patterns = 2_000
 
+// Every other writer waits while a change is made.
+const max_rows_per_change = 5_000
+
 pub type Title = Text where 1 <= it.char_count() <= 200
 pub type SizeName = Text where 1 <= it.char_count() <= 20
 
@@ -213,6 +216,12 @@ pub State is saved_state.Stored {
       tx.keeps_rule("a printout is recorded only at the current revision", printed_when_current)
     proved require kept_printed_when_current
 
+    changed_rows = count_changes(before.patterns, patterns)
+      + count_changes(before.sheets, sheets)
+      + count_changes(before.pieces, pieces)
+      + count_changes(before.printed, printed)
+    tx.guard_rule("a change edits few rows", changed_rows <= max_rows_per_change)
+
     after.guard_quotas(edit tx)
 
     // The rules above look only at the rows that change. These say what they add up to.
@@ -227,6 +236,19 @@ pub State is saved_state.Stored {
       }
     }
   }
+}
+
+fn count_changes<K: store.SavedKey, V: Copy + Owned + Equal, By: store.Indexes<K, V>>(
+  before: store.Table<K, V, store.InMemory, By>,
+  after: store.Table<K, V, store.InMemory, By>,
+) -> Int {
+  var count = 0
+  _ = after.all_changes(before, (_, _, _) => {
+    count += 1
+    true
+  })
+
+  count
 }
 
 // The revision that a sheet has now, if it has been uploaded.

@@ -141,6 +141,47 @@ test "a designer has at most 1,000 patterns" {
   expect refused == if count == 1_000 { none } else { "You have too many patterns." }
 }
 
+fn add_pieces(edit state: State, id: Str, count: Int) {
+  piece = state.pieces.get(("ann", "cape", "hood")) else panic("the sample has a hood")
+  for name in 0..count { state.pieces.put(("ann", id, "{name}"), piece) }
+}
+
+test "a change edits at most 5,000 rows, of all tables together" {
+  count = each(5_000, 5_001)
+  refused = refusal("ann", state => {
+    state.patterns.put("hat", pattern_by("ann"))
+    put_sheet(edit state, "third", 3)
+    state.printed.remove(("ann", "cape"))
+    add_pieces(edit state, "cape", count - 3)
+  })
+
+  expect refused == if count == 5_000 { none } else { "a change edits few rows" }
+}
+
+test "a member is removed within the rules, however their rows are spread" {
+  (patterns, pieces, sheets) = each((1, 6_000, 1_000), (6, 0, 1_000), (999, 6, 1), (0, 0, 0))
+  var state = sample_state()
+  for id in 0..patterns {
+    state.patterns.put("{id}", pattern_by("ann"))
+    add_pieces(edit state, "{id}", pieces)
+    sheet = Sheet { file: attachments.fake_file("{id}"), media_type: "image/png", revision: 1 }
+    for i in 0..sheets {
+      state.sheets.put(("ann", "{id}", Cell { row: i / 40 + 1, column: i % 40 + 1 }), sheet)
+    }
+  }
+
+  for id in 1..2_000 { state.printed.put(("ann", "{id}"), printed_by("ann")) }
+
+  before = copy state
+  var tx = saved_state.fake_tx("ann", Moment.epoch())
+  state.remove_member(edit tx, "ann")
+  saved_state.run_rules(before, state, edit tx)
+  expect tx.broken_rule is none
+
+  expect state.patterns.size() == 0 and state.sheets.size() == 0 and state.pieces.size() == 0
+  expect state.printed.all().keys() == [("bo", "cape")]
+}
+
 test "a removed member's rows are deleted, and nobody else's are" {
   var state = sample_state(), tx = saved_state.fake_tx("ann", Moment.epoch())
   state.patterns.put("hat", pattern_by("bo"))
