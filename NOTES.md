@@ -34,7 +34,9 @@
 - Sheets come map by map, in reading order. Maps are in the order of their first sheets.
 - Names of pieces and sizes are matched exactly. One unknown choice refuses the whole plan, with 404.
 - A pattern is in the catalog as soon as it's added. Its sheets can be replaced, but not removed.
-- A designer's patterns are deleted with their account.
+- A designer's patterns are deleted with their account, one after another.
+- A pattern of over 1,000 pieces loses them in batches as it's deleted. If that's cut short, as by a
+  crash, the pattern stays with its sheets and some of its pieces until it's deleted again.
 - A grid has at most 100 rows, 100 columns and 1,000 sheets, each up to 2 m a side and 20 MiB.
 - A piece has 1 to 40 sizes, and an outline 3 to 2,000 corners. A plan takes up to 200 choices, in
   a request whose address and headers fit in 32 KB.

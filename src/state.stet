@@ -16,6 +16,7 @@ const max_printed_patterns = 2_000
 
 // Every other writer waits while a change is made.
 const max_rows_per_change = 5_000
+const pieces_per_batch = 1_000
 
 pub type Title = Text where 1 <= it.char_count() <= 200
 pub type SizeName = Text where 1 <= it.char_count() <= 20
@@ -75,6 +76,14 @@ pub fn State.revisions(self, designer: Str, id: Str) -> Map<Cell, Revision> {
   Map.of(@sheets.all().under((designer, id)).to_list(), ((key, sheet)) => (key.2, sheet.revision))
 }
 
+// A pattern may have too many pieces to remove in one change. Call this in a change of its own
+// until it returns false, and then `remove_pattern` can take what's left.
+pub fn State.remove_batch_of_pieces(edit self, designer: Str, id: Str) -> Bool {
+  if @pieces.count_under((designer, id)) <= pieces_per_batch { return false }
+  _ = @pieces.remove_range(:under((designer, id)), limit: pieces_per_batch)
+  true
+}
+
 pub fn State.remove_pattern(edit self, designer: Str, id: Str) {
   @patterns.remove(id)
   _ = @sheets.remove_range(:under((designer, id)))
@@ -98,35 +107,18 @@ pub fn State.forget_deleted_patterns(edit self, sewer: Str) {
   }
 }
 
-// Deletes all that a removed member had. The library calls it as that member.
-pub fn State.remove_member(edit self, edit tx: Tx, _member_id: Str) {
-  claim every id: Text {
-    if (old self).patterns.row(id) is some(was) and @patterns.row(id) is none {
-      was.designer == tx.user_id
-        and @pieces.count_in(:under((was.designer, id))) == 0
-        and @sheets.count_in(:under((was.designer, id))) == 0
-    }
-  }
-
+// Deletes some of what a removed member had, and returns whether there may be more. The library
+// calls it as that member, in one change after another.
+pub fn State.remove_some_of_member(edit self, edit tx: Tx, _member_id: Str) -> Bool {
   // A new table won't compile until it's listed here.
   State { patterns: _, sheets: _, pieces: _, printed: _ } = self
-  ids = @patterns.all_with_key(it => it.designer, tx.user_id).keys()
-  prove every id in ids { @patterns.row(id)?.designer == tx.user_id }
-  for done, id in ids {
-    invariant every other: Text {
-      if @patterns.row(other)?.designer == tx.user_id { ids[done..].has(other) }
-    }
-
-    invariant every other: Text {
-      @patterns.row(other) == (old self).patterns.row(other) or ids.has(other)
-    }
-
-    @patterns.remove(id)
+  if @patterns.all_with_key(it => it.designer, tx.user_id).keys().first() is some(id) {
+    if not @remove_batch_of_pieces(tx.user_id, id) { @remove_pattern(tx.user_id, id) }
+    return true
   }
 
-  _ = @sheets.remove_range(:under(tx.user_id))
-  _ = @pieces.remove_range(:under(tx.user_id))
   _ = @printed.remove_range(:under(tx.user_id))
+  false
 }
 
 pub State is saved_state.Stored {

@@ -158,8 +158,20 @@ test "a change edits at most 5,000 rows, of all tables together" {
   expect refused == if count == 5_000 { none } else { "a change edits few rows" }
 }
 
+// Does what the library does, and expects each change to keep the rules.
+fn remove_member(edit state: State, member: Str) {
+  loop {
+    before = copy state
+    var tx = saved_state.fake_tx(member, Moment.epoch())
+    has_more = state.remove_some_of_member(edit tx, member)
+    saved_state.run_rules(before, state, edit tx)
+    expect tx.broken_rule is none
+    if not has_more { return }
+  }
+}
+
 test "a member is removed within the rules, however their rows are spread" {
-  (patterns, pieces, sheets) = each((1, 6_000, 1_000), (6, 0, 1_000), (999, 6, 1), (0, 0, 0))
+  (patterns, pieces, sheets) = each((1, 6_000, 1_000), (6, 0, 1_000), (100, 60, 1), (0, 0, 0))
   var state = sample_state()
   for id in 0..patterns {
     state.patterns.put("{id}", pattern_by("ann"))
@@ -172,20 +184,15 @@ test "a member is removed within the rules, however their rows are spread" {
 
   for id in 1..2_000 { state.printed.put(("ann", "{id}"), printed_by("ann")) }
 
-  before = copy state
-  var tx = saved_state.fake_tx("ann", Moment.epoch())
-  state.remove_member(edit tx, "ann")
-  saved_state.run_rules(before, state, edit tx)
-  expect tx.broken_rule is none
-
+  remove_member(edit state, "ann")
   expect state.patterns.size() == 0 and state.sheets.size() == 0 and state.pieces.size() == 0
   expect state.printed.all().keys() == [("bo", "cape")]
 }
 
 test "a removed member's rows are deleted, and nobody else's are" {
-  var state = sample_state(), tx = saved_state.fake_tx("ann", Moment.epoch())
+  var state = sample_state()
   state.patterns.put("hat", pattern_by("bo"))
-  state.remove_member(edit tx, "ann")
+  remove_member(edit state, "ann")
   expect state.patterns.all().keys() == ["hat"]
   expect state.sheets.size() == 0 and state.pieces.size() == 0
   expect state.printed.size() == 1 and state.printed.has(("bo", "cape"))

@@ -8,6 +8,8 @@ import web
 import ./built { sign_up, start }
 
 data Pattern is Json { id: Text }
+data Piece { name: Text }
+data Details is Json { pieces: List<Piece> }
 
 const pattern = `{"title":"Quilt","grid":{"rows":1,"columns":1,"sheet_width":190,`
   + `"sheet_height":270,"column_overlap":0,"row_overlap":0}}`
@@ -34,6 +36,12 @@ fn main() {
   server = start(log: :file("server.log", :truncate))
   (ann, bo) = (sign_up("ann"), sign_up("bo"))
   (deleted, left) = (add_quilt(ann), add_quilt(bo))
+
+  refusal = bo.send("/patterns/{deleted}", web.Request { method: "DELETE" })
+  if refusal.status() != some(403) { panic("only its designer can delete a pattern") }
+  if ann.get_json<Details>("/patterns/{deleted}").pieces.size != 50_000 {
+    panic("a deletion that was refused removed some pieces")
+  }
 
   _ = ann.request("/patterns/{deleted}", web.Request { method: "DELETE" })
   if not is_gone(ann, deleted) { panic("the deleted pattern is still there") }
