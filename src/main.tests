@@ -140,6 +140,15 @@ test "a designer adds, redraws and deletes a piece" with scenarios {
   })
 }
 
+test "a piece's name may have a slash" with scenarios {
+  with_server(() => {
+    ann = sign_up("ann")
+    pattern = add_costume(ann)
+    expect ann.put("{pattern}/pieces/3%2F4%20sleeve", sleeve).status() == 204
+    expect to_print(ann, pattern, "3/4+sleeve:S") == "1/1/1 2/1/1"
+  })
+}
+
 test "a piece is refused whole if an outline is bad or leaves the grid" with scenarios {
   with_server(() => {
     ann = sign_up("ann")
