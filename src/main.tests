@@ -149,6 +149,37 @@ test "a piece's name may have a slash" with scenarios {
   })
 }
 
+// These are the only names that NOTES.md rules out, apart from long ones.
+fn is_piece_name(name: Str) -> Bool {
+  name != "." and name != ".." and not name.bytes.any(byte => byte is ':' | 0..=31 | 127)
+}
+
+fn try_name(designer: TestClient, pattern: Str, name: Str) {
+  piece = "{pattern}/pieces/{name.percent_encode()}"
+  status = designer.put(piece, cuff).status()
+  expect (name, status) == (name, if is_piece_name(name) { 204 } else { 400 })
+  if status == 400 { return }
+
+  expect designer.get(piece).int_at("outlines.1:6.size") == 4
+  plan = designer.get("{pattern}/plan?piece={name.percent_encode()}:1:6")
+  expect plan.text_at("maps.0.pieces.0") == "{name}:1:6"
+  expect designer.delete(piece).status() == 204
+}
+
+test "a piece with any allowed name can be saved, shown, chosen and deleted" with scenarios {
+  set_time_limit(5m)
+  with_server(() => {
+    ann = sign_up("ann")
+    pattern = add_costume(ann)
+    for code in 0..256 {
+      c = Char(u8(code))
+      for name in ["{c}", "{c}{c}", "a{c}b"] { try_name(ann, pattern, name) }
+    }
+
+    for name in ["%2F", "袖", "a/./b", "../a", "a/.."] { try_name(ann, pattern, name) }
+  })
+}
+
 test "a piece is refused whole if an outline is bad or leaves the grid" with scenarios {
   with_server(() => {
     ann = sign_up("ann")
