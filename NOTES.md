@@ -41,6 +41,6 @@
 - A piece has 1 to 40 sizes, and an outline 3 to 2,000 corners. A plan takes up to 200 choices, in
   a request whose address and headers fit in 32 KB.
 - A title has up to 200 characters, a size's name 20, and a piece's name 60. A piece's name has no
-  colon or ASCII control character, and isn't `.` or `..`.
+  colon or ASCII control character, and may have slashes, but not `.` or `..` as a whole part.
 - A member may have 1,000 patterns, 50,000 outlines with 5 million corners in all, and printed
   sheets of 2,000 patterns (409 past those), and 20,000 files (507) that total 1 GiB (403).

@@ -57,7 +57,7 @@ of `[x, y]` corners, measured right and down from the top left of the first shee
 | `GET /patterns?from=&limit=` | Lists the catalog. Pass its `next` as `from` |
 | `POST /patterns` | Adds a pattern, with you as its designer |
 | `GET`, `DELETE /patterns/:id` | Shows its grid, pieces, sizes and sheets, or deletes it |
-| `PUT`, `GET`, `DELETE /patterns/:id/pieces/:name` | A piece, with its outline in every size |
+| `PUT`, `GET`, `DELETE /patterns/:id/pieces/:name` | A piece, with its outline in every size. Escape the name, as in `3%2F4%20sleeve` |
 | `PUT /patterns/:id/sheets/:row/:column` | Uploads or replaces a sheet: a PDF, PNG or JPEG |
 | `GET /patterns/:id/sheets/:row/:column/:revision` | Downloads a sheet, named for its pattern, position and revision. 410 if it has been replaced |
 | `GET /patterns/:id/plan?piece=sleeve:M&piece=cuff:L` | Makes a plan. 409 if a needed sheet hasn't been uploaded |

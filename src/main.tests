@@ -151,7 +151,8 @@ test "a piece's name may have a slash" with scenarios {
 
 // These are the only names that NOTES.md rules out, apart from long ones.
 fn is_piece_name(name: Str) -> Bool {
-  name != "." and name != ".." and not name.bytes.any(byte => byte is ':' | 0..=31 | 127)
+  not name.bytes.any(byte => byte is ':' | 0..=31 | 127)
+    and not name.split('/').any(part => part == "." or part == "..")
 }
 
 fn try_name(designer: TestClient, pattern: Str, name: Str) {

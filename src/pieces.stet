@@ -1,7 +1,7 @@
 // The routes for a pattern's pieces, each of which has an outline for every size that it comes in.
 import error
 import json { Json }
-import server/http { Request, Response, SignedIn }
+import server/http { Request, Response, SignedIn, WithSlashes }
 import server/verbs { Verbs }
 import ./access
 import ./geometry { Outline, Point }
@@ -12,11 +12,11 @@ const max_sizes = 40
 
 pub fn add_routes(edit router: http.Router<Text>) {
   router.with(http.Options { max_body: 4 << 20 }, group => {
-    group.write("PUT /patterns/:id/pieces/:name", put)
+    group.write("PUT /patterns/:id/pieces/:name*", put)
   })
 
-  router.read("GET /patterns/:id/pieces/:name", show)
-  router.write("DELETE /patterns/:id/pieces/:name", delete)
+  router.read("GET /patterns/:id/pieces/:name*", show)
+  router.write("DELETE /patterns/:id/pieces/:name*", delete)
 }
 
 type Distance = Millimeters where 0 <= it <= 200_000
@@ -36,8 +36,18 @@ fn corners_of(outline: Outline) -> Corners {
   )
 }
 
-fn put(caller: SignedIn<Text>, request: Request, id: Str, name: Str, drawing: Drawing) -> Response {
-  _ = error.check_field("name", PieceName.of(name), "must have 1 to 60 characters, and no colon")
+fn put(
+  caller: SignedIn<Text>,
+  request: Request,
+  id: Str,
+  name: WithSlashes,
+  drawing: Drawing,
+) -> Response {
+  _ = error.check_field(
+    "name",
+    PieceName.of(name.text),
+    "must have 1 to 60 characters, and no colon",
+  )
   error.check(1 <= drawing.outlines.size <= max_sizes, "a piece must have 1 to {max_sizes} sizes")
   outlines = Map.of_pairs(drawing.outlines.map((size, corners) => (size, outline_of(corners))))
   piece = Piece { outlines }
@@ -49,26 +59,26 @@ fn put(caller: SignedIn<Text>, request: Request, id: Str, name: Str, drawing: Dr
       "an outline goes past the last sheet",
       code: "off_grid",
     )
-    state.pieces.put((tx.user_id, id, name), piece)
+    state.pieces.put((tx.user_id, id, name.text), piece)
     http.empty(204)
   })
 }
 
-fn show(_: SignedIn<Text>, request: Request, id: Str, name: Str) -> Drawing {
+fn show(_: SignedIn<Text>, request: Request, id: Str, name: WithSlashes) -> Drawing {
   database.read(request, state => {
     pattern = error.found(state.patterns.get(id))
-    piece = error.found(state.pieces.get((pattern.designer, id, name)))
+    piece = error.found(state.pieces.get((pattern.designer, id, name.text)))
     Drawing {
       outlines: Map.of_pairs(piece.outlines.map((size, outline) => (size, corners_of(outline)))),
     }
   })
 }
 
-fn delete(caller: SignedIn<Text>, request: Request, id: Str, name: Str) -> Response {
+fn delete(caller: SignedIn<Text>, request: Request, id: Str, name: WithSlashes) -> Response {
   database.write(request, caller, (state, tx) => {
     _ = access.pattern_to_change(state, tx, id)
-    if not state.pieces.has((tx.user_id, id, name)) { fail error.not_found() }
-    state.pieces.remove((tx.user_id, id, name))
+    if not state.pieces.has((tx.user_id, id, name.text)) { fail error.not_found() }
+    state.pieces.remove((tx.user_id, id, name.text))
     http.empty(204)
   })
 }
