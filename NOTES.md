@@ -3,13 +3,22 @@
 ## Open questions
 - **Is a sheet needed if a piece only reaches its overlap margin?** The spec asks for the sheets that
   the outlines touch, so it is, even when a neighbor shows the same strip. That can cost a sheet
-  more than the fewest possible, but a piece's sheets then always join along whole sides.
+  more than the fewest possible, but a piece's sheets then always join along whole sides. It also
+  means that the plan gets 409 if the designer left that sheet out as having nothing new on it.
 - **When is a sheet printed?** When the sewer says so. A download doesn't count, since printers jam.
 - **Is uploading the very same file a replacement?** No, so a designer can run an upload of eighty
   sheets again without costing anyone paper. Going back to an earlier file is one.
 - **Can sheets have different margins?** No. A pattern has one sheet size, one overlap between
   columns and one between rows. They never change, since that would move every printed sheet.
 - **Does the store sell?** The spec has no prices, so any member may use any pattern, or add one.
+- **Should sign-up be open?** It is, and only each member's storage is limited, so enough accounts
+  can fill the memory or the disk. Writes that add data then get 507 for everyone.
+- **Should a correction be published all at once?** Each piece and sheet takes effect as it arrives,
+  so a plan that's made partway through can mix new outlines with old sheets.
+- **Should a sheet's file be checked?** Only its first bytes are, so a damaged PDF replaces a good
+  one, which isn't kept.
+- **Should printouts go with a deleted pattern?** They stay until the sewer next records any, or
+  leaves. Until then they can't be listed or all forgotten (404), though one sheet can be (204).
 
 ## Rules that must always hold
 1. Every part of a piece that I chose, its inside too, is on a sheet that I'm given or have printed.
@@ -38,8 +47,10 @@
 - A pattern of over 1,000 pieces loses them in batches as it's deleted. If that's cut short, as by a
   crash, the pattern stays with its sheets and some of its pieces until it's deleted again.
 - A grid has at most 100 rows, 100 columns and 1,000 sheets, each up to 2 m a side and 20 MiB.
-- A piece has 1 to 40 sizes, and an outline 3 to 2,000 corners. A plan takes up to 200 choices, in
-  a request whose address and headers fit in 32 KB.
+- A piece has 1 to 40 sizes, and an outline 3 to 2,000 corners, in at most 4 MiB of JSON (413). The
+  largest piece fits in that if it isn't indented.
+- A plan takes up to 200 choices, in a request whose address and headers fit in 32 KB.
+- A sheet's `url` is ignored when it's recorded as printed. It counts for the pattern in the path.
 - A title has up to 200 characters, a size's name 20, and a piece's name 60. A piece's name has no
   colon or ASCII control character, and may have slashes, but not `.` or `..` as a whole part.
 - A member may have 1,000 patterns, 50,000 outlines with 5 million corners in all, and printed

@@ -99,19 +99,22 @@ NOTES.md has the limits.
 - When a sheet's file changes, no printout that anyone had recorded counts as one of the new file.
 
 **Where the proofs stop.** They trust the store, sign-in, SHA-256 to tell files apart, and a new
-pattern never to get an old one's id. They say nothing of timing, or of a request that panics. Those
-of the reply begin once the request has been read, and end before it's written as JSON.
+pattern never to get an old one's id. They say nothing of timing, or of a request that panics or
+that a busy server turns away. Those of the reply begin once the request has been read, and end
+before it's written as JSON.
 
-**Only checked at each change:** the quotas of patterns, outlines and printed patterns.
+**Only checked at each change:** the quotas of patterns, outlines and printed patterns, and that no
+change edits more than 5,000 rows.
 
 **Only tested:**
 - That unrelated pieces get separate maps, the order of maps and sheets, diagrams, seams and urls,
-  and that the reply has the planner's maps with the right names.
+  and that the reply has the planner's maps with the right names and revisions.
 - That the routes pass on the real caller, accept valid requests, save what was sent, forget what's
-  asked and serve the right file.
+  asked and serve the right file, under a name that no other file has.
+- That all of a member's data is deleted after they leave.
 - That no other route, and no write, tells anyone else what you've printed.
 - Races, crashes, disk faults and the largest sizes. The slowest plan that we could make takes
-  about a second.
+  about two seconds.
 
 For the first two, whole plans are compared with a slow model (src/model.tests) at every step of
 drawn histories of uploading, redrawing, printing, forgetting, deleting and restarting.
