@@ -339,6 +339,57 @@ test "only a current revision can be recorded, and a download records nothing" w
   })
 }
 
+const small_sleeve = `{"outlines":{"S":[[20,20],[170,20],[20,400]]}}`
+const medium_cuff = `{"outlines":{"M":[[400,300],[500,300],[500,400]]}}`
+
+// Returns the path of a pattern of six sheets, with a sleeve on 1/1 and 2/1, and a cuff on 2/3.
+fn add_garment(designer: TestClient, title: Str) -> Text {
+  body = `{"title":"`
+    + title
+    + `","grid":{"rows":2,"columns":3,"sheet_width":190,`
+    + `"sheet_height":270,"column_overlap":10,"row_overlap":10}}`
+  pattern = "/patterns/{designer.post("/patterns", body).text_at("id")}"
+  expect designer.put("{pattern}/pieces/sleeve", small_sleeve).status() == 204
+  expect designer.put("{pattern}/pieces/cuff", medium_cuff).status() == 204
+  for cell in ["1/1", "1/2", "1/3", "2/1", "2/2", "2/3"] {
+    expect upload(designer, pattern, cell, "{title} {cell}").status() == 200
+  }
+
+  pattern
+}
+
+fn record_sheets(sewer: TestClient, pattern: Str, sheets: [Text]) -> Reply {
+  sewer.post("{pattern}/printed", `{"sheets":[` + sheets.join(",") + "]}")
+}
+
+fn error_of(reply: Reply) -> Text { "{reply.status()} {reply.text_at("error")}" }
+
+test "a sheet isn't recorded from an entry with another sheet's url" with scenarios {
+  with_server(() => {
+    (ann, bo) = (sign_up("ann"), sign_up("bo"))
+    (robe, cape) = (add_garment(ann, "Robe"), add_garment(ann, "Cape"))
+    plan = bo.get("{robe}/plan?piece=sleeve:S")
+    (first, second) = (plan.json_at("to_print.0"), plan.json_at("to_print.1"))
+    expect to_print(bo, robe, "sleeve:S") == "1/1/1 2/1/1"
+
+    expect error_of(record_plan(bo, cape, plan)) == "400 wrong_url"
+    expect bo.get("{cape}/printed").json_at("sheets") == "[]"
+    expect to_print(bo, cape, "sleeve:S") == "1/1/1 2/1/1"
+    expect error_of(record_plan(bo, "/patterns/nothing", plan)) == "404 not_found"
+
+    moved = second.replace(`"column":1`, `"column":2`)
+    expect error_of(record_sheets(bo, robe, [first, moved])) == "400 wrong_url"
+    expect bo.get("{robe}/printed").json_at("sheets") == "[]"
+    expect record_sheets(bo, robe, [first, `{"row":2,"column":1,"revision":1}`]).status() == 204
+    expect to_print(bo, robe, "sleeve:S") == ""
+
+    // A wrong url is reported even if a sheet ahead of it has been replaced.
+    _ = upload(ann, robe, "1/1", "corrected")
+    expect error_of(record_plan(bo, robe, plan)) == "409 not_current"
+    expect error_of(record_sheets(bo, robe, [first, second.replace(robe, cape)])) == "400 wrong_url"
+  })
+}
+
 test "a sewer can forget one sheet, or all" with scenarios {
   with_server(() => {
     (pattern, bo) = (add_costume(sign_up("ann")), sign_up("bo"))
