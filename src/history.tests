@@ -3,7 +3,7 @@
 import json { Json }
 import random
 import server/scenarios { Reply, TestClient, kill, start }
-import ./model { Corners, Grid, Millimeters, Pattern, Place, millimeters }
+import ./model { Corners, Entry, Grid, Millimeters, Pattern, Place, millimeters }
 
 // Pieces stay in the last four of eleven columns, where the sheets' names have two lengths.
 const rows = 3
@@ -19,7 +19,7 @@ table Step   | weight: Int {
   draw       | 4
   erase      | 1
   print      | 4
-  record     | 2
+  record     | 4
   forget     | 2
   forget_all | 1
   start_over | 1
@@ -206,31 +206,60 @@ fn History.print(edit self, which: Int, sewer: Str) {
     expect saved == reply.body
   }
 
-  @send_printed(which, sewer, plan.to_print.map(link => ((link.row, link.column), link.revision)))
+  // Now and then they send the list to the other pattern by mistake.
+  entries = plan.to_print.map(link => Entry {
+    row: link.row,
+    column: link.column,
+    revision: link.revision,
+    url: link.url,
+  })
+
+  @send_printed(if @rng.below(6) == 0 { 1 - which } else { which }, sewer, entries)
+}
+
+// An entry's url is usually left out or right. Otherwise it's wrong in just one way.
+fn History.pick_url(edit self, which: Int, place: Place, revision: Int) -> Text? {
+  right = @patterns[which].url(place, revision)
+  wrong: List<Text> = [
+    @patterns[1 - which].url(place, revision),
+    @patterns[which].url((place.0 % rows + 1, place.1), revision),
+    @patterns[which].url((place.0, place.1 - 1), revision),
+    @patterns[which].url(place, revision + 1),
+    "{right}0",
+    "https://example.com{right}",
+    "",
+  ]
+
+  match @rng.below(5) {
+    0 => @pick(wrong)
+    1 | 2 => right
+    else => none
+  }
 }
 
 // Says that some sheets were printed, at revisions that may be past or yet to come.
 fn History.record(edit self, which: Int, sewer: Str) {
-  var sheets = List<(Place, Int)>()
+  var entries = List<Entry>()
   for _ in 0..@rng.below(4) {
     place = @pick_place()
-    sheets.push((place, max(@patterns[which].revision(place) + @pick([-1, 0, 0, 0, 1]), 1)))
+    revision = max(@patterns[which].revision(place) + @pick([-1, 0, 0, 0, 1]), 1)
+    url = @pick_url(which, place, revision)
+    entries.push(Entry { row: place.0, column: place.1, revision, url })
   }
 
-  @send_printed(which, sewer, sheets)
+  @send_printed(which, sewer, entries)
 }
 
-data PrintedSheet { row: Int, column: Int, revision: Int }
-data Printed is Json { sheets: List<PrintedSheet> }
+data Printed is Json { sheets: List<Entry> }
 
-fn History.send_printed(edit self, which: Int, sewer: Str, sheets: [(Place, Int)]) {
+fn History.send_printed(edit self, which: Int, sewer: Str, sheets: [Entry]) {
   edit pattern = @patterns[which]
-  body = Printed {
-    sheets: sheets.map((((row, column), revision)) => PrintedSheet { row, column, revision }),
+  reply = @clients[sewer].post("{pattern.path}/printed", json.encode(Printed { sheets }))
+  match pattern.record(sewer, sheets) {
+    :recorded => expect reply.status() == 204
+    :wrong_url => expect reply.status() == 400 and reply.text_at("error") == "wrong_url"
+    :not_current => expect reply.status() == 409 and reply.text_at("error") == "not_current"
   }
-
-  status = @clients[sewer].post("{pattern.path}/printed", json.encode(body)).status()
-  expect status == if pattern.record(sewer, sheets) { 204 } else { 409 }
 }
 
 fn History.forget(edit self, which: Int, sewer: Str) {

@@ -98,7 +98,7 @@ pub fn Pattern.upload(edit self, place: Place, file: Str) {
   }
 }
 
-// This and the next three return false if the server should refuse.
+// This, `erase` and `forget` return false if the server should refuse.
 pub fn Pattern.draw(edit self, name: Str, outlines: Map<Text, Corners>) -> Bool {
   var drawn = Map<Text, List<Place>>()
   for size, corners in outlines {
@@ -116,14 +116,29 @@ pub fn Pattern.erase(edit self, name: Str) -> Bool {
   @choices.size < count
 }
 
-pub fn Pattern.record(edit self, sewer: Str, sheets: [(Place, Int)]) -> Bool {
-  if sheets.any(((place, revision)) => revision != @revision(place)) { return false }
-  for (place, revision) in sheets {
-    _ = @forget(sewer, place)
-    @printouts.push(Printout { sewer, place, revision })
+pub fn Pattern.url(self, place: Place, revision: Int) -> Text {
+  "{@path}/sheets/{place.0}/{place.1}/{revision}"
+}
+
+// A sheet that a sewer says that they've printed.
+pub data Entry { row: Int, column: Int, revision: Int, url: Text? }
+pub Entry is Json
+
+pub type Recording = recorded | wrong_url | not_current
+
+pub fn Pattern.record(edit self, sewer: Str, entries: [Entry]) -> Recording {
+  if entries.any(it => it.url is some(url) and url != @url((it.row, it.column), it.revision)) {
+    return :wrong_url
   }
 
-  true
+  if entries.any(it => it.revision != @revision((it.row, it.column))) { return :not_current }
+  for entry in entries {
+    place = (entry.row, entry.column)
+    _ = @forget(sewer, place)
+    @printouts.push(Printout { sewer, place, revision: entry.revision })
+  }
+
+  :recorded
 }
 
 pub fn Pattern.forget(edit self, sewer: Str, place: Place) -> Bool {
@@ -224,7 +239,7 @@ fn Pattern.sheet_on_map(self, sewer: Str, places: [Place], place: Place) -> Shee
 
 fn Pattern.link(self, sheet: Sheet) -> Link {
   Sheet { row, column, revision, .. } = sheet
-  Link { row, column, revision, url: "{@path}/sheets/{row}/{column}/{revision}" }
+  Link { row, column, revision, url: @url((row, column), revision) }
 }
 
 // Writes each sheet's name at its position, in columns that are as wide as the longest name.
