@@ -31,6 +31,7 @@
 8. Every outline and sheet lies on the grid of a pattern that exists.
 9. Two different files are never downloaded under one name.
 10. No change edits more than 5,000 rows, since everyone else's writes wait for it.
+11. A sheet is never recorded as printed from an entry whose url names a different sheet.
 
 ## Other rules
 - Touching a sheet's very edge counts, so a cutting line is never lost between two sheets.
@@ -50,7 +51,9 @@
 - A piece has 1 to 40 sizes, and an outline 3 to 2,000 corners, in at most 4 MiB of JSON (413). The
   largest piece fits in that if it isn't indented.
 - A plan takes up to 200 choices, in a request whose address and headers fit in 32 KB.
-- A sheet's `url` is ignored when it's recorded as printed. It counts for the pattern in the path.
+- A sheet may be recorded with no `url`, or a null one. If it has one, that must be exactly what a
+  plan gives for this pattern and the entry's row, column and revision, or the whole list gets 400
+  `wrong_url`. That comes after an unknown pattern's 404, and before any sheet's `not_current`.
 - A title has up to 200 characters, a size's name 20, and a piece's name 60. A piece's name has no
   colon or ASCII control character, and may have slashes, but not `.` or `..` as a whole part.
 - A member may have 1,000 patterns, 50,000 outlines with 5 million corners in all, and printed

@@ -6,12 +6,12 @@ import server/verbs { Verbs }
 import ./access
 import ./layout { Cell, Position, Revision }
 import ./planner
+import ./sheets
 import ./state { database, State }
 
 pub fn add_routes(edit router: http.Router<Text>) {
   router.read("GET /patterns/:id/printed", list)
 
-  // A client can send back a plan's `to_print` as it is, with each sheet's url.
   router.with(http.Options { max_body: 1 << 20, ignores_unknown_names: true }, group => {
     group.write("POST /patterns/:id/printed", record)
   })
@@ -41,13 +41,26 @@ pub fn printouts_for(state: State, caller: SignedIn<Text>, id: Str) -> Printouts
   }
 }
 
-data NewPrintout { row: Position, column: Position, revision: Revision }
+// A client can send back a plan's `to_print` as it is, with each sheet's url.
+data NewPrintout { row: Position, column: Position, revision: Revision, url: Text? }
 data NewPrintouts is Json { sheets: List<NewPrintout> }
+
+// Fails if the entry has a url, and it isn't the one that a plan gives for that sheet.
+fn NewPrintout.check_url(self, id: Str) {
+  url = @url else return
+  error.check(
+    url == sheets.link(id, Cell { row: @row, column: @column }, @revision).url,
+    "that url isn't this pattern's for row {@row}, column {@column}, revision {@revision}",
+    code: "wrong_url",
+  )
+}
 
 // Records all of the sheets, or none. Only a current revision is taken.
 fn record(caller: SignedIn<Text>, request: Request, id: Str, new: NewPrintouts) -> Response {
   database.write(request, caller, (state, tx) => {
     pattern = error.found(state.patterns.get(id))
+    for sheet in new.sheets { sheet.check_url(id) }
+
     current = state.revisions(pattern.designer, id)
     var revisions = access.printed_by_writer(state, tx, id)
     spec earlier = revisions
