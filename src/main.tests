@@ -390,6 +390,44 @@ test "a sheet isn't recorded from an entry with another sheet's url" with scenar
   })
 }
 
+test "a plan is refused if its query has any name but piece" with scenarios {
+  with_server(() => {
+    (ann, bo) = (sign_up("ann"), sign_up("bo"))
+    robe = add_garment(ann, "Robe")
+    print_piece(bo, robe, "sleeve:S")
+    _ = upload(ann, robe, "1/1", "corrected")
+    for (query, name) in [
+      ("piece=sleeve:S&peice=cuff:M", "peice"),
+      ("piece=sleeve:S&cuff:M", "cuff:M"),
+      ("peice=cuff:M", "peice"),
+      ("piece=%ff&peice=cuff:M", "peice"),
+    ] {
+      reply = bo.get("{robe}/plan?{query}")
+      expect reply.status() == 400 and reply.text_at("message").contains(name)
+    }
+
+    expect bo.get("{robe}/plan?piece=sleeve:S&piece=cuff:M&").int_at("maps.size") == 2
+    expect to_print(bo, robe, "sleeve:S&piece=cuff:M&") == "1/1/2 2/3/1"
+  })
+}
+
+test "a plan's refusal gives the first choice that's unknown" with scenarios {
+  with_server(() => {
+    ann = sign_up("ann")
+    plan = "{add_garment(ann, "Robe")}/plan?piece=sleeve:S"
+    longest = "{"袖".repeat(60)}:{"大".repeat(20)}"
+    for (rest, code, choice) in [
+      ("cuf:M&piece=cuff:XL", "unknown_piece", "cuf:M"),
+      ("cuff:XL", "unknown_size", "cuff:XL"),
+      ("cuff:XL&piece=cuf:M", "unknown_size", "cuff:XL"),
+      (longest.percent_encode(), "unknown_piece", longest),
+    ] {
+      reply = ann.get("{plan}&piece={rest}")
+      expect error_of(reply) == "404 {code}" and reply.text_at("message").contains(choice)
+    }
+  })
+}
+
 test "a sewer can forget one sheet, or all" with scenarios {
   with_server(() => {
     (pattern, bo) = (add_costume(sign_up("ann")), sign_up("bo"))
