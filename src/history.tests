@@ -173,17 +173,53 @@ fn History.pick_choices(edit self, which: Int) -> List<Text> {
   choices
 }
 
+// A choice's name and value in a query. Now and then the name is mistyped, or left out.
+fn History.pick_parameter(edit self, choice: Str) -> (Text, Text) {
+  if @rng.below(25) > 0 { return ("piece", choice) }
+
+  var name = "piece"
+  match @rng.below(4) {
+    0 => name.insert(@rng.below(name.size + 1), "{Char(u8(@rng.below(256)))}")
+    1 => name.truncate(@rng.below(name.size))
+    2 => name = @pick(["Piece", "piece[]", "amp;piece"])
+    else => return (choice, "")
+  }
+
+  (name, choice)
+}
+
+// Writes a query in one of the ways that mean the same, with needless escapes and a stray &.
+fn History.spell_query(edit self, query: [(Text, Text)]) -> Text {
+  var parts = List<Text>()
+  for (name, value) in query {
+    escaped = name.percent_encode().replace("p", @pick(["p", "p", "%70"]))
+    parts.push(if value.is_empty() { escaped } else { "{escaped}={value}" })
+  }
+
+  if @rng.below(4) == 0 { parts.insert(@rng.below(parts.size + 1), "") }
+  parts.join("&")
+}
+
+fn expect_refusal(reply: Reply, status: Int, code: Str, at_fault: Str) {
+  expect reply.status() == status and reply.text_at("error") == code
+  expect reply.text_at("message").starts_with(at_fault)
+}
+
 // Asks for a plan, and expects the model's whole answer.
 fn History.plan(edit self, which: Int, sewer: Str) -> model.Plan? {
-  choices = @pick_choices(which)
+  var query = List<(Text, Text)>()
+  for choice in @pick_choices(which) { query.push(@pick_parameter(choice)) }
+  spelled = @spell_query(query)
   pattern = @patterns[which]
-  reply = @clients[sewer].get("{pattern.path}/plan?piece={choices.join("&piece=")}")
-  match pattern.plan(sewer, choices) {
+  reply = @clients[sewer].get("{pattern.path}/plan?{spelled}")
+  match pattern.plan(sewer, query) {
     :plan(plan) => {
       expect reply.body == json.encode(plan)
       return plan
     }
-    :unknown_choice => expect reply.status() == 404
+    :unknown_name(name) => expect_refusal(reply, 400, "bad_request", name)
+    :unknown_piece(choice) => expect_refusal(reply, 404, "unknown_piece", choice)
+    :unknown_size(choice) => expect_refusal(reply, 404, "unknown_size", choice)
     :missing(places) => {
       expect reply.status() == 409 and reply.text_at("error") == "missing_sheet"
       expect places.any(

@@ -174,12 +174,25 @@ pub data Plan { to_print: List<Link>, maps: List<TapingMap> }
 pub Plan is Json
 
 // `missing` has every needed sheet that hasn't been uploaded.
-pub type Answer = plan(Plan) | unknown_choice | missing(List<Place>)
+pub type Answer =
+  | plan(Plan)
+  | unknown_name(Text)
+  | unknown_piece(Text)
+  | unknown_size(Text)
+  | missing(List<Place>)
 
-pub fn Pattern.plan(self, sewer: Str, asked: [Text]) -> Answer {
+// `query` has each name and its value.
+pub fn Pattern.plan(self, sewer: Str, query: [(Text, Text)]) -> Answer {
   var chosen = List<Text>()
-  for choice in asked { chosen.push_unique(choice) }
-  if chosen.any(choice => not @offers(choice)) { return :unknown_choice }
+  for (name, choice) in query {
+    if name != "piece" { return :unknown_name(name) }
+    chosen.push_unique(choice)
+  }
+
+  if chosen.first_where(choice => not @offers(choice)) is some(choice) {
+    has_piece = @choices.any((offered, _) => offered.cut(':').0 == choice.cut(':').0)
+    return if has_piece { :unknown_size(choice) } else { :unknown_piece(choice) }
+  }
 
   needed = chosen.flat_map(choice => @choices[choice]).sorted()
   missing = needed.filter(place => not @files.has(place))
