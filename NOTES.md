@@ -32,6 +32,7 @@
 9. Two different files are never downloaded under one name.
 10. No change edits more than 5,000 rows, since everyone else's writes wait for it.
 11. A sheet is never recorded as printed from an entry whose url names a different sheet.
+12. A plan has every piece that I asked for, or it's refused.
 
 ## Other rules
 - Touching a sheet's very edge counts, so a cutting line is never lost between two sheets.
@@ -43,6 +44,9 @@
 - Pieces share a map only if they share a sheet, directly or through other chosen pieces.
 - Sheets come map by map, in reading order. Maps are in the order of their first sheets.
 - Names of pieces and sizes are matched exactly. One unknown choice refuses the whole plan, with 404.
+  The error's `field` is the first such choice, and its message begins with that.
+- A plan's query with any name but `piece`, even an empty one, gets 400, whatever else is wrong with
+  it. The first such name is given in the same way. A stray `&` is harmless.
 - A pattern is in the catalog as soon as it's added. Its sheets can be replaced, but not removed.
 - A designer's patterns are deleted with their account, one after another.
 - A pattern of over 1,000 pieces loses them in batches as it's deleted. If that's cut short, as by a

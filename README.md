@@ -60,7 +60,7 @@ of `[x, y]` corners, measured right and down from the top left of the first shee
 | `PUT`, `GET`, `DELETE /patterns/:id/pieces/:name` | A piece, with its outline in every size. Escape the name, as in `3%2F4%20sleeve` |
 | `PUT /patterns/:id/sheets/:row/:column` | Uploads or replaces a sheet: a PDF, PNG or JPEG |
 | `GET /patterns/:id/sheets/:row/:column/:revision` | Downloads a sheet, named for its pattern, position and revision. 410 if it has been replaced |
-| `GET /patterns/:id/plan?piece=sleeve:M&piece=cuff:L` | Makes a plan. 409 if a needed sheet hasn't been uploaded |
+| `GET /patterns/:id/plan?piece=sleeve:M&piece=cuff:L` | Makes a plan. 400 if the query has any other name, 404 if a choice is unknown, and 409 if a needed sheet hasn't been uploaded |
 | `POST /patterns/:id/printed` | Records `sheets`, such as a plan's `to_print`. None is recorded if any has the wrong `url` (400) or isn't current (409) |
 | `GET`, `DELETE /patterns/:id/printed` | Lists what you've printed, or forgets it all |
 | `DELETE /patterns/:id/printed/:row/:column` | Forgets one sheet, such as one that you've lost or cut up |

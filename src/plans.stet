@@ -1,7 +1,8 @@
 // The route that tells a sewer which sheets to print, and how to tape them together.
 import error
 import json { Json }
-import server/http { Request, SignedIn }
+import url
+import server/http { Later, Request, SignedIn }
 import server/store
 import server/verbs { Verbs }
 import ./access
@@ -34,14 +35,24 @@ data SheetView {
 
 data JoinView { edge: Edge, over_row: Int, over_column: Int, overlap: Millimeters }
 
-fn show(caller: SignedIn<Text>, request: Request, id: Str, query: Choices) -> PlanView {
-  choices = Set.of(query.piece).keys()
+fn show(caller: SignedIn<Text>, request: Request, id: Str, query: Later<Choices>) -> PlanView {
+  check_query_names(request)
+  choices = Set.of(query.read().piece).keys()
   error.check(
     1 <= choices.size <= max_choices,
     "choose 1 to {max_choices} pieces, as in ?piece=sleeve:M",
   )
 
   database.read(request, state => plan_for(state, caller, id, choices))
+}
+
+// Reading `Choices` skips any other name, which would leave a piece out of the plan.
+fn check_query_names(request: Request) {
+  query = request.target().cut('?').1 else return
+  if url.parse_query(query).first_where(param => param.name != "piece") is some(unknown) {
+    refusal = error.bad_request("a plan's only parameter is piece, as in ?piece=sleeve:M")
+    fail error.with_field(refusal, unknown.name)
+  }
 }
 
 // The stored outline that a choice such as "sleeve:M" names.
@@ -136,9 +147,14 @@ fn chosen_outline(pieces: Pieces, designer: Str, id: Str, choice: Str) -> Outlin
   (name, rest) = choice.cut(':')
   size = error.check_field("piece", rest, "must be a name and a size, as in sleeve:M")
   piece = pieces.get((designer, id, name))
-    else fail error.new(404, "the pattern has no such piece", code: "unknown_piece")
+    else fail unknown_choice(choice, "the pattern has no such piece", code: "unknown_piece")
   piece.outlines.get(size)
-    else fail error.new(404, "a piece doesn't come in that size", code: "unknown_size")
+    else fail unknown_choice(choice, "the piece doesn't come in that size", code: "unknown_size")
+}
+
+// The message begins with the choice. As a field, it's sent back to the client but isn't logged.
+fn unknown_choice(choice: Str, reason: error.Sentence, code: error.Sentence) -> error.Error {
+  error.with_field(error.new(404, reason, code), choice)
 }
 
 fn map_view(
