@@ -561,6 +561,43 @@ test "a request at a limit is taken, and one just past it is refused" with scena
   })
 }
 
+// Returns a client whose every request has an idempotency key that's been used for another.
+fn with_used_key(member: TestClient, other_pattern: Str) -> TestClient {
+  client = member.with_header("idempotency-key", "used")
+  expect client.delete("{other_pattern}/printed").status() == 204
+  client
+}
+
+test "a pattern has at most 1,000 pieces, and is deleted whole or not at all" with scenarios {
+  set_time_limit(5m)
+  with_server(() => {
+    ann = sign_up("ann")
+    (robe, cape) = (add_garment(ann, "Robe"), add_garment(ann, "Cape"))
+    for name in 0..998 {
+      expect ann.put("{robe}/pieces/{name}", medium_cuff).status() == 204
+    }
+
+    one_more = ann.put("{robe}/pieces/hood", medium_cuff)
+
+    before = ann.get(robe)
+    expect error_of(with_used_key(ann, cape).delete(robe)) == "409 key_reused"
+    expect ann.get(robe).int_at("pieces.size") == before.int_at("pieces.size")
+    expect ann.get(robe).body == before.body
+
+    expect one_more.status() == 409
+    expect before.int_at("pieces.size") == 1_000 and before.int_at("sheets.size") == 6
+    expect ann.put("{robe}/pieces/cuff", small_sleeve).status() == 204
+    expect ann.put("{cape}/pieces/hood", medium_cuff).status() == 204
+    expect ann.delete("{robe}/pieces/0").status() == 204
+    expect ann.put("{robe}/pieces/hood", medium_cuff).status() == 204
+
+    expect ann.delete(robe).status() == 204 and ann.get(robe).status() == 404
+    kill()
+    start([])
+    expect ann.get(robe).status() == 404 and ann.get(cape).int_at("pieces.size") == 3
+  })
+}
+
 test "a designer's patterns leave with them" with scenarios {
   with_server(() => {
     (ann, bo) = (sign_up("ann"), sign_up("bo"))
