@@ -568,6 +568,31 @@ fn with_used_key(member: TestClient, other_pattern: Str) -> TestClient {
   client
 }
 
+test "no write that's refused for its key changes a pattern or what's printed" with scenarios {
+  with_server(() => {
+    ann = sign_up("ann")
+    (robe, cape) = (add_garment(ann, "Robe"), add_garment(ann, "Cape"))
+    print_piece(ann, robe, "sleeve:S")
+    client = with_used_key(ann, cape)
+    pages: List<Text> = ["/patterns", robe, "{robe}/pieces/cuff", "{robe}/printed"]
+    before = pages.map(page => ann.get(page).body)
+    for reply in [
+      client.post("/patterns", pattern_json("Hat")),
+      client.put("{robe}/pieces/cuff", small_sleeve),
+      client.delete("{robe}/pieces/sleeve"),
+      upload(client, robe, "1/1", "corrected"),
+      record_plan(client, robe, ann.get("{robe}/plan?piece=cuff:M")),
+      client.delete("{robe}/printed/1/1"),
+      client.delete("{robe}/printed"),
+      client.delete(robe),
+    ] {
+      expect error_of(reply) == "409 key_reused"
+    }
+
+    expect pages.map(page => ann.get(page).body) == before
+  })
+}
+
 test "a pattern has at most 1,000 pieces, and is deleted whole or not at all" with scenarios {
   set_time_limit(5m)
   with_server(() => {

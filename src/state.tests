@@ -158,7 +158,13 @@ test "a change edits at most 5,000 rows, of all tables together" {
   expect refused == if count == 5_000 { none } else { "a change edits few rows" }
 }
 
-// Does what the library does, and expects each change to keep the rules.
+// How many pieces and sheets one of the member's patterns has.
+fn count_parts(state: State, member: Str, id: Str) -> (Int, Int) {
+  (state.pieces.count_under((member, id)), state.sheets.count_under((member, id)))
+}
+
+// Does what the library does, and expects each change to keep the rules. A crash can come after any
+// of them, so each has to leave every pattern whole or gone.
 fn remove_member(edit state: State, member: Str) {
   loop {
     before = copy state
@@ -166,6 +172,10 @@ fn remove_member(edit state: State, member: Str) {
     has_more = state.remove_some_of_member(edit tx, member)
     saved_state.run_rules(before, state, edit tx)
     expect tx.broken_rule is none
+    for id in state.patterns.all().keys() {
+      expect count_parts(state, member, id) == count_parts(before, member, id)
+    }
+
     if not has_more { return }
   }
 }
