@@ -33,6 +33,8 @@
 10. No change edits more than 5,000 rows, since everyone else's writes wait for it.
 11. A sheet is never recorded as printed from an entry whose url names a different sheet.
 12. A plan has every piece that I asked for, or it's refused.
+13. A refused request changes no pattern and no record of printing.
+14. A pattern is never left partly deleted.
 
 ## Other rules
 - Touching a sheet's very edge counts, so a cutting line is never lost between two sheets.
@@ -49,8 +51,8 @@
   it. The first such name is given in the same way. A stray `&` is harmless.
 - A pattern is in the catalog as soon as it's added. Its sheets can be replaced, but not removed.
 - A designer's patterns are deleted with their account, one after another.
-- A pattern of over 1,000 pieces loses them in batches as it's deleted. If that's cut short, as by a
-  crash, the pattern stays with its sheets and some of its pieces until it's deleted again.
+- A pattern has at most 1,000 pieces, and one more gets 409. At that limit a piece can still be sent
+  again, and deleting one makes room.
 - A grid has at most 100 rows, 100 columns and 1,000 sheets, each up to 2 m a side and 20 MiB.
 - A piece has 1 to 40 sizes, and an outline 3 to 2,000 corners, in at most 4 MiB of JSON (413). The
   largest piece fits in that if it isn't indented.

@@ -102,9 +102,6 @@ fn show(_: SignedIn<Text>, request: Request, id: Str) -> Details {
 }
 
 fn delete(caller: SignedIn<Text>, request: Request, id: Str) -> Response {
-  // Pieces are kept under their designer, so this finds none in someone else's pattern.
-  while database.change(caller, (state, tx) => state.remove_batch_of_pieces(tx.user_id, id)) {}
-
   database.write(request, caller, (state, tx) => {
     _ = access.pattern_to_change(state, tx, id)
     state.remove_pattern(tx.user_id, id)

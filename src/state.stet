@@ -16,7 +16,9 @@ const max_printed_patterns = 2_000
 
 // Every other writer waits while a change is made.
 const max_rows_per_change = 5_000
-const pieces_per_batch = 1_000
+
+// This keeps a pattern small enough to delete in one change.
+const max_pieces_per_pattern = 1_000
 
 pub type Title = Text where 1 <= it.char_count() <= 200
 pub type SizeName = Text where 1 <= it.char_count() <= 20
@@ -76,14 +78,6 @@ pub fn State.revisions(self, designer: Str, id: Str) -> Map<Cell, Revision> {
   Map.of(@sheets.all().under((designer, id)).to_list(), ((key, sheet)) => (key.2, sheet.revision))
 }
 
-// A pattern may have too many pieces to remove in one change. Call this in a change of its own
-// until it returns false, and then `remove_pattern` can take what's left.
-pub fn State.remove_batch_of_pieces(edit self, designer: Str, id: Str) -> Bool {
-  if @pieces.count_under((designer, id)) <= pieces_per_batch { return false }
-  _ = @pieces.remove_range(:under((designer, id)), limit: pieces_per_batch)
-  true
-}
-
 pub fn State.remove_pattern(edit self, designer: Str, id: Str) {
   @patterns.remove(id)
   _ = @sheets.remove_range(:under((designer, id)))
@@ -113,7 +107,7 @@ pub fn State.remove_some_of_member(edit self, edit tx: Tx, _member_id: Str) -> B
   // A new table won't compile until it's listed here.
   State { patterns: _, sheets: _, pieces: _, printed: _ } = self
   if @patterns.all_with_key(it => it.designer, tx.user_id).keys().first() is some(id) {
-    if not @remove_batch_of_pieces(tx.user_id, id) { @remove_pattern(tx.user_id, id) }
+    @remove_pattern(tx.user_id, id)
     return true
   }
 
@@ -214,7 +208,7 @@ pub State is saved_state.Stored {
       + count_changes(before.printed, printed)
     tx.guard_rule("a change edits few rows", changed_rows <= max_rows_per_change)
 
-    after.guard_quotas(edit tx)
+    after.guard_quotas(before, edit tx)
 
     // The rules above look only at the rows that change. These say what they add up to.
     if not tx.skips_proof {
@@ -256,9 +250,15 @@ fn State.layout(self, designer: Str, id: Str) -> Layout? {
 }
 
 // These rules have messages, so a request that breaks one gets 409.
-fn State.guard_quotas(self, edit tx: Tx) {
+fn State.guard_quotas(self, before: State, edit tx: Tx) {
   patterns_fit = @patterns.count_by(it => it.designer, tx.user_id) <= max_patterns
   tx.guard_rule("the quota of patterns", patterns_fit, message: "You have too many patterns.")
+
+  pieces_fit = @pieces.all_changes(before.pieces, (key, earlier, _) => {
+    earlier is not none or @pieces.count_under((key.0, key.1)) <= max_pieces_per_pattern
+  })
+
+  tx.guard_rule("the quota of pieces", pieces_fit, message: "The pattern has too many pieces.")
 
   outlines_fit = @pieces.sum_by(it => it.outlines, tx.user_id) <= max_outlines
     and @pieces.sum_by(it => it.corners, tx.user_id) <= max_total_corners

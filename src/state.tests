@@ -146,13 +146,27 @@ fn add_pieces(edit state: State, id: Str, count: Int) {
   for name in 0..count { state.pieces.put(("ann", id, "{name}"), piece) }
 }
 
+test "a pattern has at most 1,000 pieces" {
+  count = each(1_000, 1_001)
+  refused = refusal("ann", state => {
+    state.patterns.put("hat", pattern_by("ann"))
+    add_pieces(edit state, "hat", count)
+  })
+
+  expect refused == if count == 1_000 { none } else { "The pattern has too many pieces." }
+}
+
 test "a change edits at most 5,000 rows, of all tables together" {
   count = each(5_000, 5_001)
   refused = refusal("ann", state => {
-    state.patterns.put("hat", pattern_by("ann"))
+    for id in 0..4 {
+      state.patterns.put("{id}", pattern_by("ann"))
+      add_pieces(edit state, "{id}", 1_000)
+    }
+
     put_sheet(edit state, "third", 3)
     state.printed.remove(("ann", "cape"))
-    add_pieces(edit state, "cape", count - 3)
+    add_pieces(edit state, "cape", count - 4 * 1_001 - 2)
   })
 
   expect refused == if count == 5_000 { none } else { "a change edits few rows" }
@@ -181,7 +195,7 @@ fn remove_member(edit state: State, member: Str) {
 }
 
 test "a member is removed within the rules, however their rows are spread" {
-  (patterns, pieces, sheets) = each((1, 6_000, 1_000), (6, 0, 1_000), (100, 60, 1), (0, 0, 0))
+  (patterns, pieces, sheets) = each((6, 1_000, 1_000), (6, 0, 1_000), (100, 60, 1), (0, 0, 0))
   var state = sample_state()
   for id in 0..patterns {
     state.patterns.put("{id}", pattern_by("ann"))

@@ -22,3 +22,8 @@ pub fn sign_up(name: Str) -> web.Client {
   api.auth = web.bearer_from_secret(copy api.post_json<Joined>("/join", body).token, url)
   api
 }
+
+pub fn upload(api: web.Client, id: Str, row: Int, column: Int, file: Str) {
+  request = web.Request { method: "PUT", body: :bytes("application/pdf", file) }
+  _ = api.request("/patterns/{id}/sheets/{row}/{column}", request)
+}

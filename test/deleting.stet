@@ -1,23 +1,26 @@
-// Two designers each fill their whole quota of outlines with one pattern's pieces. Then one deletes
-// the pattern, and the other their account.
+// One designer deletes the largest pattern, which has 1,000 sheets and 1,000 pieces with their
+// whole quota of corners. Another fills their quota of outlines with 50 patterns, and deletes their
+// account.
 import exec
 import io
 import json { Json }
 import tasks
 import web
-import ./built { sign_up, start }
+import ./built { sign_up, start, upload }
 
 data Pattern is Json { id: Text }
 data Piece { name: Text }
 data Details is Json { pieces: List<Piece> }
 
-const pattern = `{"title":"Quilt","grid":{"rows":1,"columns":1,"sheet_width":190,`
+const pattern = `{"title":"Quilt","grid":{"rows":25,"columns":40,"sheet_width":190,`
   + `"sheet_height":270,"column_overlap":0,"row_overlap":0}}`
 
-fn add_quilt(api: web.Client) -> Text {
+// Adds a pattern of 1,000 pieces, each with that many sizes and corners.
+fn add_quilt(api: web.Client, sizes: Int, corners: Int) -> Text {
   id = copy api.post_json<Pattern>("/patterns", pattern).id
-  drawing = `{"outlines":{"M":[` + List.filled(100, "[1,1]").join(",") + "]}}"
-  _ = tasks.map_index(50_000, max_tasks: 32, i => {
+  outline = List.filled(corners, "[1,1]").join(",")
+  drawing = `{"outlines":{` + List.filled_by(sizes, i => "\"{i}\":[{outline}]").join(",") + "}}"
+  _ = tasks.map_index(1_000, max_tasks: 32, i => {
     name = "{i}".pad_start(60, '0')
     _ = api.request("/patterns/{id}/pieces/{name}", web.Request {
       method: "PUT",
@@ -35,11 +38,16 @@ fn is_gone(api: web.Client, id: Str) -> Bool {
 fn main() {
   server = start(log: :file("server.log", :truncate))
   (ann, bo) = (sign_up("ann"), sign_up("bo"))
-  (deleted, left) = (add_quilt(ann), add_quilt(bo))
+  deleted = add_quilt(ann, sizes: 40, corners: 125)
+  for i in 0..1_000 {
+    upload(ann, deleted, i / 40 + 1, i % 40 + 1, "%PDF-1.7\n% sheet {i}\n")
+  }
+
+  left = List.filled_by(50, _ => add_quilt(bo, sizes: 1, corners: 100))
 
   refusal = bo.send("/patterns/{deleted}", web.Request { method: "DELETE" })
   if refusal.status() != some(403) { panic("only its designer can delete a pattern") }
-  if ann.get_json<Details>("/patterns/{deleted}").pieces.size != 50_000 {
+  if ann.get_json<Details>("/patterns/{deleted}").pieces.size != 1_000 {
     panic("a deletion that was refused removed some pieces")
   }
 
@@ -48,8 +56,8 @@ fn main() {
 
   _ = bo.request("/me", web.Request { method: "DELETE" })
   began = Clock.monotonic()
-  while not is_gone(ann, left) {
-    if Clock.monotonic() - began > 60s { panic("the pattern didn't leave with its designer") }
+  while not left.all(id => is_gone(ann, id)) {
+    if Clock.monotonic() - began > 60s { panic("a pattern didn't leave with its designer") }
     _ = tasks.sleep(100ms)
   }
 

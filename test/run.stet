@@ -3,7 +3,7 @@
 import exec
 import json { Json }
 import web
-import ./built { sign_up, start }
+import ./built { sign_up, start, upload }
 
 data Pattern is Json { id: Text }
 data Drawing is Json { outlines: Map<Text, List<(Int, Int)>> }
@@ -13,11 +13,6 @@ data Printed is Json { sheets: List<Sheet> }
 
 const largest_pattern = `{"title":"Tent","grid":{"rows":25,"columns":40,"sheet_width":2000,`
   + `"sheet_height":2000,"column_overlap":0,"row_overlap":0}}`
-
-fn upload(api: web.Client, id: Str, row: Int, column: Int, file: Str) {
-  request = web.Request { method: "PUT", body: :bytes("application/pdf", file) }
-  _ = api.request("/patterns/{id}/sheets/{row}/{column}", request)
-}
 
 // Size 0 covers the whole grid. The others are the slowest kind, whose every edge spans the grid
 // and misses most of its sheets.
