@@ -440,6 +440,16 @@ test "a sewer can forget one sheet, or all" with scenarios {
   })
 }
 
+test "a sheet of a deleted pattern can't be forgotten" with scenarios {
+  with_server(() => {
+    (ann, bo) = (sign_up("ann"), sign_up("bo"))
+    robe = add_garment(ann, "Robe")
+    print_piece(bo, robe, "sleeve:S")
+    expect ann.delete(robe).status() == 204
+    expect bo.delete("{robe}/printed/2/1").status() == 404
+  })
+}
+
 test "every plan is the model's, whatever came before" (seed: u32) with scenarios {
   set_time_limit(5m)
   with_server(() => history.run(sign_up("ann"), sign_up("bo"), seed, length: 40))
