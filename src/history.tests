@@ -105,15 +105,40 @@ fn History.add_pattern(edit self, which: Int) {
 }
 
 fn History.start_over(edit self, which: Int) {
-  path = copy @patterns[which].path
-  expect @clients["ann"].delete(path).status() == 204
+  expect @clients["ann"].delete(@patterns[which].path).status() == 204
+  for _, client in @clients { expect_gone(client, @patterns[which]) }
   @patterns.remove(which)
-  for _, client in @clients {
-    expect client.get("{path}/plan?piece=sleeve:S").status() == 404
-    expect client.get("{path}/printed").status() == 404
+  @add_pattern(which)
+}
+
+// Every route of a deleted pattern gets 404, whatever it had and whatever was printed of it.
+fn expect_gone(client: TestClient, pattern: Pattern) {
+  var requests = List<(Text, Text, Text)>()
+  for row in 1..=rows {
+    for column in first_column - 1..=columns {
+      revision = max(pattern.revision((row, column)), 1)
+      requests.push(("DELETE", "/printed/{row}/{column}", ""))
+      requests.push(("GET", "/sheets/{row}/{column}/{revision}", ""))
+    }
   }
 
-  @add_pattern(which)
+  requests.append([
+    ("GET", "", ""),
+    ("GET", "/plan?piece=sleeve:S", ""),
+    ("GET", "/pieces/sleeve", ""),
+    ("PUT", "/pieces/sleeve", `{"outlines":{"S":[[1,1],[1,8],[8,1]]}}`),
+    ("DELETE", "/pieces/sleeve", ""),
+    ("PUT", "/sheets/1/1", "%PDF-1.7"),
+    ("GET", "/printed", ""),
+    ("POST", "/printed", `{"sheets":[{"row":1,"column":1,"revision":1,"url":""}]}`),
+    ("DELETE", "/printed", ""),
+    ("DELETE", "", ""),
+  ])
+
+  for (method, route, body) in requests {
+    status = client.call(method, "{pattern.path}{route}", body).status()
+    expect (method, route, status) == (method, route, 404)
+  }
 }
 
 fn History.upload(edit self, which: Int, place: Place, text: Str) {
