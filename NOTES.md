@@ -17,8 +17,6 @@
   so a plan that's made partway through can mix new outlines with old sheets.
 - **Should a sheet's file be checked?** Only its first bytes are, so a damaged PDF replaces a good
   one, which isn't kept.
-- **Should printouts go with a deleted pattern?** They stay until the sewer next records any, or
-  leaves. Until then they can't be listed or all forgotten (404), though one sheet can be (204).
 
 ## Rules that must always hold
 1. Every part of a piece that I chose, its inside too, is on a sheet that I'm given or have printed.
@@ -51,6 +49,8 @@
   it. The first such name is given in the same way. A stray `&` is harmless.
 - A pattern is in the catalog as soon as it's added. Its sheets can be replaced, but not removed.
 - A designer's patterns are deleted with their account, one after another.
+- Every route of a deleted pattern gets 404. A sewer's printouts of it stay in the store until they
+  next record any, or leave.
 - A pattern has at most 1,000 pieces, and one more gets 409. At that limit a piece can still be sent
   again, and deleting one makes room.
 - A grid has at most 100 rows, 100 columns and 1,000 sheets, each up to 2 m a side and 20 MiB.

@@ -103,6 +103,7 @@ fn forget_sheet(
   column: Position,
 ) -> Response {
   database.write(request, caller, (state, tx) => {
+    if not state.patterns.has(id) { fail error.not_found() }
     var revisions = access.printed_by_writer(state, tx, id)
     _ = error.found(revisions.swap_remove(Cell { row, column }))
     state.set_printed(tx.user_id, id, revisions)
