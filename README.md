@@ -77,12 +77,14 @@ NOTES.md has the limits.
   print just the ones whose current revision you haven't printed.
 - No sheet is listed twice to print, twice on a map, or on two maps.
 - All of a piece's sheets are on one map, and a map has the numbers of just the pieces on it.
+- Every chosen piece is on a map.
 - It refuses only when a needed sheet is missing.
 
 **Proved of a plan's reply,** from the stored rows:
 - `to_print` has just the sheets that a chosen piece is on and whose current revision you haven't
   printed. Each comes once, with its current revision.
 - A sheet on a map is marked `printed` just when you've printed its current revision.
+- Every choice that was read from the query is named on a map.
 - Given 1 to 200 choices, it refuses just when the pattern or a choice is unknown, or a needed sheet
   is missing.
 - What someone else has printed makes no difference to it, or to your list of printed sheets. That

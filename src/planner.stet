@@ -83,6 +83,13 @@ pub fn plan(
     }
   }
 
+  // No piece is left out.
+  claim if succeeds {
+    every i in 0..outlines.size {
+      any map in result.maps { map.pieces.has(i) }
+    }
+  }
+
   // A plan is refused only for a missing sheet.
   claim if fails {
     any cell: Cell { is_needed(layout, outlines, cell) and not current.has(cell) }
@@ -95,6 +102,12 @@ pub fn plan(
   prove every cell: Cell { needed.has(cell) == is_needed(layout, outlines, cell) }
   prove every outline in outlines { layout.covers(outline) } by {
     needed_sheets_cover(layout, outline)
+  }
+
+  prove every outline in outlines {
+    layout.needs(outline, layout.cell_of(geometry.exactly(outline[0].x, outline[0].y)))
+  } by {
+    prove is_in_piece(outline, geometry.exactly(outline[0].x, outline[0].y))
   }
 
   if needed.first_where(cell => not current.has(cell)) is some(cell) { fail MissingSheet { cell } }

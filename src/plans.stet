@@ -106,6 +106,13 @@ pub fn plan_for(state: State, caller: SignedIn<Text>, id: Str, choices: [Text]) 
     }
   }
 
+  // Every choice is named on a map.
+  claim if succeeds {
+    every choice in choices {
+      any map in result.maps { map.pieces.has(choice) }
+    }
+  }
+
   // There's a plan just when the choices are known, and their sheets have been uploaded.
   claim succeeds
     == (state.patterns.has(id)
