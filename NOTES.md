@@ -1,22 +1,7 @@
 # Notes
 
 ## Open questions
-- **Is a sheet needed if a piece only reaches its overlap margin?** The spec asks for the sheets that
-  the outlines touch, so it is, even when a neighbor shows the same strip. That can cost a sheet
-  more than the fewest possible, but a piece's sheets then always join along whole sides. It also
-  means that the plan gets 409 if the designer left that sheet out as having nothing new on it.
-- **When is a sheet printed?** When the sewer says so. A download doesn't count, since printers jam.
-- **Is uploading the very same file a replacement?** No, so a designer can run an upload of eighty
-  sheets again without costing anyone paper. Going back to an earlier file is one.
-- **Can sheets have different margins?** No. A pattern has one sheet size, one overlap between
-  columns and one between rows. They never change, since that would move every printed sheet.
-- **Does the store sell?** The spec has no prices, so any member may use any pattern, or add one.
-- **Should sign-up be open?** It is, and only each member's storage is limited, so enough accounts
-  can fill the memory or the disk. Writes that add data then get 507 for everyone.
-- **Should a correction be published all at once?** Each piece and sheet takes effect as it arrives,
-  so a plan that's made partway through can mix new outlines with old sheets.
-- **Should a sheet's file be checked?** Only its first bytes are, so a damaged PDF replaces a good
-  one, which isn't kept.
+None.
 
 ## Rules that must always hold
 1. Every part of a piece that I chose, its inside too, is on a sheet that I'm given or have printed.
@@ -35,12 +20,24 @@
 14. A pattern is never left partly deleted.
 
 ## Other rules
+- A sheet is needed even if a piece only reaches its overlap margin, and a neighbor shows the same
+  strip. A plan gets 409 if that sheet is missing.
 - Touching a sheet's very edge counts, so a cutting line is never lost between two sheets.
 - A blank sheet in the middle of a piece is needed like any other, so the designer has to upload it.
   Positions that no piece touches can stay empty.
 - An outline may cross itself. Whatever it winds around, once or more, is inside the piece.
 - An outline that leaves the grid is refused. Sending a piece again replaces all of its sizes, and
   doesn't change which sheets count as printed.
+- A sheet is printed when the sewer says so. A download doesn't count, since printers jam.
+- Uploading the very same file isn't a replacement. Going back to an earlier file is one.
+- Only a file's first bytes are checked, so a damaged PDF replaces a good one, which isn't kept.
+- Each piece and sheet takes effect as it arrives, so a plan that's made partway through a
+  correction can mix new outlines with old sheets.
+- A pattern has one grid, which never changes: one sheet size, one overlap between columns and one
+  between rows.
+- There are no prices, so any member may use any pattern, or add one.
+- Sign-up is open, and total storage has no cap. If the memory or the disk fills, writes that add
+  data get 507 for everyone.
 - Pieces share a map only if they share a sheet, directly or through other chosen pieces.
 - Sheets come map by map, in reading order. Maps are in the order of their first sheets.
 - Names of pieces and sizes are matched exactly. One unknown choice refuses the whole plan, with 404.
@@ -60,6 +57,7 @@
 - A sheet may be recorded with no `url`, or a null one. If it has one, that must be exactly what a
   plan gives for this pattern and the entry's row, column and revision, or the whole list gets 400
   `wrong_url`. That comes after an unknown pattern's 404, and before any sheet's `not_current`.
+  A `url` that isn't a string is a malformed body, which gets a plain 400.
 - A title has up to 200 characters, a size's name 20, and a piece's name 60. A piece's name has no
   colon or ASCII control character, and may have slashes, but not `.` or `..` as a whole part.
 - A member may have 1,000 patterns, 50,000 outlines with 5 million corners in all, and printed

@@ -56,7 +56,7 @@ of `[x, y]` corners, measured right and down from the top left of the first shee
 | `POST /logout`, `DELETE /me` | End the session, or the account. Ten minutes after login, that takes the `password` |
 | `GET /patterns?from=&limit=` | Lists the catalog. Pass its `next` as `from` |
 | `POST /patterns` | Adds a pattern, with you as its designer |
-| `GET`, `DELETE /patterns/:id` | Shows its grid, pieces, sizes and sheets, or deletes it |
+| `GET`, `DELETE /patterns/:id` | Shows its grid, pieces, sizes and sheets, or deletes all of it at once |
 | `PUT`, `GET`, `DELETE /patterns/:id/pieces/:name` | A piece, with its outline in every size. Escape the name, as in `3%2F4%20sleeve` |
 | `PUT /patterns/:id/sheets/:row/:column` | Uploads or replaces a sheet: a PDF, PNG or JPEG |
 | `GET /patterns/:id/sheets/:row/:column/:revision` | Downloads a sheet, named for its pattern, position and revision. 410 if it has been replaced |
@@ -105,20 +105,24 @@ pattern never to get an old one's id. They say nothing of timing, or of a reques
 that a busy server turns away. Those of the reply begin once the request has been read, and end
 before it's written as JSON.
 
-**Only checked at each change:** the quotas of patterns, outlines and printed patterns, and that no
-change edits more than 5,000 rows.
+**Only checked at each change:** the quotas of patterns, a pattern's pieces, outlines and printed
+patterns, and that no change edits more than 5,000 rows.
 
 **Only tested:**
 - That unrelated pieces get separate maps, the order of maps and sheets, diagrams, seams and urls,
   and that the reply has the planner's maps with the right names and revisions.
 - That the routes pass on the real caller, accept valid requests, save what was sent, forget what's
   asked and serve the right file, under a name that no other file has.
+- That a plan's query is read whole or refused, and a refusal gives the name or choice at fault.
+- That nothing is recorded from a list with a wrong url, and a deleted pattern's routes get 404.
+- That a refused request changes nothing, and that a pattern is deleted whole or not at all. The
+  compiler does forbid `database.change`, by which a request could save before its one write.
 - That all of a member's data is deleted after they leave.
 - That no other route, and no write, tells anyone else what you've printed.
 - Races, crashes, disk faults and the largest sizes. The slowest plan that we could make takes
   about two seconds.
 
-For the first two, whole plans are compared with a slow model (src/model.tests) at every step of
+For the first four, whole plans are compared with a slow model (src/model.tests) at every step of
 drawn histories of uploading, redrawing, printing, forgetting, deleting and restarting.
 
 **Not checked:** that a file shows what its designer says it does, or that it's printed at full size.
