@@ -383,6 +383,10 @@ test "a sheet isn't recorded from an entry with another sheet's url" with scenar
     expect record_sheets(bo, robe, [first, `{"row":2,"column":1,"revision":1}`]).status() == 204
     expect to_print(bo, robe, "sleeve:S") == ""
 
+    sheet = `{"row":1,"column":1,"revision":1,"url":null}`
+    expect record_sheets(bo, robe, [sheet]).status() == 204
+    expect error_of(record_sheets(bo, robe, [sheet.replace("null", "1")])) == "400 bad_request"
+
     // A wrong url is reported even if a sheet ahead of it has been replaced.
     _ = upload(ann, robe, "1/1", "corrected")
     expect error_of(record_plan(bo, robe, plan)) == "409 not_current"

@@ -104,6 +104,7 @@ pub fn plan(
     needed_sheets_cover(layout, outline)
   }
 
+  // Each piece needs at least the sheet that its first corner is on.
   prove every outline in outlines {
     layout.needs(outline, layout.cell_of(geometry.exactly(outline[0].x, outline[0].y)))
   } by {

@@ -12,6 +12,7 @@ import ./state { database, State }
 pub fn add_routes(edit router: http.Router<Text>) {
   router.read("GET /patterns/:id/printed", list)
 
+  // An entry may have other fields, as a sheet on a map does.
   router.with(http.Options { max_body: 1 << 20, ignores_unknown_names: true }, group => {
     group.write("POST /patterns/:id/printed", record)
   })
