@@ -16,8 +16,13 @@ None.
 10. No change edits more than 5,000 rows, since everyone else's writes wait for it.
 11. A sheet is never recorded as printed from an entry whose url names a different sheet.
 12. A plan has every piece that I asked for, or it's refused.
-13. A refused request changes no pattern and no record of printing.
+13. A refused request changes no pattern, no draft and no record of printing.
 14. A pattern is never left partly deleted.
+15. Nobody else can learn anything of my draft or my unpublished pattern.
+16. Staging changes no plan, and nothing that counts as printed.
+17. Publishing is all or nothing, even in a crash: every plan comes wholly from before it or wholly
+    from after.
+18. Just after publishing, every piece in every size has all of its sheets.
 
 ## Other rules
 - A sheet is needed even if a piece only reaches its overlap margin, and a neighbor shows the same
@@ -31,11 +36,11 @@ None.
 - A sheet is printed when the sewer says so. A download doesn't count, since printers jam.
 - Uploading the very same file isn't a replacement. Going back to an earlier file is one.
 - Only a file's first bytes are checked, so a damaged PDF replaces a good one, which isn't kept.
-- Each piece and sheet takes effect as it arrives, so a plan that's made partway through a
-  correction can mix new outlines with old sheets.
+- A piece or sheet that's sent outside the draft takes effect as it arrives, so a plan that's made
+  partway through such a correction can mix new outlines with old sheets.
 - A pattern has one grid, which never changes: one sheet size, one overlap between columns and one
   between rows.
-- There are no prices, so any member may use any pattern, or add one.
+- There are no prices, so any member may use any published pattern, or add one.
 - Sign-up is open, and total storage has no cap. If the memory or the disk fills, writes that add
   data get 507 for everyone.
 - Pieces share a map only if they share a sheet, directly or through other chosen pieces.
@@ -44,8 +49,9 @@ None.
   The error's `field` is the first such choice, and its message begins with that.
 - A plan's query with any name but `piece`, even an empty one, gets 400, whatever else is wrong with
   it. The first such name is given in the same way. A stray `&` is harmless.
-- A pattern is in the catalog as soon as it's added. Its sheets can be replaced, but not removed.
-- A designer's patterns are deleted with their account, one after another.
+- A pattern is published as soon as it's added, unless that's with `"draft":true`. It's never
+  unpublished again. Its sheets can be replaced, but not removed.
+- A designer's patterns are deleted with their account, one after another, each with its draft.
 - Every route of a deleted pattern gets 404. A sewer's printouts of it stay in the store until they
   next record any, or leave.
 - A pattern has at most 1,000 pieces, and one more gets 409. At that limit a piece can still be sent
@@ -62,3 +68,19 @@ None.
   colon or ASCII control character, and may have slashes, but not `.` or `..` as a whole part.
 - A member may have 1,000 patterns, 50,000 outlines with 5 million corners in all, and printed
   sheets of 2,000 patterns (409 past those), and 20,000 files (507) that total 1 GiB (403).
+
+## Other rules for drafts
+- A draft changes at most 1,000 pieces, removals included, and one more gets 409. At that limit a
+  piece that it already changes can still be staged again, or removed.
+- Whatever is staged counts toward the quotas, on top of what it would replace. That includes a file
+  that's the very same as the current one.
+- Such a file stays staged, so publishing puts it back if the sheet has been replaced meanwhile.
+- A staged removal stays, and counts toward the 1,000, even if the piece is then deleted outside the
+  draft. If a piece of that name is added again, publishing removes it.
+- A staged piece is listed in `pieces` even if it's the same as the current one.
+- A staged file is downloaded under a name with its pattern, its position and its SHA-256.
+- A pattern with no pieces may be published.
+- What's changed while a pattern is being published is either checked and published with it, or
+  comes after it.
+- Checking or publishing mustn't hold up another member's request by more than a second. It may take
+  its designer up to five minutes, and is then given up with nothing changed.
