@@ -1,5 +1,5 @@
-// Who may do what. Every member may use every pattern, but only its designer may change it.
-// What a sewer has printed is theirs alone.
+// Who may do what. Every member may use every published pattern, but only its designer may change
+// it. An unpublished pattern is its designer's alone, and so is what a sewer has printed.
 import error
 import server/http { SignedIn }
 import server/private_rows { Reader }
@@ -7,8 +7,19 @@ import server/saved_state { Tx }
 import ./layout { Cell, Revision }
 import ./state { Pattern, State }
 
+pub fn may_use(member: Str, pattern: Pattern) -> Bool {
+  pattern.is_published or pattern.designer == member
+}
+
+// Someone else's unpublished pattern gets the same 404 as one that doesn't exist.
+pub fn pattern_to_use(state: State, member: Str, id: Str) -> Pattern {
+  pattern = state.patterns.get(id) else fail error.not_found()
+  if not may_use(member, pattern) { fail error.not_found() }
+  pattern
+}
+
 pub fn pattern_to_change(state: State, tx: Tx, id: Str) -> Pattern {
-  pattern = error.found(state.patterns.get(id))
+  pattern = pattern_to_use(state, tx.user_id, id)
   if pattern.designer != tx.user_id {
     fail error.forbidden("only its designer can change a pattern", code: "not_designer")
   }

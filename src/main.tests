@@ -454,6 +454,80 @@ test "a sheet of a deleted pattern can't be forgotten" with scenarios {
   })
 }
 
+// Returns the path of an unpublished pattern with no pieces or sheets.
+fn add_unpublished(designer: TestClient, title: Str) -> Text {
+  body = pattern_json(title).replace(`{"title"`, `{"draft":true,"title"`)
+  "/patterns/{designer.post("/patterns", body).text_at("id")}"
+}
+
+test "an unpublished pattern works as usual for its designer, and is absent for others"
+    with scenarios {
+  with_server(() => {
+    (ann, bo) = (sign_up("ann"), sign_up("bo"))
+    cape = add_unpublished(ann, "Cape")
+    expect ann.put("{cape}/pieces/sleeve", sleeve).status() == 204
+    for cell in ["1/1", "2/1"] { expect upload(ann, cape, cell, cell).status() == 200 }
+    print_piece(ann, cape, "sleeve:S")
+    kill()
+    start([])
+
+    for (method, route, body, status) in [
+      ("GET", "", "", 200),
+      ("GET", "/plan?piece=sleeve:S", "", 200),
+      ("GET", "/pieces/sleeve", "", 200),
+      ("PUT", "/pieces/sleeve", sleeve, 204),
+      ("DELETE", "/pieces/sleeve", "", 204),
+      ("GET", "/sheets/1/1/1", "", 200),
+      ("PUT", "/sheets/1/1", "%PDF-1.7", 200),
+      ("GET", "/sheets/1/1/1", "", 410),
+      ("GET", "/printed", "", 200),
+      ("POST", "/printed", `{"sheets":[{"row":1,"column":1,"revision":2}]}`, 204),
+      ("DELETE", "/printed/1/1", "", 204),
+      ("DELETE", "/printed", "", 204),
+      ("DELETE", "", "", 204),
+    ] {
+      absent = bo.call(method, "/patterns/nothing{route}", body)
+      hidden = bo.call(method, "{cape}{route}", body)
+      expect (method, route, hidden.status(), hidden.body) == (method, route, 404, absent.body)
+      expect (method, route, ann.call(method, "{cape}{route}", body).status())
+        == (method, route, status)
+    }
+  })
+}
+
+// Each page is written as its titles.
+fn catalog_pages(member: TestClient, limit: Int) -> List<Text> {
+  var pages = List<Text>(), from = ""
+  loop {
+    page = member.get("/patterns?limit={limit}&from={from}")
+    titles = List.filled_by(page.int_at("patterns.size"), i => page.text_at("patterns.{i}.title"))
+    pages.push(titles.join(" "))
+    if page.json_at("next") == "null" { return pages }
+    from = page.text_at("next")
+  }
+}
+
+test "others' unpublished patterns leave no gap in the catalog, and no extra page" with scenarios {
+  with_server(() => {
+    (ann, bo) = (sign_up("ann"), sign_up("bo"))
+    for i in 1..=9 {
+      _ = if i % 2 == 0 { add_pattern(ann, "{i}") } else { add_unpublished(ann, "{i}") }
+    }
+
+    expect catalog_pages(bo, limit: 2) == ["2 4", "6 8"]
+    expect catalog_pages(ann, limit: 4) == ["1 2 3 4", "5 6 7 8", "9"]
+  })
+}
+
+test "a pattern isn't added, and so published, if `draft` is mistyped" with scenarios {
+  with_server(() => {
+    ann = sign_up("ann")
+    for field in [`"Draft":true`, `"draft":"true"`, `"draft":null`] {
+      expect ann.post("/patterns", "\{{field},{pattern_json("Cape")[1..]}").status() == 400
+    }
+  })
+}
+
 test "every plan is the model's, whatever came before" (seed: u32) with scenarios {
   set_time_limit(5m)
   with_server(() => history.run(sign_up("ann"), sign_up("bo"), seed, length: 40))

@@ -48,14 +48,21 @@ fn Grid.of_layout(layout: Layout) -> Grid {
   }
 }
 
-data NewPattern is Json { title: Title, grid: Grid }
+data NewPattern is Json { title: Title, grid: Grid, draft: Bool = false }
 data Summary is Json { id: Text, title: Text }
 
 fn create(caller: SignedIn<Text>, request: Request, new: NewPattern) -> Response {
   layout = new.grid.to_layout()
   database.write(request, caller, (state, tx) => {
     id = tx.new_id()
-    state.patterns.insert(id, Pattern { designer: tx.user_id, title: new.title, layout })
+    pattern = Pattern {
+      designer: tx.user_id,
+      title: new.title,
+      layout,
+      is_published: not new.draft,
+    }
+
+    state.patterns.insert(id, pattern)
     Created(Summary { id, title: new.title }).respond()
   })
 }
@@ -66,10 +73,16 @@ data PageQuery is http.Query { from: Text = "", limit: PageSize = 50 }
 data Catalog { patterns: List<Summary>, next: Text? }
 Catalog is Json { writes_null = true }
 
-fn list(_: SignedIn<Text>, request: Request, query: PageQuery) -> Catalog {
+fn list(caller: SignedIn<Text>, request: Request, query: PageQuery) -> Catalog {
   database.read(request, state => {
-    rows = state.patterns.all()
-    page = rows.page(query.from, query.limit, (id, pattern) => Summary { id, title: pattern.title })
+    page = state.patterns.all().page(query.from, query.limit, (id, pattern) => {
+      if access.may_use(caller.id, pattern) {
+        some(Summary { id, title: pattern.title })
+      } else {
+        none
+      }
+    })
+
     Catalog { patterns: page.items, next: page.next }
   })
 }
@@ -84,9 +97,9 @@ data Details is Json {
   sheets: List<SheetLink>,
 }
 
-fn show(_: SignedIn<Text>, request: Request, id: Str) -> Details {
+fn show(caller: SignedIn<Text>, request: Request, id: Str) -> Details {
   database.read(request, state => {
-    pattern = error.found(state.patterns.get(id))
+    pattern = access.pattern_to_use(state, caller.id, id)
     revisions = state.revisions(pattern.designer, id)
     pieces = state.pieces.all()
       .under((pattern.designer, id))

@@ -64,9 +64,9 @@ fn put(
   })
 }
 
-fn show(_: SignedIn<Text>, request: Request, id: Str, name: WithSlashes) -> Drawing {
+fn show(caller: SignedIn<Text>, request: Request, id: Str, name: WithSlashes) -> Drawing {
   database.read(request, state => {
-    pattern = error.found(state.patterns.get(id))
+    pattern = access.pattern_to_use(state, caller.id, id)
     piece = error.found(state.pieces.get((pattern.designer, id, name.text)))
     Drawing {
       outlines: Map.of_pairs(piece.outlines.map((size, outline) => (size, corners_of(outline)))),

@@ -113,15 +113,17 @@ pub fn plan_for(state: State, caller: SignedIn<Text>, id: Str, choices: [Text]) 
     }
   }
 
-  // There's a plan just when the choices are known, and their sheets have been uploaded.
+  // There's a plan just when the pattern is published or the sewer's own, the choices are known,
+  // and their sheets have been uploaded.
   claim succeeds
-    == (state.patterns.has(id)
+    == ((state.patterns.row(id) is some(stored)
+        and (stored.is_published or stored.designer == caller.id))
       and (every choice in choices { stored_outline(state, id, choice) is not none })
       and every cell: Cell {
         if is_needed(state, id, choices, cell) { state.sheet(id, cell) is not none }
       })
 
-  pattern = error.found(state.patterns.get(id))
+  pattern = access.pattern_to_use(state, caller.id, id)
   outlines = choices.map(choice => chosen_outline(state.pieces, pattern.designer, id, choice))
   current = state.revisions(pattern.designer, id)
   printed = access.printed_by_caller(state, caller, id)

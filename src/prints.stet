@@ -29,7 +29,7 @@ fn list(caller: SignedIn<Text>, request: Request, id: Str) -> Printouts {
 }
 
 pub fn printouts_for(state: State, caller: SignedIn<Text>, id: Str) -> Printouts {
-  pattern = error.found(state.patterns.get(id))
+  pattern = access.pattern_to_use(state, caller.id, id)
   current = state.revisions(pattern.designer, id)
   printed = access.printed_by_caller(state, caller, id)
   Printouts {
@@ -59,7 +59,7 @@ fn NewPrintout.check_url(self, id: Str) {
 // Records all of the sheets, or none. Only a current revision is taken.
 fn record(caller: SignedIn<Text>, request: Request, id: Str, new: NewPrintouts) -> Response {
   database.write(request, caller, (state, tx) => {
-    pattern = error.found(state.patterns.get(id))
+    pattern = access.pattern_to_use(state, tx.user_id, id)
     for sheet in new.sheets { sheet.check_url(id) }
 
     current = state.revisions(pattern.designer, id)
@@ -89,7 +89,7 @@ fn record(caller: SignedIn<Text>, request: Request, id: Str, new: NewPrintouts) 
 
 fn forget_all(caller: SignedIn<Text>, request: Request, id: Str) -> Response {
   database.write(request, caller, (state, tx) => {
-    if not state.patterns.has(id) { fail error.not_found() }
+    _ = access.pattern_to_use(state, tx.user_id, id)
     state.printed.remove((tx.user_id, id))
     http.empty(204)
   })
@@ -104,7 +104,7 @@ fn forget_sheet(
   column: Position,
 ) -> Response {
   database.write(request, caller, (state, tx) => {
-    if not state.patterns.has(id) { fail error.not_found() }
+    _ = access.pattern_to_use(state, tx.user_id, id)
     var revisions = access.printed_by_writer(state, tx, id)
     _ = error.found(revisions.swap_remove(Cell { row, column }))
     state.set_printed(tx.user_id, id, revisions)

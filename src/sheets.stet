@@ -92,7 +92,7 @@ fn save(
 
 // The path names a revision, so that a sewer always knows which one they've printed.
 fn download(
-  _: SignedIn<Text>,
+  caller: SignedIn<Text>,
   edit out: http.Stream,
   request: Request,
   id: Str,
@@ -101,7 +101,7 @@ fn download(
   revision: Revision,
 ) {
   cell = Cell { row, column }
-  sheet = sheet_at_revision(request, id, cell, revision)
+  sheet = sheet_at_revision(caller, request, id, cell, revision)
   extension = sheet.media_type.cut('/').1 else panic("a media type has a slash")
 
   // The name is this file's alone, so that an earlier download isn't printed in its place.
@@ -109,14 +109,20 @@ fn download(
   folder = database.upload_folder()
   attachments.send(request, folder, sheet.file, sheet.media_type, name, edit out) catch failure {
     // The file is gone if the sheet has just been replaced or deleted, and then that's the reason.
-    _ = sheet_at_revision(request, id, cell, revision)
+    _ = sheet_at_revision(caller, request, id, cell, revision)
     fail failure
   }
 }
 
-fn sheet_at_revision(request: Request, id: Str, cell: Cell, revision: Revision) -> Sheet {
+fn sheet_at_revision(
+  caller: SignedIn<Text>,
+  request: Request,
+  id: Str,
+  cell: Cell,
+  revision: Revision,
+) -> Sheet {
   sheet = database.read(request, state => {
-    pattern = error.found(state.patterns.get(id))
+    pattern = access.pattern_to_use(state, caller.id, id)
     error.found(state.sheets.get((pattern.designer, id, cell)))
   })
 

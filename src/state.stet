@@ -26,7 +26,8 @@ pub type SizeName = Text where 1 <= it.char_count() <= 20
 // A sewer chooses a piece and its size as in "sleeve:M".
 pub type PieceName = Text where 1 <= it.char_count() <= 60 and not it.contains(":")
 
-pub data Pattern { designer: Text, title: Title, layout: Layout }
+// Patterns that were saved before there were drafts are published.
+pub data Pattern { designer: Text, title: Title, layout: Layout, is_published: Bool = true }
 
 pub data PatternIndexes { designer: store.Index<Text> }
 
@@ -135,6 +136,14 @@ pub State is saved_state.Stored {
 
     kept_layout_is_fixed = tx.keeps_rule("a pattern's layout never changes", layout_is_fixed)
     proved require kept_layout_is_fixed
+
+    // Others may have printed it, and would be left with records that they can't see or forget.
+    stays_published = patterns.all_changes(before.patterns, (_, earlier, later) => {
+      not (earlier?.is_published == true and later?.is_published == false)
+    })
+
+    kept_stays_published = tx.keeps_rule("a pattern is never unpublished", stays_published)
+    proved require kept_stays_published
 
     own_pieces = pieces.all_changes(before.pieces, (key, _, _) => key.0 == tx.user_id)
     kept_own_pieces = tx.keeps_rule("only its designer can change a piece", own_pieces)

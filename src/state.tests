@@ -66,6 +66,13 @@ test "a pattern's layout never changes" {
   expect refusal("ann", state => state.patterns.put("cape", moved)) == rule
 }
 
+test "a pattern is never unpublished" {
+  hidden = Pattern { ..pattern_by("ann"), is_published: false }
+  expect is_allowed("ann", state => state.patterns.put("hat", hidden))
+  expect refusal("ann", state => state.patterns.put("cape", hidden))
+    == "a pattern is never unpublished"
+}
+
 test "only its designer can change a sheet" {
   rule = "only its designer can change a sheet"
   expect is_allowed("ann", state => put_sheet(edit state, "third", 3))
