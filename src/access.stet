@@ -1,9 +1,11 @@
 // Who may do what. Every member may use every published pattern, but only its designer may change
-// it. An unpublished pattern is its designer's alone, and so is what a sewer has printed.
+// it. A draft and an unpublished pattern are the designer's alone, and what a sewer has printed is
+// theirs alone.
 import error
 import server/http { SignedIn }
 import server/private_rows { Reader }
 import server/saved_state { Tx }
+import ./drafting { Draft }
 import ./layout { Cell, Revision }
 import ./state { Pattern, State }
 
@@ -19,12 +21,22 @@ pub fn pattern_to_use(state: State, member: Str, id: Str) -> Pattern {
 }
 
 pub fn pattern_to_change(state: State, tx: Tx, id: Str) -> Pattern {
-  pattern = pattern_to_use(state, tx.user_id, id)
-  if pattern.designer != tx.user_id {
+  own_pattern(state, tx.user_id, id)
+}
+
+fn own_pattern(state: State, member: Str, id: Str) -> Pattern {
+  pattern = pattern_to_use(state, member, id)
+  if pattern.designer != member {
     fail error.forbidden("only its designer can change a pattern", code: "not_designer")
   }
 
   pattern
+}
+
+pub fn draft_for_caller(state: State, caller: SignedIn<Text>, id: Str) -> Draft {
+  claim if succeeds { result.designer() == caller.id }
+
+  Draft(private_rows.read_as(caller.id), id, own_pattern(state, caller.id, id).layout)
 }
 
 pub fn printed_by_caller(state: State, caller: SignedIn<Text>, id: Str) -> Map<Cell, Revision> {

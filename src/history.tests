@@ -132,6 +132,9 @@ fn expect_gone(client: TestClient, pattern: Pattern) {
     ("GET", "/printed", ""),
     ("POST", "/printed", `{"sheets":[{"row":1,"column":1,"revision":1,"url":""}]}`),
     ("DELETE", "/printed", ""),
+    ("PUT", "/draft/sheets/1/1", "%PDF-1.7"),
+    ("GET", "/draft/sheets/1/1", ""),
+    ("DELETE", "/draft", ""),
     ("DELETE", "", ""),
   ])
 

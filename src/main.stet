@@ -13,6 +13,7 @@ import server/private_rows
 import server/saved_state
 import ./access
 import ./accounts
+import ./drafts
 import ./patterns
 import ./pieces
 import ./plans
@@ -21,8 +22,9 @@ import ./privacy
 import ./sheets
 import ./state { database }
 
-// What a sewer has printed can only be read for them, or by the rules.
+// What a member has printed or staged can only be read for them, or by the rules.
 claim never uses private_rows.read_as except [
+  access.draft_for_caller,
   access.printed_by_caller,
   access.printed_by_writer,
   state.State.rules,
@@ -38,6 +40,7 @@ fn add_routes(edit router: http.Router<Text>) {
   patterns.add_routes(edit router)
   sheets.add_routes(edit router)
   pieces.add_routes(edit router)
+  drafts.add_routes(edit router)
   plans.add_routes(edit router)
   prints.add_routes(edit router)
   router.health("/healthz", () => true)

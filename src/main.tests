@@ -484,6 +484,9 @@ test "an unpublished pattern works as usual for its designer, and is absent for 
       ("POST", "/printed", `{"sheets":[{"row":1,"column":1,"revision":2}]}`, 204),
       ("DELETE", "/printed/1/1", "", 204),
       ("DELETE", "/printed", "", 204),
+      ("PUT", "/draft/sheets/1/1", "%PDF-1.7", 204),
+      ("GET", "/draft/sheets/1/1", "", 200),
+      ("DELETE", "/draft", "", 204),
       ("DELETE", "", "", 204),
     ] {
       absent = bo.call(method, "/patterns/nothing{route}", body)
@@ -525,6 +528,52 @@ test "a pattern isn't added, and so published, if `draft` is mistyped" with scen
     for field in [`"Draft":true`, `"draft":"true"`, `"draft":null`] {
       expect ann.post("/patterns", "\{{field},{pattern_json("Cape")[1..]}").status() == 400
     }
+  })
+}
+
+fn stage(designer: TestClient, pattern: Str, cell: Str, text: Str) {
+  expect upload(designer, "{pattern}/draft", cell, text).status() == 204
+}
+
+test "a staged file is checked as any other, and kept until the draft is emptied" with scenarios {
+  with_server(() => {
+    ann = sign_up("ann")
+    pattern = add_pattern(ann)
+    draft = "{pattern}/draft"
+    for cell in ["9/1", "1/11", "0/1"] { expect upload(ann, draft, cell, "x").status() == 404 }
+    expect ann.call_with_bytes("PUT", "{draft}/sheets/1/1", "<html>").status() == 415
+    expect ann.get("{draft}/sheets/1/1").status() == 404
+
+    stage(ann, pattern, "1/1", "staged")
+    expect upload(ann, pattern, "1/1", "current").int_at("revision") == 1
+    kill()
+    start([])
+    wait(10m)
+    expect ann.get("{draft}/sheets/1/1").body == pdf("staged")
+    expect ann.get("{draft}/sheets/1/1").header("content-type") == "application/pdf"
+
+    expect ann.delete(draft).status() == 204 and ann.delete(draft).status() == 204
+    expect ann.get("{draft}/sheets/1/1").status() == 404
+    expect ann.get("{pattern}/sheets/1/1/1").body == pdf("current")
+  })
+}
+
+test "a download that races staging gets one of the files, under that file's name" with scenarios {
+  with_server(() => {
+    ann = sign_up("ann")
+    pattern = add_pattern(ann)
+    stage(ann, pattern, "1/1", "old")
+    old_name = ann.get("{pattern}/draft/sheets/1/1").header("content-disposition")
+    _ = simulate(only: [], () => tasks.map_index(9, i => {
+      if i == 0 { return stage(ann, pattern, "1/1", "new") }
+
+      for _ in 0..50 {
+        reply = ann.get("{pattern}/draft/sheets/1/1")
+        is_old = reply.header("content-disposition") == old_name
+        expect reply.body == pdf(if is_old { "old" } else { "new" })
+        if not is_old { return }
+      }
+    }))
   })
 }
 
@@ -739,6 +788,8 @@ fn set_up_customer(name: Str) -> Customer {
   plan = owner.get("{pattern}/plan?piece=sleeve:S")
   _ = owner.get(plan.text_at("to_print.0.url"))
   _ = record_plan(owner, pattern, plan)
+  stage(owner, pattern, "1/1", "staged")
+  _ = owner.get("{pattern}/draft/sheets/1/1")
   Customer { people: [owner], leavers: [(spare, spare.new_request("POST", "/logout", ""))] }
 }
 
@@ -769,7 +820,7 @@ test "nobody else can tell what Ann has printed" with scenarios {
 test "each route keeps members apart, but for the catalog that they share" with scenarios {
   set_time_limit(5m)
   access_test.run(with_server, set_up_customer, [
-    :shared("GET /patterns/*"),
+    :shared("GET /patterns/* except /patterns/:id/draft/*"),
     :shared_input("/patterns/:id/printed/*", "id"),
   ])
 }

@@ -1,14 +1,15 @@
-// The routes that upload, replace and serve the file of each sheet.
+// The routes that upload, replace, stage and serve the file of each sheet.
 import error
 import json { Json }
 import server/attachments
 import server/http { Request, SignedIn }
+import server/private_rows { Private }
 import server/rules
 import server/saved_state { Tx }
 import server/verbs { Verbs }
 import ./access
 import ./layout { Cell, Position, Revision }
-import ./state { database, Sheet, State }
+import ./state { database, Sheet, StagedSheet, State }
 
 const max_sheet_bytes = 20 << 20
 
@@ -17,10 +18,12 @@ pub fn add_routes(edit router: http.Router<Text>) {
     http.Options { max_body: max_sheet_bytes, stream_body: true, time_limit: 15m },
     group => {
       group.write_stream("PUT /patterns/:id/sheets/:row/:column", upload)
+      group.write_stream("PUT /patterns/:id/draft/sheets/:row/:column", stage)
     },
   )
 
   router.stream("GET /patterns/:id/sheets/:row/:column/:revision", download)
+  router.stream("GET /patterns/:id/draft/sheets/:row/:column", download_staged)
 }
 
 pub data SheetLink { row: Position, column: Position, revision: Int, url: Text }
@@ -40,6 +43,35 @@ fn upload(
   column: Position,
 ) {
   cell = Cell { row, column }
+  receive(caller, edit out, request, id, cell, (state, key, file, media_type) => {
+    revision = save(edit state, key, file, media_type)
+    http.json_of(200, link(id, cell, revision))
+  })
+}
+
+fn stage(
+  caller: SignedIn<Text>,
+  edit out: http.Stream,
+  request: Request,
+  id: Str,
+  row: Position,
+  column: Position,
+) {
+  receive(caller, edit out, request, id, Cell { row, column }, (state, key, file, media_type) => {
+    state.draft_sheets.put(key, Private(key.0, StagedSheet { file, media_type }))
+    http.empty(204)
+  })
+}
+
+// Checks and stores the request's file. `keep` is given its row's key, the file and its media type.
+inline fn receive(
+  caller: SignedIn<Text>,
+  edit out: http.Stream,
+  request: Request,
+  id: Str,
+  cell: Cell,
+  keep: pure fn(edit State, (Text, Text, Cell), attachments.File, Str) -> http.Response,
+) {
   attachments.receive_only(
     [:pdf, :png, :jpeg],
     request,
@@ -53,8 +85,7 @@ fn upload(
     (state, tx, file, file_type) => {
       // The check is repeated because the proof of the rules doesn't see the call above.
       key = (uploader(state, tx, id, cell), id, cell)
-      revision = save(edit state, key, file, file_type.media_type)
-      http.json_of(200, link(id, cell, revision))
+      keep(edit state, key, file, file_type.media_type)
     },
   )
 }
@@ -102,16 +133,20 @@ fn download(
 ) {
   cell = Cell { row, column }
   sheet = sheet_at_revision(caller, request, id, cell, revision)
-  extension = sheet.media_type.cut('/').1 else panic("a media type has a slash")
-
-  // The name is this file's alone, so that an earlier download isn't printed in its place.
-  name = "{id}-row-{row.zero_pad(3)}-column-{column.zero_pad(3)}-revision-{revision}.{extension}"
+  name = file_name(id, cell, "revision-{revision}", sheet.media_type)
   folder = database.upload_folder()
   attachments.send(request, folder, sheet.file, sheet.media_type, name, edit out) catch failure {
     // The file is gone if the sheet has just been replaced or deleted, and then that's the reason.
     _ = sheet_at_revision(caller, request, id, cell, revision)
     fail failure
   }
+}
+
+// `version` makes the name this file's alone, so that an earlier download isn't printed in its
+// place.
+fn file_name(id: Str, cell: Cell, version: Str, media_type: Str) -> Text {
+  extension = media_type.cut('/').1 else panic("a media type has a slash")
+  "{id}-row-{cell.row.zero_pad(3)}-column-{cell.column.zero_pad(3)}-{version}.{extension}"
 }
 
 fn sheet_at_revision(
@@ -132,4 +167,32 @@ fn sheet_at_revision(
   }
 
   sheet
+}
+
+fn download_staged(
+  caller: SignedIn<Text>,
+  edit out: http.Stream,
+  request: Request,
+  id: Str,
+  row: Position,
+  column: Position,
+) {
+  (cell, folder) = (Cell { row, column }, database.upload_folder())
+  loop {
+    sheet = staged_sheet(caller, request, id, cell)
+    name = file_name(id, cell, "draft-{sheet.file.sha256}", sheet.media_type)
+    attachments.send(request, folder, sheet.file, sheet.media_type, name, edit out) catch failure {
+      // The file is gone if another has just been staged, and then that's the one to send.
+      if out.status() == 0 and staged_sheet(caller, request, id, cell) != sheet { continue }
+      fail failure
+    }
+
+    return
+  }
+}
+
+fn staged_sheet(caller: SignedIn<Text>, request: Request, id: Str, cell: Cell) -> StagedSheet {
+  database.read(request, state => {
+    error.found(access.draft_for_caller(state, caller, id).staged_sheet(state, cell))
+  })
 }

@@ -37,6 +37,9 @@ pub PatternIndexes is store.Indexes<Text, Pattern> {
 
 pub data Sheet { file: attachments.File, media_type: Text, revision: Revision }
 
+// It has no revision until it's published.
+pub data StagedSheet { file: attachments.File, media_type: Text }
+
 pub data Piece { outlines: Map<SizeName, Outline> }
 
 pub fn Piece.is_on(self, layout: Layout) -> Bool {
@@ -62,6 +65,8 @@ pub type State {
   pub sheets: store.Table<(Text, Text, Cell), Sheet> = store.Table(),
   // By designer, pattern and name.
   pub pieces: store.Table<(Text, Text, Text), Piece, store.InMemory, PieceTotals> = store.Table(),
+  // Each pattern's draft, with the same keys.
+  pub draft_sheets: store.Table<(Text, Text, Cell), Private<StagedSheet>> = store.Table(),
   // By sewer and pattern.
   pub printed: store.Table<(Text, Text), Private<Printed>> = store.Table(),
 }
@@ -83,6 +88,11 @@ pub fn State.remove_pattern(edit self, designer: Str, id: Str) {
   @patterns.remove(id)
   _ = @sheets.remove_range(:under((designer, id)))
   _ = @pieces.remove_range(:under((designer, id)))
+  @empty_draft(designer, id)
+}
+
+pub fn State.empty_draft(edit self, designer: Str, id: Str) {
+  _ = @draft_sheets.remove_range(:under((designer, id)))
 }
 
 // An empty record isn't kept, since it would count toward the sewer's quota.
@@ -106,7 +116,7 @@ pub fn State.forget_deleted_patterns(edit self, sewer: Str) {
 // calls it as that member, in one change after another.
 pub fn State.remove_some_of_member(edit self, edit tx: Tx, _member_id: Str) -> Bool {
   // A new table won't compile until it's listed here.
-  State { patterns: _, sheets: _, pieces: _, printed: _ } = self
+  State { patterns: _, sheets: _, pieces: _, draft_sheets: _, printed: _ } = self
   if @patterns.all_with_key(it => it.designer, tx.user_id).keys().first() is some(id) {
     @remove_pattern(tx.user_id, id)
     return true
@@ -123,7 +133,7 @@ pub State is saved_state.Stored {
   // This runs after every change, whichever route made it. If a rule is broken, nothing is saved.
   fn rules(before: State, after: State, edit tx: Tx) {
     // A new table won't compile until it's listed here.
-    State { patterns, sheets, pieces, printed } = after
+    State { patterns, sheets, pieces, draft_sheets, printed } = after
 
     own_patterns = patterns.all_old_rows(before.patterns, row => row.designer == tx.user_id)
       and patterns.all_new_values(before.patterns, row => row.designer, id => id == tx.user_id)
@@ -153,6 +163,11 @@ pub State is saved_state.Stored {
     kept_own_sheets = tx.keeps_rule("only its designer can change a sheet", own_sheets)
     proved require kept_own_sheets
 
+    own_drafts = draft_sheets.all_changes(before.draft_sheets, (key, _, _) => key.0 == tx.user_id)
+      and draft_sheets.all_new_values(before.draft_sheets, row => row.owner, id => id == tx.user_id)
+    kept_own_drafts = tx.keeps_rule("only its designer can change a draft", own_drafts)
+    proved require kept_own_drafts
+
     // The planner requires this. It stays true because a layout never changes, and a pattern takes
     // its pieces and sheets with it.
     pieces_on_grid = pieces.all_changes(before.pieces, (key, _, later) => {
@@ -170,9 +185,27 @@ pub State is saved_state.Stored {
     kept_sheets_on_grid = tx.keeps_rule("a sheet lies on its pattern's grid", sheets_on_grid)
     proved require kept_sheets_on_grid
 
+    drafts_on_grid = draft_sheets.all_changes(before.draft_sheets, (key, _, later) => {
+      later is none or (after.layout(key.0, key.1) is some(layout) and layout.has(key.2))
+    })
+
+    kept_drafts_on_grid = tx.keeps_rule("a draft lies on its pattern's grid", drafts_on_grid)
+    proved require kept_drafts_on_grid
+
+    stages_nothing = draft_sheets.all_changes(before.draft_sheets, (_, _, later) => later is none)
+    only_drafts = stages_nothing
+      or (patterns.all_changes(before.patterns, (_, _, _) => false)
+        and sheets.all_changes(before.sheets, (_, _, _) => false)
+        and pieces.all_changes(before.pieces, (_, _, _) => false)
+        and printed.all_changes(before.printed, (_, _, _) => false))
+    kept_only_drafts = tx.keeps_rule("staging changes nothing but a draft", only_drafts)
+    proved require kept_only_drafts
+
     nothing_left = patterns.all_changes(before.patterns, (id, earlier, later) => {
       (some(was), none) = (earlier, later) else return true
-      pieces.count_under((was.designer, id)) == 0 and sheets.count_under((was.designer, id)) == 0
+      pieces.count_under((was.designer, id)) == 0
+        and sheets.count_under((was.designer, id)) == 0
+        and draft_sheets.count_under((was.designer, id)) == 0
     })
 
     kept_nothing_left = tx.keeps_rule("a removed pattern leaves nothing behind", nothing_left)
@@ -214,6 +247,7 @@ pub State is saved_state.Stored {
     changed_rows = count_changes(before.patterns, patterns)
       + count_changes(before.sheets, sheets)
       + count_changes(before.pieces, pieces)
+      + count_changes(before.draft_sheets, draft_sheets)
       + count_changes(before.printed, printed)
     tx.guard_rule("a change edits few rows", changed_rows <= max_rows_per_change)
 

@@ -23,16 +23,29 @@ fn put_piece(edit state: State, sizes: Int, corners: Int) {
   state.pieces.put(("ann", "cape", "hood"), Piece { outlines })
 }
 
+fn stage_sheet(
+  edit state: State,
+  contents: Str,
+  cell: Cell = corner,
+  id: Str = "cape",
+  owner: Str = "ann",
+) {
+  sheet = StagedSheet { file: attachments.fake_file(contents), media_type: "image/png" }
+  state.draft_sheets.put(("ann", id, cell), Private(owner, sheet))
+}
+
 fn printed_by(sewer: Str, sheets: List<(Cell, Revision)> = [(corner, 1)]) -> Private<Printed> {
   Private(sewer, Printed { revisions: Map.of_pairs(sheets) })
 }
 
-// Ann has designed a cape, and has replaced its one sheet since she and Bo printed it.
+// Ann has designed a cape, and has replaced its one sheet since she and Bo printed it. She has
+// staged another.
 fn sample_state() -> State {
   var state = State {}
   state.patterns.put("cape", pattern_by("ann"))
   put_sheet(edit state, "second", 2)
   put_piece(edit state, sizes: 1, corners: 3)
+  stage_sheet(edit state, "staged")
   for sewer in ["ann", "bo"] { state.printed.put((sewer, "cape"), printed_by(sewer)) }
   state
 }
@@ -118,15 +131,41 @@ test "a sheet lies on its pattern's grid" {
     == if row == 2 and column == 2 { none } else { "a sheet lies on its pattern's grid" }
 }
 
-test "a pattern can't be removed without its pieces and sheets" {
-  keeps_piece = each(false, true)
+test "only its designer can change a draft" {
+  rule = "only its designer can change a draft"
+  expect is_allowed("ann", state => stage_sheet(edit state, "new"))
+  expect refusal("bo", state => stage_sheet(edit state, "new", owner: "bo")) == rule
+  expect refusal("ann", state => stage_sheet(edit state, "new", owner: "bo")) == rule
+  expect refusal("bo", state => state.empty_draft("ann", "cape")) == rule
+}
+
+test "a draft lies on its pattern's grid" {
+  rule = "a draft lies on its pattern's grid"
+  expect refusal("ann", state => stage_sheet(edit state, "new", Cell { row: 3, column: 1 })) == rule
+  expect refusal("ann", state => stage_sheet(edit state, "new", id: "hat")) == rule
+}
+
+test "staging changes nothing but a draft" {
+  refused = refusal("ann", state => {
+    stage_sheet(edit state, "new")
+    match each(0..4) {
+      0 => state.patterns.put("hat", pattern_by("ann"))
+      1 => put_sheet(edit state, "third", 3)
+      2 => put_piece(edit state, sizes: 2, corners: 3)
+      else => state.printed.remove(("ann", "cape"))
+    }
+  })
+
+  expect refused == "staging changes nothing but a draft"
+}
+
+test "a pattern can't be removed without its pieces, sheets and draft" {
+  kept = each("piece", "sheet", "staged sheet")
   refused = refusal("ann", state => {
     state.patterns.remove("cape")
-    if keeps_piece {
-      state.sheets.remove(("ann", "cape", corner))
-    } else {
-      state.pieces.remove(("ann", "cape", "hood"))
-    }
+    if kept != "piece" { state.pieces.remove(("ann", "cape", "hood")) }
+    if kept != "sheet" { state.sheets.remove(("ann", "cape", corner)) }
+    if kept != "staged sheet" { state.draft_sheets.remove(("ann", "cape", corner)) }
   })
 
   expect refused == "a removed pattern leaves nothing behind"
@@ -173,7 +212,8 @@ test "a change edits at most 5,000 rows, of all tables together" {
 
     put_sheet(edit state, "third", 3)
     state.printed.remove(("ann", "cape"))
-    add_pieces(edit state, "cape", count - 4 * 1_001 - 2)
+    state.empty_draft("ann", "cape")
+    add_pieces(edit state, "cape", count - 4 * 1_001 - 3)
   })
 
   expect refused == if count == 5_000 { none } else { "a change edits few rows" }
