@@ -39,6 +39,13 @@ pub fn draft_for_caller(state: State, caller: SignedIn<Text>, id: Str) -> Draft 
   Draft(private_rows.read_as(caller.id), id, own_pattern(state, caller.id, id).layout)
 }
 
+// The same, for the member whom a change is made for.
+pub fn draft_for_writer(state: State, tx: Tx, id: Str) -> Draft {
+  claim if succeeds { result.designer() == tx.user_id }
+
+  Draft(private_rows.read_as(tx.user_id), id, own_pattern(state, tx.user_id, id).layout)
+}
+
 pub fn printed_by_caller(state: State, caller: SignedIn<Text>, id: Str) -> Map<Cell, Revision> {
   claim every cell: Cell { result.get(cell) == state.printout(caller.id, id, cell) }
 

@@ -134,6 +134,9 @@ fn expect_gone(client: TestClient, pattern: Pattern) {
     ("DELETE", "/printed", ""),
     ("PUT", "/draft/sheets/1/1", "%PDF-1.7"),
     ("GET", "/draft/sheets/1/1", ""),
+    ("PUT", "/draft/pieces/sleeve", `{"outlines":{"S":[[1,1],[1,8],[8,1]]}}`),
+    ("GET", "/draft/pieces/sleeve", ""),
+    ("DELETE", "/draft/pieces/sleeve", ""),
     ("DELETE", "/draft", ""),
     ("DELETE", "", ""),
   ])

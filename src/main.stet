@@ -25,6 +25,7 @@ import ./state { database }
 // What a member has printed or staged can only be read for them, or by the rules.
 claim never uses private_rows.read_as except [
   access.draft_for_caller,
+  access.draft_for_writer,
   access.printed_by_caller,
   access.printed_by_writer,
   state.State.rules,

@@ -185,6 +185,7 @@ test "a piece is refused whole if an outline is bad or leaves the grid" with sce
   with_server(() => {
     ann = sign_up("ann")
     pattern = add_pattern(ann)
+    pieces = "{pattern}{each("", "/draft")}/pieces"
     for body in [
       sleeve.replace("300.25", "2010.01"),
       sleeve.replace("420", "2006.36"),
@@ -194,10 +195,11 @@ test "a piece is refused whole if an outline is bad or leaves the grid" with sce
       sleeve.replace("M", "S"),
       `{"outlines":{}}`,
     ] {
-      expect ann.put("{pattern}/pieces/sleeve", body).status() == 400
+      expect ann.put("{pieces}/sleeve", body).status() == 400
     }
 
-    expect ann.put("{pattern}/pieces/a:b", sleeve).status() == 400
+    expect ann.put("{pieces}/a:b", sleeve).status() == 400
+    expect ann.get("{pieces}/sleeve").status() == 404
     expect ann.get(pattern).int_at("pieces.size") == 0
   })
 }
@@ -486,6 +488,9 @@ test "an unpublished pattern works as usual for its designer, and is absent for 
       ("DELETE", "/printed", "", 204),
       ("PUT", "/draft/sheets/1/1", "%PDF-1.7", 204),
       ("GET", "/draft/sheets/1/1", "", 200),
+      ("PUT", "/draft/pieces/cuff", cuff, 204),
+      ("GET", "/draft/pieces/cuff", "", 200),
+      ("DELETE", "/draft/pieces/cuff", "", 204),
       ("DELETE", "/draft", "", 204),
       ("DELETE", "", "", 204),
     ] {
@@ -555,6 +560,31 @@ test "a staged file is checked as any other, and kept until the draft is emptied
     expect ann.delete(draft).status() == 204 and ann.delete(draft).status() == 204
     expect ann.get("{draft}/sheets/1/1").status() == 404
     expect ann.get("{pattern}/sheets/1/1/1").body == pdf("current")
+  })
+}
+
+test "a draft shows each piece as drafted, and leaves the real one alone" with scenarios {
+  with_server(() => {
+    ann = sign_up("ann")
+    robe = add_garment(ann, "Robe")
+    (real, drafted) = ("{robe}/pieces/cuff", "{robe}/draft/pieces/cuff")
+    before = ann.get(real).body
+    expect ann.get(drafted).body == before
+    expect ann.delete(drafted).status() == 204
+    expect ann.get(drafted).status() == 404 and ann.delete(drafted).status() == 404
+    expect ann.put(drafted, small_sleeve).status() == 204
+    expect ann.get(drafted).body == ann.get("{robe}/pieces/sleeve").body
+    expect ann.get(real).body == before
+
+    // A piece that's only in the draft is just dropped, so it doesn't hide one that's added later.
+    hood = "3%2F4%20hood"
+    expect ann.put("{robe}/draft/pieces/{hood}", medium_cuff).status() == 204
+    expect ann.get("{robe}/pieces/{hood}").status() == 404
+    expect ann.delete("{robe}/draft/pieces/{hood}").status() == 204
+    expect ann.put("{robe}/pieces/{hood}", medium_cuff).status() == 204
+    expect ann.get("{robe}/draft/pieces/{hood}").body == before
+
+    expect ann.delete("{robe}/draft").status() == 204 and ann.get(drafted).body == before
   })
 }
 
@@ -790,6 +820,8 @@ fn set_up_customer(name: Str) -> Customer {
   _ = record_plan(owner, pattern, plan)
   stage(owner, pattern, "1/1", "staged")
   _ = owner.get("{pattern}/draft/sheets/1/1")
+  _ = owner.put("{pattern}/draft/pieces/hood", cuff)
+  _ = owner.get("{pattern}/draft/pieces/hood")
   Customer { people: [owner], leavers: [(spare, spare.new_request("POST", "/logout", ""))] }
 }
 

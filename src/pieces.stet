@@ -2,10 +2,11 @@
 import error
 import json { Json }
 import server/http { Request, Response, SignedIn, WithSlashes }
+import server/private_rows { Private }
 import server/verbs { Verbs }
 import ./access
 import ./geometry { Outline, Point }
-import ./layout { Millimeters }
+import ./layout { Layout, Millimeters }
 import ./state { database, Piece, PieceName, SizeName }
 
 const max_sizes = 40
@@ -13,10 +14,13 @@ const max_sizes = 40
 pub fn add_routes(edit router: http.Router<Text>) {
   router.with(http.Options { max_body: 4 << 20 }, group => {
     group.write("PUT /patterns/:id/pieces/:name*", put)
+    group.write("PUT /patterns/:id/draft/pieces/:name*", stage)
   })
 
   router.read("GET /patterns/:id/pieces/:name*", show)
   router.write("DELETE /patterns/:id/pieces/:name*", delete)
+  router.read("GET /patterns/:id/draft/pieces/:name*", show_as_drafted)
+  router.write("DELETE /patterns/:id/draft/pieces/:name*", stage_removal)
 }
 
 type Distance = Millimeters where 0 <= it <= 200_000
@@ -36,6 +40,23 @@ fn corners_of(outline: Outline) -> Corners {
   )
 }
 
+// Fails unless the name and the number of sizes are allowed.
+fn Drawing.to_piece(self, name: Str) -> Piece {
+  _ = error.check_field("name", PieceName.of(name), "must have 1 to 60 characters, and no colon")
+  error.check(1 <= @outlines.size <= max_sizes, "a piece must have 1 to {max_sizes} sizes")
+  Piece { outlines: Map.of_pairs(@outlines.map((size, corners) => (size, outline_of(corners)))) }
+}
+
+fn Drawing.of_piece(piece: Piece) -> Drawing {
+  Drawing {
+    outlines: Map.of_pairs(piece.outlines.map((size, outline) => (size, corners_of(outline)))),
+  }
+}
+
+fn check_on_grid(piece: Piece, layout: Layout) {
+  error.check(piece.is_on(layout), "an outline goes past the last sheet", code: "off_grid")
+}
+
 fn put(
   caller: SignedIn<Text>,
   request: Request,
@@ -43,22 +64,9 @@ fn put(
   name: WithSlashes,
   drawing: Drawing,
 ) -> Response {
-  _ = error.check_field(
-    "name",
-    PieceName.of(name.text),
-    "must have 1 to 60 characters, and no colon",
-  )
-  error.check(1 <= drawing.outlines.size <= max_sizes, "a piece must have 1 to {max_sizes} sizes")
-  outlines = Map.of_pairs(drawing.outlines.map((size, corners) => (size, outline_of(corners))))
-  piece = Piece { outlines }
-
+  piece = drawing.to_piece(name.text)
   database.write(request, caller, (state, tx) => {
-    pattern = access.pattern_to_change(state, tx, id)
-    error.check(
-      piece.is_on(pattern.layout),
-      "an outline goes past the last sheet",
-      code: "off_grid",
-    )
+    check_on_grid(piece, access.pattern_to_change(state, tx, id).layout)
     state.pieces.put((tx.user_id, id, name.text), piece)
     http.empty(204)
   })
@@ -67,10 +75,7 @@ fn put(
 fn show(caller: SignedIn<Text>, request: Request, id: Str, name: WithSlashes) -> Drawing {
   database.read(request, state => {
     pattern = access.pattern_to_use(state, caller.id, id)
-    piece = error.found(state.pieces.get((pattern.designer, id, name.text)))
-    Drawing {
-      outlines: Map.of_pairs(piece.outlines.map((size, outline) => (size, corners_of(outline)))),
-    }
+    Drawing.of_piece(error.found(state.pieces.get((pattern.designer, id, name.text))))
   })
 }
 
@@ -79,6 +84,47 @@ fn delete(caller: SignedIn<Text>, request: Request, id: Str, name: WithSlashes) 
     _ = access.pattern_to_change(state, tx, id)
     if not state.pieces.has((tx.user_id, id, name.text)) { fail error.not_found() }
     state.pieces.remove((tx.user_id, id, name.text))
+    http.empty(204)
+  })
+}
+
+fn stage(
+  caller: SignedIn<Text>,
+  request: Request,
+  id: Str,
+  name: WithSlashes,
+  drawing: Drawing,
+) -> Response {
+  piece = drawing.to_piece(name.text)
+  database.write(request, caller, (state, tx) => {
+    check_on_grid(piece, access.pattern_to_change(state, tx, id).layout)
+    state.draft_pieces.put((tx.user_id, id, name.text), Private(tx.user_id, :drawn(piece)))
+    http.empty(204)
+  })
+}
+
+fn show_as_drafted(
+  caller: SignedIn<Text>,
+  request: Request,
+  id: Str,
+  name: WithSlashes,
+) -> Drawing {
+  database.read(request, state => {
+    draft = access.draft_for_caller(state, caller, id)
+    Drawing.of_piece(error.found(draft.piece(state, name.text)))
+  })
+}
+
+fn stage_removal(caller: SignedIn<Text>, request: Request, id: Str, name: WithSlashes) -> Response {
+  database.write(request, caller, (state, tx) => {
+    _ = error.found(access.draft_for_writer(state, tx, id).piece(state, name.text))
+    key = (tx.user_id, id, name.text)
+    if state.pieces.has(key) {
+      state.draft_pieces.put(key, Private(tx.user_id, :removed))
+    } else {
+      state.draft_pieces.remove(key)
+    }
+
     http.empty(204)
   })
 }

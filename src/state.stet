@@ -17,8 +17,9 @@ const max_printed_patterns = 2_000
 // Every other writer waits while a change is made.
 const max_rows_per_change = 5_000
 
-// This keeps a pattern small enough to delete in one change.
+// These keep a pattern and its draft small enough to publish or delete in one change.
 const max_pieces_per_pattern = 1_000
+const max_pieces_per_draft = 1_000
 
 pub type Title = Text where 1 <= it.char_count() <= 200
 pub type SizeName = Text where 1 <= it.char_count() <= 20
@@ -46,13 +47,25 @@ pub fn Piece.is_on(self, layout: Layout) -> Bool {
   @outlines.all((_, outline) => layout.holds(outline))
 }
 
+pub fn Piece.corner_count(self) -> Int { @outlines.map((_, outline) => outline.size).sum() }
+
+pub type StagedPiece = drawn(Piece) | removed
+
 // What each designer's pieces count toward the quotas.
 pub data PieceTotals { outlines: store.Index<Text>, corners: store.Index<Text> }
 
 pub PieceTotals is store.Indexes<(Text, Text, Text), Piece> {
   fn add_keys(edit self, key: (Text, Text, Text), piece: Piece) {
     @outlines.add_amount(key.0, piece.outlines.size)
-    @corners.add_amount(key.0, piece.outlines.map((_, outline) => outline.size).sum())
+    @corners.add_amount(key.0, piece.corner_count())
+  }
+}
+
+pub PieceTotals is store.Indexes<(Text, Text, Text), Private<StagedPiece>> {
+  fn add_keys(edit self, key: (Text, Text, Text), staged: Private<StagedPiece>) {
+    :drawn(piece) = staged.read_for_index(@outlines) else return
+    @outlines.add_amount(key.0, piece.outlines.size)
+    @corners.add_amount(key.0, piece.corner_count())
   }
 }
 
@@ -67,6 +80,11 @@ pub type State {
   pub pieces: store.Table<(Text, Text, Text), Piece, store.InMemory, PieceTotals> = store.Table(),
   // Each pattern's draft, with the same keys.
   pub draft_sheets: store.Table<(Text, Text, Cell), Private<StagedSheet>> = store.Table(),
+  pub draft_pieces: store.Table<(
+    Text,
+    Text,
+    Text,
+  ), Private<StagedPiece>, store.InMemory, PieceTotals> = store.Table(),
   // By sewer and pattern.
   pub printed: store.Table<(Text, Text), Private<Printed>> = store.Table(),
 }
@@ -93,6 +111,7 @@ pub fn State.remove_pattern(edit self, designer: Str, id: Str) {
 
 pub fn State.empty_draft(edit self, designer: Str, id: Str) {
   _ = @draft_sheets.remove_range(:under((designer, id)))
+  _ = @draft_pieces.remove_range(:under((designer, id)))
 }
 
 // An empty record isn't kept, since it would count toward the sewer's quota.
@@ -116,7 +135,7 @@ pub fn State.forget_deleted_patterns(edit self, sewer: Str) {
 // calls it as that member, in one change after another.
 pub fn State.remove_some_of_member(edit self, edit tx: Tx, _member_id: Str) -> Bool {
   // A new table won't compile until it's listed here.
-  State { patterns: _, sheets: _, pieces: _, draft_sheets: _, printed: _ } = self
+  State { patterns: _, sheets: _, pieces: _, draft_sheets: _, draft_pieces: _, printed: _ } = self
   if @patterns.all_with_key(it => it.designer, tx.user_id).keys().first() is some(id) {
     @remove_pattern(tx.user_id, id)
     return true
@@ -133,7 +152,7 @@ pub State is saved_state.Stored {
   // This runs after every change, whichever route made it. If a rule is broken, nothing is saved.
   fn rules(before: State, after: State, edit tx: Tx) {
     // A new table won't compile until it's listed here.
-    State { patterns, sheets, pieces, draft_sheets, printed } = after
+    State { patterns, sheets, pieces, draft_sheets, draft_pieces, printed } = after
 
     own_patterns = patterns.all_old_rows(before.patterns, row => row.designer == tx.user_id)
       and patterns.all_new_values(before.patterns, row => row.designer, id => id == tx.user_id)
@@ -165,6 +184,8 @@ pub State is saved_state.Stored {
 
     own_drafts = draft_sheets.all_changes(before.draft_sheets, (key, _, _) => key.0 == tx.user_id)
       and draft_sheets.all_new_values(before.draft_sheets, row => row.owner, id => id == tx.user_id)
+      and draft_pieces.all_changes(before.draft_pieces, (key, _, _) => key.0 == tx.user_id)
+      and draft_pieces.all_new_values(before.draft_pieces, row => row.owner, id => id == tx.user_id)
     kept_own_drafts = tx.keeps_rule("only its designer can change a draft", own_drafts)
     proved require kept_own_drafts
 
@@ -185,14 +206,23 @@ pub State is saved_state.Stored {
     kept_sheets_on_grid = tx.keeps_rule("a sheet lies on its pattern's grid", sheets_on_grid)
     proved require kept_sheets_on_grid
 
-    drafts_on_grid = draft_sheets.all_changes(before.draft_sheets, (key, _, later) => {
+    staged_sheets_on_grid = draft_sheets.all_changes(before.draft_sheets, (key, _, later) => {
       later is none or (after.layout(key.0, key.1) is some(layout) and layout.has(key.2))
     })
 
+    staged_pieces_on_grid = draft_pieces.all_changes(before.draft_pieces, (key, _, later) => {
+      staged = later?.read(private_rows.read_as(key.0)) else return true
+      layout = after.layout(key.0, key.1) else return false
+      :drawn(piece) = staged else return true
+      piece.is_on(layout)
+    })
+
+    drafts_on_grid = staged_sheets_on_grid and staged_pieces_on_grid
     kept_drafts_on_grid = tx.keeps_rule("a draft lies on its pattern's grid", drafts_on_grid)
     proved require kept_drafts_on_grid
 
     stages_nothing = draft_sheets.all_changes(before.draft_sheets, (_, _, later) => later is none)
+      and draft_pieces.all_changes(before.draft_pieces, (_, _, later) => later is none)
     only_drafts = stages_nothing
       or (patterns.all_changes(before.patterns, (_, _, _) => false)
         and sheets.all_changes(before.sheets, (_, _, _) => false)
@@ -206,6 +236,7 @@ pub State is saved_state.Stored {
       pieces.count_under((was.designer, id)) == 0
         and sheets.count_under((was.designer, id)) == 0
         and draft_sheets.count_under((was.designer, id)) == 0
+        and draft_pieces.count_under((was.designer, id)) == 0
     })
 
     kept_nothing_left = tx.keeps_rule("a removed pattern leaves nothing behind", nothing_left)
@@ -248,6 +279,7 @@ pub State is saved_state.Stored {
       + count_changes(before.sheets, sheets)
       + count_changes(before.pieces, pieces)
       + count_changes(before.draft_sheets, draft_sheets)
+      + count_changes(before.draft_pieces, draft_pieces)
       + count_changes(before.printed, printed)
     tx.guard_rule("a change edits few rows", changed_rows <= max_rows_per_change)
 
@@ -303,8 +335,21 @@ fn State.guard_quotas(self, before: State, edit tx: Tx) {
 
   tx.guard_rule("the quota of pieces", pieces_fit, message: "The pattern has too many pieces.")
 
-  outlines_fit = @pieces.sum_by(it => it.outlines, tx.user_id) <= max_outlines
-    and @pieces.sum_by(it => it.corners, tx.user_id) <= max_total_corners
+  drafts_fit = @draft_pieces.all_changes(before.draft_pieces, (key, earlier, _) => {
+    earlier is not none or @draft_pieces.count_under((key.0, key.1)) <= max_pieces_per_draft
+  })
+
+  tx.guard_rule(
+    "the quota of staged pieces",
+    drafts_fit,
+    message: "The draft changes too many pieces.",
+  )
+
+  outlines = @pieces.sum_by(it => it.outlines, tx.user_id)
+    + @draft_pieces.sum_by(it => it.outlines, tx.user_id)
+  corners = @pieces.sum_by(it => it.corners, tx.user_id)
+    + @draft_pieces.sum_by(it => it.corners, tx.user_id)
+  outlines_fit = outlines <= max_outlines and corners <= max_total_corners
   tx.guard_rule("the quota of outlines", outlines_fit, message: "Your outlines take too much room.")
 
   printouts_fit = @printed.count_under(tx.user_id) <= max_printed_patterns

@@ -16,11 +16,25 @@ fn put_sheet(edit state: State, contents: Str, revision: Revision, cell: Cell = 
   state.sheets.put(("ann", "cape", cell), Sheet { file, media_type: "image/png", revision })
 }
 
-fn put_piece(edit state: State, sizes: Int, corners: Int) {
+fn piece_of(sizes: Int, corners: Int) -> Piece {
   outline: Outline = List.filled(corners, Point { x: 1, y: 1 })
   var outlines = Map<SizeName, Outline>()
   for size in 0..sizes { outlines["{size}"] = outline }
-  state.pieces.put(("ann", "cape", "hood"), Piece { outlines })
+  Piece { outlines }
+}
+
+fn put_piece(edit state: State, sizes: Int, corners: Int) {
+  state.pieces.put(("ann", "cape", "hood"), piece_of(sizes, corners))
+}
+
+fn stage_piece(
+  edit state: State,
+  name: Str,
+  staged: StagedPiece,
+  id: Str = "cape",
+  owner: Str = "ann",
+) {
+  state.draft_pieces.put(("ann", id, name), Private(owner, staged))
 }
 
 fn stage_sheet(
@@ -39,13 +53,14 @@ fn printed_by(sewer: Str, sheets: List<(Cell, Revision)> = [(corner, 1)]) -> Pri
 }
 
 // Ann has designed a cape, and has replaced its one sheet since she and Bo printed it. She has
-// staged another.
+// staged another, and the removal of its hood.
 fn sample_state() -> State {
   var state = State {}
   state.patterns.put("cape", pattern_by("ann"))
   put_sheet(edit state, "second", 2)
   put_piece(edit state, sizes: 1, corners: 3)
   stage_sheet(edit state, "staged")
+  stage_piece(edit state, "hood", :removed)
   for sewer in ["ann", "bo"] { state.printed.put((sewer, "cape"), printed_by(sewer)) }
   state
 }
@@ -137,17 +152,30 @@ test "only its designer can change a draft" {
   expect refusal("bo", state => stage_sheet(edit state, "new", owner: "bo")) == rule
   expect refusal("ann", state => stage_sheet(edit state, "new", owner: "bo")) == rule
   expect refusal("bo", state => state.empty_draft("ann", "cape")) == rule
+  expect is_allowed("ann", state => stage_piece(edit state, "cuff", :removed))
+  expect refusal("bo", state => stage_piece(edit state, "cuff", :removed, owner: "bo")) == rule
+  expect refusal("ann", state => stage_piece(edit state, "cuff", :removed, owner: "bo")) == rule
 }
 
 test "a draft lies on its pattern's grid" {
   rule = "a draft lies on its pattern's grid"
   expect refusal("ann", state => stage_sheet(edit state, "new", Cell { row: 3, column: 1 })) == rule
   expect refusal("ann", state => stage_sheet(edit state, "new", id: "hat")) == rule
+  expect refusal("ann", state => stage_piece(edit state, "cuff", :removed, id: "hat")) == rule
+
+  var piece = piece_of(sizes: 1, corners: 3)
+  piece.outlines["M"] = List.filled(3, Point { x: 191, y: 0 })
+  expect refusal("ann", state => stage_piece(edit state, "cuff", :drawn(piece))) == rule
 }
 
 test "staging changes nothing but a draft" {
   refused = refusal("ann", state => {
-    stage_sheet(edit state, "new")
+    if each(false, true) {
+      stage_sheet(edit state, "new")
+    } else {
+      stage_piece(edit state, "cuff", :removed)
+    }
+
     match each(0..4) {
       0 => state.patterns.put("hat", pattern_by("ann"))
       1 => put_sheet(edit state, "third", 3)
@@ -160,12 +188,13 @@ test "staging changes nothing but a draft" {
 }
 
 test "a pattern can't be removed without its pieces, sheets and draft" {
-  kept = each("piece", "sheet", "staged sheet")
+  kept = each("piece", "sheet", "staged sheet", "staged piece")
   refused = refusal("ann", state => {
     state.patterns.remove("cape")
     if kept != "piece" { state.pieces.remove(("ann", "cape", "hood")) }
     if kept != "sheet" { state.sheets.remove(("ann", "cape", corner)) }
     if kept != "staged sheet" { state.draft_sheets.remove(("ann", "cape", corner)) }
+    if kept != "staged piece" { state.draft_pieces.remove(("ann", "cape", "hood")) }
   })
 
   expect refused == "a removed pattern leaves nothing behind"
@@ -176,6 +205,25 @@ test "a designer's outlines and corners have quotas" {
   expect is_allowed("ann", state => put_piece(edit state, sizes: 50_000, corners: 100))
   expect refusal("ann", state => put_piece(edit state, sizes: 50_001, corners: 3)) == rule
   expect refusal("ann", state => put_piece(edit state, sizes: 2_501, corners: 2_000)) == rule
+}
+
+// The sample's hood already counts as one outline of three corners.
+test "staged pieces count toward those quotas, on top of what they'd replace" {
+  (sizes, corners, fits) = each((49_999, 100, true), (50_000, 3, false), (2_500, 2_000, false))
+  refused =
+    refusal("ann", state => stage_piece(edit state, "hood", :drawn(piece_of(sizes, corners))))
+  expect refused == if fits { none } else { "Your outlines take too much room." }
+}
+
+test "a draft changes at most 1,000 pieces, removals included" {
+  count = each(1_000, 1_001)
+  refused = refusal("ann", state => {
+    for name in 1..count {
+      stage_piece(edit state, "{name}", :drawn(piece_of(sizes: 1, corners: 3)))
+    }
+  })
+
+  expect refused == if count == 1_000 { none } else { "The draft changes too many pieces." }
 }
 
 test "a designer has at most 1,000 patterns" {
@@ -213,7 +261,7 @@ test "a change edits at most 5,000 rows, of all tables together" {
     put_sheet(edit state, "third", 3)
     state.printed.remove(("ann", "cape"))
     state.empty_draft("ann", "cape")
-    add_pieces(edit state, "cape", count - 4 * 1_001 - 3)
+    add_pieces(edit state, "cape", count - 4 * 1_001 - 4)
   })
 
   expect refused == if count == 5_000 { none } else { "a change edits few rows" }
@@ -249,14 +297,19 @@ test "a member is removed within the rules, however their rows are spread" {
     add_pieces(edit state, "{id}", pieces)
     sheet = Sheet { file: attachments.fake_file("{id}"), media_type: "image/png", revision: 1 }
     for i in 0..sheets {
-      state.sheets.put(("ann", "{id}", Cell { row: i / 40 + 1, column: i % 40 + 1 }), sheet)
+      cell = Cell { row: i / 40 + 1, column: i % 40 + 1 }
+      state.sheets.put(("ann", "{id}", cell), sheet)
+      stage_sheet(edit state, "staged", cell, "{id}")
     }
+
+    for name in 0..pieces { stage_piece(edit state, "{name}", :removed, "{id}") }
   }
 
   for id in 1..2_000 { state.printed.put(("ann", "{id}"), printed_by("ann")) }
 
   remove_member(edit state, "ann")
   expect state.patterns.size() == 0 and state.sheets.size() == 0 and state.pieces.size() == 0
+  expect state.draft_sheets.size() == 0 and state.draft_pieces.size() == 0
   expect state.printed.all().keys() == [("bo", "cape")]
 }
 
