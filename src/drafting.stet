@@ -16,8 +16,39 @@ fn Draft.open<T: Copy + Owned>(self, stored: Private<T>) -> T {
   stored.read(@reader) else panic("a draft's row is kept under its owner")
 }
 
+// The cells that have a staged file, in reading order.
+pub fn Draft.staged_cells(self, state: State) -> List<Cell> {
+  state.draft_sheets.keys_in(:under((@designer(), @id))).map(key => key.2)
+}
+
 pub fn Draft.staged_sheet(self, state: State, cell: Cell) -> StagedSheet? {
   @open(try state.draft_sheets.get((@designer(), @id, cell)))
+}
+
+// The cells that have no file as drafted, in reading order.
+pub fn Draft.empty_cells(self, state: State) -> List<Cell> {
+  @layout.cells().filter(cell => {
+    key = (@designer(), @id, cell)
+    not state.sheets.has(key) and not state.draft_sheets.has(key)
+  })
+}
+
+// The names of the pieces that are staged or would be removed, in order.
+pub fn Draft.staged_names(self, state: State) -> List<Text> {
+  state.draft_pieces.keys_in(:under((@designer(), @id))).map(key => key.2)
+}
+
+// Whether there's such a piece as drafted. Unlike `piece`, this copies no outlines.
+pub fn Draft.has_piece(self, state: State, name: Str) -> Bool {
+  key = (@designer(), @id, name)
+  state.draft_pieces.read(key, stored => stored.read(@reader) is some(:drawn(_)))
+    else state.pieces.has(key)
+}
+
+// The name of each piece as drafted.
+pub fn Draft.piece_names(self, state: State) -> List<Text> {
+  current = state.pieces.keys_in(:under((@designer(), @id))).map(key => key.2)
+  Set.of(current + @staged_names(state)).keys().filter(name => @has_piece(state, name))
 }
 
 // The piece as drafted, if there is one.
@@ -25,4 +56,22 @@ pub fn Draft.piece(self, state: State, name: Str) -> Piece? {
   key = (@designer(), @id, name)
   stored = state.draft_pieces.get(key) else return state.pieces.get(key)
   if @open(stored) is :drawn(piece) { piece } else { none }
+}
+
+// Each of the empty cells that one of the named pieces needs, with a choice that needs it, such as
+// "sleeve:M". For the largest pattern this takes many seconds.
+pub fn Draft.missing(self, state: State, names: [Text], empty_cells: [Cell]) -> Map<Cell, Text> {
+  var needed_by = Map<Cell, Text>()
+  for name in names {
+    piece = @piece(state, name) else continue
+    for size, outline in piece.outlines {
+      for cell in empty_cells {
+        if not needed_by.has(cell) and @layout.is_touched(outline, cell) {
+          needed_by[cell] = "{name}:{size}"
+        }
+      }
+    }
+  }
+
+  needed_by
 }

@@ -137,6 +137,7 @@ fn expect_gone(client: TestClient, pattern: Pattern) {
     ("PUT", "/draft/pieces/sleeve", `{"outlines":{"S":[[1,1],[1,8],[8,1]]}}`),
     ("GET", "/draft/pieces/sleeve", ""),
     ("DELETE", "/draft/pieces/sleeve", ""),
+    ("GET", "/draft", ""),
     ("DELETE", "/draft", ""),
     ("DELETE", "", ""),
   ])

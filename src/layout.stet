@@ -34,6 +34,16 @@ pub fn Layout.has(self, cell: Cell) -> Bool {
   cell.row <= @down.count and cell.column <= @across.count
 }
 
+// Every cell of the grid, in reading order.
+pub fn Layout.cells(self) -> List<Cell> {
+  var cells = List<Cell>()
+  for row in 1..@down.count + 1 {
+    for column in 1..@across.count + 1 { cells.push(Cell { row, column }) }
+  }
+
+  cells
+}
+
 // The part of the drawing that a sheet shows, with its overlap margins.
 pub fn Layout.area(self, cell: Cell) -> Area {
   Area {
@@ -81,7 +91,7 @@ pub spec fn Layout.needs(self, outline: Outline, cell: Cell) -> Bool {
   any point: ExactPoint { @shows(cell, point) and is_in_piece(outline, point) }
 }
 
-fn Layout.is_touched(self, outline: Outline, cell: Cell) -> Bool {
+pub fn Layout.is_touched(self, outline: Outline, cell: Cell) -> Bool {
   require @has(cell)
   claim result == @needs(outline, cell)
 

@@ -344,13 +344,17 @@ test "only a current revision can be recorded, and a download records nothing" w
 const small_sleeve = `{"outlines":{"S":[[20,20],[170,20],[20,400]]}}`
 const medium_cuff = `{"outlines":{"M":[[400,300],[500,300],[500,400]]}}`
 
+// Returns the path of an empty pattern of two rows and three columns. `fields` begin its JSON.
+fn add_six_sheets(designer: TestClient, title: Str, fields: Str = "") -> Text {
+  body = "\{{fields}\"title\":\"{title}\","
+    + `"grid":{"rows":2,"columns":3,"sheet_width":190,`
+    + `"sheet_height":270,"column_overlap":10,"row_overlap":10}}`
+  "/patterns/{designer.post("/patterns", body).text_at("id")}"
+}
+
 // Returns the path of a pattern of six sheets, with a sleeve on 1/1 and 2/1, and a cuff on 2/3.
 fn add_garment(designer: TestClient, title: Str) -> Text {
-  body = `{"title":"`
-    + title
-    + `","grid":{"rows":2,"columns":3,"sheet_width":190,`
-    + `"sheet_height":270,"column_overlap":10,"row_overlap":10}}`
-  pattern = "/patterns/{designer.post("/patterns", body).text_at("id")}"
+  pattern = add_six_sheets(designer, title)
   expect designer.put("{pattern}/pieces/sleeve", small_sleeve).status() == 204
   expect designer.put("{pattern}/pieces/cuff", medium_cuff).status() == 204
   for cell in ["1/1", "1/2", "1/3", "2/1", "2/2", "2/3"] {
@@ -491,6 +495,7 @@ test "an unpublished pattern works as usual for its designer, and is absent for 
       ("PUT", "/draft/pieces/cuff", cuff, 204),
       ("GET", "/draft/pieces/cuff", "", 200),
       ("DELETE", "/draft/pieces/cuff", "", 204),
+      ("GET", "/draft", "", 200),
       ("DELETE", "/draft", "", 204),
       ("DELETE", "", "", 204),
     ] {
@@ -585,6 +590,80 @@ test "a draft shows each piece as drafted, and leaves the real one alone" with s
     expect ann.get("{robe}/draft/pieces/{hood}").body == before
 
     expect ann.delete("{robe}/draft").status() == 204 and ann.get(drafted).body == before
+  })
+}
+
+const longer_sleeve =
+  `{"outlines":{"S":[[20,20],[170,20],[20,400]],"M":[[20,20],[300,20],[20,420]]}}`
+
+// Returns the path of Ann's robe, which has only the sheets that it needs. Bo has printed its
+// sleeve.
+fn add_printed_robe(ann: TestClient, bo: TestClient) -> Text {
+  robe = add_six_sheets(ann, "Robe")
+  expect ann.put("{robe}/pieces/sleeve", small_sleeve).status() == 204
+  expect ann.put("{robe}/pieces/cuff", medium_cuff).status() == 204
+  for cell in ["1/1", "2/1", "2/3"] { expect upload(ann, robe, cell, cell).status() == 200 }
+  print_piece(bo, robe, "sleeve:S")
+  robe
+}
+
+// Corrects 1/1 but not 2/1, removes the cuff, and lengthens the sleeve onto 1/2, which has no file.
+fn stage_correction(ann: TestClient, robe: Str) {
+  stage(ann, robe, "1/1", "corrected")
+  stage(ann, robe, "2/1", "2/1")
+  expect ann.delete("{robe}/draft/pieces/cuff").status() == 204
+  expect ann.put("{robe}/draft/pieces/sleeve", longer_sleeve).status() == 204
+}
+
+const correction =
+  `{"published":true,"sheets":[{"row":1,"column":1,"revision":2}],"pieces":["sleeve"],`
+    + `"removed":["cuff"],"missing":[{"row":1,"column":2,"needed_by":"sleeve:M"}]}`
+
+test "a draft says what publishing would do, and changes nothing for a sewer" with scenarios {
+  with_server(() => {
+    (ann, bo) = (sign_up("ann"), sign_up("bo"))
+    robe = add_printed_robe(ann, bo)
+    pages: List<Text> = [robe, "{robe}/printed"]
+    before = pages.map(page => bo.get(page).body)
+
+    names = ["first try", "corrected"].map(text => {
+      stage(ann, robe, "1/1", text)
+      download = ann.get("{robe}/draft/sheets/1/1")
+      expect download.body == pdf(text)
+      download.header("content-disposition")
+    })
+
+    expect names[0] != names[1]
+    stage_correction(ann, robe)
+    expect ann.get("{robe}/draft").body == correction
+    expect ann.get("{robe}/draft/pieces/cuff").status() == 404
+    expect ann.get("{robe}/draft/sheets/2/3").status() == 404
+
+    expect pages.map(page => bo.get(page).body) == before
+    expect to_print(bo, robe, "sleeve:S") == "" and to_print(bo, robe, "cuff:M") == "2/3/1"
+    expect error_of(bo.get("{robe}/plan?piece=sleeve:M")) == "404 unknown_size"
+    expect bo.get("{robe}/sheets/1/1/2").status() == 404
+    expect error_of(record_sheets(bo, robe, [`{"row":1,"column":1,"revision":2}`]))
+      == "409 not_current"
+
+    // What's staged, and what isn't, get the same refusal.
+    for (method, route, body) in [
+      ("PUT", "/sheets/1/1", "%PDF-1.7"),
+      ("GET", "/sheets/1/1", ""),
+      ("GET", "/sheets/2/3", ""),
+      ("PUT", "/pieces/sleeve", small_sleeve),
+      ("GET", "/pieces/sleeve", ""),
+      ("GET", "/pieces/cuff", ""),
+      ("DELETE", "/pieces/sleeve", ""),
+      ("DELETE", "/pieces/cuff", ""),
+      ("GET", "", ""),
+      ("DELETE", "", ""),
+    ] {
+      expect (method, route, error_of(bo.call(method, "{robe}/draft{route}", body)))
+        == (method, route, "403 not_designer")
+    }
+
+    expect ann.get("{robe}/draft").body == correction
   })
 }
 
@@ -820,8 +899,8 @@ fn set_up_customer(name: Str) -> Customer {
   _ = record_plan(owner, pattern, plan)
   stage(owner, pattern, "1/1", "staged")
   _ = owner.get("{pattern}/draft/sheets/1/1")
-  _ = owner.put("{pattern}/draft/pieces/hood", cuff)
-  _ = owner.get("{pattern}/draft/pieces/hood")
+  _ = owner.put("{pattern}/draft/pieces/{name}", cuff)
+  _ = owner.get("{pattern}/draft/pieces/{name}")
   Customer { people: [owner], leavers: [(spare, spare.new_request("POST", "/logout", ""))] }
 }
 

@@ -117,7 +117,8 @@ fn show_as_drafted(
 
 fn stage_removal(caller: SignedIn<Text>, request: Request, id: Str, name: WithSlashes) -> Response {
   database.write(request, caller, (state, tx) => {
-    _ = error.found(access.draft_for_writer(state, tx, id).piece(state, name.text))
+    draft = access.draft_for_writer(state, tx, id)
+    if not draft.has_piece(state, name.text) { fail error.not_found() }
     key = (tx.user_id, id, name.text)
     if state.pieces.has(key) {
       state.draft_pieces.put(key, Private(tx.user_id, :removed))

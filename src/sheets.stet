@@ -111,14 +111,16 @@ fn save(
     if was.file.sha256 == file.sha256 { result == was.revision } else { result > was.revision }
   }
 
-  revision = match state.sheets.get(key) {
-    none => 1
-    some(current) if current.file.sha256 == file.sha256 => return current.revision
-    some(current) => current.revision + 1
-  }
-
-  state.sheets.put(key, Sheet { file, media_type, revision })
+  current = state.sheets.get(key)
+  revision = revision_with(current, file)
+  if current?.revision != revision { state.sheets.put(key, Sheet { file, media_type, revision }) }
   revision
+}
+
+// The revision that a sheet would have once it's given this file.
+pub fn revision_with(current: Sheet?, file: attachments.File) -> Revision {
+  sheet = current else return 1
+  if sheet.file.sha256 == file.sha256 { sheet.revision } else { sheet.revision + 1 }
 }
 
 // The path names a revision, so that a sewer always knows which one they've printed.
