@@ -2,10 +2,12 @@
 // for sheets and pieces.
 import json { Json }
 import server/http { Request, Response, SignedIn }
+import server/saved_state
 import server/verbs { Verbs }
 import ./access
 import ./drafting { Draft }
 import ./layout { Position, Revision }
+import ./publishing { Checked }
 import ./sheets
 import ./state { database, State }
 
@@ -15,6 +17,7 @@ pub fn add_routes(edit router: http.Router<Text>) {
   // With a time limit, a request that lets others run may use as much CPU time as it needs.
   router.with(http.Options { time_limit: 5m }, group => {
     group.read("GET /patterns/:id/draft", show)
+    group.write("POST /patterns/:id/draft/publish", publish)
   })
 }
 
@@ -63,6 +66,29 @@ fn missing_sheets(state: State, draft: Draft) -> List<MissingSheet> {
     column: cell.column,
     needed_by: try missing.get(cell),
   })
+}
+
+// The write returns this status to ask for a check. It's never sent.
+const needs_check = 425
+
+// A small pattern takes one write. A large one is checked and then tried again, which is repeated
+// only if its designer has changed much of it meanwhile.
+fn publish(caller: SignedIn<Text>, request: Request, id: Str) -> Response {
+  var checked: Checked? = none
+  loop {
+    response = database.write(request, caller, (state, tx) => {
+      draft = access.draft_for_writer(state, tx, id)
+      if publishing.publish(edit state, draft, checked) { return http.empty(204) }
+      tx.rollback()
+      http.empty(needs_check)
+    })
+
+    if response.status != needs_check { return response }
+    snapshot = database.state()
+    checked = saved_state.read(request, snapshot, state => {
+      publishing.check(snapshot, access.draft_for_caller(state, caller, id))
+    })
+  }
 }
 
 fn discard(caller: SignedIn<Text>, request: Request, id: Str) -> Response {

@@ -138,6 +138,7 @@ fn expect_gone(client: TestClient, pattern: Pattern) {
     ("GET", "/draft/pieces/sleeve", ""),
     ("DELETE", "/draft/pieces/sleeve", ""),
     ("GET", "/draft", ""),
+    ("POST", "/draft/publish", ""),
     ("DELETE", "/draft", ""),
     ("DELETE", "", ""),
   ])

@@ -482,6 +482,7 @@ test "an unpublished pattern works as usual for its designer, and is absent for 
       ("GET", "/plan?piece=sleeve:S", "", 200),
       ("GET", "/pieces/sleeve", "", 200),
       ("PUT", "/pieces/sleeve", sleeve, 204),
+      ("PUT", "/pieces/hood", cuff, 204),
       ("DELETE", "/pieces/sleeve", "", 204),
       ("GET", "/sheets/1/1/1", "", 200),
       ("PUT", "/sheets/1/1", "%PDF-1.7", 200),
@@ -496,6 +497,7 @@ test "an unpublished pattern works as usual for its designer, and is absent for 
       ("GET", "/draft/pieces/cuff", "", 200),
       ("DELETE", "/draft/pieces/cuff", "", 204),
       ("GET", "/draft", "", 200),
+      ("POST", "/draft/publish", "", 409),
       ("DELETE", "/draft", "", 204),
       ("DELETE", "", "", 204),
     ] {
@@ -657,6 +659,7 @@ test "a draft says what publishing would do, and changes nothing for a sewer" wi
       ("DELETE", "/pieces/sleeve", ""),
       ("DELETE", "/pieces/cuff", ""),
       ("GET", "", ""),
+      ("POST", "/publish", ""),
       ("DELETE", "", ""),
     ] {
       expect (method, route, error_of(bo.call(method, "{robe}/draft{route}", body)))
@@ -664,6 +667,100 @@ test "a draft says what publishing would do, and changes nothing for a sewer" wi
     }
 
     expect ann.get("{robe}/draft").body == correction
+  })
+}
+
+fn publish(designer: TestClient, pattern: Str) -> Reply {
+  designer.post("{pattern}/draft/publish", "")
+}
+
+fn expect_missing(refusal: Reply, position: Str) {
+  expect error_of(refusal) == "409 missing_sheet" and refusal.text_at("message").ends_with(position)
+}
+
+const empty_draft = `{"published":true,"sheets":[],"pieces":[],"removed":[],"missing":[]}`
+
+test "a draft is published once it has its sheets, and only what changed is reprinted"
+    with scenarios {
+  with_server(() => {
+    (ann, bo) = (sign_up("ann"), sign_up("bo"))
+    robe = add_printed_robe(ann, bo)
+    before = bo.get(robe).body
+    stage(ann, robe, "1/1", "first try")
+    stage_correction(ann, robe)
+    expect_missing(publish(ann, robe), "row 1, column 2")
+    for _ in 0..2 {
+      expect bo.get(robe).body == before and ann.get("{robe}/draft").body == correction
+      kill()
+      start([])
+    }
+
+    stage(ann, robe, "1/2", "new")
+    expect publish(ann, robe).status() == 204 and ann.get("{robe}/draft").body == empty_draft
+    expect to_print(bo, robe, "sleeve:M") == "1/1/2 1/2/1"
+    expect bo.get("{robe}/plan?piece=sleeve:M")
+      .json_at("maps.0.sheets.2")
+      .starts_with(`{"row":2,"column":1,"revision":1,"printed":true,`)
+    expect error_of(bo.get("{robe}/plan?piece=cuff:M")) == "404 unknown_piece"
+    wait(10m)
+    expect bo.get("{robe}/sheets/1/1/1").status() == 410
+    expect bo.get("{robe}/sheets/1/1/2").body == pdf("corrected")
+    expect bo.get("{robe}/sheets/2/1/1").body == pdf("2/1")
+
+    stage(ann, robe, "2/1", "discarded")
+    expect ann.delete("{robe}/draft").status() == 204 and publish(ann, robe).status() == 204
+    expect to_print(bo, robe, "sleeve:S") == "1/1/2"
+
+    stage(ann, robe, "2/1", "staged")
+    expect upload(ann, robe, "2/1", "uploaded").int_at("revision") == 2
+    expect ann.get("{robe}/draft").json_at("sheets") == `[{"row":2,"column":1,"revision":3}]`
+    expect publish(ann, robe).status() == 204
+    expect bo.get("{robe}/sheets/2/1/3").body == pdf("staged")
+  })
+}
+
+test "a new pattern reaches the catalog when it's first published" with scenarios {
+  with_server(() => {
+    (ann, bo) = (sign_up("ann"), sign_up("bo"))
+    cape = add_six_sheets(ann, "Cape", `"draft":true,`)
+    expect ann.put("{cape}/pieces/cuff", medium_cuff).status() == 204
+    expect ann.get("{cape}/draft").body
+      == `{"published":false,"sheets":[],"pieces":[],"removed":[],`
+        + `"missing":[{"row":2,"column":3,"needed_by":"cuff:M"}]}`
+    expect_missing(publish(ann, cape), "row 2, column 3")
+    expect catalog_pages(ann, limit: 9) == ["Cape"] and catalog_pages(bo, limit: 9) == [""]
+
+    stage(ann, cape, "2/3", "cuff")
+    expect publish(ann, cape).status() == 204 and ann.get("{cape}/draft").body == empty_draft
+    expect catalog_pages(bo, limit: 9) == ["Cape"] and to_print(bo, cape, "cuff:M") == "2/3/1"
+  })
+}
+
+// Returns the path of a pattern with room for 1,000 sheets.
+fn add_tent(designer: TestClient) -> Text {
+  body = `{"title":"Tent","grid":{"rows":25,"columns":40,"sheet_width":190,`
+    + `"sheet_height":270,"column_overlap":10,"row_overlap":10}}`
+  "/patterns/{designer.post("/patterns", body).text_at("id")}"
+}
+
+// It's on the first sheet, and has too many corners to check against a tent's grid in a change.
+fn slow_piece() -> Text { piece_json(sizes: 3, corners: 2_000) }
+
+test "a pattern that's slow to check is refused, published and repeated like any other"
+    with scenarios {
+  with_server(() => {
+    ann = sign_up("ann")
+    tent = add_tent(ann)
+    expect ann.put("{tent}/draft/pieces/wall", slow_piece()).status() == 204
+    client = ann.with_header("idempotency-key", "publish")
+    expect_missing(publish(client, tent), "row 1, column 1")
+    stage(ann, tent, "1/1", "wall")
+    expect publish(client, tent).status() == 204 and to_print(ann, tent, "wall:2") == "1/1/1"
+
+    // A repeat gets the first reply, and leaves the next draft alone.
+    expect ann.put("{tent}/draft/pieces/cuff", medium_cuff).status() == 204
+    expect publish(client, tent).status() == 204
+    expect_missing(publish(ann, tent), "row 2, column 3")
   })
 }
 

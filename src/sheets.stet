@@ -98,7 +98,7 @@ fn uploader(state: State, tx: Tx, id: Str, cell: Cell) -> Text {
 }
 
 // Returns the sheet's revision, which is a new one unless it already had this very file.
-fn save(
+pub fn save(
   edit state: State,
   key: (Text, Text, Cell),
   file: attachments.File,

@@ -18,7 +18,7 @@ const max_printed_patterns = 2_000
 const max_rows_per_change = 5_000
 
 // These keep a pattern and its draft small enough to publish or delete in one change.
-const max_pieces_per_pattern = 1_000
+pub const max_pieces_per_pattern = 1_000
 const max_pieces_per_draft = 1_000
 
 pub type Title = Text where 1 <= it.char_count() <= 200
