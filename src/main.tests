@@ -764,6 +764,82 @@ test "a pattern that's slow to check is refused, published and repeated like any
   })
 }
 
+test "what races publishing is checked with it, or comes after it" with scenarios {
+  with_server(() => {
+    ann = sign_up("ann")
+    tent = add_tent(ann)
+    expect ann.put("{tent}/pieces/wall", slow_piece()).status() == 204
+    stage(ann, tent, "1/1", "wall")
+    (method, route, body) = each(
+      ("DELETE", "draft", ""),
+      ("PUT", "draft/pieces/wall", medium_cuff),
+      ("PUT", "draft/pieces/wall", slow_piece().replace("[1,1]", "[400,300]")),
+    )
+    replies = simulate(only: [], () => tasks.map_index(2, i => {
+      if i == 0 { publish(ann, tent) } else { ann.call(method, "{tent}/{route}", body) }
+    }))
+
+    expect replies[1].status() == 204
+    if replies[0].status() == 204 {
+      expect to_print(ann, tent, "wall:0") == "1/1/1"
+    } else {
+      expect error_of(replies[0]) == "409 missing_sheet"
+        and ann.get(tent).int_at("sheets.size") == 0
+    }
+
+    // Either way the other request wasn't lost.
+    if method == "PUT" {
+      expect ann.get("{tent}/draft").json_at("pieces") == `["wall"]`
+    }
+  })
+}
+
+test "a plan that races publishing is wholly from before it or wholly from after" with scenarios {
+  with_server(() => {
+    (ann, bo) = (sign_up("ann"), sign_up("bo"))
+    robe = add_printed_robe(ann, bo)
+    stage_correction(ann, robe)
+    stage(ann, robe, "1/2", "new")
+    expect ann.put("{robe}/draft/pieces/sleeve", longer_sleeve.replace("170", "300")).status()
+      == 204
+    _ = simulate(only: [], () => tasks.map_index(4, i => {
+      if i < 2 {
+        expect publish(ann, robe).status() == 204
+        return
+      }
+
+      for _ in 0..5 {
+        expect ["", "1/1/2 1/2/1"].has(to_print(bo, robe, "sleeve:S"))
+      }
+    }))
+
+    expect to_print(bo, robe, "sleeve:S") == "1/1/2 1/2/1"
+  })
+}
+
+test "whatever fails, a draft is published whole or kept whole" with scenarios {
+  with_server(() => {
+    ann = sign_up("ann")
+    robe = add_printed_robe(ann, ann)
+    stage_correction(ann, robe)
+    stage(ann, robe, "1/2", "new")
+    (pattern, draft) = (ann.get(robe).body, ann.get("{robe}/draft").body)
+    reply = simulate(() => publish(ann, robe))
+
+    if ann.get("{robe}/draft").body != empty_draft {
+      expect reply.end is not :status(204)
+      expect ann.get(robe).body == pattern and ann.get("{robe}/draft").body == draft
+      expect ann.get("{robe}/sheets/1/1/1").body == pdf("1/1")
+      expect publish(ann, robe).status() == 204
+    }
+
+    expect ann.get(robe).json_at("pieces") == `[{"name":"sleeve","sizes":["S","M"]}]`
+    expect to_print(ann, robe, "sleeve:M") == "1/1/2 1/2/1"
+    expect ann.get("{robe}/sheets/1/1/2").body == pdf("corrected")
+    expect ann.get("{robe}/sheets/1/2/1").body == pdf("new")
+  })
+}
+
 test "a download that races staging gets one of the files, under that file's name" with scenarios {
   with_server(() => {
     ann = sign_up("ann")
@@ -917,7 +993,8 @@ test "no write that's refused for its key changes a pattern or what's printed" w
     (robe, cape) = (add_garment(ann, "Robe"), add_garment(ann, "Cape"))
     print_piece(ann, robe, "sleeve:S")
     client = with_used_key(ann, cape)
-    pages: List<Text> = ["/patterns", robe, "{robe}/pieces/cuff", "{robe}/printed"]
+    stage(ann, robe, "1/1", "staged")
+    pages: List<Text> = ["/patterns", robe, "{robe}/pieces/cuff", "{robe}/printed", "{robe}/draft"]
     before = pages.map(page => ann.get(page).body)
     for reply in [
       client.post("/patterns", pattern_json("Hat")),
@@ -927,6 +1004,11 @@ test "no write that's refused for its key changes a pattern or what's printed" w
       record_plan(client, robe, ann.get("{robe}/plan?piece=cuff:M")),
       client.delete("{robe}/printed/1/1"),
       client.delete("{robe}/printed"),
+      upload(client, "{robe}/draft", "1/2", "staged"),
+      client.put("{robe}/draft/pieces/cuff", small_sleeve),
+      client.delete("{robe}/draft/pieces/sleeve"),
+      publish(client, robe),
+      client.delete("{robe}/draft"),
       client.delete(robe),
     ] {
       expect error_of(reply) == "409 key_reused"
@@ -1022,6 +1104,23 @@ test "nobody else can tell what Ann has printed" with scenarios {
       outsiders: [bo, anonymous()],
       () => ann.post("{pattern}/printed", `{"sheets":[{"row":1,"column":1,"revision":1}]}`),
     )
+  })
+}
+
+test "nobody else can tell what Ann has staged, or that she has an unpublished pattern"
+    with scenarios {
+  set_time_limit(5m)
+  two_worlds.run(with_server, worlds => {
+    (ann, bo) = (sign_up("ann"), sign_up("bo"))
+    (pattern, piece) = (add_pattern(ann), `{"outlines":{"1":[[1,1],[1,8],[8,1]]}}`)
+    _ = upload(ann, pattern, "1/1", "1")
+    _ = ann.put("{pattern}/pieces/1", piece)
+    worlds.also_get(["{pattern}/plan?piece=1:1", "/patterns?limit=1"])
+    _ = worlds.secretly(owner: ann, outsiders: [bo, anonymous()], () => {
+      stage(ann, pattern, "1/1", "2")
+      _ = ann.delete("{pattern}/draft/pieces/1")
+      ann.post("/patterns", pattern_json("1").replace(`{"title"`, `{"draft":true,"title"`))
+    })
   })
 }
 
