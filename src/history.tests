@@ -14,16 +14,21 @@ const sizes = ["S", "M"]
 const sewers = ["ann", "bo"]
 
 // The weights see to it that there's usually a plan to compare, and something printed.
-table Step   | weight: Int {
-  upload     | 4
-  draw       | 4
-  erase      | 1
-  print      | 4
-  record     | 4
-  forget     | 2
-  forget_all | 1
-  start_over | 1
-  restart    | 1
+table Step      | weight: Int {
+  upload        | 4
+  draw          | 4
+  erase         | 1
+  print         | 4
+  record        | 4
+  forget        | 2
+  forget_all    | 1
+  start_over    | 1
+  restart       | 1
+  stage_file    | 3
+  stage_piece   | 3
+  stage_removal | 1
+  empty_draft   | 1
+  publish       | 3
 }
 
 // Ann has designed two patterns, which she and Bo sew.
@@ -56,13 +61,18 @@ fn History.take_step(edit self) {
   sewer = @pick(sewers)
   match @pick(Step.all.flat_map(step => List.filled(step.weight, step))) {
     :upload => @upload(which, @pick_place(), @pick(["first", "second", "third"]))
-    :draw => @draw(which, @pick(names))
+    :draw => @draw(which, @pick(names), is_staged: false)
     :erase => @erase(which, @pick(names))
     :print => @print(which, sewer)
     :record => @record(which, sewer)
     :forget => @forget(which, sewer)
     :forget_all => @forget_all(which, sewer)
     :start_over => @start_over(which)
+    :stage_file => @stage_file(which, @pick_place(), @pick(["first", "second", "third"]))
+    :stage_piece => @draw(which, @pick(names), is_staged: true)
+    :stage_removal => @stage_removal(which, @pick(names))
+    :empty_draft => @empty_draft(which)
+    :publish => @publish(which)
     :restart => {
       kill()
       start([])
@@ -96,7 +106,7 @@ fn History.add_pattern(edit self, which: Int) {
   id = @clients["ann"].post("/patterns", body.finish()).text_at("id")
   @patterns.insert(which, Pattern("/patterns/{id}", grid))
 
-  for name in names { @draw(which, name) }
+  for name in names { @draw(which, name, is_staged: false) }
   for row in 1..=rows {
     for column in first_column - 1..=columns {
       if @rng.below(30) > 0 { @upload(which, (row, column), "first") }
@@ -149,10 +159,13 @@ fn expect_gone(client: TestClient, pattern: Pattern) {
   }
 }
 
+fn file_for(pattern: Pattern, place: Place, text: Str) -> Text {
+  "%PDF-1.7 {pattern.path} {place} {text}"
+}
+
 fn History.upload(edit self, which: Int, place: Place, text: Str) {
   edit pattern = @patterns[which]
-  (url, file) =
-    ("{pattern.path}/sheets/{place.0}/{place.1}", "%PDF-1.7 {pattern.path} {place} {text}")
+  (url, file) = ("{pattern.path}/sheets/{place.0}/{place.1}", file_for(pattern, place, text))
   pattern.upload(place, file)
   expect @clients["ann"].call_with_bytes("PUT", url, file).int_at("revision")
     == pattern.revision(place)
@@ -174,7 +187,7 @@ fn History.pick_outline(edit self, grid: Grid) -> Corners {
 
 data Drawing is Json { outlines: Map<Text, List<(Millimeters, Millimeters)>> }
 
-fn History.draw(edit self, which: Int, name: Str) {
+fn History.draw(edit self, which: Int, name: Str, is_staged: Bool) {
   var outlines = Map<Text, Corners>(), drawing = Drawing { outlines: Map() }
   for size in sizes {
     if outlines.size > 0 and @rng.below(5) == 0 { continue }
@@ -184,14 +197,70 @@ fn History.draw(edit self, which: Int, name: Str) {
   }
 
   edit pattern = @patterns[which]
-  status = @clients["ann"].put("{pattern.path}/pieces/{name}", json.encode(drawing)).status()
-  expect status == if pattern.draw(name, outlines) { 204 } else { 400 }
+  path = if is_staged { "{pattern.path}/draft" } else { pattern.path }
+  status = @clients["ann"].put("{path}/pieces/{name}", json.encode(drawing)).status()
+  is_taken = if is_staged {
+    pattern.stage_piece(name, outlines)
+  } else {
+    pattern.draw(name, outlines)
+  }
+
+  expect status == if is_taken { 204 } else { 400 }
 }
 
 fn History.erase(edit self, which: Int, name: Str) {
   edit pattern = @patterns[which]
   status = @clients["ann"].delete("{pattern.path}/pieces/{name}").status()
   expect status == if pattern.erase(name) { 204 } else { 404 }
+}
+
+// Half of the files go where one is missing, so that a refused draft can be mended.
+fn History.stage_file(edit self, which: Int, anywhere: Place, text: Str) {
+  missing = @patterns[which].as_drafted().missing()
+  place = if not missing.is_empty() and @rng.below(2) == 0 { @pick(missing) } else { anywhere }
+  edit pattern = @patterns[which]
+  (url, file) = ("{pattern.path}/draft/sheets/{place.0}/{place.1}", file_for(pattern, place, text))
+  pattern.stage_file(place, file)
+  expect @clients["ann"].call_with_bytes("PUT", url, file).status() == 204
+  @download(url, "ann", file)
+}
+
+fn History.stage_removal(edit self, which: Int, name: Str) {
+  edit pattern = @patterns[which]
+  status = @clients["ann"].delete("{pattern.path}/draft/pieces/{name}").status()
+  expect status == if pattern.stage_removal(name) { 204 } else { 404 }
+}
+
+fn History.empty_draft(edit self, which: Int) {
+  edit pattern = @patterns[which]
+  expect @clients["ann"].delete("{pattern.path}/draft").status() == 204
+  pattern.empty_draft()
+}
+
+fn History.publish(edit self, which: Int) {
+  drafted = @patterns[which].as_drafted()
+  reply = @clients["ann"].post("{drafted.path}/draft/publish", "")
+  if drafted.missing().first() is some((row, column)) {
+    expect reply.status() == 409 and reply.text_at("error") == "missing_sheet"
+    expect reply.text_at("message").ends_with("row {row}, column {column}")
+    return
+  }
+
+  expect reply.status() == 204
+  @patterns[which] = drafted
+}
+
+fn History.compare_draft(self, which: Int) {
+  pattern = @patterns[which]
+  reply = @clients["ann"].get("{pattern.path}/draft")
+  expect json.decode<model.Changes>(reply.body) == pattern.changes()
+
+  drafted = pattern.as_drafted()
+  expect reply.int_at("missing.size") == drafted.missing().size
+  for i, place in drafted.missing() {
+    expect (reply.int_at("missing.{i}.row"), reply.int_at("missing.{i}.column")) == place
+    expect drafted.needs(reply.text_at("missing.{i}.needed_by"), place)
+  }
 }
 
 // Choices come in any order, may repeat, and are now and then unknown.
@@ -264,15 +333,19 @@ fn History.plan(edit self, which: Int, sewer: Str) -> model.Plan? {
   none
 }
 
+fn History.download(edit self, url: Str, member: Str, expected: Text?) {
+  reply = @clients[member].get(url)
+  expect reply.body == expected
+
+  // Like curl, they keep any file that already has that name, and that's what they print.
+  saved = @downloads.get_or_insert(reply.header("content-disposition"), reply.body)
+  expect saved == reply.body
+}
+
 fn History.print(edit self, which: Int, sewer: Str) {
   plan = @plan(which, sewer) else return
   for link in plan.to_print {
-    reply = @clients[sewer].get(link.url)
-    expect reply.body == @patterns[which].file((link.row, link.column))
-
-    // Like curl, the sewer keeps any file that already has that name, and that's what they print.
-    saved = @downloads.get_or_insert(reply.header("content-disposition"), reply.body)
-    expect saved == reply.body
+    @download(link.url, sewer, @patterns[which].file((link.row, link.column)))
   }
 
   // Now and then they send the list to the other pattern by mistake.
@@ -346,6 +419,7 @@ fn History.forget_all(edit self, which: Int, sewer: Str) {
 
 fn History.compare(edit self) {
   for which in 0..2 {
+    @compare_draft(which)
     for sewer in sewers {
       _ = @plan(which, sewer)
       pattern = @patterns[which]

@@ -79,6 +79,9 @@ pub type Pattern {
   // The sheets that each choice, such as "sleeve:S", is on.
   choices: Map<Text, List<Place>> = Map(),
   printouts: List<Printout> = [],
+  staged_files: Map<Place, Text> = Map(),
+  // Each staged piece's outlines, or none for a removal.
+  staged_pieces: Map<Text, Map<Text, Corners>?> = Map(),
 }
 
 pub fn Pattern.new(path: Str, grid: Grid) -> Pattern { Pattern { path, grid } }
@@ -114,6 +117,72 @@ pub fn Pattern.erase(edit self, name: Str) -> Bool {
   count = @choices.size
   @choices.retain((choice, _) => not choice.starts_with("{name}:"))
   @choices.size < count
+}
+
+pub fn Pattern.stage_file(edit self, place: Place, file: Str) { @staged_files[place] = file }
+
+// This and `stage_removal` return false if the server should refuse.
+pub fn Pattern.stage_piece(edit self, name: Str, outlines: Map<Text, Corners>) -> Bool {
+  if outlines.any((_, corners) => @grid.places_under(corners) is none) { return false }
+  @staged_pieces[name] = some(outlines)
+  true
+}
+
+pub fn Pattern.stage_removal(edit self, name: Str) -> Bool {
+  if not @as_drafted().has_piece(name) { return false }
+  if @has_piece(name) { @staged_pieces[name] = none } else { _ = @staged_pieces.swap_remove(name) }
+  true
+}
+
+fn Pattern.has_piece(self, name: Str) -> Bool {
+  @choices.any((choice, _) => choice.starts_with("{name}:"))
+}
+
+pub fn Pattern.empty_draft(edit self) {
+  @staged_files = Map()
+  @staged_pieces = Map()
+}
+
+// What the pattern would be if each staged change were sent by the ordinary routes.
+pub fn Pattern.as_drafted(self) -> Pattern {
+  var drafted = copy self
+  for place, file in @staged_files { drafted.upload(place, file) }
+  for name, staged in @staged_pieces {
+    _ = if staged is some(outlines) { drafted.draw(name, outlines) } else { drafted.erase(name) }
+  }
+
+  drafted.empty_draft()
+  drafted
+}
+
+// The places that some choice needs and that have no file, in reading order.
+pub fn Pattern.missing(self) -> List<Place> {
+  Set.of(@choices.values().flat_map(places => places))
+    .keys()
+    .filter(place => not @files.has(place))
+    .sorted()
+}
+
+pub fn Pattern.needs(self, choice: Str, place: Place) -> Bool {
+  @choices.get(choice) is some(places) and places.has(place)
+}
+
+pub data Change { row: Int, column: Int, revision: Int }
+pub data Changes { sheets: List<Change>, pieces: List<Text>, removed: List<Text> }
+pub Changes is Json
+
+// What publishing would change.
+pub fn Pattern.changes(self) -> Changes {
+  drafted = @as_drafted()
+  names = @staged_pieces.keys().sorted()
+  Changes {
+    sheets: drafted.files.keys()
+      .sorted()
+      .filter(place => drafted.file(place) != @file(place))
+      .map(place => Change { row: place.0, column: place.1, revision: drafted.revision(place) }),
+    pieces: names.filter(name => drafted.has_piece(name)),
+    removed: names.filter(name => @has_piece(name) and not drafted.has_piece(name)),
+  }
 }
 
 pub fn Pattern.url(self, place: Place, revision: Int) -> Text {
