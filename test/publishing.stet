@@ -1,0 +1,71 @@
+// Publishes and deletes a pattern that has the most sheets and pieces, with the fullest draft.
+import exec
+import json { Json }
+import tasks
+import web
+import ./built { sign_up, start, upload }
+
+data Pattern is Json { id: Text }
+data Piece { name: Text }
+data Sheet { revision: Int }
+data Details is Json { pieces: List<Piece>, sheets: List<Sheet> }
+
+const tent = `{"title":"Tent","grid":{"rows":25,"columns":40,"sheet_width":190,`
+  + `"sheet_height":270,"column_overlap":10,"row_overlap":10}}`
+
+const cuff = `{"outlines":{"M":[[400,300],[500,300],[500,400]]}}`
+
+fn expect_status(api: web.Client, method: Literal, path: Url, status: Int, body: Str = "") {
+  reply = api.send(path, web.Request { method, body: :bytes("application/json", body) })
+  if reply.status() != some(status) { panic("{method} {path} should get {status}") }
+}
+
+// Stages a new file for each sheet, and each piece again.
+fn fill_draft(api: web.Client, id: Str, version: Int) {
+  pieces = api.get_json<Details>("/patterns/{id}").pieces
+  _ = tasks.map_index(1_000, max_tasks: 8, i => {
+    path: Url = "/patterns/{id}/draft/sheets/{i / 40 + 1}/{i % 40 + 1}"
+    expect_status(api, "PUT", path, 204, "%PDF-1.7\n% sheet {i}, version {version}\n")
+    expect_status(api, "PUT", "/patterns/{id}/draft/pieces/{pieces[i].name}", 204, cuff)
+  })
+}
+
+fn expect_gone(api: web.Client, id: Str) {
+  expect_status(api, "GET", "/patterns/{id}", 404)
+  expect_status(api, "GET", "/patterns/{id}/draft", 404)
+}
+
+fn main() {
+  var server = start()
+  ann = sign_up("ann")
+  id = ann.post_json<Pattern>("/patterns", tent).id
+  _ = tasks.map_index(1_000, max_tasks: 8, i => {
+    upload(ann, id, i / 40 + 1, i % 40 + 1, "%PDF-1.7\n% sheet {i}\n")
+    expect_status(ann, "PUT", "/patterns/{id}/pieces/{i}", 204, cuff)
+  })
+
+  before = ann.get_json<Details>("/patterns/{id}")
+  expect_status(ann, "PUT", "/patterns/{id}/draft/pieces/new", 204, cuff)
+  expect_status(ann, "POST", "/patterns/{id}/draft/publish", 409)
+  if ann.get_json<Details>("/patterns/{id}") != before { panic("a refusal changed the pattern") }
+
+  expect_status(ann, "DELETE", "/patterns/{id}/draft/pieces/0", 204)
+  expect_status(ann, "POST", "/patterns/{id}/draft/publish", 204)
+  pieces = ann.get_json<Details>("/patterns/{id}").pieces
+  if pieces != before.pieces[1..] + [Piece { name: "new" }] { panic("one piece should be swapped") }
+
+  fill_draft(ann, id, version: 2)
+  expect_status(ann, "PUT", "/patterns/{id}/draft/pieces/newer", 409, cuff)
+  expect_status(ann, "POST", "/patterns/{id}/draft/publish", 204)
+  sheets = ann.get_json<Details>("/patterns/{id}").sheets
+  if sheets != List.filled(1_000, Sheet { revision: 2 }) { panic("each sheet should be replaced") }
+
+  fill_draft(ann, id, version: 3)
+  expect_status(ann, "DELETE", "/patterns/{id}", 204)
+  expect_gone(ann, id)
+  _ = exec.stop(server, :kill, 0s)
+  server = start()
+  expect_gone(ann, id)
+
+  if exec.stop(server, :term, 10s) is not :exited(0) { panic("the server didn't stop cleanly") }
+}
