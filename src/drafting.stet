@@ -18,6 +18,12 @@ fn Draft.open<T: Copy + Owned>(self, stored: Private<T>) -> T {
 
 // The cells that have a staged file, in reading order.
 pub fn Draft.staged_cells(self, state: State) -> List<Cell> {
+  claim every cell: Cell {
+    result.has(cell) == state.draft_sheets.has((@designer(), @id, cell))
+  }
+
+  claim result.all_distinct(cell => cell)
+
   state.draft_sheets.keys_in(:under((@designer(), @id))).map(key => key.2)
 }
 

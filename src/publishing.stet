@@ -4,6 +4,7 @@
 // many seconds. So that's done beforehand, on a snapshot, and the change looks only at the pieces
 // that differ from the snapshot's.
 import error
+import server/private_rows
 import ./drafting { Draft }
 import ./layout { Cell }
 import ./sheets
@@ -71,8 +72,33 @@ fn refuse_missing(state: State, draft: Draft, names: [Text], empty_cells: [Cell]
   }
 }
 
+// In `after`, the row has any file that's staged for it in this draft, and is otherwise unchanged.
+spec fn has_drafted_sheet(
+  before: State,
+  after: State,
+  draft: Draft,
+  key: (Text, Text, Cell),
+) -> Bool {
+  (was, now) = (before.sheets.row(key), after.sheets.row(key))
+  if key.0 != draft.designer() or key.1 != draft.id { return identical(now, was) }
+  stored = before.draft_sheets.row(key) else return identical(now, was)
+  staged = stored.read(private_rows.read_as(key.0)) else return false
+  draft.layout.has(key.2) and sheets.takes_file(was, staged.file, staged.media_type, now)
+}
+
 fn put_sheets(edit state: State, draft: Draft) {
-  for cell in draft.staged_cells(state) {
+  claim every key: (Text, Text, Cell) { has_drafted_sheet(old state, state, draft, key) }
+
+  cells = draft.staged_cells(state)
+  for done, cell in cells {
+    invariant every key: (Text, Text, Cell) {
+      if cells[done..].has(key.2) {
+        identical(state.sheets.row(key), (old state).sheets.row(key))
+      } else {
+        has_drafted_sheet(old state, state, draft, key)
+      }
+    }
+
     staged = draft.staged_sheet(state, cell) else panic("the cell has a staged file")
     if not draft.layout.has(cell) { panic("a draft lies on its pattern's grid") }
     _ = sheets.save(edit state, (draft.designer(), draft.id, cell), staged.file, staged.media_type)

@@ -97,6 +97,15 @@ fn uploader(state: State, tx: Tx, id: Str, cell: Cell) -> Text {
   pattern.designer
 }
 
+// The very same file leaves a sheet as it was. Any other gets the next revision, starting at 1.
+pub spec fn takes_file(was: Sheet?, file: attachments.File, media_type: Str, now: Sheet?) -> Bool {
+  if was?.file.sha256 == file.sha256 { return identical(now, was) }
+  sheet = now else return false
+  identical(sheet.file, file)
+    and sheet.media_type == media_type
+    and sheet.revision == (was?.revision else 0) + 1
+}
+
 // Returns the sheet's revision, which is a new one unless it already had this very file.
 pub fn save(
   edit state: State,
@@ -110,6 +119,9 @@ pub fn save(
   claim if (old state).sheets.row(key) is some(was) {
     if was.file.sha256 == file.sha256 { result == was.revision } else { result > was.revision }
   }
+
+  claim takes_file((old state).sheets.row(key), file, media_type, state.sheets.row(key))
+  claim state.sheets.differs_only_at(old state.sheets, key)
 
   current = state.sheets.get(key)
   revision = revision_with(current, file)
