@@ -1,7 +1,7 @@
 // A pattern's draft: the changes that its designer has staged, and the pattern as drafted.
 import server/private_rows { Private, Reader }
 import ./layout { Cell, Layout }
-import ./state { Piece, StagedSheet, State }
+import ./state { Piece, StagedSheet, State, needs_sheet }
 
 // The right to read one pattern's draft, which access.stet gives to its designer.
 pub check Draft { reader: Reader, pub readonly id: Text, pub readonly layout: Layout }
@@ -33,6 +33,11 @@ pub fn Draft.staged_sheet(self, state: State, cell: Cell) -> StagedSheet? {
 
 // The cells that have no file as drafted, in reading order.
 pub fn Draft.empty_cells(self, state: State) -> List<Cell> {
+  claim every cell: Cell {
+    result.has(cell)
+      == (@layout.has(cell) and not state.has_file_as_drafted(@designer(), @id, cell))
+  }
+
   @layout.cells().filter(cell => {
     key = (@designer(), @id, cell)
     not state.sheets.has(key) and not state.draft_sheets.has(key)
@@ -41,11 +46,19 @@ pub fn Draft.empty_cells(self, state: State) -> List<Cell> {
 
 // The names of the pieces that are staged or would be removed, in order.
 pub fn Draft.staged_names(self, state: State) -> List<Text> {
+  claim every name: Text {
+    result.has(name) == state.draft_pieces.has((@designer(), @id, name))
+  }
+
+  claim result.all_distinct(name => name)
+
   state.draft_pieces.keys_in(:under((@designer(), @id))).map(key => key.2)
 }
 
 // Whether there's such a piece as drafted. Unlike `piece`, this copies no outlines.
 pub fn Draft.has_piece(self, state: State, name: Str) -> Bool {
+  claim result == (state.piece_as_drafted(@designer(), @id, name) is not none)
+
   key = (@designer(), @id, name)
   state.draft_pieces.read(key, stored => stored.read(@reader) is some(:drawn(_)))
     else state.pieces.has(key)
@@ -53,12 +66,18 @@ pub fn Draft.has_piece(self, state: State, name: Str) -> Bool {
 
 // The name of each piece as drafted.
 pub fn Draft.piece_names(self, state: State) -> List<Text> {
+  claim every name: Text {
+    result.has(name) == (state.piece_as_drafted(@designer(), @id, name) is not none)
+  }
+
   current = state.pieces.keys_in(:under((@designer(), @id))).map(key => key.2)
   Set.of(current + @staged_names(state)).keys().filter(name => @has_piece(state, name))
 }
 
 // The piece as drafted, if there is one.
 pub fn Draft.piece(self, state: State, name: Str) -> Piece? {
+  claim identical(result, state.piece_as_drafted(@designer(), @id, name))
+
   key = (@designer(), @id, name)
   stored = state.draft_pieces.get(key) else return state.pieces.get(key)
   if @open(stored) is :drawn(piece) { piece } else { none }
@@ -67,17 +86,59 @@ pub fn Draft.piece(self, state: State, name: Str) -> Piece? {
 // Each of the empty cells that one of the named pieces needs, with a choice that needs it, such as
 // "sleeve:M". For the largest pattern this takes many seconds.
 pub fn Draft.missing(self, state: State, names: [Text], empty_cells: [Cell]) -> Map<Cell, Text> {
+  claim every cell: Cell {
+    result.has(cell)
+      == (empty_cells.has(cell) and any name in names {
+        needs_sheet(state.piece_as_drafted(@designer(), @id, name), @layout, cell)
+      })
+  }
+
   var needed_by = Map<Cell, Text>()
-  for name in names {
-    piece = @piece(state, name) else continue
-    for size, outline in piece.outlines {
-      for cell in empty_cells {
-        if not needed_by.has(cell) and @layout.is_touched(outline, cell) {
-          needed_by[cell] = "{name}:{size}"
-        }
-      }
+  for done, name in names {
+    invariant every cell: Cell {
+      needed_by.has(cell)
+        == (empty_cells.has(cell) and any earlier in names[..done] {
+          needs_sheet(state.piece_as_drafted(@designer(), @id, earlier), @layout, cell)
+        })
     }
+
+    add_needs(edit needed_by, @layout, empty_cells, name, @piece(state, name) else continue)
   }
 
   needed_by
+}
+
+fn add_needs(
+  edit needed_by: Map<Cell, Text>,
+  layout: Layout,
+  cells: [Cell],
+  name: Str,
+  piece: Piece,
+) {
+  claim every cell: Cell {
+    needed_by.has(cell)
+      == ((old needed_by).has(cell) or (cells.has(cell) and needs_sheet(piece, layout, cell)))
+  }
+
+  for size, outline in piece.outlines {
+    invariant every cell: Cell {
+      needed_by.has(cell)
+        == ((old needed_by).has(cell)
+          or (cells.has(cell) and any other, drawn in piece.outlines {
+            not _rest.has(other) and layout.needs(drawn, cell)
+          }))
+    }
+
+    spec earlier = needed_by
+    for done, cell in cells {
+      invariant every other: Cell {
+        needed_by.has(other)
+          == (earlier.has(other) or (cells[..done].has(other) and layout.needs(outline, other)))
+      }
+
+      if not needed_by.has(cell) and layout.is_touched(outline, cell) {
+        needed_by[cell] = "{name}:{size}"
+      }
+    }
+  }
 }

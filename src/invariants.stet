@@ -13,6 +13,28 @@ pub spec fn State.sheet(self, id: Str, cell: Cell) -> Sheet? {
   @sheets.row((pattern.designer, id, cell))
 }
 
+// The piece that a pattern has with its draft laid over it, if any.
+pub spec fn State.piece_as_drafted(self, designer: Str, id: Str, name: Str) -> Piece? {
+  stored = @draft_pieces.row((designer, id, name)) else return @pieces.row((designer, id, name))
+  if stored.read(private_rows.read_as(designer)) is some(:drawn(piece)) { piece } else { none }
+}
+
+pub spec fn State.has_file_as_drafted(self, designer: Str, id: Str, cell: Cell) -> Bool {
+  @sheets.has((designer, id, cell)) or @draft_sheets.has((designer, id, cell))
+}
+
+// Some part of the piece, in some size, is on the sheet.
+pub spec fn needs_sheet(piece: Piece?, layout: Layout, cell: Cell) -> Bool {
+  piece is some(drawn) and any _, outline in drawn.outlines { layout.needs(outline, cell) }
+}
+
+// As drafted, a piece needs the sheet and it has no file.
+pub spec fn State.is_missing(self, designer: Str, id: Str, layout: Layout, cell: Cell) -> Bool {
+  not @has_file_as_drafted(designer, id, cell) and any name: Text {
+    needs_sheet(@piece_as_drafted(designer, id, name), layout, cell)
+  }
+}
+
 pub spec fn State.outlines_are_on_grids(self) -> Bool {
   every key: (Text, Text, Text) {
     if @pieces.row(key) is some(piece) {

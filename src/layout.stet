@@ -36,9 +36,18 @@ pub fn Layout.has(self, cell: Cell) -> Bool {
 
 // Every cell of the grid, in reading order.
 pub fn Layout.cells(self) -> List<Cell> {
+  claim every other: Cell { result.has(other) == @has(other) }
+
   var cells = List<Cell>()
   for row in 1..@down.count + 1 {
-    for column in 1..@across.count + 1 { cells.push(Cell { row, column }) }
+    for column in 1..@across.count + 1 {
+      invariant every other: Cell {
+        is_done = other.row < row or (other.row == row and other.column < column)
+        cells.has(other) == (is_done and @has(other))
+      }
+
+      cells.push(Cell { row, column })
+    }
   }
 
   cells

@@ -6,26 +6,54 @@
 import error
 import server/private_rows
 import ./drafting { Draft }
-import ./layout { Cell }
+import ./layout { Cell, Layout }
 import ./sheets
-import ./state { State, max_pieces_per_pattern }
+import ./state { State, max_pieces_per_pattern, needs_sheet }
 
 // How many times a change may test an edge against a sheet. This many take some 30 ms.
 const max_tests_in_change = 5_000_000
 
 // A snapshot in which the pattern as drafted has all of its sheets.
-pub type Checked { state: Frozen<State> }
+pub type Checked { state: Frozen<State>, designer: Text, id: Text, layout: Layout }
+  claim every cell: Cell { not @state.value.is_missing(@designer, @id, @layout, cell) }
 
 // Fails if the draft couldn't be published in the snapshot.
 pub fn check(snapshot: Frozen<State>, draft: Draft) -> Checked {
   state = snapshot.value
   refuse_missing(state, draft, names_to_publish(state, draft), draft.empty_cells(state))
-  Checked { state: snapshot }
+  Checked { state: snapshot, designer: draft.designer(), id: draft.id, layout: draft.layout }
 }
 
 // Returns false, and changes nothing, if there's too much to check here that `checked` doesn't
 // cover.
 pub fn publish(edit state: State, draft: Draft, checked: Checked?) -> Bool {
+  // Just after publishing, every piece in every size has all of its sheets.
+  claim if succeeds and result {
+    every name: Text {
+      every cell: Cell {
+        if needs_sheet(state.pieces.row((draft.designer(), draft.id, name)), draft.layout, cell) {
+          state.sheets.has((draft.designer(), draft.id, cell))
+        }
+      }
+    }
+  }
+
+  // The whole draft is put in, and no other piece or sheet changes.
+  claim if succeeds and result {
+    (every key: (Text, Text, Cell) { has_drafted_sheet(old state, state, draft, key) })
+      and every key: (Text, Text, Text) { has_drafted_piece(old state, state, draft, key) }
+  }
+
+  // Or else nothing is.
+  claim if fails or not result { identical(state, old state) }
+
+  // It's refused only for too many pieces, or a missing sheet.
+  claim if fails {
+    draft.piece_names(old state).size > max_pieces_per_pattern or any cell: Cell {
+      (old state).is_missing(draft.designer(), draft.id, draft.layout, cell)
+    }
+  }
+
   empty_cells = draft.empty_cells(state)
   var names = names_to_publish(state, draft)
   if checked is some(earlier) { names = earlier.unchecked(state, draft, names, empty_cells) }
@@ -57,12 +85,27 @@ fn Checked.unchecked(
   names: [Text],
   empty_cells: [Cell],
 ) -> List<Text> {
+  require @designer == draft.designer() and @id == draft.id and @layout == draft.layout
+  claim every name in names {
+    every cell in empty_cells {
+      if needs_sheet(state.piece_as_drafted(@designer, @id, name), @layout, cell) {
+        result.has(name)
+      }
+    }
+  }
+
   were_empty = Set.of(draft.empty_cells(@state.value))
   if empty_cells.any(cell => not were_empty.has(cell)) { return names }
   names.filter(name => draft.piece(state, name) != draft.piece(@state.value, name))
 }
 
 fn refuse_missing(state: State, draft: Draft, names: [Text], empty_cells: [Cell]) {
+  claim fails == any cell in empty_cells {
+    any name in names {
+      needs_sheet(state.piece_as_drafted(draft.designer(), draft.id, name), draft.layout, cell)
+    }
+  }
+
   missing = draft.missing(state, names, empty_cells)
   if empty_cells.first_where(cell => missing.has(cell)) is some(cell) {
     fail error.conflict(
@@ -105,8 +148,37 @@ fn put_sheets(edit state: State, draft: Draft) {
   }
 }
 
+// In `after`, the row is as drafted if it's of this draft's pattern, and is otherwise unchanged.
+spec fn has_drafted_piece(
+  before: State,
+  after: State,
+  draft: Draft,
+  key: (Text, Text, Text),
+) -> Bool {
+  is_own = key.0 == draft.designer() and key.1 == draft.id
+  identical(
+    after.pieces.row(key),
+    if is_own { before.piece_as_drafted(key.0, key.1, key.2) } else { before.pieces.row(key) },
+  )
+}
+
 fn put_pieces(edit state: State, draft: Draft) {
-  for name in draft.staged_names(state) {
+  claim every key: (Text, Text, Text) { has_drafted_piece(old state, state, draft, key) }
+  claim every key: (Text, Text, Text) {
+    identical(state.pieces.row(key), (old state).pieces.row(key))
+      or state.pieces.row(key)?.is_on(draft.layout) != false
+  }
+
+  names = draft.staged_names(state)
+  for done, name in names {
+    invariant every key: (Text, Text, Text) {
+      if names[done..].has(key.2) {
+        identical(state.pieces.row(key), (old state).pieces.row(key))
+      } else {
+        has_drafted_piece(old state, state, draft, key)
+      }
+    }
+
     key = (draft.designer(), draft.id, name)
     if draft.piece(state, name) is some(piece) {
       if not piece.is_on(draft.layout) { panic("a draft lies on its pattern's grid") }
