@@ -33,15 +33,24 @@ fn own_pattern(state: State, member: Str, id: Str) -> Pattern {
   pattern
 }
 
+// The draft is that of the member's own pattern, and has that pattern's grid.
+spec fn is_own_draft(state: State, member: Str, id: Str, draft: Draft) -> Bool {
+  pattern = state.patterns.row(id) else return false
+  pattern.designer == member
+    and draft.designer() == member
+    and draft.id == id
+    and draft.layout == pattern.layout
+}
+
 pub fn draft_for_caller(state: State, caller: SignedIn<Text>, id: Str) -> Draft {
-  claim if succeeds { result.designer() == caller.id }
+  claim if succeeds { is_own_draft(state, caller.id, id, result) }
 
   Draft(private_rows.read_as(caller.id), id, own_pattern(state, caller.id, id).layout)
 }
 
 // The same, for the member whom a change is made for.
 pub fn draft_for_writer(state: State, tx: Tx, id: Str) -> Draft {
-  claim if succeeds { result.designer() == tx.user_id }
+  claim if succeeds { is_own_draft(state, tx.user_id, id, result) }
 
   Draft(private_rows.read_as(tx.user_id), id, own_pattern(state, tx.user_id, id).layout)
 }
