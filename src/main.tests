@@ -840,6 +840,26 @@ test "whatever fails, a draft is published whole or kept whole" with scenarios {
   })
 }
 
+test "too many pieces are refused ahead of a missing sheet" with scenarios {
+  set_time_limit(5m)
+  with_server(() => {
+    ann = sign_up("ann")
+    robe = add_six_sheets(ann, "Robe")
+    expect ann.put("{robe}/pieces/cuff", medium_cuff).status() == 204
+    for name in 0..1_000 {
+      expect ann.put("{robe}/draft/pieces/{name}", medium_cuff).status() == 204
+    }
+
+    expect error_of(publish(ann, robe)) == "409 conflict"
+
+    // A removal is one more change, but dropping a staged piece is one fewer.
+    expect ann.delete("{robe}/draft/pieces/cuff").status() == 409
+    expect ann.put("{robe}/draft/pieces/0", small_sleeve).status() == 204
+    expect ann.delete("{robe}/draft/pieces/1").status() == 204
+    expect_missing(publish(ann, robe), "row 1, column 1")
+  })
+}
+
 test "a download that races staging gets one of the files, under that file's name" with scenarios {
   with_server(() => {
     ann = sign_up("ann")
@@ -1057,6 +1077,23 @@ test "a designer's patterns leave with them" with scenarios {
     wait(1m)
     expect bo.get(gone).status() == 404
     print_piece(bo, kept, "sleeve:S")
+  })
+}
+
+test "a draft's rows and files go with its pattern, or with its designer" with scenarios {
+  with_server(() => {
+    ann = sign_up("ann")
+    cape = add_unpublished(ann, "Cape")
+    stage(ann, cape, "1/1", "a secret sheet")
+    expect ann.put("{cape}/draft/pieces/cuff", cuff).status() == 204
+    tables = ["draft_sheets", "draft_pieces"]
+    expect tables.all(name => scenarios.stored_rows(name).size == 1)
+    expect scenarios.count_files_containing("a secret sheet") == 1
+
+    expect ann.delete(each(cape, "/me")).status() == 204
+    wait(10m)
+    expect tables.all(name => scenarios.stored_rows(name).is_empty())
+    expect scenarios.count_files_containing("a secret sheet") == 0
   })
 }
 
