@@ -13,7 +13,8 @@ None.
 7. A printout is recorded only at its sheet's current revision.
 8. Every outline and sheet lies on the grid of a pattern that exists.
 9. Two different files are never downloaded under one name.
-10. No change edits more than 5,000 rows, since everyone else's writes wait for it.
+10. No change edits more than 5,000 rows, since everyone else's writes wait for it. That counts our
+    own tables, and not the store's bookkeeping for files.
 11. A sheet is never recorded as printed from an entry whose url names a different sheet.
 12. A plan has every piece that I asked for, or it's refused.
 13. A refused request changes no pattern, no draft and no record of printing.

@@ -2,7 +2,7 @@
 
 An HTTP store of sewing patterns. Choose some pieces and sizes, and it works out which sheets to
 print and how to tape them together. It remembers what you've printed, so another size takes only
-the extra sheets.
+the extra sheets. A designer can prepare changes in a private draft, and publish them all at once.
 
 ## Running it
 
@@ -55,7 +55,7 @@ of `[x, y]` corners, measured right and down from the top left of the first shee
 | `POST /join`, `POST /login` | Take a `name` and a `password`, and return the token that the routes below need |
 | `POST /logout`, `DELETE /me` | End the session, or the account. Ten minutes after login, that takes the `password` |
 | `GET /patterns?from=&limit=` | Lists the catalog. Pass its `next` as `from` |
-| `POST /patterns` | Adds a pattern, with you as its designer |
+| `POST /patterns` | Adds a pattern, with you as its designer. With `"draft":true`, it's absent for everyone else until you publish |
 | `GET`, `DELETE /patterns/:id` | Shows its grid, pieces, sizes and sheets, or deletes all of it at once |
 | `PUT`, `GET`, `DELETE /patterns/:id/pieces/:name` | A piece, with its outline in every size. Escape the name, as in `3%2F4%20sleeve` |
 | `PUT /patterns/:id/sheets/:row/:column` | Uploads or replaces a sheet: a PDF, PNG or JPEG |
@@ -64,6 +64,29 @@ of `[x, y]` corners, measured right and down from the top left of the first shee
 | `POST /patterns/:id/printed` | Records `sheets`, such as a plan's `to_print`. None is recorded if any has the wrong `url` (400) or isn't current (409) |
 | `GET`, `DELETE /patterns/:id/printed` | Lists what you've printed, or forgets it all |
 | `DELETE /patterns/:id/printed/:row/:column` | Forgets one sheet, such as one that you've lost or cut up |
+
+### Drafts
+
+Every pattern has one draft, which only its designer can use. "As drafted" means the pattern as it
+is now, with the draft laid over it. The routes above take effect at once and leave the draft alone.
+Where both have changed a sheet or a piece, publishing puts in the draft's.
+
+| Route | What it does |
+|-|-|
+| `PUT`, `GET /patterns/:id/draft/sheets/:row/:column` | Stages a file, or downloads the one that's staged |
+| `PUT`, `GET`, `DELETE /patterns/:id/draft/pieces/:name` | Stages a piece, shows it as drafted, or stages its removal |
+| `GET /patterns/:id/draft` | Says what publishing would do now |
+| `POST /patterns/:id/draft/publish` | Makes the pattern as drafted the real one, and empties the draft. 409 if it would have over 1,000 pieces, or else if a sheet is missing |
+| `DELETE /patterns/:id/draft` | Empties the draft |
+
+```json
+{"published": true, "sheets": [{"row": 1, "column": 1, "revision": 2}], "pieces": ["sleeve"],
+ "removed": ["cuff"], "missing": [{"row": 1, "column": 2, "needed_by": "sleeve:M"}]}
+```
+
+`sheets` has the staged files that are new or changed, with the revision that each would get. A file
+that's the very same as the current one keeps its revision, so nobody reprints it. `missing` has
+each position that has no file as drafted, and that some piece as drafted needs in some size.
 
 `GET /healthz` needs no token. An error looks like `{"error":"missing_sheet","message":"…"}`.
 NOTES.md has the limits.
@@ -85,16 +108,28 @@ NOTES.md has the limits.
   printed. Each comes once, with its current revision.
 - A sheet on a map is marked `printed` just when you've printed its current revision.
 - Every choice that was read from the query is named on a map.
-- Given 1 to 200 choices, it refuses just when the pattern or a choice is unknown, or a needed sheet
-  is missing.
+- Given 1 to 200 choices, it refuses just when the pattern is unknown or someone else's unpublished
+  one, a choice is unknown, or a needed sheet is missing.
 - What someone else has printed makes no difference to it, or to your list of printed sheets. That
-  includes their refusals.
+  includes their refusals. Nor does anything that's staged, and someone else's unpublished pattern
+  gets the same refusals as one that doesn't exist.
+
+**Proved of publishing,** from the stored rows, whatever has changed since the draft was checked:
+- Just afterward, every piece in every size has all of its sheets.
+- The pieces become just those as drafted, and each staged file becomes its sheet's. A new sheet is
+  at revision 1, a changed one rises by one, and the very same file keeps its revision. No other
+  piece or sheet changes.
+- If it's refused, nothing changes. It's refused only for too many pieces or a missing sheet.
 
 **Proved of every change to the stored data,** and also checked as each is made:
 - A sheet whose file changes gets a higher revision, and a pattern's grid never changes.
-- An outline or a sheet is saved only on its pattern's grid, and doesn't outlast the pattern.
+- An outline or a sheet is saved or staged only on its pattern's grid, and doesn't outlast the
+  pattern.
+- A change that stages anything changes no pattern, piece, sheet or record of printing.
+- A published pattern is never unpublished.
 - A printout is recorded only at its sheet's current revision.
-- A member can change only their own patterns, pieces, sheets and record of what they've printed.
+- A member can change only their own patterns, pieces, sheets, drafts and record of what they've
+  printed.
 
 **Proved to follow from those,** in a store that has always kept them:
 - Every stored outline lies on its pattern's grid, as the planner requires. It checks that too.
@@ -105,8 +140,8 @@ pattern never to get an old one's id. They say nothing of timing, or of a reques
 that a busy server turns away. Those of the reply begin once the request has been read, and end
 before it's written as JSON.
 
-**Only checked at each change:** the quotas of patterns, a pattern's pieces, outlines and printed
-patterns, and that no change edits more than 5,000 rows.
+**Only checked at each change:** the quotas of patterns, a pattern's or a draft's pieces, outlines
+and printed patterns, and that no change edits more than 5,000 rows.
 
 **Only tested:**
 - That unrelated pieces get separate maps, the order of maps and sheets, diagrams, seams and urls,
@@ -118,11 +153,17 @@ patterns, and that no change edits more than 5,000 rows.
 - That a refused request changes nothing, and that a pattern is deleted whole or not at all. The
   compiler does forbid `database.change`, by which a request could save before its one write.
 - That all of a member's data is deleted after they leave.
-- That no other route, and no write, tells anyone else what you've printed.
+- That no other route, and no write, tells anyone else what you've printed or staged, or that you
+  have an unpublished pattern.
+- What a draft's `GET` says, and which refusal publishing gives.
+- That publishing does end, empties the draft and puts the pattern in the catalog, and that a crash
+  or a racing plan finds it whole.
 - Races, crashes, disk faults and the largest sizes. The slowest plan that we could make takes
-  about two seconds.
+  about two seconds. Checking or publishing the largest draft took about 12 seconds, and held up
+  other members' writes for about a quarter of a second.
 
 For the first four, whole plans are compared with a slow model (src/model.tests) at every step of
-drawn histories of uploading, redrawing, printing, forgetting, deleting and restarting.
+drawn histories of uploading, redrawing, staging, publishing, printing, forgetting, deleting and
+restarting. So is what each draft's `GET` lists.
 
 **Not checked:** that a file shows what its designer says it does, or that it's printed at full size.
