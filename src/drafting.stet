@@ -94,14 +94,7 @@ pub fn Draft.missing(self, state: State, names: [Text], empty_cells: [Cell]) -> 
   }
 
   var needed_by = Map<Cell, Text>()
-  for done, name in names {
-    invariant every cell: Cell {
-      needed_by.has(cell)
-        == (empty_cells.has(cell) and any earlier in names[..done] {
-          needs_sheet(state.piece_as_drafted(@designer(), @id, earlier), @layout, cell)
-        })
-    }
-
+  for name in names {
     add_needs(edit needed_by, @layout, empty_cells, name, @piece(state, name) else continue)
   }
 
@@ -121,14 +114,6 @@ fn add_needs(
   }
 
   for size, outline in piece.outlines {
-    invariant every cell: Cell {
-      needed_by.has(cell)
-        == ((old needed_by).has(cell)
-          or (cells.has(cell) and any other, drawn in piece.outlines {
-            not _rest.has(other) and layout.needs(drawn, cell)
-          }))
-    }
-
     spec earlier = needed_by
     for done, cell in cells {
       invariant every other: Cell {

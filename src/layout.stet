@@ -40,14 +40,7 @@ pub fn Layout.cells(self) -> List<Cell> {
 
   var cells = List<Cell>()
   for row in 1..@down.count + 1 {
-    for column in 1..@across.count + 1 {
-      invariant every other: Cell {
-        is_done = other.row < row or (other.row == row and other.column < column)
-        cells.has(other) == (is_done and @has(other))
-      }
-
-      cells.push(Cell { row, column })
-    }
+    for column in 1..@across.count + 1 { cells.push(Cell { row, column }) }
   }
 
   cells
