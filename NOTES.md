@@ -6,7 +6,7 @@ None.
 ## Rules that must always hold
 1. Every part of a piece that I chose, its inside too, is on a sheet that I'm given or have printed.
 2. No sheet is listed twice.
-3. A sheet that the designer has replaced since I printed it never counts as printed.
+3. A sheet that the designer has replaced or removed since I printed it never counts as printed.
 4. I'm never told to print a sheet that my pieces don't touch, or one that I already have.
 5. Each of my pieces is whole on one taping map.
 6. Only its designer can change a pattern, and only I can see or change what I've printed.
@@ -24,6 +24,8 @@ None.
 17. Publishing is all or nothing, even in a crash: every plan comes wholly from before it or wholly
     from after.
 18. Just after publishing, every piece in every size has all of its sheets.
+19. Removing a sheet changes no other sheet, no piece, nothing that's staged, and no plan that
+    doesn't need it.
 
 ## Other rules
 - A sheet is needed even if a piece only reaches its overlap margin, and a neighbor shows the same
@@ -36,6 +38,11 @@ None.
   doesn't change which sheets count as printed.
 - A sheet is printed when the sewer says so. A download doesn't count, since printers jam.
 - Uploading the very same file isn't a replacement. Going back to an earlier file is one.
+- A position never uses a revision twice (rules 3 and 9). After its sheet is removed, the next file
+  there gets the next revision, even if it's the very same file, so sewers print it again. The
+  removed sheet's links get 404 until then, and 410 afterward.
+- A sheet may be removed while a piece needs it. A plan that needs it then gets 409, even for a
+  sewer who has printed it.
 - Only a file's first bytes are checked, so a damaged PDF replaces a good one, which isn't kept.
 - A piece or sheet that's sent outside the draft takes effect as it arrives, so a plan that's made
   partway through such a correction can mix new outlines with old sheets.
@@ -51,7 +58,7 @@ None.
 - A plan's query with any name but `piece`, even an empty one, gets 400, whatever else is wrong with
   it. The first such name is given in the same way. A stray `&` is harmless.
 - A pattern is published as soon as it's added, unless that's with `"draft":true`. It's never
-  unpublished again. Its sheets can be replaced, but not removed.
+  unpublished again.
 - A designer's patterns are deleted with their account, one after another, each with its draft.
 - Every route of a deleted pattern gets 404. A sewer's printouts of it stay in the store until they
   next record any, or leave.
@@ -75,7 +82,9 @@ None.
   piece that it already changes can still be staged again, or removed.
 - Whatever is staged counts toward the quotas, on top of what it would replace. That includes a file
   that's the very same as the current one.
-- Such a file stays staged, so publishing puts it back if the sheet has been replaced meanwhile.
+- Such a file stays staged, so publishing puts it back if the sheet has been replaced or removed
+  meanwhile.
+- Only a piece's removal can be staged, and not a sheet's.
 - A staged removal stays, and counts toward the 1,000, even if the piece is then deleted outside the
   draft. If a piece of that name is added again, publishing removes it.
 - A staged piece is listed in `pieces` even if it's the same as the current one.
