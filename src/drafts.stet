@@ -51,9 +51,9 @@ fn show(caller: SignedIn<Text>, request: Request, id: Str) -> Preview {
 
 fn changed_sheets(state: State, draft: Draft) -> List<ChangedSheet> {
   draft.staged_cells(state).filter_map(cell => {
-    current = state.sheets.get((draft.designer(), draft.id, cell))
-    revision = sheets.revision_with(current, try draft.staged_sheet(state, cell)?.file)
-    if current?.revision == revision { return none }
+    key = (draft.designer(), draft.id, cell)
+    revision = sheets.revision_with(state, key, try draft.staged_sheet(state, cell)?.file)
+    if state.sheets.get(key)?.revision == revision { return none }
     ChangedSheet { row: cell.row, column: cell.column, revision }
   })
 }

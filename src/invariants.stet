@@ -49,8 +49,8 @@ pub spec fn State.outlines_are_on_grids(self) -> Bool {
 spec fn State.no_printout_is_ahead(self) -> Bool {
   every key: (Text, Text, Cell) {
     (sewer, id, cell) = key
-    if @printout(sewer, id, cell) is some(revision) and @patterns.has(id) {
-      @sheet(id, cell) is some(sheet) and revision <= sheet.revision
+    if @printout(sewer, id, cell) is some(revision) and @patterns.row(id) is some(pattern) {
+      revision <= @last_revision((pattern.designer, id, cell))
     }
   }
 }
@@ -62,12 +62,14 @@ spec fn new_ids_are_fresh(before: State, after: State) -> Bool {
   }
 }
 
-// When a sheet's file changes, no printout that anyone had counts as one of the new file.
+// When a cell gets a new file, no printout that anyone had counts as one of it. That includes a
+// cell whose sheet was removed earlier.
 spec fn replaced_sheets_are_unprinted(before: State, after: State) -> Bool {
   every key: (Text, Text, Cell) {
     (sewer, id, cell) = key
-    if before.sheet(id, cell) is some(was) and after.sheet(id, cell) is some(now) {
-      was.file.sha256 == now.file.sha256 or before.printout(sewer, id, cell) != now.revision
+    if before.patterns.has(id) and after.sheet(id, cell) is some(now) {
+      before.sheet(id, cell)?.file.sha256 == now.file.sha256
+        or before.printout(sewer, id, cell) != now.revision
     }
   }
 }

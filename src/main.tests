@@ -487,6 +487,8 @@ test "an unpublished pattern works as usual for its designer, and is absent for 
       ("GET", "/sheets/1/1/1", "", 200),
       ("PUT", "/sheets/1/1", "%PDF-1.7", 200),
       ("GET", "/sheets/1/1/1", "", 410),
+      ("DELETE", "/sheets/2/1", "", 204),
+      ("DELETE", "/sheets/2/1", "", 404),
       ("GET", "/printed", "", 200),
       ("POST", "/printed", `{"sheets":[{"row":1,"column":1,"revision":2}]}`, 204),
       ("DELETE", "/printed/1/1", "", 204),
@@ -733,6 +735,152 @@ test "a new pattern reaches the catalog when it's first published" with scenario
     stage(ann, cape, "2/3", "cuff")
     expect publish(ann, cape).status() == 204 and ann.get("{cape}/draft").body == empty_draft
     expect catalog_pages(bo, limit: 9) == ["Cape"] and to_print(bo, cape, "cuff:M") == "2/3/1"
+  })
+}
+
+// Each of a pattern's sheets is written as row/column/revision.
+fn listed_sheets(member: TestClient, pattern: Str) -> Text {
+  reply = member.get(pattern)
+  urls = List.filled_by(reply.int_at("sheets.size"), i => reply.text_at("sheets.{i}.url"))
+  urls.join(" ").replace("{pattern}/sheets/", "")
+}
+
+fn remove_sheet(designer: TestClient, pattern: Str, cell: Str) {
+  expect designer.delete("{pattern}/sheets/{cell}").status() == 204
+}
+
+// Returns the path of the printed robe, of which Bo has now printed just 1/1 and 2/3. It has a
+// stray sheet at 1/3, whose second file is the very same as 1/1's.
+fn add_robe_with_stray(ann: TestClient, bo: TestClient) -> Text {
+  robe = add_printed_robe(ann, bo)
+  for text in ["1/3", "1/1"] { expect upload(ann, robe, "1/3", text).status() == 200 }
+  expect bo.delete("{robe}/printed/2/1").status() == 204
+  print_piece(bo, robe, "cuff:M")
+  robe
+}
+
+test "a designer removes a sheet that nothing needs, and all else stays" with scenarios {
+  with_server(() => {
+    (ann, bo) = (sign_up("ann"), sign_up("bo"))
+    robe = add_robe_with_stray(ann, bo)
+    plan = bo.get("{robe}/plan?piece=sleeve:S&piece=cuff:M").body
+    for cell in ["1/3", "1/2"] {
+      expect error_of(bo.delete("{robe}/sheets/{cell}")) == "403 not_designer"
+    }
+
+    for cell in ["1/2", "3/1", "1/4", "0/1", "1/101"] {
+      expect ann.delete("{robe}/sheets/{cell}").status() == 404
+    }
+
+    expect listed_sheets(bo, robe) == "1/1/1 1/3/2 2/1/1 2/3/1"
+
+    remove_sheet(ann, robe, "1/3")
+    expect listed_sheets(bo, robe) == "1/1/1 2/1/1 2/3/1"
+    for revision in 1..=3 {
+      expect bo.get("{robe}/sheets/1/3/{revision}").status() == 404
+    }
+
+    expect ann.delete("{robe}/sheets/1/3").status() == 404
+    wait(10m)
+    expect bo.get("{robe}/sheets/1/1/1").body == pdf("1/1")
+    expect bo.get("{robe}/plan?piece=sleeve:S&piece=cuff:M").body == plan
+    expect to_print(bo, robe, "sleeve:S&piece=cuff:M") == "2/1/1"
+  })
+}
+
+test "a removed sheet that a piece needs is missing, even for a sewer who printed it"
+    with scenarios {
+  with_server(() => {
+    (ann, bo) = (sign_up("ann"), sign_up("bo"))
+    robe = add_robe_with_stray(ann, bo)
+    for cell in ["1/3", "2/3"] { remove_sheet(ann, robe, cell) }
+    kept = `{"row":1,"column":1,"revision":1,"replaced":false}`
+    printed = "[{kept}," + `{"row":2,"column":3,"revision":1,"replaced":true}]`
+    for _ in 0..2 {
+      expect_missing(bo.get("{robe}/plan?piece=cuff:M"), "row 2, column 3")
+      expect to_print(bo, robe, "sleeve:S") == "2/1/1"
+      expect bo.get("{robe}/printed").json_at("sheets") == printed
+      kill()
+      start([])
+    }
+
+    entries: List<Text> = [`{"row":2,"column":1,"revision":1}`, `{"row":2,"column":3,"revision":1}`]
+    expect error_of(record_sheets(bo, robe, entries)) == "409 not_current"
+    expect bo.get("{robe}/printed").json_at("sheets") == printed
+    expect bo.delete("{robe}/printed/2/3").status() == 204
+    expect bo.get("{robe}/printed").json_at("sheets") == "[{kept}]"
+
+    expect ann.get("{robe}/draft").body == empty_draft.replace(
+      `"missing":[]`,
+      `"missing":[{"row":2,"column":3,"needed_by":"cuff:M"}]`,
+    )
+    expect_missing(publish(ann, robe), "row 2, column 3")
+    expect ann.delete("{robe}/draft/pieces/cuff").status() == 204
+    expect publish(ann, robe).status() == 204
+    expect bo.get(robe).json_at("pieces") == `[{"name":"sleeve","sizes":["S"]}]`
+    expect listed_sheets(bo, robe) == "1/1/1 2/1/1"
+  })
+}
+
+test "removing a sheet leaves the draft alone" with scenarios {
+  with_server(() => {
+    (ann, bo) = (sign_up("ann"), sign_up("bo"))
+    robe = add_robe_with_stray(ann, bo)
+    for cell in ["1/2", "2/1"] { stage(ann, robe, cell, "new {cell}") }
+    expect ann.delete("{robe}/sheets/1/2").status() == 404
+    remove_sheet(ann, robe, "2/1")
+    for cell in ["1/2", "2/1"] {
+      expect ann.get("{robe}/draft/sheets/{cell}").body == pdf("new {cell}")
+    }
+
+    expect ann.get("{robe}/draft").json_at("missing") == "[]"
+    expect_missing(bo.get("{robe}/plan?piece=sleeve:S"), "row 2, column 1")
+    expect ann.delete("{robe}/draft").status() == 204
+    expect ann.get("{robe}/draft").json_at("missing")
+      == `[{"row":2,"column":1,"needed_by":"sleeve:S"}]`
+  })
+}
+
+test "a sheet of an unpublished pattern is removed by its designer, and of a deleted one by nobody"
+    with scenarios {
+  with_server(() => {
+    (ann, bo) = (sign_up("ann"), sign_up("bo"))
+    (robe, cape) = (add_robe_with_stray(ann, bo), add_unpublished(ann, "Cape"))
+    expect upload(ann, cape, "1/1", "cape").status() == 200
+    expect bo.delete("{cape}/sheets/1/1").status() == 404
+    remove_sheet(ann, cape, "1/1")
+    expect listed_sheets(ann, cape) == ""
+
+    remove_sheet(ann, robe, "1/3")
+    expect ann.delete(robe).status() == 204
+    expect ann.delete("{robe}/sheets/1/1").status() == 404
+  })
+}
+
+test "a file that takes a removed sheet's place has a new revision, and has to be printed"
+    with scenarios {
+  with_server(() => {
+    (ann, bo) = (sign_up("ann"), sign_up("bo"))
+    robe = add_printed_robe(ann, bo)
+    old_name = bo.get("{robe}/sheets/2/1/1").header("content-disposition")
+    remove_sheet(ann, robe, "2/1")
+    kill()
+    start([])
+
+    text = each("another", "2/1")
+    if each(false, true) {
+      stage(ann, robe, "2/1", text)
+      expect ann.get("{robe}/draft").json_at("sheets") == `[{"row":2,"column":1,"revision":2}]`
+      expect publish(ann, robe).status() == 204
+    } else {
+      expect upload(ann, robe, "2/1", text).int_at("revision") == 2
+    }
+
+    expect to_print(bo, robe, "sleeve:S") == "2/1/2"
+    expect bo.get("{robe}/printed").json_at("sheets.1.replaced") == "true"
+    expect bo.get("{robe}/sheets/2/1/1").status() == 410
+    download = bo.get("{robe}/sheets/2/1/2")
+    expect download.body == pdf(text) and download.header("content-disposition") != old_name
   })
 }
 
@@ -1021,6 +1169,7 @@ test "no write that's refused for its key changes a pattern or what's printed" w
       client.put("{robe}/pieces/cuff", small_sleeve),
       client.delete("{robe}/pieces/sleeve"),
       upload(client, robe, "1/1", "corrected"),
+      client.delete("{robe}/sheets/1/1"),
       record_plan(client, robe, ann.get("{robe}/plan?piece=cuff:M")),
       client.delete("{robe}/printed/1/1"),
       client.delete("{robe}/printed"),

@@ -126,7 +126,7 @@ spec fn has_drafted_sheet(
   if key.0 != draft.designer() or key.1 != draft.id { return identical(now, was) }
   stored = before.draft_sheets.row(key) else return identical(now, was)
   staged = stored.read(private_rows.read_as(key.0)) else return false
-  draft.layout.has(key.2) and sheets.takes_file(was, staged.file, staged.media_type, now)
+  draft.layout.has(key.2) and sheets.takes_file(before, key, staged.file, staged.media_type, now)
 }
 
 fn put_sheets(edit state: State, draft: Draft) {

@@ -1,4 +1,4 @@
-// The routes that upload, replace, stage and serve the file of each sheet.
+// The routes that upload, replace, stage, remove and serve the file of each sheet.
 import error
 import json { Json }
 import server/attachments
@@ -22,6 +22,7 @@ pub fn add_routes(edit router: http.Router<Text>) {
     },
   )
 
+  router.write("DELETE /patterns/:id/sheets/:row/:column", remove)
   router.stream("GET /patterns/:id/sheets/:row/:column/:revision", download)
   router.stream("GET /patterns/:id/draft/sheets/:row/:column", download_staged)
 }
@@ -97,13 +98,22 @@ fn uploader(state: State, tx: Tx, id: Str, cell: Cell) -> Text {
   pattern.designer
 }
 
-// The very same file leaves a sheet as it was. Any other gets the next revision, starting at 1.
-pub spec fn takes_file(was: Sheet?, file: attachments.File, media_type: Str, now: Sheet?) -> Bool {
+// The very same file leaves a sheet as it was. Any other gets its cell's next revision, starting
+// at 1.
+pub spec fn takes_file(
+  before: State,
+  key: (Text, Text, Cell),
+  file: attachments.File,
+  media_type: Str,
+  now: Sheet?,
+) -> Bool {
+  was = before.sheets.row(key)
+  removed = before.removed_sheets.row((key.0, key.1))?.revisions.get(key.2)
   if was?.file.sha256 == file.sha256 { return identical(now, was) }
   sheet = now else return false
   identical(sheet.file, file)
     and sheet.media_type == media_type
-    and sheet.revision == (was?.revision else 0) + 1
+    and sheet.revision == (was?.revision else removed else 0) + 1
 }
 
 // Returns the sheet's revision, which is a new one unless it already had this very file.
@@ -120,19 +130,35 @@ pub fn save(
     if was.file.sha256 == file.sha256 { result == was.revision } else { result > was.revision }
   }
 
-  claim takes_file((old state).sheets.row(key), file, media_type, state.sheets.row(key))
+  claim takes_file(old state, key, file, media_type, state.sheets.row(key))
   claim state.sheets.differs_only_at(old state.sheets, key)
 
-  current = state.sheets.get(key)
-  revision = revision_with(current, file)
-  if current?.revision != revision { state.sheets.put(key, Sheet { file, media_type, revision }) }
+  revision = revision_with(state, key, file)
+  if state.sheets.get(key)?.revision != revision {
+    state.sheets.put(key, Sheet { file, media_type, revision })
+  }
+
   revision
 }
 
 // The revision that a sheet would have once it's given this file.
-pub fn revision_with(current: Sheet?, file: attachments.File) -> Revision {
-  sheet = current else return 1
-  if sheet.file.sha256 == file.sha256 { sheet.revision } else { sheet.revision + 1 }
+pub fn revision_with(state: State, key: (Text, Text, Cell), file: attachments.File) -> Revision {
+  last = state.last_revision(key)
+  if state.sheets.get(key)?.file.sha256 == file.sha256 { last } else { last + 1 }
+}
+
+fn remove(
+  caller: SignedIn<Text>,
+  request: Request,
+  id: Str,
+  row: Position,
+  column: Position,
+) -> http.Response {
+  database.write(request, caller, (state, tx) => {
+    _ = access.pattern_to_change(state, tx, id)
+    if not state.remove_sheet(tx.user_id, id, Cell { row, column }) { fail error.not_found() }
+    http.empty(204)
+  })
 }
 
 // The path names a revision, so that a sewer always knows which one they've printed.
@@ -150,7 +176,7 @@ fn download(
   name = file_name(id, cell, "revision-{revision}", sheet.media_type)
   folder = database.upload_folder()
   attachments.send(request, folder, sheet.file, sheet.media_type, name, edit out) catch failure {
-    // The file is gone if the sheet has just been replaced or deleted, and then that's the reason.
+    // The file is gone if the sheet has just been replaced or removed, and then that's the reason.
     _ = sheet_at_revision(caller, request, id, cell, revision)
     fail failure
   }

@@ -38,6 +38,11 @@ pub PatternIndexes is store.Indexes<Text, Pattern> {
 
 pub data Sheet { file: attachments.File, media_type: Text, revision: Revision }
 
+// The revision at which each cell's sheet was last removed, so that a later file there gets a new
+// one. A pattern has one such row, since a row for each cell would make the largest pattern too
+// many rows to publish or delete in one change.
+pub data RemovedSheets { revisions: Map<Cell, Revision> }
+
 // It has no revision until it's published.
 pub data StagedSheet { file: attachments.File, media_type: Text }
 
@@ -76,9 +81,11 @@ pub type State {
   pub patterns: store.Table<Text, Pattern, store.InMemory, PatternIndexes> = store.Table(),
   // By designer, pattern and cell.
   pub sheets: store.Table<(Text, Text, Cell), Sheet> = store.Table(),
+  // By designer and pattern.
+  pub removed_sheets: store.Table<(Text, Text), RemovedSheets> = store.Table(),
   // By designer, pattern and name.
   pub pieces: store.Table<(Text, Text, Text), Piece, store.InMemory, PieceTotals> = store.Table(),
-  // Each pattern's draft, with the same keys.
+  // Each pattern's draft, with the keys of `sheets` and `pieces`.
   pub draft_sheets: store.Table<(Text, Text, Cell), Private<StagedSheet>> = store.Table(),
   pub draft_pieces: store.Table<(
     Text,
@@ -102,9 +109,27 @@ pub fn State.revisions(self, designer: Str, id: Str) -> Map<Cell, Revision> {
   Map.of(@sheets.all().under((designer, id)).to_list(), ((key, sheet)) => (key.2, sheet.revision))
 }
 
+// The revision of the last file that a cell had, even if that's been removed. It's 0 if it has had
+// none.
+pub fn State.last_revision(self, key: (Text, Text, Cell)) -> Int {
+  if @sheets.get(key) is some(sheet) { return sheet.revision }
+  @removed_sheets.read((key.0, key.1), removed => removed.revisions.get(key.2) else 0) else 0
+}
+
+// Returns false, and changes nothing, if the cell has no sheet.
+pub fn State.remove_sheet(edit self, designer: Str, id: Str, cell: Cell) -> Bool {
+  sheet = @sheets.get((designer, id, cell)) else return false
+  var removed = @removed_sheets.get((designer, id)) else RemovedSheets { revisions: Map() }
+  removed.revisions[cell] = sheet.revision
+  @removed_sheets.put((designer, id), removed)
+  @sheets.remove((designer, id, cell))
+  true
+}
+
 pub fn State.remove_pattern(edit self, designer: Str, id: Str) {
   @patterns.remove(id)
   _ = @sheets.remove_range(:under((designer, id)))
+  @removed_sheets.remove((designer, id))
   _ = @pieces.remove_range(:under((designer, id)))
   @empty_draft(designer, id)
 }
@@ -135,7 +160,16 @@ pub fn State.forget_deleted_patterns(edit self, sewer: Str) {
 // calls it as that member, in one change after another.
 pub fn State.remove_some_of_member(edit self, edit tx: Tx, _member_id: Str) -> Bool {
   // A new table won't compile until it's listed here.
-  State { patterns: _, sheets: _, pieces: _, draft_sheets: _, draft_pieces: _, printed: _ } = self
+  State {
+    patterns: _,
+    sheets: _,
+    removed_sheets: _,
+    pieces: _,
+    draft_sheets: _,
+    draft_pieces: _,
+    printed: _,
+  } = self
+
   if @patterns.all_with_key(it => it.designer, tx.user_id).keys().first() is some(id) {
     @remove_pattern(tx.user_id, id)
     return true
@@ -152,7 +186,7 @@ pub State is saved_state.Stored {
   // This runs after every change, whichever route made it. If a rule is broken, nothing is saved.
   fn rules(before: State, after: State, edit tx: Tx) {
     // A new table won't compile until it's listed here.
-    State { patterns, sheets, pieces, draft_sheets, draft_pieces, printed } = after
+    State { patterns, sheets, removed_sheets, pieces, draft_sheets, draft_pieces, printed } = after
 
     own_patterns = patterns.all_old_rows(before.patterns, row => row.designer == tx.user_id)
       and patterns.all_new_values(before.patterns, row => row.designer, id => id == tx.user_id)
@@ -179,6 +213,7 @@ pub State is saved_state.Stored {
     proved require kept_own_pieces
 
     own_sheets = sheets.all_changes(before.sheets, (key, _, _) => key.0 == tx.user_id)
+      and removed_sheets.all_changes(before.removed_sheets, (key, _, _) => key.0 == tx.user_id)
     kept_own_sheets = tx.keeps_rule("only its designer can change a sheet", own_sheets)
     proved require kept_own_sheets
 
@@ -203,7 +238,12 @@ pub State is saved_state.Stored {
       later is none or (after.layout(key.0, key.1) is some(layout) and layout.has(key.2))
     })
 
-    kept_sheets_on_grid = tx.keeps_rule("a sheet lies on its pattern's grid", sheets_on_grid)
+    removals_have_patterns = removed_sheets.all_changes(before.removed_sheets, (key, _, later) => {
+      later is none or after.layout(key.0, key.1) is not none
+    })
+
+    kept_sheets_on_grid =
+      tx.keeps_rule("a sheet lies on its pattern's grid", sheets_on_grid and removals_have_patterns)
     proved require kept_sheets_on_grid
 
     staged_sheets_on_grid = draft_sheets.all_changes(before.draft_sheets, (key, _, later) => {
@@ -226,6 +266,7 @@ pub State is saved_state.Stored {
     only_drafts = stages_nothing
       or (patterns.all_changes(before.patterns, (_, _, _) => false)
         and sheets.all_changes(before.sheets, (_, _, _) => false)
+        and removed_sheets.all_changes(before.removed_sheets, (_, _, _) => false)
         and pieces.all_changes(before.pieces, (_, _, _) => false)
         and printed.all_changes(before.printed, (_, _, _) => false))
     kept_only_drafts = tx.keeps_rule("staging changes nothing but a draft", only_drafts)
@@ -235,6 +276,7 @@ pub State is saved_state.Stored {
       (some(was), none) = (earlier, later) else return true
       pieces.count_under((was.designer, id)) == 0
         and sheets.count_under((was.designer, id)) == 0
+        and not removed_sheets.has((was.designer, id))
         and draft_sheets.count_under((was.designer, id)) == 0
         and draft_pieces.count_under((was.designer, id)) == 0
     })
@@ -242,16 +284,20 @@ pub State is saved_state.Stored {
     kept_nothing_left = tx.keeps_rule("a removed pattern leaves nothing behind", nothing_left)
     proved require kept_nothing_left
 
-    // A sheet that was removed and then uploaded again would start over at revision 1.
-    revisions_rise = sheets.all_changes(
-      before.sheets,
-      (key, earlier, later) => match (earlier, later) {
-        (none, _) => true
-        (some(_), none) => after.layout(key.0, key.1) is none
-        (some(was), some(now)) => now.revision > was.revision or now == was
-      },
-    )
-    kept_revisions_rise = tx.keeps_rule("a sheet's revision is never used again", revisions_rise)
+    // A cell's last revision is remembered for as long as its pattern exists, or a sheet that was
+    // removed and then uploaded again would start over at revision 1.
+    revisions_rise = sheets.all_changes(before.sheets, (key, earlier, later) => {
+      now = later else return keeps_last_revision(before, after, key)
+      now.revision > before.last_revision(key) or later == earlier
+    })
+
+    removals_are_kept = removed_sheets.all_changes(before.removed_sheets, (key, earlier, _) => {
+      was = earlier else return true
+      was.revisions.all((cell, _) => keeps_last_revision(before, after, (key.0, key.1, cell)))
+    })
+
+    kept_revisions_rise =
+      tx.keeps_rule("a sheet's revision is never used again", revisions_rise and removals_are_kept)
     proved require kept_revisions_rise
 
     own_printouts = printed.all_changes(before.printed, (key, _, _) => key.0 == tx.user_id)
@@ -277,6 +323,7 @@ pub State is saved_state.Stored {
 
     changed_rows = count_changes(before.patterns, patterns)
       + count_changes(before.sheets, sheets)
+      + count_changes(before.removed_sheets, removed_sheets)
       + count_changes(before.pieces, pieces)
       + count_changes(before.draft_sheets, draft_sheets)
       + count_changes(before.draft_pieces, draft_pieces)
@@ -297,6 +344,11 @@ pub State is saved_state.Stored {
       }
     }
   }
+}
+
+// The cell's last revision doesn't fall, unless its pattern is gone.
+fn keeps_last_revision(before: State, after: State, key: (Text, Text, Cell)) -> Bool {
+  after.last_revision(key) >= before.last_revision(key) or after.layout(key.0, key.1) is none
 }
 
 fn count_changes<K: store.SavedKey, V: Copy + Owned + Equal, By: store.Indexes<K, V>>(

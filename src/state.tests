@@ -10,10 +10,18 @@ fn pattern_by(designer: Str) -> Pattern {
 
 const corner = Cell { row: 1, column: 1 }
 const beside = Cell { row: 1, column: 2 }
+const below = Cell { row: 2, column: 1 }
 
 fn put_sheet(edit state: State, contents: Str, revision: Revision, cell: Cell = corner) {
   file = attachments.fake_file(contents)
   state.sheets.put(("ann", "cape", cell), Sheet { file, media_type: "image/png", revision })
+}
+
+// Says that this is the only sheet that Ann has removed from the pattern.
+fn note_removal(edit state: State, revision: Revision, cell: Cell = below, id: Str = "cape") {
+  state.removed_sheets.put(("ann", id), RemovedSheets {
+    revisions: Map.of_pairs([(cell, revision)]),
+  })
 }
 
 fn piece_of(sizes: Int, corners: Int) -> Piece {
@@ -53,11 +61,12 @@ fn printed_by(sewer: Str, sheets: List<(Cell, Revision)> = [(corner, 1)]) -> Pri
 }
 
 // Ann has designed a cape, and has replaced its one sheet since she and Bo printed it. She has
-// staged another, and the removal of its hood.
+// staged another, and the removal of its hood. She removed the sheet below it at revision 3.
 fn sample_state() -> State {
   var state = State {}
   state.patterns.put("cape", pattern_by("ann"))
   put_sheet(edit state, "second", 2)
+  note_removal(edit state, 3)
   put_piece(edit state, sizes: 1, corners: 3)
   stage_sheet(edit state, "staged")
   stage_piece(edit state, "hood", :removed)
@@ -105,6 +114,8 @@ test "only its designer can change a sheet" {
   rule = "only its designer can change a sheet"
   expect is_allowed("ann", state => put_sheet(edit state, "third", 3))
   expect refusal("bo", state => put_sheet(edit state, "third", 3)) == rule
+  expect refusal("bo", state => { expect state.remove_sheet("ann", "cape", corner) }) == rule
+  expect refusal("bo", state => note_removal(edit state, 4)) == rule
 }
 
 test "a sheet's revision is never used again" {
@@ -113,6 +124,16 @@ test "a sheet's revision is never used again" {
   expect refusal("ann", state => put_sheet(edit state, "third", 1)) == rule
   expect refusal("ann", state => state.sheets.remove(("ann", "cape", corner))) == rule
   expect is_allowed("ann", state => state.remove_pattern("ann", "cape"))
+}
+
+test "a removed sheet's revision is remembered, and never used again" {
+  rule = "a sheet's revision is never used again"
+  expect is_allowed("ann", state => { expect state.remove_sheet("ann", "cape", corner) })
+  expect is_allowed("ann", state => put_sheet(edit state, "new", 4, below))
+  expect refusal("ann", state => put_sheet(edit state, "new", each(1, 3), below)) == rule
+  expect refusal("ann", state => state.removed_sheets.remove(("ann", "cape"))) == rule
+  expect refusal("ann", state => note_removal(edit state, 2)) == rule
+  expect refusal("ann", state => note_removal(edit state, 3, cell: beside)) == rule
 }
 
 test "only its designer can change a piece" {
@@ -146,6 +167,11 @@ test "a sheet lies on its pattern's grid" {
     == if row == 2 and column == 2 { none } else { "a sheet lies on its pattern's grid" }
 }
 
+test "a removal is remembered only for a pattern that exists" {
+  expect refusal("ann", state => note_removal(edit state, 1, id: "hat"))
+    == "a sheet lies on its pattern's grid"
+}
+
 test "only its designer can change a draft" {
   rule = "only its designer can change a draft"
   expect is_allowed("ann", state => stage_sheet(edit state, "new"))
@@ -176,10 +202,11 @@ test "staging changes nothing but a draft" {
       stage_piece(edit state, "cuff", :removed)
     }
 
-    match each(0..4) {
+    match each(0..5) {
       0 => state.patterns.put("hat", pattern_by("ann"))
       1 => put_sheet(edit state, "third", 3)
       2 => put_piece(edit state, sizes: 2, corners: 3)
+      3 => note_removal(edit state, 4)
       else => state.printed.remove(("ann", "cape"))
     }
   })
@@ -188,11 +215,12 @@ test "staging changes nothing but a draft" {
 }
 
 test "a pattern can't be removed without its pieces, sheets and draft" {
-  kept = each("piece", "sheet", "staged sheet", "staged piece")
+  kept = each("piece", "sheet", "removal", "staged sheet", "staged piece")
   refused = refusal("ann", state => {
     state.patterns.remove("cape")
     if kept != "piece" { state.pieces.remove(("ann", "cape", "hood")) }
     if kept != "sheet" { state.sheets.remove(("ann", "cape", corner)) }
+    if kept != "removal" { state.removed_sheets.remove(("ann", "cape")) }
     if kept != "staged sheet" { state.draft_sheets.remove(("ann", "cape", corner)) }
     if kept != "staged piece" { state.draft_pieces.remove(("ann", "cape", "hood")) }
   })
@@ -259,9 +287,10 @@ test "a change edits at most 5,000 rows, of all tables together" {
     }
 
     put_sheet(edit state, "third", 3)
+    note_removal(edit state, 4)
     state.printed.remove(("ann", "cape"))
     state.empty_draft("ann", "cape")
-    add_pieces(edit state, "cape", count - 4 * 1_001 - 4)
+    add_pieces(edit state, "cape", count - 4 * 1_001 - 5)
   })
 
   expect refused == if count == 5_000 { none } else { "a change edits few rows" }
@@ -302,6 +331,7 @@ test "a member is removed within the rules, however their rows are spread" {
       stage_sheet(edit state, "staged", cell, "{id}")
     }
 
+    note_removal(edit state, 1, id: "{id}")
     for name in 0..pieces { stage_piece(edit state, "{name}", :removed, "{id}") }
   }
 
@@ -310,6 +340,7 @@ test "a member is removed within the rules, however their rows are spread" {
   remove_member(edit state, "ann")
   expect state.patterns.size() == 0 and state.sheets.size() == 0 and state.pieces.size() == 0
   expect state.draft_sheets.size() == 0 and state.draft_pieces.size() == 0
+  expect state.removed_sheets.size() == 0
   expect state.printed.all().keys() == [("bo", "cape")]
 }
 
