@@ -15,7 +15,8 @@ const sewers = ["ann", "bo"]
 
 // The weights see to it that there's usually a plan to compare, and something printed.
 table Step      | weight: Int {
-  upload        | 4
+  upload        | 5
+  remove        | 2
   draw          | 4
   erase         | 1
   print         | 4
@@ -55,12 +56,19 @@ fn History.pick_place(edit self) -> Place {
   (1 + @rng.below(rows), first_column + @rng.below(columns - first_column + 1))
 }
 
+// Half of the uploads go where a sheet is missing, so that removed ones often come back.
+fn History.pick_place_to_fill(edit self, which: Int) -> Place {
+  missing = @patterns[which].missing()
+  if not missing.is_empty() and @rng.below(2) == 0 { @pick(missing) } else { @pick_place() }
+}
+
 fn History.take_step(edit self) {
   // Most steps are on the first pattern, so that they build on each other.
   which = if @rng.below(4) == 0 { 1 } else { 0 }
   sewer = @pick(sewers)
   match @pick(Step.all.flat_map(step => List.filled(step.weight, step))) {
-    :upload => @upload(which, @pick_place(), @pick(["first", "second", "third"]))
+    :upload => @upload(which, @pick_place_to_fill(which), @pick(["first", "second", "third"]))
+    :remove => @remove(which, @pick_place())
     :draw => @draw(which, @pick(names), is_staged: false)
     :erase => @erase(which, @pick(names))
     :print => @print(which, sewer)
@@ -129,6 +137,7 @@ fn expect_gone(client: TestClient, pattern: Pattern) {
       revision = max(pattern.revision((row, column)), 1)
       requests.push(("DELETE", "/printed/{row}/{column}", ""))
       requests.push(("GET", "/sheets/{row}/{column}/{revision}", ""))
+      requests.push(("DELETE", "/sheets/{row}/{column}", ""))
     }
   }
 
@@ -169,6 +178,15 @@ fn History.upload(edit self, which: Int, place: Place, text: Str) {
   pattern.upload(place, file)
   expect @clients["ann"].call_with_bytes("PUT", url, file).int_at("revision")
     == pattern.revision(place)
+}
+
+fn History.remove(edit self, which: Int, place: Place) {
+  edit pattern = @patterns[which]
+  status = @clients["ann"].delete("{pattern.path}/sheets/{place.0}/{place.1}").status()
+  expect status == if pattern.remove(place) { 204 } else { 404 }
+  for revision in 1..=pattern.revision(place) {
+    expect @clients["bo"].get(pattern.url(place, revision)).status() == 404
+  }
 }
 
 // Outlines come in all sizes from a speck up. Some cross themselves, and a few leave the grid.

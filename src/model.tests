@@ -68,14 +68,16 @@ fn Grid.places_under(self, corners: Corners) -> List<Place>? {
   places
 }
 
-// A printout is marked when its sheet is replaced, so the model never compares revisions for that.
+// A printout is marked when its sheet is replaced or removed, so the model never compares revisions
+// for that.
 data Printout { sewer: Text, place: Place, revision: Int, is_replaced: Bool = false }
 
 pub type Pattern {
   pub readonly path: Text,
   pub readonly grid: Grid,
-  // Every file that a sheet has had, oldest first.
-  files: Map<Place, List<Text>> = Map(),
+  files: Map<Place, Text> = Map(),
+  // A place is listed once for each file that it has ever had.
+  uploads: List<Place> = [],
   // The sheets that each choice, such as "sleeve:S", is on.
   choices: Map<Text, List<Place>> = Map(),
   printouts: List<Printout> = [],
@@ -86,19 +88,28 @@ pub type Pattern {
 
 pub fn Pattern.new(path: Str, grid: Grid) -> Pattern { Pattern { path, grid } }
 
-pub fn Pattern.file(self, place: Place) -> Text? { @files.get(place)?.last() }
+pub fn Pattern.file(self, place: Place) -> Text? { @files.get(place) }
 
-// This is 0 for a sheet that hasn't been uploaded.
-pub fn Pattern.revision(self, place: Place) -> Int { @files.get(place)?.size else 0 }
+// The revision of the last file that a place had, or 0 if it has never had one.
+pub fn Pattern.revision(self, place: Place) -> Int { @uploads.count(it => it == place) }
 
 pub fn Pattern.offers(self, choice: Str) -> Bool { @choices.has(choice) }
 
 pub fn Pattern.upload(edit self, place: Place, file: Str) {
   if @file(place) == file { return }
-  @files.get_or_insert(place, []).push(file)
+  _ = @remove(place)
+  @files[place] = file
+  @uploads.push(place)
+}
+
+// Returns false if the server should refuse.
+pub fn Pattern.remove(edit self, place: Place) -> Bool {
+  if @files.swap_remove(place) is none { return false }
   for edit printout in @printouts {
     if printout.place == place { printout.is_replaced = true }
   }
+
+  true
 }
 
 // This, `erase` and `forget` return false if the server should refuse.
@@ -200,6 +211,7 @@ pub fn Pattern.record(edit self, sewer: Str, entries: [Entry]) -> Recording {
     return :wrong_url
   }
 
+  if entries.any(it => not @files.has((it.row, it.column))) { return :not_current }
   if entries.any(it => it.revision != @revision((it.row, it.column))) { return :not_current }
   for entry in entries {
     place = (entry.row, entry.column)
