@@ -1121,6 +1121,65 @@ test "whatever fails during a replacement, a sheet counts as printed only if its
   })
 }
 
+test "an upload and a printout that race a removal come before it or after it" with scenarios {
+  with_server(() => {
+    (ann, bo) = (sign_up("ann"), sign_up("bo"))
+    pattern = add_costume(ann)
+    plan = bo.get("{pattern}/plan?piece=cuff:1:6")
+    replies = simulate(only: [], () => tasks.map_index(3, i => match i {
+      0 => ann.delete("{pattern}/sheets/2/2")
+      1 => upload(ann, pattern, "2/2", "new")
+      else => record_plan(bo, pattern, plan)
+    }))
+
+    expect replies[0].status() == 204 and replies[1].int_at("revision") == 2
+    expect bo.get("{pattern}/printed").json_at("sheets") == match replies[2].status() {
+      204 => `[{"row":2,"column":2,"revision":1,"replaced":true}]`
+      else => "[]"
+    }
+
+    // This is a new file only if the removal came last.
+    is_empty = listed_sheets(bo, pattern) == "1/1/1 1/2/1 2/1/1"
+    expect upload(ann, pattern, "2/2", "new").status() == 200
+    expect to_print(bo, pattern, "cuff:1:6") == if is_empty { "2/2/3" } else { "2/2/2" }
+  })
+}
+
+test "a download that races a removal gets the file, or 404" with scenarios {
+  with_server(() => {
+    (ann, bo) = (sign_up("ann"), sign_up("bo"))
+    pattern = add_costume(ann)
+    _ = simulate(only: [], () => tasks.map_index(9, i => {
+      if i == 0 { return remove_sheet(ann, pattern, "1/1") }
+
+      for _ in 0..50 {
+        reply = bo.get("{pattern}/sheets/1/1/1")
+        if reply.status() == 404 { return }
+        expect reply.body == pdf("1/1")
+      }
+    }))
+  })
+}
+
+test "whatever fails during a removal, the sheet is kept or gone, and its revision isn't reused"
+    with scenarios {
+  with_server(() => {
+    ann = sign_up("ann")
+    pattern = add_costume(ann)
+    print_piece(ann, pattern, "cuff:1:6")
+    reply = simulate(() => ann.delete("{pattern}/sheets/2/2"))
+
+    if listed_sheets(ann, pattern) != "1/1/1 1/2/1 2/1/1" {
+      expect reply.end is not :status(204)
+      expect ann.get("{pattern}/sheets/2/2/1").body == pdf("2/2")
+      remove_sheet(ann, pattern, "2/2")
+    }
+
+    expect upload(ann, pattern, "2/2", "new").status() == 200
+    expect to_print(ann, pattern, "cuff:1:6") == "2/2/2"
+  })
+}
+
 fn piece_json(sizes: Int, corners: Int) -> Text {
   outline = List.filled(corners, "[1,1]").join(",")
   `{"outlines":{` + List.filled_by(sizes, i => "\"{i}\":[{outline}]").join(",") + "}}"
@@ -1243,6 +1302,24 @@ test "a draft's rows and files go with its pattern, or with its designer" with s
     wait(10m)
     expect tables.all(name => scenarios.stored_rows(name).is_empty())
     expect scenarios.count_files_containing("a secret sheet") == 0
+  })
+}
+
+test "a removed sheet's file is deleted, and its revision goes with its pattern or its designer"
+    with scenarios {
+  with_server(() => {
+    ann = sign_up("ann")
+    cape = add_pattern(ann)
+    expect upload(ann, cape, "1/1", "a stray sheet").status() == 200
+    expect scenarios.count_files_containing("a stray sheet") == 1
+    remove_sheet(ann, cape, "1/1")
+    wait(10m)
+    expect scenarios.count_files_containing("a stray sheet") == 0
+    expect scenarios.stored_rows("removed_sheets").size == 1
+
+    expect log_in("ann").delete(each(cape, "/me")).status() == 204
+    wait(10m)
+    expect scenarios.stored_rows("removed_sheets").is_empty()
   })
 }
 

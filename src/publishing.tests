@@ -65,3 +65,15 @@ test "a slow piece that has changed since the check, or has lost a sheet, takes 
   expect not publish_after(state => put_piece(edit state, name, piece_in(2, sizes: 3), is_staged))
   expect not publish_after(state => state.empty_draft("ann", "tent"))
 }
+
+test "a sheet that has been removed since the check is missed" {
+  var state = sample_state()
+  (door, file) = (Cell { row: 1, column: 2 }, attachments.fake_file("door"))
+  _ = sheets.save(edit state, ("ann", "tent", door), file, "image/png")
+  put_piece(edit state, "door", piece_in(2, sizes: 1), is_staged: false)
+  checked = check(Frozen.of(copy state), draft())
+
+  expect state.remove_sheet("ann", "tent", door)
+  expect not publish(edit state, draft(), checked)
+  expect check(Frozen.of(copy state), draft()) fails error.Error { status: 409, .. }
+}
