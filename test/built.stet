@@ -2,6 +2,7 @@
 import exec
 import json { Json }
 import settings
+import tasks
 import web
 
 // Starts the server, and waits until it says that it's ready.
@@ -26,4 +27,24 @@ pub fn sign_up(name: Str) -> web.Client {
 pub fn upload(api: web.Client, id: Str, row: Int, column: Int, file: Str) {
   request = web.Request { method: "PUT", body: :bytes("application/pdf", file) }
   _ = api.request("/patterns/{id}/sheets/{row}/{column}", request)
+}
+
+pub const cuff = `{"outlines":{"M":[[400,300],[500,300],[500,400]]}}`
+
+pub fn expect_status(api: web.Client, method: Literal, path: Url, status: Int, body: Str = "") {
+  reply = api.send(path, web.Request { method, body: :bytes("application/json", body) })
+  if reply.status() != some(status) { panic("{method} {path} should get {status}") }
+}
+
+data Piece { name: Text }
+data Details is Json { pieces: List<Piece> }
+
+// Stages a new file for each of 1,000 sheets, and each of 1,000 pieces again.
+pub fn fill_draft(api: web.Client, id: Str, version: Int) {
+  pieces = api.get_json<Details>("/patterns/{id}").pieces
+  _ = tasks.map_index(1_000, max_tasks: 8, i => {
+    path: Url = "/patterns/{id}/draft/sheets/{i / 40 + 1}/{i % 40 + 1}"
+    expect_status(api, "PUT", path, 204, "%PDF-1.7\n% sheet {i}, version {version}\n")
+    expect_status(api, "PUT", "/patterns/{id}/draft/pieces/{pieces[i].name}", 204, cuff)
+  })
 }

@@ -3,7 +3,7 @@ import exec
 import json { Json }
 import tasks
 import web
-import ./built { sign_up, start, upload }
+import ./built { cuff, expect_status, fill_draft, sign_up, start, upload }
 
 data Pattern is Json { id: Text }
 data Piece { name: Text }
@@ -12,23 +12,6 @@ data Details is Json { pieces: List<Piece>, sheets: List<Sheet> }
 
 const tent = `{"title":"Tent","grid":{"rows":25,"columns":40,"sheet_width":190,`
   + `"sheet_height":270,"column_overlap":10,"row_overlap":10}}`
-
-const cuff = `{"outlines":{"M":[[400,300],[500,300],[500,400]]}}`
-
-fn expect_status(api: web.Client, method: Literal, path: Url, status: Int, body: Str = "") {
-  reply = api.send(path, web.Request { method, body: :bytes("application/json", body) })
-  if reply.status() != some(status) { panic("{method} {path} should get {status}") }
-}
-
-// Stages a new file for each sheet, and each piece again.
-fn fill_draft(api: web.Client, id: Str, version: Int) {
-  pieces = api.get_json<Details>("/patterns/{id}").pieces
-  _ = tasks.map_index(1_000, max_tasks: 8, i => {
-    path: Url = "/patterns/{id}/draft/sheets/{i / 40 + 1}/{i % 40 + 1}"
-    expect_status(api, "PUT", path, 204, "%PDF-1.7\n% sheet {i}, version {version}\n")
-    expect_status(api, "PUT", "/patterns/{id}/draft/pieces/{pieces[i].name}", 204, cuff)
-  })
-}
 
 fn expect_gone(api: web.Client, id: Str) {
   expect_status(api, "GET", "/patterns/{id}", 404)
