@@ -148,6 +148,75 @@ pub fn plan_for(state: State, caller: SignedIn<Text>, id: Str, choices: [Text]) 
   }
 }
 
+// Removing a sheet that a plan doesn't need changes neither whether it's refused, nor which sheets
+// it says to print. Nothing calls this.
+pub fn outlasts_removal(
+  edit state: State,
+  caller: SignedIn<Text>,
+  id: Str,
+  choices: [Text],
+  removed: (Text, Text, Cell),
+) -> ProofOnly<Bool> fails nothing {
+  claim result
+
+  spec is_affected = removed.1 == id and is_needed(state, id, choices, removed.2)
+  before: PlanView? = plan_for(state, caller, id, choices) catch _ { none }
+  _ = state.remove_sheet(removed.0, removed.1, removed.2)
+  after: PlanView? = plan_for(state, caller, id, choices) catch _ { none }
+  prove every choice in choices {
+    stored_outline(state, id, choice) == stored_outline(old state, id, choice)
+  }
+
+  prove every cell: Cell {
+    is_needed(state, id, choices, cell) == is_needed(old state, id, choices, cell)
+  }
+
+  prove every cell: Cell {
+    state.printout(caller.id, id, cell) == (old state).printout(caller.id, id, cell)
+  }
+
+  prove every cell: Cell {
+    if not is_affected and is_needed(state, id, choices, cell) {
+      identical(state.sheet(id, cell), (old state).sheet(id, cell))
+    }
+  }
+
+  prove is_affected or (before is none) == (after is none)
+  prove every cell: Cell {
+    every revision: Int {
+      tells_to_print(before, cell, revision)
+        == (before is not none
+          and is_needed(old state, id, choices, cell)
+          and (old state).sheet(id, cell)?.revision == revision
+          and (old state).printout(caller.id, id, cell) != revision)
+    }
+  }
+
+  prove every cell: Cell {
+    every revision: Int {
+      tells_to_print(after, cell, revision)
+        == (after is not none
+          and is_needed(state, id, choices, cell)
+          and state.sheet(id, cell)?.revision == revision
+          and state.printout(caller.id, id, cell) != revision)
+    }
+  }
+
+  spec has_same_sheets = every cell: Cell {
+    every revision: Int {
+      tells_to_print(before, cell, revision) == tells_to_print(after, cell, revision)
+    }
+  }
+
+  proof_only(is_affected or ((before is none) == (after is none) and has_same_sheets))
+}
+
+spec fn tells_to_print(plan: PlanView?, cell: Cell, revision: Int) -> Bool {
+  plan is some(view) and any link in view.to_print {
+    link.row == cell.row and link.column == cell.column and link.revision == revision
+  }
+}
+
 // This isn't given the whole State, so that privacy.stet's proof needn't look inside it.
 fn chosen_outline(pieces: Pieces, designer: Str, id: Str, choice: Str) -> Outline {
   claim succeeds == (outline_among(pieces, designer, id, choice) is not none)

@@ -118,6 +118,17 @@ pub fn State.last_revision(self, key: (Text, Text, Cell)) -> Int {
 
 // Returns false, and changes nothing, if the cell has no sheet.
 pub fn State.remove_sheet(edit self, designer: Str, id: Str, cell: Cell) -> Bool {
+  claim result == (old self).sheets.has((designer, id, cell))
+  claim not @sheets.has((designer, id, cell))
+  claim if not result { identical(self, old self) }
+
+  // No other sheet changes, and no pattern, piece, draft or record of printing.
+  claim @sheets.differs_only_at(old @sheets, (designer, id, cell))
+  claim identical(self, State { ..old self, sheets: @sheets, removed_sheets: @removed_sheets })
+
+  // Nor does the revision that any cell's next file will get.
+  claim every key: (Text, Text, Cell) { @last_revision(key) == (old self).last_revision(key) }
+
   sheet = @sheets.get((designer, id, cell)) else return false
   var removed = @removed_sheets.get((designer, id)) else RemovedSheets { revisions: Map() }
   removed.revisions[cell] = sheet.revision
