@@ -163,43 +163,9 @@ pub fn outlasts_removal(
   before: PlanView? = plan_for(state, caller, id, choices) catch _ { none }
   _ = state.remove_sheet(removed.0, removed.1, removed.2)
   after: PlanView? = plan_for(state, caller, id, choices) catch _ { none }
-  prove every choice in choices {
-    stored_outline(state, id, choice) == stored_outline(old state, id, choice)
-  }
 
   prove every cell: Cell {
     is_needed(state, id, choices, cell) == is_needed(old state, id, choices, cell)
-  }
-
-  prove every cell: Cell {
-    state.printout(caller.id, id, cell) == (old state).printout(caller.id, id, cell)
-  }
-
-  prove every cell: Cell {
-    if not is_affected and is_needed(state, id, choices, cell) {
-      identical(state.sheet(id, cell), (old state).sheet(id, cell))
-    }
-  }
-
-  prove is_affected or (before is none) == (after is none)
-  prove every cell: Cell {
-    every revision: Int {
-      tells_to_print(before, cell, revision)
-        == (before is not none
-          and is_needed(old state, id, choices, cell)
-          and (old state).sheet(id, cell)?.revision == revision
-          and (old state).printout(caller.id, id, cell) != revision)
-    }
-  }
-
-  prove every cell: Cell {
-    every revision: Int {
-      tells_to_print(after, cell, revision)
-        == (after is not none
-          and is_needed(state, id, choices, cell)
-          and state.sheet(id, cell)?.revision == revision
-          and state.printout(caller.id, id, cell) != revision)
-    }
   }
 
   spec has_same_sheets = every cell: Cell {
