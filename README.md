@@ -59,8 +59,9 @@ of `[x, y]` corners, measured right and down from the top left of the first shee
 | `GET`, `DELETE /patterns/:id` | Shows its grid, pieces, sizes and sheets, or deletes all of it at once |
 | `PUT`, `GET`, `DELETE /patterns/:id/pieces/:name` | A piece, with its outline in every size. Escape the name, as in `3%2F4%20sleeve` |
 | `PUT /patterns/:id/sheets/:row/:column` | Uploads or replaces a sheet: a PDF, PNG or JPEG |
+| `DELETE /patterns/:id/sheets/:row/:column` | Removes a sheet, even one that a piece needs. Printouts of it are marked `replaced`, and a later file there gets the next revision |
 | `GET /patterns/:id/sheets/:row/:column/:revision` | Downloads a sheet, named for its pattern, position and revision. 410 if it has been replaced |
-| `GET /patterns/:id/plan?piece=sleeve:M&piece=cuff:L` | Makes a plan. 400 if the query has any other name, 404 if a choice is unknown, and 409 if a needed sheet hasn't been uploaded |
+| `GET /patterns/:id/plan?piece=sleeve:M&piece=cuff:L` | Makes a plan. 400 if the query has any other name, 404 if a choice is unknown, and 409 if a needed sheet hasn't been uploaded or has been removed |
 | `POST /patterns/:id/printed` | Records `sheets`, such as a plan's `to_print`. None is recorded if any has the wrong `url` (400) or isn't current (409) |
 | `GET`, `DELETE /patterns/:id/printed` | Lists what you've printed, or forgets it all |
 | `DELETE /patterns/:id/printed/:row/:column` | Forgets one sheet, such as one that you've lost or cut up |
@@ -116,13 +117,20 @@ NOTES.md has the limits.
 
 **Proved of publishing,** from the stored rows, whatever has changed since the draft was checked:
 - Just afterward, every piece in every size has all of its sheets.
-- The pieces become just those as drafted, and each staged file becomes its sheet's. A new sheet is
-  at revision 1, a changed one rises by one, and the very same file keeps its revision. No other
-  piece or sheet changes.
+- The pieces become just those as drafted, and each staged file becomes its sheet's. A position's
+  first file is at revision 1, and each later one rises by one, even after a removal. The very same
+  file as the current one keeps its revision. No other piece or sheet changes.
 - If it's refused, nothing changes. It's refused only for too many pieces or a missing sheet.
 
+**Proved of removing a sheet,** from the stored rows:
+- The position is left empty. If it had no sheet, that's reported and nothing changes.
+- No other sheet changes, and no piece, nothing that's staged and no record of printing.
+- A plan that doesn't need it has the same sheets and revisions to print, and is refused just if it
+  was before. That its order and its maps stay the same is only tested.
+
 **Proved of every change to the stored data,** and also checked as each is made:
-- A sheet whose file changes gets a higher revision, and a pattern's grid never changes.
+- A position's new file gets a higher revision than its last one, even if that was removed.
+- A pattern's grid never changes.
 - An outline or a sheet is saved or staged only on its pattern's grid, and doesn't outlast the
   pattern.
 - A change that stages anything changes no pattern, piece, sheet or record of printing.
@@ -133,7 +141,8 @@ NOTES.md has the limits.
 
 **Proved to follow from those,** in a store that has always kept them:
 - Every stored outline lies on its pattern's grid, as the planner requires. It checks that too.
-- When a sheet's file changes, no printout that anyone had recorded counts as one of the new file.
+- When a sheet's file changes, or a removed sheet's position gets a file, no printout that anyone
+  had recorded counts as one of the new file.
 
 **Where the proofs stop.** They trust the store, sign-in, SHA-256 to tell files apart, and a new
 pattern never to get an old one's id. They say nothing of timing, or of a request that panics or
@@ -152,6 +161,7 @@ and printed patterns, and that no change edits more than 5,000 rows.
 - That nothing is recorded from a list with a wrong url, and a deleted pattern's routes get 404.
 - That a refused request changes nothing, and that a pattern is deleted whole or not at all. The
   compiler does forbid `database.change`, by which a request could save before its one write.
+- That a removed sheet's links get 404, and that its file is deleted and frees its bytes of quota.
 - That all of a member's data is deleted after they leave.
 - That no other route, and no write, tells anyone else what you've printed or staged, or that you
   have an unpublished pattern.
@@ -163,7 +173,7 @@ and printed patterns, and that no change edits more than 5,000 rows.
   other members' writes for about a quarter of a second.
 
 For the first four, whole plans are compared with a slow model (src/model.tests) at every step of
-drawn histories of uploading, redrawing, staging, publishing, printing, forgetting, deleting and
-restarting. So is what each draft's `GET` lists.
+drawn histories of uploading, removing, redrawing, staging, publishing, printing, forgetting,
+deleting and restarting. So is what each draft's `GET` lists.
 
 **Not checked:** that a file shows what its designer says it does, or that it's printed at full size.
