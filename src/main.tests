@@ -1133,6 +1133,7 @@ test "an upload and a printout that race a removal come before it or after it" w
     }))
 
     expect replies[0].status() == 204 and replies[1].int_at("revision") == 2
+    expect replies[2].status() == 204 or error_of(replies[2]) == "409 not_current"
     expect bo.get("{pattern}/printed").json_at("sheets") == match replies[2].status() {
       204 => `[{"row":2,"column":2,"revision":1,"replaced":true}]`
       else => "[]"
