@@ -100,27 +100,30 @@ NOTES.md has the limits.
 - A sheet is on a map just when some point of a chosen piece is on it. Of those, you're told to
   print just the ones whose current revision you haven't printed.
 - No sheet is listed twice to print, twice on a map, or on two maps.
-- All of a piece's sheets are on one map, and a map has the numbers of just the pieces on it.
-- Every chosen piece is on a map.
+- Every chosen piece is whole on one map, and a map lists just the pieces that are on it.
 - It refuses only when a needed sheet is missing.
 
 **Proved of a plan's reply,** from the stored rows:
 - `to_print` has just the sheets that a chosen piece is on and whose current revision you haven't
   printed. Each comes once, with its current revision.
 - A sheet on a map is marked `printed` just when you've printed its current revision.
-- Every choice that was read from the query is named on a map.
+- Every choice is named on a map. That the reply's maps are the planner's, with the right sheets,
+  names and revisions, is only tested.
 - Given 1 to 200 choices, it refuses just when the pattern is unknown or someone else's unpublished
   one, a choice is unknown, or a needed sheet is missing.
-- What someone else has printed makes no difference to it, or to your list of printed sheets. That
-  includes their refusals. Nor does anything that's staged, and someone else's unpublished pattern
-  gets the same refusals as one that doesn't exist.
+- Your plan and your list of printed sheets don't depend on what someone else has printed, or on
+  anything that's staged. Nor does any refusal of them.
+- For both, someone else's unpublished pattern gets the same refusal as one that doesn't exist.
 
-**Proved of publishing,** from the stored rows, whatever has changed since the draft was checked:
+**Proved of publishing,** from the stored rows, even if the pattern is being changed meanwhile:
 - Just afterward, every piece in every size has all of its sheets.
 - The pieces become just those as drafted, and each staged file becomes its sheet's. A position's
   first file is at revision 1, and each later one rises by one, even after a removal. The very same
   file as the current one keeps its revision. No other piece or sheet changes.
-- If it's refused, nothing changes. It's refused only for too many pieces or a missing sheet.
+- If it's refused, nothing changes.
+- A designer's draft is refused only for too many pieces or a missing sheet. That's proved of the
+  step that saves it. A large draft is also checked beforehand, and it's only tested that this check
+  lets a good one through.
 
 **Proved of removing a sheet,** from the stored rows:
 - The position is left empty. If it had no sheet, that's reported and nothing changes.
@@ -145,18 +148,19 @@ NOTES.md has the limits.
   had recorded counts as one of the new file.
 
 **Where the proofs stop.** They trust the store, sign-in, SHA-256 to tell files apart, and a new
-pattern never to get an old one's id. They say nothing of timing, or of a request that panics or
-that a busy server turns away. Those of the reply begin once the request has been read, and end
-before it's written as JSON.
+pattern never to get an old one's id. A sheet counts as there if it's on record, even if its file
+has been damaged on the disk and can't be downloaded. They say nothing of timing, or of a request
+that panics or that a busy server turns away. They begin once a request has been read, and end
+before its reply is written.
 
 **Only checked at each change:** the quotas of patterns, a pattern's or a draft's pieces, outlines
 and printed patterns, and that no change edits more than 5,000 rows.
 
 **Only tested:**
-- That unrelated pieces get separate maps, the order of maps and sheets, diagrams, seams and urls,
-  and that the reply has the planner's maps with the right names and revisions.
-- That the routes pass on the real caller, accept valid requests, save what was sent, forget what's
-  asked and serve the right file, under a name that no other file has.
+- That unrelated pieces get separate maps, the order of maps and sheets, diagrams, seams and urls.
+- What your list of printed sheets says, including which are `replaced`.
+- That the routes pass on the real caller, accept valid requests, save what was sent, remove or
+  forget what's asked, and serve the right file, under a name that no other file has.
 - That a plan's query is read whole or refused, and a refusal gives the name or choice at fault.
 - That nothing is recorded from a list with a wrong url, and a deleted pattern's routes get 404.
 - That a refused request changes nothing, and that a pattern is deleted whole or not at all. The
@@ -169,11 +173,11 @@ and printed patterns, and that no change edits more than 5,000 rows.
 - That publishing does end, empties the draft and puts the pattern in the catalog, and that a crash
   or a racing plan finds it whole.
 - Races, crashes, disk faults and the largest sizes. The slowest plan that we could make takes
-  about two seconds. Checking or publishing the largest draft took about 12 seconds, and held up
-  other members' writes for about a quarter of a second.
+  about two seconds. Checking or publishing the largest draft took 12 to 23 seconds, and held up
+  other members' writes for about a third of a second.
 
-For the first four, whole plans are compared with a slow model (src/model.tests) at every step of
-drawn histories of uploading, removing, redrawing, staging, publishing, printing, forgetting,
-deleting and restarting. So is what each draft's `GET` lists.
+The tests run random histories of uploading, removing, redrawing, staging, publishing, printing,
+forgetting, deleting and restarting. At every step, they compare whole plans and what each draft's
+`GET` lists with a slow model (src/model.tests).
 
 **Not checked:** that a file shows what its designer says it does, or that it's printed at full size.
