@@ -54,3 +54,43 @@ NOTES.md or README.md gives each of the first six as a rule. They could still hu
    pattern, which can't be undone. `PUT …/sheets/1/1?draft=true` replaced the real sheet, and
    `DELETE …/printed?row=2&column=2` forgot every sheet. None of those is in the API, but they're
    easy mistakes. Should they get 400?
+
+## 2027-01-09, at b3353f4
+No new bug. The code hasn't changed since the review above, so its bug and its questions still stand.
+
+### What was tried
+All of it was against the built server, but for the full disk, which was simulated.
+- Data from the first build was taken through two later ones to this one, with a kill before each.
+  Plans, files, printouts and a draft survived. Older builds refused the newer data, and left it be.
+- The quotas of 20,000 files and 2,000 printed patterns, with many callers racing for the last
+  places. Both held exactly, and deleting made room. Leaving deleted all 20,000 files.
+- Full memory, a full disk and writes that failed. Writes were refused, nothing was seen to be lost,
+  and they worked again once there was room.
+- A journal that was cut short, altered, lost or replaced while in use, two servers on one folder,
+  and folders reached through links. The server refused to start or to write, or logged what it had
+  dropped. It never served wrong bytes.
+- Up to 40 checks of the largest draft at once, and up to 100 publishings. Nobody else waited more
+  than half a second. Drafts of 5 million corners were published after a restart.
+- Resumed and conditional downloads, uploads a byte at a time, a reused idempotency key with another
+  file, repeated JSON keys, odd numbers, and joining again under a deleted account's name.
+- 12,719 piece names and 4,368 size names, made of up to three awkward parts. Each that was accepted
+  could be chosen in a plan. NOTES.md doesn't say that `\` and `;` also divide a name into parts,
+  so that `a;..` gets 400, but no real piece is likely to be called that.
+
+### For the owner to decide
+8. **A wrong password deletes an account.** Within ten minutes of logging in, `DELETE /me` with
+   `{"password":"not the password"}` got 204, which takes the designer's patterns too. README.md says
+   that none is needed that soon. Should one that's sent, and wrong, be refused?
+9. **Hanging up doesn't cancel publishing.** A designer began to publish a large unpublished pattern,
+   hung up, and then staged another piece. The pattern was still private at that point. Seconds later
+   it was public for good, with that piece. NOTES.md allows this, and nothing shows that it's under way.
+10. **Restoring an older copy of the data uses revisions again,** against rules 3 and 9. Copy the
+    data at revision 1, upload a second file, and let Bob download it. Restore the copy, and upload
+    a third. It's revision 2 too, with the same url and download name. Bob's old `to_print` was then
+    recorded, and his plan had nothing to print. README.md doesn't mention restoring.
+11. **A write's conditions are ignored.** An upload with `If-None-Match: *`, or with an `If-Match`
+    that didn't match, replaced the sheet, and a removal with such an `If-Match` removed it. Downloads
+    do send an `ETag` and honor both, so a client could think that it's protected. Like item 7's
+    query, a body that lists one sheet is ignored by `DELETE …/printed`, which forgets them all.
+12. **One member's plans can hold up another's.** While 40 very large plans were being made at once,
+    a plan of two sheets waited 5 s. All were answered. The one-second rule covers only drafts.
