@@ -1247,6 +1247,44 @@ test "no write that's refused for its key changes a pattern or what's printed" w
   })
 }
 
+fn expect_bad_request(reply: Reply, at_fault: Str) {
+  expect error_of(reply) == "400 bad_request" and reply.text_at("message").contains(at_fault)
+}
+
+test "a write is refused if it has a query, a condition or a body that it would ignore"
+    with scenarios {
+  with_server(() => {
+    (ann, bo) = (sign_up("ann"), sign_up("bo"))
+    robe = add_printed_robe(ann, bo)
+    stage(ann, robe, "1/2", "staged")
+    pages: List<Text> = ["/patterns", robe, "{robe}/printed"]
+    before = pages.map(page => bo.get(page).body)
+
+    expect_bad_request(ann.delete("{robe}?draft=true"), "draft")
+    expect_bad_request(ann.post("/patterns?draft=true", pattern_json("Cape")), "draft")
+    expect_bad_request(upload(ann, robe, "1/1?draft=true", "new"), "draft")
+    expect_bad_request(ann.delete("{robe}/pieces/sleeve?size=XL"), "size")
+    expect_bad_request(bo.delete("{robe}/printed?row=2&column=1"), "row")
+    expect_bad_request(ann.delete("/patterns/nothing?draft=true"), "draft")
+    expect_bad_request(bo.delete("{robe}?draft=true"), "draft")
+    expect anonymous().delete("{robe}?draft=true").status() == 401
+
+    one_sheet = `{"sheets":[{"row":2,"column":1,"revision":1}]}`
+    expect_bad_request(bo.call("DELETE", "{robe}/printed", one_sheet), "body")
+    expect_bad_request(ann.post("{robe}/draft/publish", `{"dry_run":true}`), "body")
+    (if_absent, if_same) =
+      (ann.with_header("If-None-Match", "*"), ann.with_header("If-Match", `"x"`))
+    expect_bad_request(upload(if_absent, robe, "1/1", "new"), "If-None-Match")
+    expect_bad_request(if_same.delete("{robe}/sheets/1/1"), "If-Match")
+    expect pages.map(page => bo.get(page).body) == before
+
+    expect if_same.get("{robe}/sheets/1/1/1").status() == 412
+    expect bo.call("GET", "{robe}?draft=true", one_sheet).body == before[1]
+    expect ann.post("{robe}/draft/publish?&", "\{}").status() == 204
+    expect listed_sheets(bo, robe) == "1/1/1 1/2/1 2/1/1 2/3/1"
+  })
+}
+
 test "a pattern has at most 1,000 pieces, and is deleted whole or not at all" with scenarios {
   set_time_limit(5m)
   with_server(() => {
