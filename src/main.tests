@@ -1285,6 +1285,65 @@ test "a write is refused if it has a query, a condition or a body that it would 
   })
 }
 
+// A body that a write accepts, or "" if it takes none.
+fn body_for(method: Str, route: Str) -> Text {
+  if method == "PUT" {
+    return if route.contains("/sheets/") { pdf("new") } else { medium_cuff }
+  }
+
+  match route {
+    "/join" => `{"name":"cy","password":"cy password"}`
+    "/login" => `{"name":"ann","password":"ann password"}`
+    "/me" => `{"password":"ann password"}`
+    "/patterns" => pattern_json("Cape")
+    "/patterns/:id/printed" if method == "POST" => `{"sheets":[{"row":2,"column":3,"revision":1}]}`
+    else => ""
+  }
+}
+
+// This finds a new route by itself.
+test "every write is carried out as it was sent, or refused with nothing changed" with scenarios {
+  set_time_limit(5m)
+  with_server(() => {
+    ann = sign_up("ann")
+    robe = add_printed_robe(ann, ann)
+    stage(ann, robe, "1/2", "staged")
+    (method, route) = each(scenarios.served_routes().filter(((method, _)) => method != "GET"))
+    path =
+      route.replace("/patterns/:id", robe).replace(":row/:column", "1/1").replace(":name*", "cuff")
+    (body, before) = (body_for(method, route), scenarios.stored_rows())
+
+    for (query, name) in [
+      ("draft=true", "draft"),
+      ("&first&second=2", "first"),
+      ("%64raft=", "draft"),
+      ("piece=%ff", "piece"),
+      ("=true", "query"),
+    ] {
+      expect_bad_request(ann.call(method, "{path}?{query}", body), name)
+    }
+
+    for name in ["If-Match", "If-None-Match", "If-Unmodified-Since"] {
+      for value in ["*", `"x"`, "", "Sat, 29 Oct 1994 19:43:31 GMT"] {
+        expect_bad_request(ann.with_header(name, value).call(method, path, body), name)
+      }
+    }
+
+    if body.is_empty() {
+      for stray in [`{"draft":true}`, "draft=true", "[]", "null", "\{}\{}", "x".repeat(70_000)] {
+        for body_type in scenarios.BodyType.all[..4] {
+          expect_bad_request(ann.call(method, path, stray, body_type), "body")
+        }
+      }
+    }
+
+    expect scenarios.stored_rows() == before
+    (query, nothing) = each(("", ""), ("?", "\{}"), ("?&&", " \{\n}\n"))
+    expect ann.call(method, "{path}{query}", if body.is_empty() { nothing } else { body })
+      .status() is 200 | 201 | 204
+  })
+}
+
 test "a pattern has at most 1,000 pieces, and is deleted whole or not at all" with scenarios {
   set_time_limit(5m)
   with_server(() => {
