@@ -26,6 +26,7 @@ None.
 18. Just after publishing, every piece in every size has all of its sheets.
 19. Removing a sheet changes no other sheet, no piece, nothing that's staged, and no plan that
     doesn't need it.
+20. A write never goes ahead while ignoring a query or a condition.
 
 ## Other rules
 - A sheet is needed even if a piece only reaches its overlap margin, and a neighbor shows the same
@@ -57,6 +58,9 @@ None.
   The error's `field` is the first such choice, and its message begins with that.
 - A plan's query with any name but `piece`, even an empty one, gets 400, whatever else is wrong with
   it. The first such name is given in the same way. A stray `&` is harmless.
+- A write's 400 for a query, a condition or a stray body is for the first of those, in that order. It
+  comes after a stranger's 401, and before any other refusal of its route. An empty name or header
+  counts, and so does `If-Unmodified-Since` (rule 20). Spaces in an empty body or `{}` are harmless.
 - A pattern is published as soon as it's added, unless that's with `"draft":true`. It's never
   unpublished again.
 - A designer's patterns are deleted with their account, one after another, each with its draft.

@@ -89,6 +89,11 @@ Where both have changed a sheet or a piece, publishing puts in the draft's.
 that's the very same as the current one keeps its revision, so nobody reprints it. `missing` has
 each position that has no file as drafted, and that some piece as drafted needs in some size.
 
+### Refusals
+
+Every route but a `GET` gets 400, and changes nothing, if the request has a query, an `If-Match`,
+`If-None-Match` or `If-Unmodified-Since`, or a body other than `{}` where the route takes none.
+
 `GET /healthz` needs no token. An error looks like `{"error":"missing_sheet","message":"…"}`.
 NOTES.md has the limits.
 
@@ -162,6 +167,7 @@ and printed patterns, and that no change edits more than 5,000 rows.
 - That the routes pass on the real caller, accept valid requests, save what was sent, remove or
   forget what's asked, and serve the right file, under a name that no other file has.
 - That a plan's query is read whole or refused, and a refusal gives the name or choice at fault.
+- That every write refuses a query, a condition, or a body that it doesn't take.
 - That nothing is recorded from a list with a wrong url, and a deleted pattern's routes get 404.
 - That a refused request changes nothing, and that a pattern is deleted whole or not at all. The
   compiler does forbid `database.change`, by which a request could save before its one write.

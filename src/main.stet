@@ -21,6 +21,7 @@ import ./prints
 import ./privacy
 import ./sheets
 import ./state { database }
+import ./writes
 
 // What a member has printed or staged can only be read for them, or by the rules.
 claim never uses private_rows.read_as except [
@@ -76,6 +77,7 @@ fn main() {
         http.coded_errors,
         add_routes,
         store: database.upkeep(),
+        order: writes.NothingIgnored { max_body: http_config.max_body },
       )
     })
   }

@@ -1324,7 +1324,7 @@ test "every write is carried out as it was sent, or refused with nothing changed
     }
 
     for name in ["If-Match", "If-None-Match", "If-Unmodified-Since"] {
-      for value in ["*", `"x"`, "", "Sat, 29 Oct 1994 19:43:31 GMT"] {
+      for value in ["*", `"x"`, " ", "Sat, 29 Oct 1994 19:43:31 GMT"] {
         expect_bad_request(ann.with_header(name, value).call(method, path, body), name)
       }
     }
