@@ -721,6 +721,75 @@ test "a draft is published once it has its sheets, and only what changed is repr
   })
 }
 
+fn expect_overtaken(refusal: Reply, at_fault: Str) {
+  expect error_of(refusal) == "409 overtaken" and refusal.text_at("message").contains(at_fault)
+}
+
+fn overtaken(designer: TestClient, pattern: Str) -> Text {
+  designer.get("{pattern}/draft").json_at("overtaken")
+}
+
+const nothing_overtaken = `{"sheets":[],"pieces":[]}`
+
+test "publishing doesn't undo a file that was uploaded after the staged one" with scenarios {
+  with_server(() => {
+    (ann, bo) = (sign_up("ann"), sign_up("bo"))
+    robe = add_printed_robe(ann, bo)
+    stage(ann, robe, "1/1", "staged")
+    expect upload(ann, robe, "1/1", "fix").int_at("revision") == 2
+    for _ in 0..2 {
+      expect_overtaken(publish(ann, robe), "row 1, column 1")
+      expect ann.get("{robe}/draft").json_at("sheets") == `[{"row":1,"column":1,"revision":3}]`
+      expect overtaken(ann, robe) == `{"sheets":[{"row":1,"column":1}],"pieces":[]}`
+      kill()
+      start([])
+    }
+
+    expect bo.get("{robe}/sheets/1/1/2").body == pdf("fix")
+    expect ann.get("{robe}/draft/sheets/1/1").body == pdf("staged")
+
+    stage(ann, robe, "1/1", "staged")
+    expect overtaken(ann, robe) == nothing_overtaken and publish(ann, robe).status() == 204
+    expect bo.get("{robe}/sheets/1/1/3").body == pdf("staged")
+  })
+}
+
+const large_cuff = `{"outlines":{"L":[[400,300],[520,300],[520,400]]}}`
+
+test "publishing doesn't remove a piece that was added after its removal was staged"
+    with scenarios {
+  with_server(() => {
+    (ann, bo) = (sign_up("ann"), sign_up("bo"))
+    robe = add_printed_robe(ann, bo)
+    (real, drafted) = ("{robe}/pieces/cuff", "{robe}/draft/pieces/cuff")
+    expect ann.delete(drafted).status() == 204 and ann.delete(real).status() == 204
+    expect ann.delete(drafted).status() == 404
+    expect ann.put(real, large_cuff).status() == 204
+    expect_overtaken(publish(ann, robe), "cuff")
+    expect overtaken(ann, robe) == `{"sheets":[],"pieces":["cuff"]}`
+    expect to_print(bo, robe, "cuff:L") == "2/3/1"
+
+    expect ann.delete(drafted).status() == 204 and publish(ann, robe).status() == 204
+    expect bo.get(robe).json_at("pieces") == `[{"name":"sleeve","sizes":["S"]}]`
+  })
+}
+
+test "a staged file isn't overtaken by the old file, by its own, or by a removal" with scenarios {
+  with_server(() => {
+    (ann, bo) = (sign_up("ann"), sign_up("bo"))
+    robe = add_printed_robe(ann, bo)
+    for cell in ["2/1", "1/2", "2/3"] { stage(ann, robe, cell, "new {cell}") }
+    expect upload(ann, robe, "2/1", "2/1").int_at("revision") == 1
+    expect upload(ann, robe, "1/2", "new 1/2").int_at("revision") == 1
+    remove_sheet(ann, robe, "2/3")
+
+    expect overtaken(ann, robe) == nothing_overtaken and publish(ann, robe).status() == 204
+    for (cell, revision) in [("1/2", 1), ("2/1", 2), ("2/3", 2)] {
+      expect bo.get("{robe}/sheets/{cell}/{revision}").body == pdf("new {cell}")
+    }
+  })
+}
+
 test "a new pattern reaches the catalog when it's first published" with scenarios {
   with_server(() => {
     (ann, bo) = (sign_up("ann"), sign_up("bo"))
