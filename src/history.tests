@@ -3,7 +3,7 @@
 import json { Json }
 import random
 import server/scenarios { Reply, TestClient, kill, start }
-import ./model { Corners, Entry, Grid, Millimeters, Pattern, Place, millimeters }
+import ./model { Corners, Entry, Grid, Millimeters, Outlines, Pattern, Place, millimeters }
 
 // Pieces stay in the last four of eleven columns, where the sheets' names have two lengths.
 const rows = 3
@@ -12,6 +12,7 @@ const columns = 11
 const names = ["sleeve", "cuff", "hood", "cape"]
 const sizes = ["S", "M"]
 const sewers = ["ann", "bo"]
+const texts = ["first", "second", "third"]
 
 // The weights see to it that there's usually a plan to compare, and something printed.
 table Step      | weight: Int {
@@ -30,6 +31,8 @@ table Step      | weight: Int {
   stage_removal | 1
   empty_draft   | 1
   publish       | 3
+  overtake      | 3
+  settle        | 3
 }
 
 // Ann has designed two patterns, which she and Bo sew.
@@ -38,6 +41,8 @@ type History {
   patterns: List<Pattern> = [],
   // One folder, with every file that has been downloaded, by the name that it was sent under.
   downloads: Map<Text, Text> = Map(),
+  // Every drawing that has been sent, by its pattern's path and its piece's name.
+  drawings: Map<(Text, Text), List<Outlines>> = Map(),
   rng: random.Rng,
 }
 
@@ -67,7 +72,7 @@ fn History.take_step(edit self) {
   which = if @rng.below(4) == 0 { 1 } else { 0 }
   sewer = @pick(sewers)
   match @pick(Step.all.flat_map(step => List.filled(step.weight, step))) {
-    :upload => @upload(which, @pick_place_to_fill(which), @pick(["first", "second", "third"]))
+    :upload => @upload(which, @pick_place_to_fill(which), @pick(texts))
     :remove => @remove(which, @pick_place())
     :draw => @draw(which, @pick(names), is_staged: false)
     :erase => @erase(which, @pick(names))
@@ -76,11 +81,13 @@ fn History.take_step(edit self) {
     :forget => @forget(which, sewer)
     :forget_all => @forget_all(which, sewer)
     :start_over => @start_over(which)
-    :stage_file => @stage_file(which, @pick_place(), @pick(["first", "second", "third"]))
+    :stage_file => @stage_file(which, @pick_place_to_stage(which), @pick(texts))
     :stage_piece => @draw(which, @pick(names), is_staged: true)
     :stage_removal => @stage_removal(which, @pick(names))
     :empty_draft => @empty_draft(which)
     :publish => @publish(which)
+    :overtake => @overtake(which)
+    :settle => @settle(which)
     :restart => {
       kill()
       start([])
@@ -205,13 +212,30 @@ fn History.pick_outline(edit self, grid: Grid) -> Corners {
 
 data Drawing is Json { outlines: Map<Text, List<(Millimeters, Millimeters)>> }
 
-fn History.draw(edit self, which: Int, name: Str, is_staged: Bool) {
-  var outlines = Map<Text, Corners>(), drawing = Drawing { outlines: Map() }
+// A third of the drawings are one of the piece's last two again.
+fn History.pick_outlines(edit self, which: Int, name: Str) -> Outlines {
+  key: (Text, Text) = (@patterns[which].path, name)
+  if @drawings.get(key) is some(earlier) and @rng.below(3) == 0 {
+    return @pick(copy earlier.last_items(2))
+  }
+
+  var outlines = Outlines()
   for size in sizes {
     if outlines.size > 0 and @rng.below(5) == 0 { continue }
-    corners = @pick_outline(@patterns[which].grid)
-    drawing.outlines[size] = corners.map(((x, y)) => (millimeters(x), millimeters(y)))
-    outlines[size] = corners
+    outlines[size] = @pick_outline(@patterns[which].grid)
+  }
+
+  @drawings.get_or_insert(key, []).push(outlines)
+  outlines
+}
+
+// The sizes are sent in any order.
+fn History.draw(edit self, which: Int, name: Str, is_staged: Bool) {
+  outlines = @pick_outlines(which, name)
+  var order = outlines.keys(), drawing = Drawing { outlines: Map() }
+  @rng.shuffle(edit order)
+  for size in order {
+    drawing.outlines[size] = outlines[size].map(((x, y)) => (millimeters(x), millimeters(y)))
   }
 
   edit pattern = @patterns[which]
@@ -233,9 +257,12 @@ fn History.erase(edit self, which: Int, name: Str) {
 }
 
 // Half of the files go where one is missing, so that a refused draft can be mended.
-fn History.stage_file(edit self, which: Int, anywhere: Place, text: Str) {
+fn History.pick_place_to_stage(edit self, which: Int) -> Place {
   missing = @patterns[which].as_drafted().missing()
-  place = if not missing.is_empty() and @rng.below(2) == 0 { @pick(missing) } else { anywhere }
+  if not missing.is_empty() and @rng.below(2) == 0 { @pick(missing) } else { @pick_place() }
+}
+
+fn History.stage_file(edit self, which: Int, place: Place, text: Str) {
   edit pattern = @patterns[which]
   (url, file) = ("{pattern.path}/draft/sheets/{place.0}/{place.1}", file_for(pattern, place, text))
   pattern.stage_file(place, file)
@@ -247,6 +274,27 @@ fn History.stage_removal(edit self, which: Int, name: Str) {
   edit pattern = @patterns[which]
   status = @clients["ann"].delete("{pattern.path}/draft/pieces/{name}").status()
   expect status == if pattern.stage_removal(name) { 204 } else { 404 }
+}
+
+// Changes things outside the draft, just where something is staged.
+fn History.overtake(edit self, which: Int) {
+  for place in @patterns[which].staged_places() {
+    if @rng.below(3) == 0 { @remove(which, place) }
+    for _ in 0..@rng.below(3) { @upload(which, place, @pick(texts)) }
+  }
+
+  for name in @patterns[which].staged_names() {
+    if @rng.below(3) == 0 { @erase(which, name) }
+    for _ in 0..@rng.below(3) { @draw(which, name, is_staged: false) }
+  }
+}
+
+// Stages something again wherever the draft is overtaken.
+fn History.settle(edit self, which: Int) {
+  for place in @patterns[which].overtaken_places() { @stage_file(which, place, @pick(texts)) }
+  for name in @patterns[which].overtaken_names() {
+    if @rng.below(2) == 0 { @stage_removal(which, name) } else { @draw(which, name, is_staged: true) }
+  }
 }
 
 fn History.empty_draft(edit self, which: Int) {
@@ -261,6 +309,15 @@ fn History.publish(edit self, which: Int) {
   if drafted.missing().first() is some((row, column)) {
     expect reply.status() == 409 and reply.text_at("error") == "missing_sheet"
     expect reply.text_at("message").ends_with("row {row}, column {column}")
+    return
+  }
+
+  overtaken: List<Text> =
+    @patterns[which].overtaken_places().map(((row, column)) => "row {row}, column {column}")
+      + @patterns[which].overtaken_names()
+  if not overtaken.is_empty() {
+    expect reply.status() == 409 and reply.text_at("error") == "overtaken"
+    expect overtaken.any(it => reply.text_at("message").contains(it))
     return
   }
 

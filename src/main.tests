@@ -1098,7 +1098,7 @@ test "a download that races staging gets one of the files, under that file's nam
 
 test "every plan is the model's, whatever came before" (seed: u32) with scenarios {
   set_time_limit(5m)
-  with_server(() => history.run(sign_up("ann"), sign_up("bo"), seed, length: 60))
+  with_server(() => history.run(sign_up("ann"), sign_up("bo"), seed, length: 70))
 }
 
 test "a sheet that's replaced just as it's recorded doesn't count as printed" with scenarios {

@@ -7,6 +7,9 @@ pub type Place = (Int, Int)
 
 pub type Corners = List<(Int, Int)>
 
+// A piece, by size.
+pub type Outlines = Map<Text, Corners>
+
 pub data Rectangle { left: Int, top: Int, right: Int, bottom: Int }
 
 // This walks along each edge in steps so fine that it stops on every grid line, and finds the
@@ -78,12 +81,17 @@ pub type Pattern {
   files: Map<Place, Text> = Map(),
   // A place is listed once for each file that it has ever had.
   uploads: List<Place> = [],
+  pieces: Map<Text, Outlines> = Map(),
   // The sheets that each choice, such as "sleeve:S", is on.
   choices: Map<Text, List<Place>> = Map(),
   printouts: List<Printout> = [],
   staged_files: Map<Place, Text> = Map(),
   // Each staged piece's outlines, or none for a removal.
-  staged_pieces: Map<Text, Map<Text, Corners>?> = Map(),
+  staged_pieces: Map<Text, Outlines?> = Map(),
+  // The places that have got a new file since they were last staged.
+  corrected: Set<Place> = Set(),
+  // What each piece was when it was last staged, if it existed.
+  pieces_when_staged: Map<Text, Outlines?> = Map(),
 }
 
 pub fn Pattern.new(path: Str, grid: Grid) -> Pattern { Pattern { path, grid } }
@@ -100,6 +108,7 @@ pub fn Pattern.upload(edit self, place: Place, file: Str) {
   _ = @remove(place)
   @files[place] = file
   @uploads.push(place)
+  @corrected.add(place)
 }
 
 // Returns false if the server should refuse.
@@ -113,41 +122,44 @@ pub fn Pattern.remove(edit self, place: Place) -> Bool {
 }
 
 // This, `erase` and `forget` return false if the server should refuse.
-pub fn Pattern.draw(edit self, name: Str, outlines: Map<Text, Corners>) -> Bool {
+pub fn Pattern.draw(edit self, name: Str, outlines: Outlines) -> Bool {
   var drawn = Map<Text, List<Place>>()
   for size, corners in outlines {
     drawn["{name}:{size}"] = @grid.places_under(corners) else return false
   }
 
   _ = @erase(name)
+  @pieces[name] = outlines
   for choice, places in drawn { @choices[choice] = places }
   true
 }
 
 pub fn Pattern.erase(edit self, name: Str) -> Bool {
-  count = @choices.size
   @choices.retain((choice, _) => not choice.starts_with("{name}:"))
-  @choices.size < count
+  @pieces.swap_remove(name) is not none
 }
 
-pub fn Pattern.stage_file(edit self, place: Place, file: Str) { @staged_files[place] = file }
+pub fn Pattern.stage_file(edit self, place: Place, file: Str) {
+  @staged_files[place] = file
+  _ = @corrected.swap_remove(place)
+}
 
 // This and `stage_removal` return false if the server should refuse.
-pub fn Pattern.stage_piece(edit self, name: Str, outlines: Map<Text, Corners>) -> Bool {
+pub fn Pattern.stage_piece(edit self, name: Str, outlines: Outlines) -> Bool {
   if outlines.any((_, corners) => @grid.places_under(corners) is none) { return false }
   @staged_pieces[name] = some(outlines)
+  @pieces_when_staged[name] = @pieces.get(name)
   true
 }
 
 pub fn Pattern.stage_removal(edit self, name: Str) -> Bool {
-  if not @as_drafted().has_piece(name) { return false }
+  if not @has_piece(name) and not @as_drafted().has_piece(name) { return false }
+  @pieces_when_staged[name] = @pieces.get(name)
   if @has_piece(name) { @staged_pieces[name] = none } else { _ = @staged_pieces.swap_remove(name) }
   true
 }
 
-fn Pattern.has_piece(self, name: Str) -> Bool {
-  @choices.any((choice, _) => choice.starts_with("{name}:"))
-}
+fn Pattern.has_piece(self, name: Str) -> Bool { @pieces.has(name) }
 
 pub fn Pattern.empty_draft(edit self) {
   @staged_files = Map()
@@ -178,14 +190,37 @@ pub fn Pattern.needs(self, choice: Str, place: Place) -> Bool {
   @choices.get(choice) is some(places) and places.has(place)
 }
 
+pub fn Pattern.staged_places(self) -> List<Place> { @staged_files.keys().sorted() }
+
+pub fn Pattern.staged_names(self) -> List<Text> { @staged_pieces.keys().sorted() }
+
+// Where publishing would take away a file that's newer than the staged one.
+pub fn Pattern.overtaken_places(self) -> List<Place> {
+  drafted = @as_drafted()
+  @files.keys()
+    .sorted()
+    .filter(place => drafted.file(place) != @file(place) and @corrected.has(place))
+}
+
+// The pieces whose outlines publishing would take away, and that had others when they were staged.
+pub fn Pattern.overtaken_names(self) -> List<Text> {
+  drafted = @as_drafted()
+  @pieces.keys().sorted().filter(name => {
+    now = @pieces.get(name)
+    drafted.pieces.get(name) != now and @pieces_when_staged[name] != now
+  })
+}
+
 pub data Change { row: Int, column: Int, revision: Int }
-pub data Changes { sheets: List<Change>, pieces: List<Text>, removed: List<Text> }
+pub data Position { row: Int, column: Int }
+pub data Overtaken { sheets: List<Position>, pieces: List<Text> }
+pub data Changes { sheets: List<Change>, pieces: List<Text>, removed: List<Text>, overtaken: Overtaken }
 pub Changes is Json
 
 // What publishing would change.
 pub fn Pattern.changes(self) -> Changes {
   drafted = @as_drafted()
-  names = @staged_pieces.keys().sorted()
+  names = @staged_names()
   Changes {
     sheets: drafted.files.keys()
       .sorted()
@@ -193,6 +228,10 @@ pub fn Pattern.changes(self) -> Changes {
       .map(place => Change { row: place.0, column: place.1, revision: drafted.revision(place) }),
     pieces: names.filter(name => drafted.has_piece(name)),
     removed: names.filter(name => @has_piece(name) and not drafted.has_piece(name)),
+    overtaken: Overtaken {
+      sheets: @overtaken_places().map(((row, column)) => Position { row, column }),
+      pieces: @overtaken_names(),
+    },
   }
 }
 
