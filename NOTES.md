@@ -27,6 +27,8 @@ None.
 19. Removing a sheet changes no other sheet, no piece, nothing that's staged, and no plan that
     doesn't need it.
 20. A write never goes ahead while ignoring a query or a condition.
+21. Publishing never replaces or removes a sheet or a piece that's newer than my last staging of it.
+    What an older release staged, with no record of what it would replace, is never overtaken.
 
 ## Other rules
 - A sheet is needed even if a piece only reaches its overlap margin, and a neighbor shows the same
@@ -86,11 +88,13 @@ None.
   piece that it already changes can still be staged again, or removed.
 - Whatever is staged counts toward the quotas, on top of what it would replace. That includes a file
   that's the very same as the current one.
-- Such a file stays staged, so publishing puts it back if the sheet has been replaced or removed
-  meanwhile.
+- Such a file stays staged, so publishing puts it back if the sheet has been removed meanwhile, and
+  it's overtaken if the sheet has been replaced.
+- A sheet that's replaced and then put back overtakes a staged file, since it has a new revision. A
+  piece that's changed or deleted and then put back doesn't. Nor does the order of its sizes count.
 - Only a piece's removal can be staged, and not a sheet's.
 - A staged removal stays, and counts toward the 1,000, even if the piece is then deleted outside the
-  draft. If a piece of that name is added again, publishing removes it.
+  draft. Staging it again gets 404 until there's a piece of that name.
 - A staged piece is listed in `pieces` even if it's the same as the current one.
 - A staged file is downloaded under a name with its pattern, its position and its SHA-256.
 - A pattern with no pieces may be published.

@@ -70,19 +70,23 @@ of `[x, y]` corners, measured right and down from the top left of the first shee
 
 Every pattern has one draft, which only its designer can use. "As drafted" means the pattern as it
 is now, with the draft laid over it. The routes above take effect at once and leave the draft alone.
-Where both have changed a sheet or a piece, publishing puts in the draft's.
+
+A staged change is *overtaken* if publishing would replace or remove something newer: a sheet that
+has got its revision since the change was last staged, or a piece that didn't have those outlines
+then. So it isn't if the real one is absent, or already matches it. Staging it again settles it.
 
 | Route | What it does |
 |-|-|
 | `PUT`, `GET /patterns/:id/draft/sheets/:row/:column` | Stages a file, or downloads the one that's staged |
 | `PUT`, `GET`, `DELETE /patterns/:id/draft/pieces/:name` | Stages a piece, shows it as drafted, or stages its removal |
 | `GET /patterns/:id/draft` | Says what publishing would do now |
-| `POST /patterns/:id/draft/publish` | Makes the pattern as drafted the real one, and empties the draft. 409 if it would have over 1,000 pieces, or else if a sheet is missing |
+| `POST /patterns/:id/draft/publish` | Makes the pattern as drafted the real one, and empties the draft. 409 if it would have over 1,000 pieces, or else if a sheet is missing, or else if a change is `overtaken` |
 | `DELETE /patterns/:id/draft` | Empties the draft |
 
 ```json
 {"published": true, "sheets": [{"row": 1, "column": 1, "revision": 2}], "pieces": ["sleeve"],
- "removed": ["cuff"], "missing": [{"row": 1, "column": 2, "needed_by": "sleeve:M"}]}
+ "removed": ["cuff"], "missing": [{"row": 1, "column": 2, "needed_by": "sleeve:M"}],
+ "overtaken": {"sheets": [{"row": 1, "column": 1}], "pieces": ["cuff"]}}
 ```
 
 `sheets` has the staged files that are new or changed, with the revision that each would get. A file
@@ -126,9 +130,9 @@ NOTES.md has the limits.
   first file is at revision 1, and each later one rises by one, even after a removal. The very same
   file as the current one keeps its revision. No other piece or sheet changes.
 - If it's refused, nothing changes.
-- A designer's draft is refused only for too many pieces or a missing sheet. That's proved of the
-  step that saves it. A large draft is also checked beforehand, and it's only tested that this check
-  lets a good one through.
+- A designer's draft is refused only for too many pieces, a missing sheet or an overtaken change.
+  That's proved of the step that saves it. A large draft is also checked beforehand, and it's only
+  tested that this check lets a good one through.
 
 **Proved of removing a sheet,** from the stored rows:
 - The position is left empty. If it had no sheet, that's reported and nothing changes.

@@ -1,7 +1,7 @@
 // A pattern's draft: the changes that its designer has staged, and the pattern as drafted.
 import server/private_rows { Private, Reader }
 import ./layout { Cell, Layout }
-import ./state { Piece, StagedSheet, State, needs_sheet }
+import ./state { Piece, StagedPiece, StagedSheet, State, needs_sheet }
 
 // The right to read one pattern's draft, which access.stet gives to its designer.
 pub check Draft { reader: Reader, pub readonly id: Text, pub readonly layout: Layout }
@@ -60,7 +60,7 @@ pub fn Draft.has_piece(self, state: State, name: Str) -> Bool {
   claim result == (state.piece_as_drafted(@designer(), @id, name) is not none)
 
   key = (@designer(), @id, name)
-  state.draft_pieces.read(key, stored => stored.read(@reader) is some(:drawn(_)))
+  state.draft_pieces.read(key, stored => stored.read(@reader)?.change is some(:drawn(_)))
     else state.pieces.has(key)
 }
 
@@ -80,7 +80,37 @@ pub fn Draft.piece(self, state: State, name: Str) -> Piece? {
 
   key = (@designer(), @id, name)
   stored = state.draft_pieces.get(key) else return state.pieces.get(key)
-  if @open(stored) is :drawn(piece) { piece } else { none }
+  if @open(stored).change is :drawn(piece) { piece } else { none }
+}
+
+// The cells where publishing would replace a sheet that's newer than the staged file, in reading
+// order.
+pub fn Draft.overtaken_cells(self, state: State) -> List<Cell> {
+  @staged_cells(state).filter(cell => {
+    staged = @staged_sheet(state, cell) else return false
+    sheet = state.sheets.get((@designer(), @id, cell)) else return false
+    seen = staged.seen_revision else return false
+    sheet.revision > seen and sheet.file.sha256 != staged.file.sha256
+  })
+}
+
+// The pieces that publishing would replace or remove, and that didn't have their outlines when that
+// was staged, in order.
+pub fn Draft.overtaken_names(self, state: State) -> List<Text> {
+  @staged_names(state).filter(name => {
+    key = (@designer(), @id, name)
+    staged = @open(state.draft_pieces.get(key) else return false)
+    state.pieces.read(key, piece => is_overtaken_by(staged, piece)) else false
+  })
+}
+
+fn is_overtaken_by(staged: StagedPiece, real: Piece) -> Bool {
+  if staged.change is :drawn(piece) and piece == real { return false }
+  match staged.seen {
+    :unknown => false
+    :absent => true
+    :fingerprint(seen) => seen != real.fingerprint()
+  }
 }
 
 // Each of the empty cells that one of the named pieces needs, with a choice that needs it, such as

@@ -28,10 +28,13 @@ data Preview is Json {
   pieces: List<Text>,
   removed: List<Text>,
   missing: List<MissingSheet>,
+  overtaken: Overtaken,
 }
 
 data ChangedSheet { row: Position, column: Position, revision: Revision }
 data MissingSheet { row: Position, column: Position, needed_by: Text }
+data OvertakenSheet { row: Position, column: Position }
+data Overtaken { sheets: List<OvertakenSheet>, pieces: List<Text> }
 
 fn show(caller: SignedIn<Text>, request: Request, id: Str) -> Preview {
   database.read(request, state => {
@@ -45,6 +48,11 @@ fn show(caller: SignedIn<Text>, request: Request, id: Str) -> Preview {
         name => not draft.has_piece(state, name) and state.pieces.has((caller.id, id, name))
       ),
       missing: missing_sheets(state, draft),
+      overtaken: Overtaken {
+        sheets: draft.overtaken_cells(state)
+          .map(cell => OvertakenSheet { row: cell.row, column: cell.column }),
+        pieces: draft.overtaken_names(state),
+      },
     }
   })
 }

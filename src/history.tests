@@ -293,7 +293,11 @@ fn History.overtake(edit self, which: Int) {
 fn History.settle(edit self, which: Int) {
   for place in @patterns[which].overtaken_places() { @stage_file(which, place, @pick(texts)) }
   for name in @patterns[which].overtaken_names() {
-    if @rng.below(2) == 0 { @stage_removal(which, name) } else { @draw(which, name, is_staged: true) }
+    if @rng.below(2) == 0 {
+      @stage_removal(which, name)
+    } else {
+      @draw(which, name, is_staged: true)
+    }
   }
 }
 
@@ -312,9 +316,9 @@ fn History.publish(edit self, which: Int) {
     return
   }
 
-  overtaken: List<Text> =
-    @patterns[which].overtaken_places().map(((row, column)) => "row {row}, column {column}")
-      + @patterns[which].overtaken_names()
+  overtaken: List<Text> = @patterns[which].overtaken_places()
+      .map(((row, column)) => "row {row}, column {column}")
+    + @patterns[which].overtaken_names()
   if not overtaken.is_empty() {
     expect reply.status() == 409 and reply.text_at("error") == "overtaken"
     expect overtaken.any(it => reply.text_at("message").contains(it))

@@ -16,7 +16,8 @@ pub spec fn State.sheet(self, id: Str, cell: Cell) -> Sheet? {
 // The piece that a pattern has with its draft laid over it, if any.
 pub spec fn State.piece_as_drafted(self, designer: Str, id: Str, name: Str) -> Piece? {
   stored = @draft_pieces.row((designer, id, name)) else return @pieces.row((designer, id, name))
-  if stored.read(private_rows.read_as(designer)) is some(:drawn(piece)) { piece } else { none }
+  change = stored.read(private_rows.read_as(designer))?.change
+  if change is some(:drawn(piece)) { piece } else { none }
 }
 
 pub spec fn State.has_file_as_drafted(self, designer: Str, id: Str, cell: Cell) -> Bool {

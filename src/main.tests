@@ -580,7 +580,7 @@ test "a draft shows each piece as drafted, and leaves the real one alone" with s
     before = ann.get(real).body
     expect ann.get(drafted).body == before
     expect ann.delete(drafted).status() == 204
-    expect ann.get(drafted).status() == 404 and ann.delete(drafted).status() == 404
+    expect ann.get(drafted).status() == 404 and ann.delete(drafted).status() == 204
     expect ann.put(drafted, small_sleeve).status() == 204
     expect ann.get(drafted).body == ann.get("{robe}/pieces/sleeve").body
     expect ann.get(real).body == before
@@ -621,7 +621,8 @@ fn stage_correction(ann: TestClient, robe: Str) {
 
 const correction =
   `{"published":true,"sheets":[{"row":1,"column":1,"revision":2}],"pieces":["sleeve"],`
-    + `"removed":["cuff"],"missing":[{"row":1,"column":2,"needed_by":"sleeve:M"}]}`
+    + `"removed":["cuff"],"missing":[{"row":1,"column":2,"needed_by":"sleeve:M"}],`
+    + `"overtaken":{"sheets":[],"pieces":[]}}`
 
 test "a draft says what publishing would do, and changes nothing for a sewer" with scenarios {
   with_server(() => {
@@ -680,7 +681,8 @@ fn expect_missing(refusal: Reply, position: Str) {
   expect error_of(refusal) == "409 missing_sheet" and refusal.text_at("message").ends_with(position)
 }
 
-const empty_draft = `{"published":true,"sheets":[],"pieces":[],"removed":[],"missing":[]}`
+const empty_draft = `{"published":true,"sheets":[],"pieces":[],"removed":[],"missing":[],`
+  + `"overtaken":{"sheets":[],"pieces":[]}}`
 
 test "a draft is published once it has its sheets, and only what changed is reprinted"
     with scenarios {
@@ -716,6 +718,8 @@ test "a draft is published once it has its sheets, and only what changed is repr
     stage(ann, robe, "2/1", "staged")
     expect upload(ann, robe, "2/1", "uploaded").int_at("revision") == 2
     expect ann.get("{robe}/draft").json_at("sheets") == `[{"row":2,"column":1,"revision":3}]`
+    expect_overtaken(publish(ann, robe), "row 2, column 1")
+    stage(ann, robe, "2/1", "staged")
     expect publish(ann, robe).status() == 204
     expect bo.get("{robe}/sheets/2/1/3").body == pdf("staged")
   })
@@ -797,7 +801,8 @@ test "a new pattern reaches the catalog when it's first published" with scenario
     expect ann.put("{cape}/pieces/cuff", medium_cuff).status() == 204
     expect ann.get("{cape}/draft").body
       == `{"published":false,"sheets":[],"pieces":[],"removed":[],`
-        + `"missing":[{"row":2,"column":3,"needed_by":"cuff:M"}]}`
+        + `"missing":[{"row":2,"column":3,"needed_by":"cuff:M"}],`
+        + `"overtaken":{"sheets":[],"pieces":[]}}`
     expect_missing(publish(ann, cape), "row 2, column 3")
     expect catalog_pages(ann, limit: 9) == ["Cape"] and catalog_pages(bo, limit: 9) == [""]
 

@@ -214,7 +214,14 @@ pub fn Pattern.overtaken_names(self) -> List<Text> {
 pub data Change { row: Int, column: Int, revision: Int }
 pub data Position { row: Int, column: Int }
 pub data Overtaken { sheets: List<Position>, pieces: List<Text> }
-pub data Changes { sheets: List<Change>, pieces: List<Text>, removed: List<Text>, overtaken: Overtaken }
+
+pub data Changes {
+  sheets: List<Change>,
+  pieces: List<Text>,
+  removed: List<Text>,
+  overtaken: Overtaken,
+}
+
 pub Changes is Json
 
 // What publishing would change.

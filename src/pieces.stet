@@ -2,7 +2,6 @@
 import error
 import json { Json }
 import server/http { Request, Response, SignedIn, WithSlashes }
-import server/private_rows { Private }
 import server/verbs { Verbs }
 import ./access
 import ./geometry { Outline, Point }
@@ -98,7 +97,7 @@ fn stage(
   piece = drawing.to_piece(name.text)
   database.write(request, caller, (state, tx) => {
     check_on_grid(piece, access.pattern_to_change(state, tx, id).layout)
-    state.draft_pieces.put((tx.user_id, id, name.text), Private(tx.user_id, :drawn(piece)))
+    state.stage_piece((tx.user_id, id, name.text), :drawn(piece))
     http.empty(204)
   })
 }
@@ -118,11 +117,11 @@ fn show_as_drafted(
 fn stage_removal(caller: SignedIn<Text>, request: Request, id: Str, name: WithSlashes) -> Response {
   database.write(request, caller, (state, tx) => {
     draft = access.draft_for_writer(state, tx, id)
-    if not draft.has_piece(state, name.text) { fail error.not_found() }
     key = (tx.user_id, id, name.text)
     if state.pieces.has(key) {
-      state.draft_pieces.put(key, Private(tx.user_id, :removed))
+      state.stage_piece(key, :removed)
     } else {
+      if not draft.has_piece(state, name.text) { fail error.not_found() }
       state.draft_pieces.remove(key)
     }
 

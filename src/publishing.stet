@@ -17,7 +17,7 @@ const max_tests_in_change = 5_000_000
 pub type Checked { state: Frozen<State>, designer: Text, id: Text, layout: Layout }
   claim every cell: Cell { not @state.value.is_missing(@designer, @id, @layout, cell) }
 
-// Fails if the draft couldn't be published in the snapshot.
+// Fails if the snapshot's draft has too many pieces, or a missing sheet.
 pub fn check(snapshot: Frozen<State>, draft: Draft) -> Checked {
   state = snapshot.value
   refuse_missing(state, draft, names_to_publish(state, draft), draft.empty_cells(state))
@@ -47,11 +47,14 @@ pub fn publish(edit state: State, draft: Draft, checked: Checked?) -> Bool {
   // Or else nothing is.
   claim if fails or not result { identical(state, old state) }
 
-  // It's refused only for too many pieces, or a missing sheet.
+  // It's refused only for too many pieces, an overtaken change or a missing sheet.
   claim if fails {
-    draft.piece_names(old state).size > max_pieces_per_pattern or any cell: Cell {
-      (old state).is_missing(draft.designer(), draft.id, draft.layout, cell)
-    }
+    draft.piece_names(old state).size > max_pieces_per_pattern
+      or not draft.overtaken_cells(old state).is_empty()
+      or not draft.overtaken_names(old state).is_empty()
+      or any cell: Cell {
+        (old state).is_missing(draft.designer(), draft.id, draft.layout, cell)
+      }
   }
 
   empty_cells = draft.empty_cells(state)
@@ -61,6 +64,7 @@ pub fn publish(edit state: State, draft: Draft, checked: Checked?) -> Bool {
   corners = names.sum(name => draft.piece(state, name)?.corner_count() else 0)
   if corners * empty_cells.size > max_tests_in_change { return false }
   refuse_missing(state, draft, names, empty_cells)
+  refuse_overtaken(state, draft)
 
   put_sheets(edit state, draft)
   put_pieces(edit state, draft)
@@ -112,6 +116,20 @@ fn refuse_missing(state: State, draft: Draft, names: [Text], empty_cells: [Cell]
       "a piece needs the sheet at row {cell.row}, column {cell.column}",
       code: "missing_sheet",
     )
+  }
+}
+
+fn refuse_overtaken(state: State, draft: Draft) {
+  if draft.overtaken_cells(state).first() is some(cell) {
+    fail error.conflict(
+      "the sheet at row {cell.row}, column {cell.column} is newer than the file that's staged there",
+      code: "overtaken",
+    )
+  }
+
+  if draft.overtaken_names(state).first() is some(name) {
+    refusal = error.conflict("the piece is newer than the change that's staged", code: "overtaken")
+    fail error.with_field(refusal, name)
   }
 }
 

@@ -1,9 +1,8 @@
 // What happens when a pattern changes between its check and the change that publishes it.
 import server/attachments
-import server/private_rows { Private }
 import ./geometry { Outline, Point }
 import ./layout { Axis, Layout }
-import ./state { Pattern, Piece, SizeName, StagedSheet }
+import ./state { Pattern, Piece, SizeName }
 
 const tent = Layout {
   across: Axis { count: 40, length: 100, overlap: 0 },
@@ -25,8 +24,11 @@ fn sample_state() -> State {
   var state = State {}
   state.patterns.put("tent", Pattern { designer: "ann", title: "Tent", layout: tent })
   state.pieces.put(("ann", "tent", "wall"), piece_in(column: 1, sizes: 3))
-  sheet = StagedSheet { file: attachments.fake_file("wall"), media_type: "image/png" }
-  state.draft_sheets.put(("ann", "tent", Cell { row: 1, column: 1 }), Private("ann", sheet))
+  state.stage_sheet(
+    ("ann", "tent", Cell { row: 1, column: 1 }),
+    attachments.fake_file("wall"),
+    "image/png",
+  )
   state
 }
 
@@ -40,7 +42,7 @@ fn publish_after(make_edit: fn(edit State)) -> Bool {
 
 fn put_piece(edit state: State, name: Str, piece: Piece, is_staged: Bool) {
   if is_staged {
-    state.draft_pieces.put(("ann", "tent", name), Private("ann", :drawn(piece)))
+    state.stage_piece(("ann", "tent", name), :drawn(piece))
   } else {
     state.pieces.put(("ann", "tent", name), piece)
   }

@@ -3,7 +3,6 @@ import error
 import json { Json }
 import server/attachments
 import server/http { Request, SignedIn }
-import server/private_rows { Private }
 import server/rules
 import server/saved_state { Tx }
 import server/verbs { Verbs }
@@ -59,7 +58,7 @@ fn stage(
   column: Position,
 ) {
   receive(caller, edit out, request, id, Cell { row, column }, (state, key, file, media_type) => {
-    state.draft_sheets.put(key, Private(key.0, StagedSheet { file, media_type }))
+    state.stage_sheet(key, file, media_type)
     http.empty(204)
   })
 }

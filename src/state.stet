@@ -1,6 +1,7 @@
 // The stored data, and the rules that every change to it follows.
 part invariants
 
+import sha256
 import server/attachments
 import server/private_rows { Private }
 import server/saved_state { Tx }
@@ -43,8 +44,9 @@ pub data Sheet { file: attachments.File, media_type: Text, revision: Revision }
 // many rows to publish or delete in one change.
 pub data RemovedSheets { revisions: Map<Cell, Revision> }
 
-// It has no revision until it's published.
-pub data StagedSheet { file: attachments.File, media_type: Text }
+// It has no revision until it's published. `seen_revision` is its cell's last revision at the time
+// that it was staged, or none if an older release staged it.
+pub data StagedSheet { file: attachments.File, media_type: Text, seen_revision: Int? = none }
 
 pub data Piece { outlines: Map<SizeName, Outline> }
 
@@ -54,7 +56,34 @@ pub fn Piece.is_on(self, layout: Layout) -> Bool {
 
 pub fn Piece.corner_count(self) -> Int { @outlines.map((_, outline) => outline.size).sum() }
 
-pub type StagedPiece = drawn(Piece) | removed
+// A hash of the outlines, whatever the order of their sizes. Drafts save it, so it mustn't change.
+pub fn Piece.fingerprint(self) -> [u8; 32] {
+  var bytes = List<u8>()
+  for size in @outlines.keys().sorted() {
+    outline = @outlines[size]
+    bytes.put_be32(u32(size.size))
+    bytes.extend(size)
+    bytes.put_be32(u32(outline.size))
+    for corner in outline {
+      bytes.put_be32(u32(corner.x))
+      bytes.put_be32(u32(corner.y))
+    }
+  }
+
+  sha256.sha256(bytes)
+}
+
+pub type PieceChange = drawn(Piece) | removed
+
+// What the real piece was when a change to it was staged. Older releases didn't record that.
+pub type SeenPiece = unknown | absent | fingerprint([u8; 32])
+
+pub data StagedPiece { change: PieceChange, seen: SeenPiece }
+
+pub StagedPiece is store.Row {
+  version = 2
+  fn upgrade(take old: PieceChange) -> StagedPiece { StagedPiece { change: old, seen: :unknown } }
+}
 
 // What each designer's pieces count toward the quotas.
 pub data PieceTotals { outlines: store.Index<Text>, corners: store.Index<Text> }
@@ -68,7 +97,7 @@ pub PieceTotals is store.Indexes<(Text, Text, Text), Piece> {
 
 pub PieceTotals is store.Indexes<(Text, Text, Text), Private<StagedPiece>> {
   fn add_keys(edit self, key: (Text, Text, Text), staged: Private<StagedPiece>) {
-    :drawn(piece) = staged.read_for_index(@outlines) else return
+    :drawn(piece) = staged.read_for_index(@outlines).change else return
     @outlines.add_amount(key.0, piece.outlines.size)
     @corners.add_amount(key.0, piece.corner_count())
   }
@@ -114,6 +143,24 @@ pub fn State.revisions(self, designer: Str, id: Str) -> Map<Cell, Revision> {
 pub fn State.last_revision(self, key: (Text, Text, Cell)) -> Int {
   if @sheets.get(key) is some(sheet) { return sheet.revision }
   @removed_sheets.read((key.0, key.1), removed => removed.revisions.get(key.2) else 0) else 0
+}
+
+pub fn State.see_piece(self, key: (Text, Text, Text)) -> SeenPiece {
+  @pieces.read(key, piece => SeenPiece.fingerprint(piece.fingerprint())) else :absent
+}
+
+pub fn State.stage_sheet(
+  edit self,
+  key: (Text, Text, Cell),
+  file: attachments.File,
+  media_type: Str,
+) {
+  staged = StagedSheet { file, media_type, seen_revision: @last_revision(key) }
+  @draft_sheets.put(key, Private(key.0, staged))
+}
+
+pub fn State.stage_piece(edit self, key: (Text, Text, Text), take change: PieceChange) {
+  @draft_pieces.put(key, Private(key.0, StagedPiece { change, seen: @see_piece(key) }))
 }
 
 // Returns false, and changes nothing, if the cell has no sheet.
@@ -264,7 +311,7 @@ pub State is saved_state.Stored {
     staged_pieces_on_grid = draft_pieces.all_changes(before.draft_pieces, (key, _, later) => {
       staged = later?.read(private_rows.read_as(key.0)) else return true
       layout = after.layout(key.0, key.1) else return false
-      :drawn(piece) = staged else return true
+      :drawn(piece) = staged.change else return true
       piece.is_on(layout)
     })
 

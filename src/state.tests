@@ -38,11 +38,12 @@ fn put_piece(edit state: State, sizes: Int, corners: Int) {
 fn stage_piece(
   edit state: State,
   name: Str,
-  staged: StagedPiece,
+  change: PieceChange,
   id: Str = "cape",
   owner: Str = "ann",
 ) {
-  state.draft_pieces.put(("ann", id, name), Private(owner, staged))
+  key: (Text, Text, Text) = ("ann", id, name)
+  state.draft_pieces.put(key, Private(owner, StagedPiece { change, seen: state.see_piece(key) }))
 }
 
 fn stage_sheet(
