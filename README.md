@@ -129,6 +129,8 @@ NOTES.md has the limits.
 - The pieces become just those as drafted, and each staged file becomes its sheet's. A position's
   first file is at revision 1, and each later one rises by one, even after a removal. The very same
   file as the current one keeps its revision. No other piece or sheet changes.
+- It replaces a sheet only if that had its revision when the file was last staged, and replaces or
+  removes a piece only if that had its outlines then. That leaves out what an older release staged.
 - If it's refused, nothing changes.
 - A designer's draft is refused only for too many pieces, a missing sheet or an overtaken change.
   That's proved of the step that saves it. A large draft is also checked beforehand, and it's only
@@ -146,6 +148,7 @@ NOTES.md has the limits.
 - An outline or a sheet is saved or staged only on its pattern's grid, and doesn't outlast the
   pattern.
 - A change that stages anything changes no pattern, piece, sheet or record of printing.
+- Each staging records its position's last revision, or a hash of the real piece, as it then is.
 - A published pattern is never unpublished.
 - A printout is recorded only at its sheet's current revision.
 - A member can change only their own patterns, pieces, sheets, drafts and record of what they've
@@ -156,11 +159,11 @@ NOTES.md has the limits.
 - When a sheet's file changes, or a removed sheet's position gets a file, no printout that anyone
   had recorded counts as one of the new file.
 
-**Where the proofs stop.** They trust the store, sign-in, SHA-256 to tell files apart, and a new
-pattern never to get an old one's id. A sheet counts as there if it's on record, even if its file
-has been damaged on the disk and can't be downloaded. They say nothing of timing, or of a request
-that panics or that a busy server turns away. They begin once a request has been read, and end
-before its reply is written.
+**Where the proofs stop.** They trust the store, sign-in, SHA-256 to tell files and outlines apart,
+and a new pattern never to get an old one's id. A sheet counts as there if it's on record, even if
+its file has been damaged on the disk and can't be downloaded. They say nothing of timing, or of a
+request that panics or that a busy server turns away. They begin once a request has been read, and
+end before its reply is written.
 
 **Only checked at each change:** the quotas of patterns, a pattern's or a draft's pieces, outlines
 and printed patterns, and that no change edits more than 5,000 rows.

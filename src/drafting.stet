@@ -86,6 +86,10 @@ pub fn Draft.piece(self, state: State, name: Str) -> Piece? {
 // The cells where publishing would replace a sheet that's newer than the staged file, in reading
 // order.
 pub fn Draft.overtaken_cells(self, state: State) -> List<Cell> {
+  claim every cell: Cell {
+    result.has(cell) == state.sheet_is_overtaken((@designer(), @id, cell))
+  }
+
   @staged_cells(state).filter(cell => {
     staged = @staged_sheet(state, cell) else return false
     sheet = state.sheets.get((@designer(), @id, cell)) else return false
@@ -97,6 +101,10 @@ pub fn Draft.overtaken_cells(self, state: State) -> List<Cell> {
 // The pieces that publishing would replace or remove, and that didn't have their outlines when that
 // was staged, in order.
 pub fn Draft.overtaken_names(self, state: State) -> List<Text> {
+  claim every name: Text {
+    result.has(name) == state.piece_is_overtaken((@designer(), @id, name))
+  }
+
   @staged_names(state).filter(name => {
     key = (@designer(), @id, name)
     staged = @open(state.draft_pieces.get(key) else return false)

@@ -36,6 +36,24 @@ pub spec fn State.is_missing(self, designer: Str, id: Str, layout: Layout, cell:
   }
 }
 
+// The sheet has another file than the staged one, and has got its revision since that was staged.
+pub spec fn State.sheet_is_overtaken(self, key: (Text, Text, Cell)) -> Bool {
+  @draft_sheets.row(key)?.read(private_rows.read_as(key.0)) is some(staged)
+    and @sheets.row(key) is some(sheet)
+    and sheet.file.sha256 != staged.file.sha256
+    and staged.seen_revision is some(seen)
+    and seen < sheet.revision
+}
+
+// The piece is neither as it's drafted, nor as it was when that was staged.
+pub spec fn State.piece_is_overtaken(self, key: (Text, Text, Text)) -> Bool {
+  @draft_pieces.row(key)?.read(private_rows.read_as(key.0)) is some(staged)
+    and @pieces.row(key) is some(piece)
+    and @piece_as_drafted(key.0, key.1, key.2) != piece
+    and staged.seen is not :unknown
+    and staged.seen != @see_piece(key)
+}
+
 pub spec fn State.outlines_are_on_grids(self) -> Bool {
   every key: (Text, Text, Text) {
     if @pieces.row(key) is some(piece) {

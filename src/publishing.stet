@@ -44,14 +44,19 @@ pub fn publish(edit state: State, draft: Draft, checked: Checked?) -> Bool {
       and every key: (Text, Text, Text) { has_drafted_piece(old state, state, draft, key) }
   }
 
+  // Nothing is lost that's newer than its last staging.
+  claim if succeeds and result {
+    (every key: (Text, Text, Cell) { keeps_newer_sheet(old state, state, key) })
+      and every key: (Text, Text, Text) { keeps_newer_piece(old state, state, key) }
+  }
+
   // Or else nothing is.
   claim if fails or not result { identical(state, old state) }
 
   // It's refused only for too many pieces, an overtaken change or a missing sheet.
   claim if fails {
     draft.piece_names(old state).size > max_pieces_per_pattern
-      or not draft.overtaken_cells(old state).is_empty()
-      or not draft.overtaken_names(old state).is_empty()
+      or is_overtaken(old state, draft)
       or any cell: Cell {
         (old state).is_missing(draft.designer(), draft.id, draft.layout, cell)
       }
@@ -119,7 +124,32 @@ fn refuse_missing(state: State, draft: Draft, names: [Text], empty_cells: [Cell]
   }
 }
 
+// If the sheet's file was taken away, its revision was there by the time that the change was
+// staged.
+spec fn keeps_newer_sheet(before: State, after: State, key: (Text, Text, Cell)) -> Bool {
+  was = before.sheets.row(key) else return true
+  if after.sheets.row(key)?.file.sha256 == was.file.sha256 { return true }
+  staged = before.draft_sheets.row(key)?.read(private_rows.read_as(key.0)) else return false
+  seen = staged.seen_revision else return true
+  was.revision <= seen
+}
+
+// If the piece's outlines were taken away, they're the ones that it had when the change was staged.
+spec fn keeps_newer_piece(before: State, after: State, key: (Text, Text, Text)) -> Bool {
+  was = before.pieces.row(key) else return true
+  if after.pieces.row(key) == was { return true }
+  staged = before.draft_pieces.row(key)?.read(private_rows.read_as(key.0)) else return false
+  staged.seen is :unknown or staged.seen == before.see_piece(key)
+}
+
+spec fn is_overtaken(state: State, draft: Draft) -> Bool {
+  (any cell: Cell { state.sheet_is_overtaken((draft.designer(), draft.id, cell)) })
+    or any name: Text { state.piece_is_overtaken((draft.designer(), draft.id, name)) }
+}
+
 fn refuse_overtaken(state: State, draft: Draft) {
+  claim fails == is_overtaken(state, draft)
+
   if draft.overtaken_cells(state).first() is some(cell) {
     fail error.conflict(
       "the sheet at row {cell.row}, column {cell.column} is newer than the file that's staged there",

@@ -330,6 +330,21 @@ pub State is saved_state.Stored {
     kept_only_drafts = tx.keeps_rule("staging changes nothing but a draft", only_drafts)
     proved require kept_only_drafts
 
+    // Publishing goes by this to tell what's newer than a staged change.
+    sheets_are_seen = draft_sheets.all_changes(before.draft_sheets, (key, _, later) => {
+      staged = later?.read(private_rows.read_as(key.0)) else return true
+      staged.seen_revision == before.last_revision(key)
+    })
+
+    pieces_are_seen = draft_pieces.all_changes(before.draft_pieces, (key, _, later) => {
+      staged = later?.read(private_rows.read_as(key.0)) else return true
+      staged.seen == before.see_piece(key)
+    })
+
+    kept_all_seen =
+      tx.keeps_rule("staging records what it would replace", sheets_are_seen and pieces_are_seen)
+    proved require kept_all_seen
+
     nothing_left = patterns.all_changes(before.patterns, (id, earlier, later) => {
       (some(was), none) = (earlier, later) else return true
       pieces.count_under((was.designer, id)) == 0

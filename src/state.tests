@@ -53,8 +53,10 @@ fn stage_sheet(
   id: Str = "cape",
   owner: Str = "ann",
 ) {
-  sheet = StagedSheet { file: attachments.fake_file(contents), media_type: "image/png" }
-  state.draft_sheets.put(("ann", id, cell), Private(owner, sheet))
+  key: (Text, Text, Cell) = ("ann", id, cell)
+  file = attachments.fake_file(contents)
+  sheet = StagedSheet { file, media_type: "image/png", seen_revision: state.last_revision(key) }
+  state.draft_sheets.put(key, Private(owner, sheet))
 }
 
 fn printed_by(sewer: Str, sheets: List<(Cell, Revision)> = [(corner, 1)]) -> Private<Printed> {
@@ -213,6 +215,20 @@ test "staging changes nothing but a draft" {
   })
 
   expect refused == "staging changes nothing but a draft"
+}
+
+test "staging records what it would replace" {
+  rule = "staging records what it would replace"
+  file = attachments.fake_file("new")
+  for seen_revision in [none, some(1), some(3)] {
+    sheet = Private("ann", StagedSheet { file, media_type: "image/png", seen_revision })
+    expect refusal("ann", state => state.draft_sheets.put(("ann", "cape", corner), sheet)) == rule
+  }
+
+  for seen in [SeenPiece.unknown, :absent, :fingerprint(piece_of(2, 3).fingerprint())] {
+    piece = Private("ann", StagedPiece { change: :removed, seen })
+    expect refusal("ann", state => state.draft_pieces.put(("ann", "cape", "hood"), piece)) == rule
+  }
 }
 
 test "a pattern can't be removed without its pieces, sheets and draft" {
