@@ -183,6 +183,7 @@ and printed patterns, and that no change edits more than 5,000 rows.
 - That no other route, and no write, tells anyone else what you've printed or staged, or that you
   have an unpublished pattern.
 - What a draft's `GET` says, and which refusal publishing gives.
+- That what's hashed of a piece is all of its outlines, and nothing else.
 - That publishing does end, empties the draft and puts the pattern in the catalog, and that a crash
   or a racing plan finds it whole.
 - Races, crashes, disk faults and the largest sizes. The slowest plan that we could make takes

@@ -1016,6 +1016,25 @@ test "what races publishing is checked with it, or comes after it" with scenario
   })
 }
 
+test "a correction that races publishing is never lost" with scenarios {
+  with_server(() => {
+    ann = sign_up("ann")
+    robe = add_six_sheets(ann, "Robe")
+    expect ann.put("{robe}/pieces/cuff", medium_cuff).status() == 204
+    expect ann.delete("{robe}/draft/pieces/cuff").status() == 204
+    stage(ann, robe, "2/3", "staged")
+    replies = simulate(only: [], () => tasks.map_index(3, i => match i {
+      0 => publish(ann, robe)
+      1 => upload(ann, robe, "2/3", "fix")
+      else => ann.put("{robe}/pieces/cuff", large_cuff)
+    }))
+
+    expect replies[0].status() == 204 or error_of(replies[0]) == "409 overtaken"
+    expect ann.get(replies[1].text_at("url")).body == pdf("fix")
+    expect ann.get(robe).json_at("pieces") == `[{"name":"cuff","sizes":["L"]}]`
+  })
+}
+
 test "a plan that races publishing is wholly from before it or wholly from after" with scenarios {
   with_server(() => {
     (ann, bo) = (sign_up("ann"), sign_up("bo"))
@@ -1062,7 +1081,8 @@ test "whatever fails, a draft is published whole or kept whole" with scenarios {
   })
 }
 
-test "too many pieces are refused ahead of a missing sheet" with scenarios {
+test "too many pieces are refused ahead of a missing sheet, and that of an overtaken one"
+    with scenarios {
   set_time_limit(5m)
   with_server(() => {
     ann = sign_up("ann")
@@ -1072,6 +1092,8 @@ test "too many pieces are refused ahead of a missing sheet" with scenarios {
       expect ann.put("{robe}/draft/pieces/{name}", medium_cuff).status() == 204
     }
 
+    stage(ann, robe, "1/3", "staged")
+    expect upload(ann, robe, "1/3", "fix").status() == 200
     expect error_of(publish(ann, robe)) == "409 conflict"
 
     // A removal is one more change, but dropping a staged piece is one fewer.

@@ -1,8 +1,9 @@
 // What happens when a pattern changes between its check and the change that publishes it.
 import server/attachments
+import server/private_rows { Private }
 import ./geometry { Outline, Point }
 import ./layout { Axis, Layout }
-import ./state { Pattern, Piece, SizeName }
+import ./state { Pattern, Piece, SizeName, StagedPiece, StagedSheet }
 
 const tent = Layout {
   across: Axis { count: 40, length: 100, overlap: 0 },
@@ -78,4 +79,31 @@ test "a sheet that has been removed since the check is missed" {
   expect state.remove_sheet("ann", "tent", door)
   expect not publish(edit state, draft(), checked)
   expect check(Frozen.of(copy state), draft()) fails error.Error { status: 409, .. }
+}
+
+test "a change that has been overtaken since the check is refused" {
+  expect publish_after(state => {
+    if each(false, true) {
+      key: (Text, Text, Cell) = ("ann", "tent", Cell { row: 1, column: 1 })
+      _ = sheets.save(edit state, key, attachments.fake_file("fix"), "image/png")
+    } else {
+      state.stage_piece(("ann", "tent", "wall"), :removed)
+      put_piece(edit state, "wall", piece_in(1, sizes: 1), is_staged: false)
+    }
+  }) fails error.Error { status: 409, .. }
+}
+
+test "what an older release staged is never overtaken" {
+  var state = sample_state()
+  key: (Text, Text, Cell) = ("ann", "tent", Cell { row: 1, column: 1 })
+  (file, door) = (attachments.fake_file("staged"), piece_in(1, sizes: 1))
+  state.draft_sheets.put(key, Private("ann", StagedSheet { file, media_type: "image/png" }))
+  state.draft_pieces.put(("ann", "tent", "wall"), Private("ann", StagedPiece.upgrade(:removed)))
+  state.draft_pieces.put(("ann", "tent", "door"), Private("ann", StagedPiece.upgrade(:drawn(door))))
+  _ = sheets.save(edit state, key, attachments.fake_file("fix"), "image/png")
+  put_piece(edit state, "door", piece_in(1, sizes: 2), is_staged: false)
+
+  expect publish(edit state, draft(), none)
+  expect state.sheets.get(key)?.file.sha256 == file.sha256
+  expect state.pieces.all().values() == [door]
 }

@@ -1,5 +1,6 @@
 // These tests break each rule in `State.rules` on purpose. The routes never do, so nothing else
 // would notice if a rule were weakened or removed.
+import codec
 import ./geometry { Point }
 import ./layout { Axis }
 
@@ -422,4 +423,37 @@ test "a pattern whose every sheet is forgotten leaves the sewer's quota" {
     state.set_printed("bo", "cape", Map())
     for i in 0..2_000 { state.printed.put(("bo", "{i}"), printed_by("bo", [])) }
   })
+}
+
+fn piece_with(sizes: [(Text, List<(Int, Int)>)]) -> Piece {
+  var outlines = Map<SizeName, Outline>()
+  for (size, corners) in sizes { outlines[size] = corners.map(((x, y)) => Point { x, y }) }
+  Piece { outlines }
+}
+
+test "a piece's fingerprint is the one that drafts have saved" {
+  piece = piece_with([("XL", [(7, 8), (9, 10), (11, 70_000)]), ("M", [(1, 2), (3, 4), (5, 6)])])
+  expect codec.hex(piece.fingerprint())
+    == "a8f1f4de3a8e9dc75d39b68b7ca8c4da8780128489c469cab13cc21c4920a106"
+}
+
+test "two pieces have one fingerprint just when they have the same outlines" {
+  a: List<(Int, Int)> = [(1, 2), (3, 4), (5, 6)]
+  b: List<(Int, Int)> = [(2, 1), (3, 4), (5, 6)]
+  pieces = [
+    piece_with([("S", a)]),
+    piece_with([("M", a)]),
+    piece_with([("S", b)]),
+    piece_with([("S", a.reversed())]),
+    piece_with([("S", a + b)]),
+    piece_with([("S", a), ("M", b)]),
+    piece_with([("M", b), ("S", a)]),
+    piece_with([("S", b), ("M", a)]),
+  ]
+
+  for first in pieces {
+    for second in pieces {
+      expect (first.fingerprint() == second.fingerprint()) == (first == second)
+    }
+  }
 }

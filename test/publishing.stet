@@ -9,6 +9,9 @@ data Pattern is Json { id: Text }
 data Piece { name: Text }
 data Sheet { revision: Int }
 data Details is Json { pieces: List<Piece>, sheets: List<Sheet> }
+data Position { row: Int, column: Int }
+data Overtaken { sheets: List<Position>, pieces: List<Text> }
+data Preview is Json { overtaken: Overtaken }
 
 const tent = `{"title":"Tent","grid":{"rows":25,"columns":40,"sheet_width":190,`
   + `"sheet_height":270,"column_overlap":10,"row_overlap":10}}`
@@ -16,6 +19,24 @@ const tent = `{"title":"Tent","grid":{"rows":25,"columns":40,"sheet_width":190,`
 fn expect_gone(api: web.Client, id: Str) {
   expect_status(api, "GET", "/patterns/{id}", 404)
   expect_status(api, "GET", "/patterns/{id}/draft", 404)
+}
+
+// Corrects every sheet and piece outside the draft.
+fn overtake_draft(api: web.Client, id: Str, pieces: [Piece]) {
+  _ = tasks.map_index(1_000, max_tasks: 8, i => {
+    upload(api, id, i / 40 + 1, i % 40 + 1, "%PDF-1.7\n% fix {i}\n")
+    expect_status(api, "PUT", "/patterns/{id}/pieces/{pieces[i].name}", 204, cuff.replace("M", "L"))
+  })
+
+  expect_status(api, "POST", "/patterns/{id}/draft/publish", 409)
+  everything = Overtaken {
+    sheets: List.filled_by(1_000, i => Position { row: i / 40 + 1, column: i % 40 + 1 }),
+    pieces: pieces.map(piece => piece.name),
+  }
+
+  if api.get_json<Preview>("/patterns/{id}/draft").overtaken != everything {
+    panic("every change should be overtaken")
+  }
 }
 
 fn main() {
@@ -44,6 +65,7 @@ fn main() {
   if sheets != List.filled(1_000, Sheet { revision: 2 }) { panic("each sheet should be replaced") }
 
   fill_draft(ann, id, version: 3)
+  overtake_draft(ann, id, pieces)
   expect_status(ann, "DELETE", "/patterns/{id}", 204)
   expect_gone(ann, id)
   _ = exec.stop(server, :kill, 0s)
