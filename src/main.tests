@@ -1517,6 +1517,21 @@ test "a removed sheet's file is deleted, and its revision goes with its pattern 
   })
 }
 
+test "a wrong password doesn't delete an account, however recent the login" with scenarios {
+  with_server(() => {
+    (ann, bo) = (sign_up("ann"), sign_up("bo"))
+    robe = add_printed_robe(ann, bo)
+    for body in [`{"password":"not the password"}`, `{"password":""}`] {
+      expect error_of(ann.call("DELETE", "/me", body)) == "403 bad_password"
+    }
+
+    wait(1m)
+    expect ann.get(robe).status() == 200 and bo.get(robe).status() == 200
+    expect ann.call("DELETE", "/me", `{"password":"ann password"}`).status() == 204
+    expect bo.delete("/me").status() == 204
+  })
+}
+
 test "an old session needs the password to delete the account" with scenarios {
   with_server(() => {
     ann = sign_up("ann")
