@@ -1,4 +1,5 @@
 // These tests run the real server on a simulated network, disk and clock.
+import json
 import tasks
 import server/access_test { Customer }
 import server/request_search
@@ -1529,6 +1530,58 @@ test "a wrong password doesn't delete an account, however recent the login" with
     expect ann.get(robe).status() == 200 and bo.get(robe).status() == 200
     expect ann.call("DELETE", "/me", `{"password":"ann password"}`).status() == 204
     expect bo.delete("/me").status() == 204
+  })
+}
+
+// Each way of sending a password, as a content type and a body. curl's -d calls JSON a form.
+fn bodies_with(password: Str) -> List<(Text, Text)> {
+  object = json.object().put("password", password).finish()
+  form = "password={password.percent_encode()}"
+  part = "--b\r\nContent-Disposition: form-data; name=\"password\"\r\n\r\n{password}\r\n--b--\r\n"
+  [
+    ("application/json", object),
+    ("application/x-www-form-urlencoded", object),
+    ("text/plain", object),
+    ("application/x-www-form-urlencoded", form),
+    ("multipart/form-data; boundary=b", part),
+  ]
+}
+
+fn leave(member: TestClient, content_type: Str, body: Str) -> Reply {
+  member.with_header("content-type", content_type).call("DELETE", "/me", body)
+}
+
+test "a password that's sent has to be right, however and whenever it's sent" with scenarios {
+  set_time_limit(5m)
+  with_server(() => {
+    ann = sign_up("ann")
+    wait(each(0s, day))
+    way = each(0..bodies_with("").size)
+    for wrong in ["", " ", "bo password", "Ann password"] {
+      (content_type, body) = bodies_with(wrong)[way]
+      expect error_of(leave(ann, content_type, body)) == "403 bad_password"
+    }
+
+    for value in ["12345678", "false", `["ann password"]`] {
+      body = "\{\"password\":{value}}"
+      expect error_of(leave(ann, "application/json", body)) == "403 bad_password"
+    }
+
+    (right_type, right) = bodies_with("ann password")[way]
+    expect leave(ann, right_type, right).status() == 204
+  })
+}
+
+test "a recent login needs no password" with scenarios {
+  with_server(() => {
+    (body, body_type) = each(
+      ("", scenarios.BodyType.json),
+      ("\{}", :json),
+      (`{"password":null}`, :json),
+      (`{"reason":"password"}`, :json),
+      ("reason=password", :form),
+    )
+    expect sign_up("ann").call("DELETE", "/me", body, body_type).status() == 204
   })
 }
 
