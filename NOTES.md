@@ -26,7 +26,7 @@ None.
 18. Just after publishing, every piece in every size has all of its sheets.
 19. Removing a sheet changes no other sheet, no piece, nothing that's staged, and no plan that
     doesn't need it.
-20. A write never goes ahead while ignoring a query or a condition.
+20. A write never goes ahead while ignoring a query, a condition or a wrong password.
 21. Publishing never replaces or removes a sheet or a piece that's newer than my last staging of it.
     What an older release staged, with no record of what it would replace, is never overtaken.
 
@@ -65,6 +65,7 @@ None.
   counts, and so does `If-Unmodified-Since` (rule 20). Spaces in an empty body or `{}` are harmless.
 - A pattern is published as soon as it's added, unless that's with `"draft":true`. It's never
   unpublished again.
+- For `DELETE /me`, a null `password` is none. Any other that isn't a string gets 403 `bad_password`.
 - A designer's patterns are deleted with their account, one after another, each with its draft.
 - Every route of a deleted pattern gets 404. A sewer's printouts of it stay in the store until they
   next record any, or leave.

@@ -53,7 +53,7 @@ of `[x, y]` corners, measured right and down from the top left of the first shee
 | Route | What it does |
 |-|-|
 | `POST /join`, `POST /login` | Take a `name` and a `password`, and return the token that the routes below need |
-| `POST /logout`, `DELETE /me` | End the session, or the account. Ten minutes after login, that takes the `password` |
+| `POST /logout`, `DELETE /me` | End the session, or the account. Ten minutes after login, that takes the `password`. One that's sent sooner must be right too (403) |
 | `GET /patterns?from=&limit=` | Lists the catalog. Pass its `next` as `from` |
 | `POST /patterns` | Adds a pattern, with you as its designer. With `"draft":true`, it's absent for everyone else until you publish |
 | `GET`, `DELETE /patterns/:id` | Shows its grid, pieces, sizes and sheets, or deletes all of it at once |
@@ -175,6 +175,7 @@ and printed patterns, and that no change edits more than 5,000 rows.
   forget what's asked, and serve the right file, under a name that no other file has.
 - That a plan's query is read whole or refused, and a refusal gives the name or choice at fault.
 - That every write refuses a query, a condition, or a body that it doesn't take.
+- That a wrong password doesn't delete an account.
 - That nothing is recorded from a list with a wrong url, and a deleted pattern's routes get 404.
 - That a refused request changes nothing, and that a pattern is deleted whole or not at all. The
   compiler does forbid `database.change`, by which a request could save before its one write.

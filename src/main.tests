@@ -1563,7 +1563,7 @@ test "a password that's sent has to be right, however and whenever it's sent" wi
     }
 
     for value in ["12345678", "false", `["ann password"]`] {
-      body = "\{\"password\":{value}}"
+      body = "\{\"reason\":1,\"password\":{value}}"
       expect error_of(leave(ann, "application/json", body)) == "403 bad_password"
     }
 
@@ -1605,6 +1605,7 @@ fn set_up_customer(name: Str) -> Customer {
   _ = owner.get("{pattern}/draft/sheets/1/1")
   _ = owner.put("{pattern}/draft/pieces/{name}", cuff)
   _ = owner.get("{pattern}/draft/pieces/{name}")
+  _ = sign_up("{name}2").call("DELETE", "/me", "\{\"password\":\"{name}2 password\"}")
   Customer { people: [owner], leavers: [(spare, spare.new_request("POST", "/logout", ""))] }
 }
 
