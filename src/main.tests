@@ -1278,6 +1278,47 @@ test "whatever fails during a removal, the sheet is kept or gone, and its revisi
   })
 }
 
+type Damage = cut_short | altered | lost
+
+// Spoils every stored copy of a file. The store lists each by its name, a dot and more.
+fn damage(text: Str, how: Damage) {
+  for row in scenarios.stored_rows("kit_files") {
+    path = "data/blobs/{row.key.cut('.').0}"
+    var bytes = scenarios.read_file_bytes(path) else continue
+    if not bytes.starts_with(pdf(text)) { continue }
+    match how {
+      :cut_short => scenarios.write_file(path, bytes[..5])
+      :altered => scenarios.write_file(path, bytes.replace("%PDF", "%pdf"))
+      :lost => scenarios.remove_file(path)
+    }
+  }
+}
+
+test "sending a damaged sheet's file again mends it, and nobody reprints it" with scenarios {
+  with_server(() => {
+    (ann, bo) = (sign_up("ann"), sign_up("bo"))
+    robe = add_printed_robe(ann, bo)
+    link = upload(ann, robe, "1/1", "good").text_at("url")
+    print_piece(bo, robe, "sleeve:S")
+    _ = upload(ann, robe, "2/1", "corrected")
+
+    damage("good", :cut_short)
+    expect bo.get(link).status() == 503
+    expect upload(ann, robe, "1/1", "good").text_at("url") == link
+    for _ in 0..2 {
+      expect bo.get(link).body == pdf("good")
+      kill()
+      start([])
+    }
+
+    damage("good", :lost)
+    expect bo.get(link).status() == 503
+    stage(ann, robe, "1/1", "good")
+    expect publish(ann, robe).status() == 204 and bo.get(link).body == pdf("good")
+    expect to_print(bo, robe, "sleeve:S") == "2/1/2"
+  })
+}
+
 fn piece_json(sizes: Int, corners: Int) -> Text {
   outline = List.filled(corners, "[1,1]").join(",")
   `{"outlines":{` + List.filled_by(sizes, i => "\"{i}\":[{outline}]").join(",") + "}}"
