@@ -1319,6 +1319,94 @@ test "sending a damaged sheet's file again mends it, and nobody reprints it" wit
   })
 }
 
+type SheetStep = upload | stage | publish | spoil(Damage) | restart
+
+test "a sheet is served if a good copy has been uploaded or published, and is stored once" (
+  steps: [SheetStep; 12],
+) with scenarios {
+  set_time_limit(5m)
+  with_server(() => {
+    ann = sign_up("ann")
+    pattern = add_pattern(ann)
+    link = upload(ann, pattern, "1/1", "good").text_at("url")
+    var is_served = true, is_staged = false, staged_is_good = false
+    for step in steps {
+      match step {
+        :upload => {
+          expect upload(ann, pattern, "1/1", "good").text_at("url") == link
+          is_served = true
+        }
+        :stage => {
+          stage(ann, pattern, "1/1", "good")
+          is_staged = true
+          staged_is_good = true
+        }
+        :publish => {
+          expect publish(ann, pattern).status() == 204
+          is_served = is_served or (is_staged and staged_is_good)
+          is_staged = false
+        }
+        :spoil(how) => {
+          damage("good", how)
+          is_served = false
+          staged_is_good = false
+        }
+        :restart => {
+          kill()
+          start([])
+        }
+      }
+
+      reply = ann.get(link)
+      expect if is_served { reply.body == pdf("good") } else { reply.status() == 503 }
+      expect scenarios.stored_rows("kit_files").size == if is_staged { 2 } else { 1 }
+    }
+  })
+}
+
+test "publishing an older, damaged copy of a sheet's file doesn't undo its mending" with scenarios {
+  with_server(() => {
+    ann = sign_up("ann")
+    pattern = add_pattern(ann)
+    expect upload(ann, pattern, "1/1", each("good", "older")).status() == 200
+    stage(ann, pattern, "1/1", "good")
+    damage("good", each(Damage.all))
+    link = upload(ann, pattern, "1/1", "good").text_at("url")
+    expect publish(ann, pattern).status() == 204 and ann.get(link).body == pdf("good")
+  })
+}
+
+test "a download that races the same file being sent again gets that file" with scenarios {
+  with_server(() => {
+    ann = sign_up("ann")
+    pattern = add_pattern(ann)
+    link = upload(ann, pattern, "1/1", "good").text_at("url")
+    is_staged = each(false, true)
+    if is_staged { stage(ann, pattern, "1/1", "good") }
+    _ = simulate(only: [], () => tasks.map_index(9, i => {
+      if i > 0 {
+        for _ in 0..10 { expect ann.get(link).body == pdf("good") }
+      } else if is_staged {
+        expect publish(ann, pattern).status() == 204
+      } else {
+        for _ in 0..3 {
+          expect upload(ann, pattern, "1/1", "good").text_at("url") == link
+        }
+      }
+    }))
+  })
+}
+
+test "whatever fails while a sheet's file is sent again, it's still served" with scenarios {
+  with_server(() => {
+    ann = sign_up("ann")
+    pattern = add_pattern(ann)
+    link = upload(ann, pattern, "1/1", "good").text_at("url")
+    _ = simulate(() => upload(ann, pattern, "1/1", "good"))
+    expect ann.get(link).body == pdf("good")
+  })
+}
+
 fn piece_json(sizes: Int, corners: Int) -> Text {
   outline = List.filled(corners, "[1,1]").join(",")
   `{"outlines":{` + List.filled_by(sizes, i => "\"{i}\":[{outline}]").join(",") + "}}"
