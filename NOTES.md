@@ -1,7 +1,10 @@
 # Notes
 
 ## Open questions
-None.
+- Sending a sheet's file again always stores the new copy, since the file library gives us no way
+  to tell whether the old one is healthy. The link then has a new `ETag`. A download that's under way
+  finishes, and one that's resumed with `If-Range` gets the whole file, but one that sends the old
+  tag as `If-Match` gets 412 and has to start over. Is that acceptable?
 
 ## Rules that must always hold
 1. Every part of a piece that I chose, its inside too, is on a sheet that I'm given or have printed.
@@ -29,6 +32,7 @@ None.
 20. A write never goes ahead while ignoring a query, a condition or a wrong password.
 21. Publishing never replaces or removes a sheet or a piece that's newer than my last staging of it.
     What an older release staged, with no record of what it would replace, is never overtaken.
+22. After a successful upload, its url serves the file that I sent.
 
 ## Other rules
 - A sheet is needed even if a piece only reaches its overlap margin, and a neighbor shows the same
@@ -93,6 +97,8 @@ None.
   it's overtaken if the sheet has been replaced.
 - A sheet that's replaced and then put back overtakes a staged file, since it has a new revision. A
   piece that's changed or deleted and then put back doesn't. Nor does the order of its sizes count.
+- Publishing a sheet's own file keeps whichever copy was sent last, so it never undoes a mend. It
+  doesn't check that copy, so a staged one that has been damaged has to be sent again like any other.
 - Only a piece's removal can be staged, and not a sheet's.
 - A staged removal stays, and counts toward the 1,000, even if the piece is then deleted outside the
   draft. Staging it again gets 404 until there's a piece of that name.

@@ -58,7 +58,7 @@ of `[x, y]` corners, measured right and down from the top left of the first shee
 | `POST /patterns` | Adds a pattern, with you as its designer. With `"draft":true`, it's absent for everyone else until you publish |
 | `GET`, `DELETE /patterns/:id` | Shows its grid, pieces, sizes and sheets, or deletes all of it at once |
 | `PUT`, `GET`, `DELETE /patterns/:id/pieces/:name` | A piece, with its outline in every size. Escape the name, as in `3%2F4%20sleeve` |
-| `PUT /patterns/:id/sheets/:row/:column` | Uploads or replaces a sheet: a PDF, PNG or JPEG |
+| `PUT /patterns/:id/sheets/:row/:column` | Uploads or replaces a sheet: a PDF, PNG or JPEG. The very same file keeps its revision, and mends a stored copy that's damaged or lost (503) |
 | `DELETE /patterns/:id/sheets/:row/:column` | Removes a sheet, even one that a piece needs. Printouts of it are marked `replaced`, and a later file there gets the next revision |
 | `GET /patterns/:id/sheets/:row/:column/:revision` | Downloads a sheet, named for its pattern, position and revision. 410 if it has been replaced |
 | `GET /patterns/:id/plan?piece=sleeve:M&piece=cuff:L` | Makes a plan. 400 if the query has any other name, 404 if a choice is unknown, and 409 if a needed sheet hasn't been uploaded or has been removed |
@@ -90,8 +90,9 @@ then. So it isn't if the real one is absent, or already matches it. Staging it a
 ```
 
 `sheets` has the staged files that are new or changed, with the revision that each would get. A file
-that's the very same as the current one keeps its revision, so nobody reprints it. `missing` has
-each position that has no file as drafted, and that some piece as drafted needs in some size.
+that's the very same as the current one keeps its revision, so nobody reprints it, though it does
+mend a damaged copy. `missing` has each position that has no file as drafted, and that some piece as
+drafted needs in some size.
 
 ### Refusals
 
@@ -143,7 +144,8 @@ NOTES.md has the limits.
   was before. That its order and its maps stay the same is only tested.
 
 **Proved of every change to the stored data,** and also checked as each is made:
-- A position's new file gets a higher revision than its last one, even if that was removed.
+- A position's new file gets a higher revision than its last one, even if that was removed. Only a
+  fresh copy of its current file keeps the revision.
 - A pattern's grid never changes.
 - An outline or a sheet is saved or staged only on its pattern's grid, and doesn't outlast the
   pattern.
@@ -180,6 +182,7 @@ and printed patterns, and that no change edits more than 5,000 rows.
 - That a refused request changes nothing, and that a pattern is deleted whole or not at all. The
   compiler does forbid `database.change`, by which a request could save before its one write.
 - That a removed sheet's links get 404, and that its file is deleted and frees its bytes of quota.
+- That sending a sheet's file again mends it, counts once, and doesn't break a download under way.
 - That all of a member's data is deleted after they leave.
 - That no other route, and no write, tells anyone else what you've printed or staged, or that you
   have an unpublished pattern.

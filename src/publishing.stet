@@ -163,7 +163,8 @@ fn refuse_overtaken(state: State, draft: Draft) {
   }
 }
 
-// In `after`, the row has any file that's staged for it in this draft, and is otherwise unchanged.
+// In `after`, the row has any file that's staged for it in this draft, in the copy that was sent
+// last, and is otherwise unchanged.
 spec fn has_drafted_sheet(
   before: State,
   after: State,
@@ -174,6 +175,10 @@ spec fn has_drafted_sheet(
   if key.0 != draft.designer() or key.1 != draft.id { return identical(now, was) }
   stored = before.draft_sheets.row(key) else return identical(now, was)
   staged = stored.read(private_rows.read_as(key.0)) else return false
+  if was is some(sheet) and sheet.has_later_copy(staged) {
+    return sheet.file.sha256 == staged.file.sha256 and identical(now, was)
+  }
+
   draft.layout.has(key.2) and sheets.takes_file(before, key, staged.file, staged.media_type, now)
 }
 
@@ -192,7 +197,11 @@ fn put_sheets(edit state: State, draft: Draft) {
 
     staged = draft.staged_sheet(state, cell) else panic("the cell has a staged file")
     if not draft.layout.has(cell) { panic("a draft lies on its pattern's grid") }
-    _ = sheets.save(edit state, (draft.designer(), draft.id, cell), staged.file, staged.media_type)
+
+    // A later copy may have been sent to mend the sheet, and the staged one may be damaged too.
+    key = (draft.designer(), draft.id, cell)
+    if state.sheets.get(key)?.has_later_copy(staged) == true { continue }
+    _ = sheets.save(edit state, key, staged.file, staged.media_type)
   }
 }
 

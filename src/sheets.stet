@@ -97,8 +97,8 @@ fn uploader(state: State, tx: Tx, id: Str, cell: Cell) -> Text {
   pattern.designer
 }
 
-// The very same file leaves a sheet as it was. Any other gets its cell's next revision, starting
-// at 1.
+// The sheet has the copy that was sent. The very same file keeps its revision, and any other gets
+// its cell's next, starting at 1.
 pub spec fn takes_file(
   before: State,
   key: (Text, Text, Cell),
@@ -108,14 +108,21 @@ pub spec fn takes_file(
 ) -> Bool {
   was = before.sheets.row(key)
   removed = before.removed_sheets.row((key.0, key.1))?.revisions.get(key.2)
-  if was?.file.sha256 == file.sha256 { return identical(now, was) }
   sheet = now else return false
+  if was is some(same) and same.file.sha256 == file.sha256 {
+    return identical(sheet.file, file)
+      and sheet.media_type == same.media_type
+      and sheet.revision == same.revision
+      and sheet.resends > same.resends
+  }
+
   identical(sheet.file, file)
     and sheet.media_type == media_type
     and sheet.revision == (was?.revision else removed else 0) + 1
 }
 
-// Returns the sheet's revision, which is a new one unless it already had this very file.
+// Returns the sheet's revision, which is a new one unless it already had this very file. Even then
+// it takes the new copy, since its own may have been damaged.
 pub fn save(
   edit state: State,
   key: (Text, Text, Cell),
@@ -133,7 +140,9 @@ pub fn save(
   claim state.sheets.differs_only_at(old state.sheets, key)
 
   revision = revision_with(state, key, file)
-  if state.sheets.get(key)?.revision != revision {
+  if state.sheets.get(key) is some(same) and same.revision == revision {
+    state.sheets.put(key, Sheet { ..same, file, resends: same.resends + 1 })
+  } else {
     state.sheets.put(key, Sheet { file, media_type, revision })
   }
 
@@ -170,14 +179,19 @@ fn download(
   column: Position,
   revision: Revision,
 ) {
-  cell = Cell { row, column }
-  sheet = sheet_at_revision(caller, request, id, cell, revision)
-  name = file_name(id, cell, "revision-{revision}", sheet.media_type)
-  folder = database.upload_folder()
-  attachments.send(request, folder, sheet.file, sheet.media_type, name, edit out) catch failure {
-    // The file is gone if the sheet has just been replaced or removed, and then that's the reason.
-    _ = sheet_at_revision(caller, request, id, cell, revision)
-    fail failure
+  (cell, folder) = (Cell { row, column }, database.upload_folder())
+  loop {
+    sheet = sheet_at_revision(caller, request, id, cell, revision)
+    name = file_name(id, cell, "revision-{revision}", sheet.media_type)
+    attachments.send(request, folder, sheet.file, sheet.media_type, name, edit out) catch failure {
+      // The file is gone if the sheet has just been replaced or removed, and then that's the
+      // reason. If it has just been given a fresh copy, that's the one to send.
+      now = sheet_at_revision(caller, request, id, cell, revision)
+      if out.status() == 0 and now != sheet { continue }
+      fail failure
+    }
+
+    return
   }
 }
 

@@ -37,7 +37,8 @@ pub PatternIndexes is store.Indexes<Text, Pattern> {
   fn add_keys(edit self, _id: Text, pattern: Pattern) { @designer.add(pattern.designer) }
 }
 
-pub data Sheet { file: attachments.File, media_type: Text, revision: Revision }
+// `resends` counts the fresh copies of its file that it has been given at this revision.
+pub data Sheet { file: attachments.File, media_type: Text, revision: Revision, resends: Int = 0 }
 
 // The revision at which each cell's sheet was last removed, so that a later file there gets a new
 // one. A pattern has one such row, since a row for each cell would make the largest pattern too
@@ -45,8 +46,19 @@ pub data Sheet { file: attachments.File, media_type: Text, revision: Revision }
 pub data RemovedSheets { revisions: Map<Cell, Revision> }
 
 // It has no revision until it's published. `seen_revision` is its cell's last revision at the time
-// that it was staged, or none if an older release staged it.
-pub data StagedSheet { file: attachments.File, media_type: Text, seen_revision: Int? = none }
+// that it was staged, or none if an older release staged it. `seen_resends` is from the same time.
+pub data StagedSheet {
+  file: attachments.File,
+  media_type: Text,
+  seen_revision: Int? = none,
+  seen_resends: Int = 0,
+}
+
+// Whether the sheet has been given this very file since it was staged.
+pub fn Sheet.has_later_copy(self, staged: StagedSheet) -> Bool {
+  is_newer = staged.seen_revision is some(seen) and @revision > seen
+  @file.sha256 == staged.file.sha256 and (is_newer or @resends > staged.seen_resends)
+}
 
 pub data Piece { outlines: Map<SizeName, Outline> }
 
@@ -155,7 +167,13 @@ pub fn State.stage_sheet(
   file: attachments.File,
   media_type: Str,
 ) {
-  staged = StagedSheet { file, media_type, seen_revision: @last_revision(key) }
+  staged = StagedSheet {
+    file,
+    media_type,
+    seen_revision: @last_revision(key),
+    seen_resends: @sheets.get(key)?.resends else 0,
+  }
+
   @draft_sheets.put(key, Private(key.0, staged))
 }
 
@@ -334,6 +352,7 @@ pub State is saved_state.Stored {
     sheets_are_seen = draft_sheets.all_changes(before.draft_sheets, (key, _, later) => {
       staged = later?.read(private_rows.read_as(key.0)) else return true
       staged.seen_revision == before.last_revision(key)
+        and staged.seen_resends == (before.sheets.get(key)?.resends else 0)
     })
 
     pieces_are_seen = draft_pieces.all_changes(before.draft_pieces, (key, _, later) => {
@@ -361,7 +380,7 @@ pub State is saved_state.Stored {
     // removed and then uploaded again would start over at revision 1.
     revisions_rise = sheets.all_changes(before.sheets, (key, earlier, later) => {
       now = later else return keeps_last_revision(before, after, key)
-      now.revision > before.last_revision(key) or later == earlier
+      now.revision > before.last_revision(key) or (earlier is some(was) and is_same_sheet(was, now))
     })
 
     removals_are_kept = removed_sheets.all_changes(before.removed_sheets, (key, earlier, _) => {
@@ -417,6 +436,13 @@ pub State is saved_state.Stored {
       }
     }
   }
+}
+
+// They differ at most in which copy of the file they have.
+fn is_same_sheet(was: Sheet, now: Sheet) -> Bool {
+  now.revision == was.revision
+    and now.file.sha256 == was.file.sha256
+    and now.media_type == was.media_type
 }
 
 // The cell's last revision doesn't fall, unless its pattern is gone.

@@ -126,6 +126,13 @@ test "a sheet's revision is never used again" {
   rule = "a sheet's revision is never used again"
   expect refusal("ann", state => put_sheet(edit state, "third", 2)) == rule
   expect refusal("ann", state => put_sheet(edit state, "third", 1)) == rule
+  expect refusal("ann", state => put_sheet(edit state, "second", 1)) == rule
+  for media_type in ["image/png", "image/jpeg"] {
+    again = Sheet { file: attachments.fake_file("second"), media_type, revision: 2, resends: 1 }
+    expect refusal("ann", state => state.sheets.put(("ann", "cape", corner), again))
+      == if media_type == "image/png" { none } else { rule }
+  }
+
   expect refusal("ann", state => state.sheets.remove(("ann", "cape", corner))) == rule
   expect is_allowed("ann", state => state.remove_pattern("ann", "cape"))
 }
@@ -221,8 +228,9 @@ test "staging changes nothing but a draft" {
 test "staging records what it would replace" {
   rule = "staging records what it would replace"
   file = attachments.fake_file("new")
-  for seen_revision in [none, some(1), some(3)] {
-    sheet = Private("ann", StagedSheet { file, media_type: "image/png", seen_revision })
+  for (seen_revision, seen_resends) in [(none, 0), (some(1), 0), (some(3), 0), (some(2), 1)] {
+    sheet =
+      Private("ann", StagedSheet { file, media_type: "image/png", seen_revision, seen_resends })
     expect refusal("ann", state => state.draft_sheets.put(("ann", "cape", corner), sheet)) == rule
   }
 

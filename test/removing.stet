@@ -27,6 +27,7 @@ fn make_room(bo: web.Client) {
     i => expect_status(bo, "PUT", sheet_path(id, i), 200, largest_file(i)),
   )
   expect_status(bo, "PUT", sheet_path(id, 51), 403, largest_file(51))
+  expect_status(bo, "PUT", sheet_path(id, 0), 200, largest_file(0))  // It still counts once.
   expect_status(bo, "DELETE", sheet_path(id, 0), 204)
   expect_status(bo, "PUT", sheet_path(id, 51), 200, largest_file(51))
 }
