@@ -897,6 +897,26 @@ test "a removed sheet that a piece needs is missing, even for a sewer who printe
   })
 }
 
+test "a plan doesn't say that a removed sheet was never uploaded" with scenarios {
+  with_server(() => {
+    (ann, bo) = (sign_up("ann"), sign_up("bo"))
+    robe = add_printed_robe(ann, bo)
+    remove_sheet(ann, robe, "2/1")
+    refusal = bo.get("{robe}/plan?piece=sleeve:S")
+    expect error_of(refusal) == "409 missing_sheet"
+    expect refusal.text_at("message") == "the pattern has no sheet at row 2, column 1"
+  })
+}
+
+test "a piece that leaves the grid is refused with the size at fault" with scenarios {
+  with_server(() => {
+    ann = sign_up("ann")
+    hood = `{"outlines":{"S":[[1,1],[90,1],[1,90]],"XL":[[1,1],[551,1],[1,90]]}}`
+    refusal = ann.put("{add_six_sheets(ann, "Robe")}{each("", "/draft")}/pieces/hood", hood)
+    expect error_of(refusal) == "400 off_grid" and refusal.text_at("message").contains("XL")
+  })
+}
+
 test "removing a sheet leaves the draft alone" with scenarios {
   with_server(() => {
     (ann, bo) = (sign_up("ann"), sign_up("bo"))
