@@ -240,14 +240,19 @@ fn History.draw(edit self, which: Int, name: Str, is_staged: Bool) {
 
   edit pattern = @patterns[which]
   path = if is_staged { "{pattern.path}/draft" } else { pattern.path }
-  status = @clients["ann"].put("{path}/pieces/{name}", json.encode(drawing)).status()
+  reply = @clients["ann"].put("{path}/pieces/{name}", json.encode(drawing))
   is_taken = if is_staged {
     pattern.stage_piece(name, outlines)
   } else {
     pattern.draw(name, outlines)
   }
 
-  expect status == if is_taken { 204 } else { 400 }
+  expect reply.status() == if is_taken { 204 } else { 400 }
+  if is_taken { return }
+
+  at_fault = order.filter(size => pattern.grid.places_under(outlines[size]) is none)
+  expect reply.text_at("error") == "off_grid"
+  expect at_fault.any(size => reply.text_at("message").starts_with("{size}:"))
 }
 
 fn History.erase(edit self, which: Int, name: Str) {

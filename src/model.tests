@@ -57,7 +57,7 @@ pub fn Grid.sheet(self, place: Place) -> Rectangle {
 }
 
 // The sheets that an outline is on, or none if it leaves the grid.
-fn Grid.places_under(self, corners: Corners) -> List<Place>? {
+pub fn Grid.places_under(self, corners: Corners) -> List<Place>? {
   last = @sheet((@rows, @columns))
   if corners.any(((x, y)) => x > last.right or y > last.bottom) { return none }
 
