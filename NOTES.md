@@ -41,8 +41,8 @@
 - A blank sheet in the middle of a piece is needed like any other, so the designer has to upload it.
   Positions that no piece touches can stay empty.
 - An outline may cross itself. Whatever it winds around, once or more, is inside the piece.
-- An outline that leaves the grid is refused. Sending a piece again replaces all of its sizes, and
-  doesn't change which sheets count as printed.
+- An outline that leaves the grid is refused, with the first such size as the error's `field`.
+  Sending a piece again replaces all of its sizes, and doesn't change which sheets count as printed.
 - A sheet is printed when the sewer says so. A download doesn't count, since printers jam.
 - Uploading the very same file isn't a replacement. Going back to an earlier file is one.
 - A position never uses a revision twice (rules 3 and 9). After its sheet is removed, the next file
@@ -86,7 +86,8 @@
 - A title has up to 200 characters, a size's name 20, and a piece's name 60. A piece's name has no
   colon or ASCII control character, and may have slashes, but not `.` or `..` as a whole part.
 - A member may have 1,000 patterns, 50,000 outlines with 5 million corners in all, and printed
-  sheets of 2,000 patterns (409 past those), and 20,000 files (507) that total 1 GiB (403).
+  sheets of 2,000 patterns (409 past those), and 20,000 files (507) that total 1 GiB (403). The
+  last two refusals give their limits.
 
 ## Other rules for drafts
 - A draft changes at most 1,000 pieces, removals included, and one more gets 409. At that limit a

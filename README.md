@@ -175,7 +175,8 @@ and printed patterns, and that no change edits more than 5,000 rows.
 - What your list of printed sheets says, including which are `replaced`.
 - That the routes pass on the real caller, accept valid requests, save what was sent, remove or
   forget what's asked, and serve the right file, under a name that no other file has.
-- That a plan's query is read whole or refused, and a refusal gives the name or choice at fault.
+- That a plan's query is read whole or refused, and that a refusal gives the name, choice, size or
+  limit at fault.
 - That every write refuses a query, a condition, or a body that it doesn't take.
 - That a wrong password doesn't delete an account.
 - That nothing is recorded from a list with a wrong url, and a deleted pattern's routes get 404.

@@ -4,7 +4,6 @@
 import cores
 import settings
 import system
-import server/attachments
 import server/auth
 import server/config
 import server/http
@@ -32,10 +31,7 @@ claim never uses private_rows.read_as except [
   state.State.rules,
 ]
 
-// A designer who leaves has all of their sheets removed in one change, which this keeps short.
-const store_options = saved_state.Options {
-  files: attachments.Options { max_files_per_owner: 20_000 },
-}
+const store_options = saved_state.Options { files: sheets.quotas }
 
 fn add_routes(edit router: http.Router<Text>) {
   accounts.add_routes(edit router)

@@ -53,7 +53,12 @@ fn Drawing.of_piece(piece: Piece) -> Drawing {
 }
 
 fn check_on_grid(piece: Piece, layout: Layout) {
-  error.check(piece.is_on(layout), "an outline goes past the last sheet", code: "off_grid")
+  for size, outline in piece.outlines {
+    if not layout.holds(outline) {
+      refusal = error.bad_request("this size's outline goes past the last sheet", code: "off_grid")
+      fail error.with_field(refusal, size)
+    }
+  }
 }
 
 fn put(

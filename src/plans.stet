@@ -137,7 +137,7 @@ pub fn plan_for(state: State, caller: SignedIn<Text>, id: Str, choices: [Text]) 
   prove if state.outlines_are_on_grids() { outlines.all(outline => pattern.layout.holds(outline)) }
   plan = planner.plan(pattern.layout, outlines, current, printed) catch e {
     fail error.conflict(
-      "the designer hasn't uploaded the sheet at row {e.cell.row}, column {e.cell.column}",
+      "the pattern has no sheet at row {e.cell.row}, column {e.cell.column}",
       code: "missing_sheet",
     )
   }

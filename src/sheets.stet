@@ -12,6 +12,10 @@ import ./state { database, Sheet, StagedSheet, State }
 
 const max_sheet_bytes = 20 << 20
 
+// Each designer's quotas, which `explain_quota` puts in words. One who leaves has all of their
+// sheets removed in one change, which the limit on files keeps short.
+pub const quotas = attachments.Options { max_bytes_per_owner: 1 << 30, max_files_per_owner: 20_000 }
+
 pub fn add_routes(edit router: http.Router<Text>) {
   router.with(
     http.Options { max_body: max_sheet_bytes, stream_body: true, time_limit: 15m },
@@ -87,8 +91,21 @@ inline fn receive(
       key = (uploader(state, tx, id, cell), id, cell)
       keep(edit state, key, file, file_type.media_type)
     },
-  )
+  ) catch failure {
+    fail explain_quota(failure)
+  }
 }
+
+// The library's refusals for a full quota have only a code.
+fn explain_quota(take failure: error.Error) -> error.Error {
+  match failure.client_code() {
+    "over_quota" => error.forbidden("your files can't total more than 1 GiB", code: "over_quota")
+    "too_many_files" => error.with_client_message(failure, "you can't have more than 20,000 files")
+    else => failure
+  }
+}
+
+expect explain_quota(error.new(507, code: "too_many_files")).public_message().contains("20,000")
 
 // Returns the pattern's designer, or fails unless the change is theirs and the cell is on the grid.
 fn uploader(state: State, tx: Tx, id: Str, cell: Cell) -> Text {
