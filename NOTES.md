@@ -47,7 +47,8 @@
 - Uploading the very same file isn't a replacement. Going back to an earlier file is one.
 - A position never uses a revision twice (rules 3 and 9). After its sheet is removed, the next file
   there gets the next revision, even if it's the very same file, so sewers print it again. The
-  removed sheet's links get 404 until then, and 410 afterward.
+  removed sheet's links get 404 until then, and 410 afterward. README.md warns of the one exception,
+  which is restoring an older copy of the data.
 - A sheet may be removed while a piece needs it. A plan that needs it then gets 409, even for a
   sewer who has printed it.
 - Only a file's first bytes are checked, so a damaged PDF replaces a good one, which isn't kept.

@@ -9,6 +9,10 @@ the extra sheets. A designer can prepare changes in a private draft, and publish
 `stet build` writes the server to tmp/main. It listens on `HOST` and `PORT` (127.0.0.1:8080), and
 keeps its data in the folder `DATA` (data). To serve it under a name, list that in `HOSTS`.
 
+**Restoring an older copy of the data can reuse revisions.** A file that's uploaded afterward may get
+the revision, url and download name of one that the restore lost, so a sewer's printout of the lost
+file can count as one of the new file.
+
 ```sh
 field() { grep -o "\"$1\":\"[^\"]*" | cut -d'"' -f4; }
 site=http://127.0.0.1:8080
