@@ -45,6 +45,8 @@
   Sending a piece again replaces all of its sizes, and doesn't change which sheets count as printed.
 - A sheet is printed when the sewer says so. A download doesn't count, since printers jam.
 - Uploading the very same file isn't a replacement. Going back to an earlier file is one.
+- An upload that repeats an `Idempotency-Key` gets the first reply and stores nothing, so mending a
+  sheet takes a new key.
 - A position never uses a revision twice (rules 3 and 9). After its sheet is removed, the next file
   there gets the next revision, even if it's the very same file, so sewers print it again. The
   removed sheet's links get 404 until then, and 410 afterward. README.md warns of the one exception,

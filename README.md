@@ -98,7 +98,7 @@ that's the very same as the current one keeps its revision, so nobody reprints i
 mend a damaged copy. `missing` has each position that has no file as drafted, and that some piece as
 drafted needs in some size.
 
-### Refusals
+### All routes
 
 Every route but a `GET` gets 400, and changes nothing, if the request has a query, an `If-Match`,
 `If-None-Match` or `If-Unmodified-Since`, or a body other than `{}` where the route takes none.
