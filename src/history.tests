@@ -2,8 +2,9 @@
 // main.tests runs it.
 import json { Json }
 import random
-import server/scenarios { Reply, TestClient, kill, start }
+import server/scenarios { TestClient }
 import ./model { Corners, Entry, Grid, Millimeters, Outlines, Pattern, Place, millimeters }
+import ./scenes/steps { error_of, expect_refusal, restart }
 
 // Pieces stay in the last four of eleven columns, where the sheets' names have two lengths.
 const rows = 3
@@ -88,10 +89,7 @@ fn History.take_step(edit self) {
     :publish => @publish(which)
     :overtake => @overtake(which)
     :settle => @settle(which)
-    :restart => {
-      kill()
-      start([])
-    }
+    :restart => restart()
   }
 }
 
@@ -316,8 +314,7 @@ fn History.publish(edit self, which: Int) {
   drafted = @patterns[which].as_drafted()
   reply = @clients["ann"].post("{drafted.path}/draft/publish", "")
   if drafted.missing().first() is some((row, column)) {
-    expect reply.status() == 409 and reply.text_at("error") == "missing_sheet"
-    expect reply.text_at("message").ends_with("row {row}, column {column}")
+    expect_refusal(reply, "409 missing_sheet", :ends_with("row {row}, column {column}"))
     return
   }
 
@@ -325,7 +322,7 @@ fn History.publish(edit self, which: Int) {
       .map(((row, column)) => "row {row}, column {column}")
     + @patterns[which].overtaken_names()
   if not overtaken.is_empty() {
-    expect reply.status() == 409 and reply.text_at("error") == "overtaken"
+    expect error_of(reply) == "409 overtaken"
     expect overtaken.any(it => reply.text_at("message").contains(it))
     return
   }
@@ -386,11 +383,6 @@ fn History.spell_query(edit self, query: [(Text, Text)]) -> Text {
   parts.join("&")
 }
 
-fn expect_refusal(reply: Reply, status: Int, code: Str, at_fault: Str) {
-  expect reply.status() == status and reply.text_at("error") == code
-  expect reply.text_at("message").starts_with(at_fault)
-}
-
 // Asks for a plan, and expects the model's whole answer.
 fn History.plan(edit self, which: Int, sewer: Str) -> model.Plan? {
   var query = List<(Text, Text)>()
@@ -403,11 +395,11 @@ fn History.plan(edit self, which: Int, sewer: Str) -> model.Plan? {
       expect reply.body == json.encode(plan)
       return plan
     }
-    :unknown_name(name) => expect_refusal(reply, 400, "bad_request", name)
-    :unknown_piece(choice) => expect_refusal(reply, 404, "unknown_piece", choice)
-    :unknown_size(choice) => expect_refusal(reply, 404, "unknown_size", choice)
+    :unknown_name(name) => expect_refusal(reply, "400 bad_request", :starts_with(name))
+    :unknown_piece(choice) => expect_refusal(reply, "404 unknown_piece", :starts_with(choice))
+    :unknown_size(choice) => expect_refusal(reply, "404 unknown_size", :starts_with(choice))
     :missing(places) => {
-      expect reply.status() == 409 and reply.text_at("error") == "missing_sheet"
+      expect error_of(reply) == "409 missing_sheet"
       expect places.any(
         ((row, column)) => reply.text_at("message").ends_with("row {row}, column {column}")
       )
@@ -483,8 +475,8 @@ fn History.send_printed(edit self, which: Int, sewer: Str, sheets: [Entry]) {
   reply = @clients[sewer].post("{pattern.path}/printed", json.encode(Printed { sheets }))
   match pattern.record(sewer, sheets) {
     :recorded => expect reply.status() == 204
-    :wrong_url => expect reply.status() == 400 and reply.text_at("error") == "wrong_url"
-    :not_current => expect reply.status() == 409 and reply.text_at("error") == "not_current"
+    :wrong_url => expect error_of(reply) == "400 wrong_url"
+    :not_current => expect error_of(reply) == "409 not_current"
   }
 }
 

@@ -3,19 +3,13 @@ import json
 import tasks
 import server/access_test { Customer }
 import server/request_search
-import server/scenarios { Reply, TestClient, anonymous, as_user, day, kill, start, wait }
+import server/scenarios { Reply, TestClient, anonymous, day, wait }
 import server/two_worlds
 import ./history
-
-fn with_server(scenario: fn()) { scenarios.run(main, scenario) }
-
-fn sign_up(name: Str) -> TestClient {
-  as_user(name).with_login(anonymous().post("/join", "name={name}&password={name}+password", :form))
-}
-
-fn log_in(name: Str) -> TestClient {
-  as_user(name)
-    .with_login(anonymous().post("/login", "name={name}&password={name}+password", :form))
+import ./scenes/steps {
+  catalog_pages, error_of, expect_refusal, listed_sheets, log_in, pdf, print_piece, publish,
+  record_plan, record_sheets, remove_sheet, restart, sign_up, stage, to_print, upload,
+  urls_to_print, with_server, with_used_key,
 }
 
 // Eighty sheets. A new column starts every 200 mm, and a new row every 250 mm.
@@ -52,8 +46,7 @@ test "any member can browse the catalog, but only a designer can delete from it"
   with_server(() => {
     (ann, bo) = (sign_up("ann"), sign_up("bo"))
     (cape, hat) = (add_pattern(ann, "Cape"), add_pattern(ann, "Hat"))
-    kill()
-    start([])
+    restart()
 
     first = bo.get("/patterns?limit=1")
     expect first.int_at("patterns.size") == 1 and first.text_at("patterns.0.title") == "Cape"
@@ -65,13 +58,6 @@ test "any member can browse the catalog, but only a designer can delete from it"
     expect ann.delete(cape).status() == 204
     expect bo.get(cape).status() == 404 and bo.get(hat).status() == 200
   })
-}
-
-fn pdf(text: Str) -> Text { "%PDF-1.7\n% {text}\n%%EOF\n" }
-
-// `cell` is a row and a column, as in "2/3".
-fn upload(designer: TestClient, pattern: Str, cell: Str, text: Str) -> Reply {
-  designer.call_with_bytes("PUT", "{pattern}/sheets/{cell}", pdf(text))
 }
 
 test "a sheet is served until another file replaces it" with scenarios {
@@ -220,16 +206,6 @@ fn add_costume(designer: TestClient) -> Text {
   pattern
 }
 
-fn urls_to_print(plan: Reply) -> List<Text> {
-  List.filled_by(plan.int_at("to_print.size"), i => plan.text_at("to_print.{i}.url"))
-}
-
-// Each sheet is written as row/column/revision.
-fn to_print(sewer: TestClient, pattern: Str, choice: Str) -> Text {
-  urls = urls_to_print(sewer.get("{pattern}/plan?piece={choice}"))
-  urls.join(" ").replace("{pattern}/sheets/", "")
-}
-
 test "a plan serves each needed sheet once, map by map" with scenarios {
   with_server(() => {
     (pattern, bo) = (add_costume(sign_up("ann")), sign_up("bo"))
@@ -279,22 +255,12 @@ test "there's no plan while a sheet inside a piece is missing" with scenarios {
   })
 }
 
-// Says that the sewer has printed all that this plan told them to.
-fn record_plan(sewer: TestClient, pattern: Str, plan: Reply) -> Reply {
-  sewer.post("{pattern}/printed", `{"sheets":` + plan.json_at("to_print") + "}")
-}
-
-fn print_piece(sewer: TestClient, pattern: Str, choice: Str) {
-  expect record_plan(sewer, pattern, sewer.get("{pattern}/plan?piece={choice}")).status() == 204
-}
-
 test "changing size takes only the extra sheets" with scenarios {
   with_server(() => {
     (ann, bo) = (sign_up("ann"), sign_up("bo"))
     (pattern, other) = (add_costume(ann), add_costume(ann))
     print_piece(bo, pattern, "sleeve:S")
-    kill()
-    start([])
+    restart()
 
     expect to_print(bo, pattern, "sleeve:M") == "1/2/1"
     plan = bo.get("{pattern}/plan?piece=sleeve:M")
@@ -365,12 +331,6 @@ fn add_garment(designer: TestClient, title: Str) -> Text {
   pattern
 }
 
-fn record_sheets(sewer: TestClient, pattern: Str, sheets: [Text]) -> Reply {
-  sewer.post("{pattern}/printed", `{"sheets":[` + sheets.join(",") + "]}")
-}
-
-fn error_of(reply: Reply) -> Text { "{reply.status()} {reply.text_at("error")}" }
-
 test "a sheet isn't recorded from an entry with another sheet's url" with scenarios {
   with_server(() => {
     (ann, bo) = (sign_up("ann"), sign_up("bo"))
@@ -413,8 +373,7 @@ test "a plan is refused if its query has any name but piece" with scenarios {
       ("peice=cuff:M", "peice"),
       ("piece=%ff&peice=cuff:M", "peice"),
     ] {
-      reply = bo.get("{robe}/plan?{query}")
-      expect reply.status() == 400 and reply.text_at("message").contains(name)
+      expect_refusal(bo.get("{robe}/plan?{query}"), "400 bad_request", :contains(name))
     }
 
     expect bo.get("{robe}/plan?piece=sleeve:S&piece=cuff:M&").int_at("maps.size") == 2
@@ -434,7 +393,7 @@ test "a plan's refusal gives the first choice that's unknown" with scenarios {
       (longest.percent_encode(), "unknown_piece", longest),
     ] {
       reply = ann.get("{plan}&piece={rest}")
-      expect error_of(reply) == "404 {code}" and reply.text_at("message").contains(choice)
+      expect_refusal(reply, "404 {code}", :contains(choice))
     }
   })
 }
@@ -475,8 +434,7 @@ test "an unpublished pattern works as usual for its designer, and is absent for 
     expect ann.put("{cape}/pieces/sleeve", sleeve).status() == 204
     for cell in ["1/1", "2/1"] { expect upload(ann, cape, cell, cell).status() == 200 }
     print_piece(ann, cape, "sleeve:S")
-    kill()
-    start([])
+    restart()
 
     for (method, route, body, status) in [
       ("GET", "", "", 200),
@@ -513,18 +471,6 @@ test "an unpublished pattern works as usual for its designer, and is absent for 
   })
 }
 
-// Each page is written as its titles.
-fn catalog_pages(member: TestClient, limit: Int) -> List<Text> {
-  var pages = List<Text>(), from = ""
-  loop {
-    page = member.get("/patterns?limit={limit}&from={from}")
-    titles = List.filled_by(page.int_at("patterns.size"), i => page.text_at("patterns.{i}.title"))
-    pages.push(titles.join(" "))
-    if page.json_at("next") == "null" { return pages }
-    from = page.text_at("next")
-  }
-}
-
 test "others' unpublished patterns leave no gap in the catalog, and no extra page" with scenarios {
   with_server(() => {
     (ann, bo) = (sign_up("ann"), sign_up("bo"))
@@ -546,10 +492,6 @@ test "a pattern isn't added, and so published, if `draft` is mistyped" with scen
   })
 }
 
-fn stage(designer: TestClient, pattern: Str, cell: Str, text: Str) {
-  expect upload(designer, "{pattern}/draft", cell, text).status() == 204
-}
-
 test "a staged file is checked as any other, and kept until the draft is emptied" with scenarios {
   with_server(() => {
     ann = sign_up("ann")
@@ -561,8 +503,7 @@ test "a staged file is checked as any other, and kept until the draft is emptied
 
     stage(ann, pattern, "1/1", "staged")
     expect upload(ann, pattern, "1/1", "current").int_at("revision") == 1
-    kill()
-    start([])
+    restart()
     wait(10m)
     expect ann.get("{draft}/sheets/1/1").body == pdf("staged")
     expect ann.get("{draft}/sheets/1/1").header("content-type") == "application/pdf"
@@ -674,14 +615,6 @@ test "a draft says what publishing would do, and changes nothing for a sewer" wi
   })
 }
 
-fn publish(designer: TestClient, pattern: Str) -> Reply {
-  designer.post("{pattern}/draft/publish", "")
-}
-
-fn expect_missing(refusal: Reply, position: Str) {
-  expect error_of(refusal) == "409 missing_sheet" and refusal.text_at("message").ends_with(position)
-}
-
 const empty_draft = `{"published":true,"sheets":[],"pieces":[],"removed":[],"missing":[],`
   + `"overtaken":{"sheets":[],"pieces":[]}}`
 
@@ -693,11 +626,10 @@ test "a draft is published once it has its sheets, and only what changed is repr
     before = bo.get(robe).body
     stage(ann, robe, "1/1", "first try")
     stage_correction(ann, robe)
-    expect_missing(publish(ann, robe), "row 1, column 2")
+    expect_refusal(publish(ann, robe), "409 missing_sheet", :ends_with("row 1, column 2"))
     for _ in 0..2 {
       expect bo.get(robe).body == before and ann.get("{robe}/draft").body == correction
-      kill()
-      start([])
+      restart()
     }
 
     stage(ann, robe, "1/2", "new")
@@ -719,15 +651,11 @@ test "a draft is published once it has its sheets, and only what changed is repr
     stage(ann, robe, "2/1", "staged")
     expect upload(ann, robe, "2/1", "uploaded").int_at("revision") == 2
     expect ann.get("{robe}/draft").json_at("sheets") == `[{"row":2,"column":1,"revision":3}]`
-    expect_overtaken(publish(ann, robe), "row 2, column 1")
+    expect_refusal(publish(ann, robe), "409 overtaken", :contains("row 2, column 1"))
     stage(ann, robe, "2/1", "staged")
     expect publish(ann, robe).status() == 204
     expect bo.get("{robe}/sheets/2/1/3").body == pdf("staged")
   })
-}
-
-fn expect_overtaken(refusal: Reply, at_fault: Str) {
-  expect error_of(refusal) == "409 overtaken" and refusal.text_at("message").contains(at_fault)
 }
 
 fn overtaken(designer: TestClient, pattern: Str) -> Text {
@@ -743,11 +671,10 @@ test "publishing doesn't undo a file that was uploaded after the staged one" wit
     stage(ann, robe, "1/1", "staged")
     expect upload(ann, robe, "1/1", "fix").int_at("revision") == 2
     for _ in 0..2 {
-      expect_overtaken(publish(ann, robe), "row 1, column 1")
+      expect_refusal(publish(ann, robe), "409 overtaken", :contains("row 1, column 1"))
       expect ann.get("{robe}/draft").json_at("sheets") == `[{"row":1,"column":1,"revision":3}]`
       expect overtaken(ann, robe) == `{"sheets":[{"row":1,"column":1}],"pieces":[]}`
-      kill()
-      start([])
+      restart()
     }
 
     expect bo.get("{robe}/sheets/1/1/2").body == pdf("fix")
@@ -770,7 +697,7 @@ test "publishing doesn't remove a piece that was added after its removal was sta
     expect ann.delete(drafted).status() == 204 and ann.delete(real).status() == 204
     expect ann.delete(drafted).status() == 404
     expect ann.put(real, large_cuff).status() == 204
-    expect_overtaken(publish(ann, robe), "cuff")
+    expect_refusal(publish(ann, robe), "409 overtaken", :contains("cuff"))
     expect overtaken(ann, robe) == `{"sheets":[],"pieces":["cuff"]}`
     expect to_print(bo, robe, "cuff:L") == "2/3/1"
 
@@ -804,24 +731,13 @@ test "a new pattern reaches the catalog when it's first published" with scenario
       == `{"published":false,"sheets":[],"pieces":[],"removed":[],`
         + `"missing":[{"row":2,"column":3,"needed_by":"cuff:M"}],`
         + `"overtaken":{"sheets":[],"pieces":[]}}`
-    expect_missing(publish(ann, cape), "row 2, column 3")
+    expect_refusal(publish(ann, cape), "409 missing_sheet", :ends_with("row 2, column 3"))
     expect catalog_pages(ann, limit: 9) == ["Cape"] and catalog_pages(bo, limit: 9) == [""]
 
     stage(ann, cape, "2/3", "cuff")
     expect publish(ann, cape).status() == 204 and ann.get("{cape}/draft").body == empty_draft
     expect catalog_pages(bo, limit: 9) == ["Cape"] and to_print(bo, cape, "cuff:M") == "2/3/1"
   })
-}
-
-// Each of a pattern's sheets is written as row/column/revision.
-fn listed_sheets(member: TestClient, pattern: Str) -> Text {
-  reply = member.get(pattern)
-  urls = List.filled_by(reply.int_at("sheets.size"), i => reply.text_at("sheets.{i}.url"))
-  urls.join(" ").replace("{pattern}/sheets/", "")
-}
-
-fn remove_sheet(designer: TestClient, pattern: Str, cell: Str) {
-  expect designer.delete("{pattern}/sheets/{cell}").status() == 204
 }
 
 // Returns the path of the printed robe, of which Bo has now printed just 1/1 and 2/3. It has a
@@ -872,11 +788,14 @@ test "a removed sheet that a piece needs is missing, even for a sewer who printe
     kept = `{"row":1,"column":1,"revision":1,"replaced":false}`
     printed = "[{kept}," + `{"row":2,"column":3,"revision":1,"replaced":true}]`
     for _ in 0..2 {
-      expect_missing(bo.get("{robe}/plan?piece=cuff:M"), "row 2, column 3")
+      expect_refusal(
+        bo.get("{robe}/plan?piece=cuff:M"),
+        "409 missing_sheet",
+        :ends_with("row 2, column 3"),
+      )
       expect to_print(bo, robe, "sleeve:S") == "2/1/1"
       expect bo.get("{robe}/printed").json_at("sheets") == printed
-      kill()
-      start([])
+      restart()
     }
 
     entries: List<Text> = [`{"row":2,"column":1,"revision":1}`, `{"row":2,"column":3,"revision":1}`]
@@ -889,7 +808,7 @@ test "a removed sheet that a piece needs is missing, even for a sewer who printe
       `"missing":[]`,
       `"missing":[{"row":2,"column":3,"needed_by":"cuff:M"}]`,
     )
-    expect_missing(publish(ann, robe), "row 2, column 3")
+    expect_refusal(publish(ann, robe), "409 missing_sheet", :ends_with("row 2, column 3"))
     expect ann.delete("{robe}/draft/pieces/cuff").status() == 204
     expect publish(ann, robe).status() == 204
     expect bo.get(robe).json_at("pieces") == `[{"name":"sleeve","sizes":["S"]}]`
@@ -913,7 +832,7 @@ test "a piece that leaves the grid is refused with the size at fault" with scena
     ann = sign_up("ann")
     hood = `{"outlines":{"S":[[1,1],[90,1],[1,90]],"XL":[[1,1],[551,1],[1,90]]}}`
     refusal = ann.put("{add_six_sheets(ann, "Robe")}{each("", "/draft")}/pieces/hood", hood)
-    expect error_of(refusal) == "400 off_grid" and refusal.text_at("message").contains("XL")
+    expect_refusal(refusal, "400 off_grid", :contains("XL"))
   })
 }
 
@@ -929,7 +848,11 @@ test "removing a sheet leaves the draft alone" with scenarios {
     }
 
     expect ann.get("{robe}/draft").json_at("missing") == "[]"
-    expect_missing(bo.get("{robe}/plan?piece=sleeve:S"), "row 2, column 1")
+    expect_refusal(
+      bo.get("{robe}/plan?piece=sleeve:S"),
+      "409 missing_sheet",
+      :ends_with("row 2, column 1"),
+    )
     expect ann.delete("{robe}/draft").status() == 204
     expect ann.get("{robe}/draft").json_at("missing")
       == `[{"row":2,"column":1,"needed_by":"sleeve:S"}]`
@@ -959,8 +882,7 @@ test "a file that takes a removed sheet's place has a new revision, and has to b
     robe = add_printed_robe(ann, bo)
     old_name = bo.get("{robe}/sheets/2/1/1").header("content-disposition")
     remove_sheet(ann, robe, "2/1")
-    kill()
-    start([])
+    restart()
 
     text = each("another", "2/1")
     if each(false, true) {
@@ -996,14 +918,14 @@ test "a pattern that's slow to check is refused, published and repeated like any
     tent = add_tent(ann)
     expect ann.put("{tent}/draft/pieces/wall", slow_piece()).status() == 204
     client = ann.with_header("idempotency-key", "publish")
-    expect_missing(publish(client, tent), "row 1, column 1")
+    expect_refusal(publish(client, tent), "409 missing_sheet", :ends_with("row 1, column 1"))
     stage(ann, tent, "1/1", "wall")
     expect publish(client, tent).status() == 204 and to_print(ann, tent, "wall:2") == "1/1/1"
 
     // A repeat gets the first reply, and leaves the next draft alone.
     expect ann.put("{tent}/draft/pieces/cuff", medium_cuff).status() == 204
     expect publish(client, tent).status() == 204
-    expect_missing(publish(ann, tent), "row 2, column 3")
+    expect_refusal(publish(ann, tent), "409 missing_sheet", :ends_with("row 2, column 3"))
   })
 }
 
@@ -1121,7 +1043,7 @@ test "too many pieces are refused ahead of a missing sheet, and that of an overt
     expect ann.delete("{robe}/draft/pieces/cuff").status() == 409
     expect ann.put("{robe}/draft/pieces/0", small_sleeve).status() == 204
     expect ann.delete("{robe}/draft/pieces/1").status() == 204
-    expect_missing(publish(ann, robe), "row 1, column 1")
+    expect_refusal(publish(ann, robe), "409 missing_sheet", :ends_with("row 1, column 1"))
   })
 }
 
@@ -1327,8 +1249,7 @@ test "sending a damaged sheet's file again mends it, and nobody reprints it" wit
     expect upload(ann, robe, "1/1", "good").text_at("url") == link
     for _ in 0..2 {
       expect bo.get(link).body == pdf("good")
-      kill()
-      start([])
+      restart()
     }
 
     damage("good", :lost)
@@ -1371,10 +1292,7 @@ test "a sheet is served if a good copy has been uploaded or published, and is st
           is_served = false
           staged_is_good = false
         }
-        :restart => {
-          kill()
-          start([])
-        }
+        :restart => restart()
       }
 
       reply = ann.get(link)
@@ -1454,13 +1372,6 @@ test "a request at a limit is taken, and one just past it is refused" with scena
   })
 }
 
-// Returns a client whose every request has an idempotency key that's been used for another.
-fn with_used_key(member: TestClient, other_pattern: Str) -> TestClient {
-  client = member.with_header("idempotency-key", "used")
-  expect client.delete("{other_pattern}/printed").status() == 204
-  client
-}
-
 test "no write that's refused for its key changes a pattern or what's printed" with scenarios {
   with_server(() => {
     ann = sign_up("ann")
@@ -1493,10 +1404,6 @@ test "no write that's refused for its key changes a pattern or what's printed" w
   })
 }
 
-fn expect_bad_request(reply: Reply, at_fault: Str) {
-  expect error_of(reply) == "400 bad_request" and reply.text_at("message").contains(at_fault)
-}
-
 test "a write is refused if it has a query, a condition or a body that it would ignore"
     with scenarios {
   with_server(() => {
@@ -1506,22 +1413,46 @@ test "a write is refused if it has a query, a condition or a body that it would 
     pages: List<Text> = ["/patterns", robe, "{robe}/printed"]
     before = pages.map(page => bo.get(page).body)
 
-    expect_bad_request(ann.delete("{robe}?draft=true"), "draft")
-    expect_bad_request(ann.post("/patterns?draft=true", pattern_json("Cape")), "draft")
-    expect_bad_request(upload(ann, robe, "1/1?draft=true", "new"), "draft")
-    expect_bad_request(ann.delete("{robe}/pieces/sleeve?size=XL"), "size")
-    expect_bad_request(bo.delete("{robe}/printed?row=2&column=1"), "row")
-    expect_bad_request(ann.delete("/patterns/nothing?draft=true"), "draft")
-    expect_bad_request(bo.delete("{robe}?draft=true"), "draft")
+    expect_refusal(ann.delete("{robe}?draft=true"), "400 bad_request", :contains("draft"))
+    expect_refusal(
+      ann.post("/patterns?draft=true", pattern_json("Cape")),
+      "400 bad_request",
+      :contains("draft"),
+    )
+    expect_refusal(
+      upload(ann, robe, "1/1?draft=true", "new"),
+      "400 bad_request",
+      :contains("draft"),
+    )
+    expect_refusal(ann.delete("{robe}/pieces/sleeve?size=XL"), "400 bad_request", :contains("size"))
+    expect_refusal(bo.delete("{robe}/printed?row=2&column=1"), "400 bad_request", :contains("row"))
+    expect_refusal(
+      ann.delete("/patterns/nothing?draft=true"),
+      "400 bad_request",
+      :contains("draft"),
+    )
+    expect_refusal(bo.delete("{robe}?draft=true"), "400 bad_request", :contains("draft"))
     expect anonymous().delete("{robe}?draft=true").status() == 401
 
     one_sheet = `{"sheets":[{"row":2,"column":1,"revision":1}]}`
-    expect_bad_request(bo.call("DELETE", "{robe}/printed", one_sheet), "body")
-    expect_bad_request(ann.post("{robe}/draft/publish", `{"dry_run":true}`), "body")
+    expect_refusal(
+      bo.call("DELETE", "{robe}/printed", one_sheet),
+      "400 bad_request",
+      :contains("body"),
+    )
+    expect_refusal(
+      ann.post("{robe}/draft/publish", `{"dry_run":true}`),
+      "400 bad_request",
+      :contains("body"),
+    )
     (if_absent, if_same) =
       (ann.with_header("If-None-Match", "*"), ann.with_header("If-Match", `"x"`))
-    expect_bad_request(upload(if_absent, robe, "1/1", "new"), "If-None-Match")
-    expect_bad_request(if_same.delete("{robe}/sheets/1/1"), "If-Match")
+    expect_refusal(
+      upload(if_absent, robe, "1/1", "new"),
+      "400 bad_request",
+      :contains("If-None-Match"),
+    )
+    expect_refusal(if_same.delete("{robe}/sheets/1/1"), "400 bad_request", :contains("If-Match"))
     expect pages.map(page => bo.get(page).body) == before
 
     expect if_same.get("{robe}/sheets/1/1/1").status() == 412
@@ -1566,19 +1497,27 @@ test "every write is carried out as it was sent, or refused with nothing changed
       ("piece=%ff", "piece"),
       ("=true", "query"),
     ] {
-      expect_bad_request(ann.call(method, "{path}?{query}", body), name)
+      expect_refusal(ann.call(method, "{path}?{query}", body), "400 bad_request", :contains(name))
     }
 
     for name in ["If-Match", "If-None-Match", "If-Unmodified-Since"] {
       for value in ["*", `"x"`, " ", "Sat, 29 Oct 1994 19:43:31 GMT"] {
-        expect_bad_request(ann.with_header(name, value).call(method, path, body), name)
+        expect_refusal(
+          ann.with_header(name, value).call(method, path, body),
+          "400 bad_request",
+          :contains(name),
+        )
       }
     }
 
     if body.is_empty() {
       for stray in [`{"draft":true}`, "draft=true", "[]", "null", "\{}\{}", "x".repeat(70_000)] {
         for body_type in scenarios.BodyType.all[..4] {
-          expect_bad_request(ann.call(method, path, stray, body_type), "body")
+          expect_refusal(
+            ann.call(method, path, stray, body_type),
+            "400 bad_request",
+            :contains("body"),
+          )
         }
       }
     }
@@ -1614,8 +1553,7 @@ test "a pattern has at most 1,000 pieces, and is deleted whole or not at all" wi
     expect ann.put("{robe}/pieces/hood", medium_cuff).status() == 204
 
     expect ann.delete(robe).status() == 204 and ann.get(robe).status() == 404
-    kill()
-    start([])
+    restart()
     expect ann.get(robe).status() == 404 and ann.get(cape).int_at("pieces.size") == 3
   })
 }
