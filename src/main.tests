@@ -6,26 +6,21 @@ import server/request_search
 import server/scenarios { Reply, TestClient, anonymous, day, wait }
 import server/two_worlds
 import ./history
+import ./scenes/samples {
+  Design, add_pattern, correction, costume_with_needed_sheets, cuff, empty_draft, empty_robe,
+  empty_tent, grid_8_by_10, large_cuff, longer_sleeve, medium_cuff, pattern_json, piece_json,
+  robe_with_every_sheet, robe_with_needed_sheets, sleeve, small_sleeve, stage_correction,
+  unpublished_cape,
+}
 import ./scenes/steps {
   catalog_pages, error_of, expect_refusal, listed_sheets, log_in, pdf, print_piece, publish,
   record_plan, record_sheets, remove_sheet, restart, sign_up, stage, to_print, upload,
   urls_to_print, with_server, with_used_key,
 }
 
-// Eighty sheets. A new column starts every 200 mm, and a new row every 250 mm.
-const grid = `{"rows":8,"columns":10,"sheet_width":210.00,"sheet_height":256.35,`
-  + `"column_overlap":10.00,"row_overlap":6.35}`
-
-fn pattern_json(title: Str) -> Text { `{"title":"` + title + `","grid":` + grid + "}" }
-
-// Returns the new pattern's path.
-fn add_pattern(designer: TestClient, title: Str = "Costume") -> Text {
-  "/patterns/{designer.post("/patterns", pattern_json(title)).text_at("id")}"
-}
-
 test "a pattern needs a member and a possible grid" with scenarios {
   with_server(() => {
-    (ann, good) = (sign_up("ann"), pattern_json("Costume"))
+    (ann, good) = (sign_up("ann"), pattern_json(Design {}))
     expect ann.post("/patterns", good).status() == 201
     expect anonymous().post("/patterns", good).status() == 401
     for (from, to) in [
@@ -45,13 +40,14 @@ test "a pattern needs a member and a possible grid" with scenarios {
 test "any member can browse the catalog, but only a designer can delete from it" with scenarios {
   with_server(() => {
     (ann, bo) = (sign_up("ann"), sign_up("bo"))
-    (cape, hat) = (add_pattern(ann, "Cape"), add_pattern(ann, "Hat"))
+    cape = add_pattern(ann, Design { title: "Cape" })
+    hat = add_pattern(ann, Design { title: "Hat" })
     restart()
 
     first = bo.get("/patterns?limit=1")
     expect first.int_at("patterns.size") == 1 and first.text_at("patterns.0.title") == "Cape"
     expect bo.get("/patterns?from={first.text_at("next")}").text_at("patterns.0.title") == "Hat"
-    expect bo.get(cape).json_at("grid") == grid
+    expect bo.get(cape).json_at("grid") == grid_8_by_10
     expect anonymous().get(cape).status() == 401
 
     expect bo.delete(cape).status() == 403
@@ -107,9 +103,6 @@ test "a sheet has to be the designer's, on the grid and printable" with scenario
   })
 }
 
-// In S it's on the first sheet of rows 1 and 2. In M it also reaches the second sheet of row 1.
-const sleeve = `{"outlines":{"S":[[20,20],[180,20],[20,400]],"M":[[20,20],[300.25,20],[20,420]]}}`
-
 test "a designer adds, redraws and deletes a piece" with scenarios {
   with_server(() => {
     (ann, bo) = (sign_up("ann"), sign_up("bo"))
@@ -130,7 +123,7 @@ test "a designer adds, redraws and deletes a piece" with scenarios {
 test "a piece's name may have a slash" with scenarios {
   with_server(() => {
     ann = sign_up("ann")
-    pattern = add_costume(ann)
+    pattern = add_pattern(ann, costume_with_needed_sheets)
     expect ann.put("{pattern}/pieces/3%2F4%20sleeve", sleeve).status() == 204
     expect to_print(ann, pattern, "3/4+sleeve:S") == "1/1/1 2/1/1"
   })
@@ -158,7 +151,7 @@ test "a piece with any allowed name can be saved, shown, chosen and deleted" wit
   set_time_limit(5m)
   with_server(() => {
     ann = sign_up("ann")
-    pattern = add_costume(ann)
+    pattern = add_pattern(ann, costume_with_needed_sheets)
     for code in 0..256 {
       c = Char(u8(code))
       for name in ["{c}", "{c}{c}", "a{c}b"] { try_name(ann, pattern, name) }
@@ -191,24 +184,9 @@ test "a piece is refused whole if an outline is bad or leaves the grid" with sce
   })
 }
 
-// It's on the second sheet of row 2, beside the sleeve.
-const cuff = `{"outlines":{"1:6":[[220,270],[380,270],[380,300],[220,300]]}}`
-
-// Returns the path of a pattern that has a sleeve, a cuff and the four sheets that they're on.
-fn add_costume(designer: TestClient) -> Text {
-  pattern = add_pattern(designer)
-  expect designer.put("{pattern}/pieces/sleeve", sleeve).status() == 204
-  expect designer.put("{pattern}/pieces/cuff", cuff).status() == 204
-  for cell in ["2/2", "2/1", "1/2", "1/1"] {
-    expect upload(designer, pattern, cell, cell).status() == 200
-  }
-
-  pattern
-}
-
 test "a plan serves each needed sheet once, map by map" with scenarios {
   with_server(() => {
-    (pattern, bo) = (add_costume(sign_up("ann")), sign_up("bo"))
+    (pattern, bo) = (add_pattern(sign_up("ann"), costume_with_needed_sheets), sign_up("bo"))
     expect to_print(bo, pattern, "sleeve:S") == "1/1/1 2/1/1"
 
     plan = bo.get("{pattern}/plan?piece=cuff:1:6&piece=sleeve:S&piece=sleeve:M&piece=sleeve:S")
@@ -227,7 +205,7 @@ test "a plan serves each needed sheet once, map by map" with scenarios {
 test "a plan is refused if any choice is unknown" with scenarios {
   with_server(() => {
     ann = sign_up("ann")
-    plan = "{add_costume(ann)}/plan"
+    plan = "{add_pattern(ann, costume_with_needed_sheets)}/plan"
     expect ann.get(plan).status() == 400 and ann.get("{plan}?piece=sleeve").status() == 400
     expect ann.get("{plan}?piece=sleeve:S&piece=hood:S").text_at("error") == "unknown_piece"
     for size in ["XL", "s", "", "x".repeat(99)] {
@@ -242,7 +220,7 @@ test "a plan is refused if any choice is unknown" with scenarios {
 test "there's no plan while a sheet inside a piece is missing" with scenarios {
   with_server(() => {
     ann = sign_up("ann")
-    pattern = add_costume(ann)
+    pattern = add_pattern(ann, costume_with_needed_sheets)
     _ = ann.put("{pattern}/pieces/cape", `{"outlines":{"M":[[9,9],[790,9],[790,740],[9,740]]}}`)
     for cell in ["1/3", "1/4", "2/4", "3/1", "3/2", "3/3", "3/4"] {
       _ = upload(ann, pattern, cell, cell)
@@ -258,7 +236,8 @@ test "there's no plan while a sheet inside a piece is missing" with scenarios {
 test "changing size takes only the extra sheets" with scenarios {
   with_server(() => {
     (ann, bo) = (sign_up("ann"), sign_up("bo"))
-    (pattern, other) = (add_costume(ann), add_costume(ann))
+    pattern = add_pattern(ann, costume_with_needed_sheets)
+    other = add_pattern(ann, costume_with_needed_sheets)
     print_piece(bo, pattern, "sleeve:S")
     restart()
 
@@ -278,7 +257,7 @@ test "changing size takes only the extra sheets" with scenarios {
 test "a replaced sheet has to be printed again" with scenarios {
   with_server(() => {
     (ann, bo) = (sign_up("ann"), sign_up("bo"))
-    pattern = add_costume(ann)
+    pattern = add_pattern(ann, costume_with_needed_sheets)
     print_piece(bo, pattern, "sleeve:S")
     _ = upload(ann, pattern, "1/1", "1/1")
     _ = upload(ann, pattern, "2/1", "corrected")
@@ -294,7 +273,7 @@ test "a replaced sheet has to be printed again" with scenarios {
 test "only a current revision can be recorded, and a download records nothing" with scenarios {
   with_server(() => {
     (ann, bo) = (sign_up("ann"), sign_up("bo"))
-    pattern = add_costume(ann)
+    pattern = add_pattern(ann, costume_with_needed_sheets)
     plan = bo.get("{pattern}/plan?piece=sleeve:S")
     for url in urls_to_print(plan) { expect bo.get(url).status() == 200 }
     _ = upload(ann, pattern, "2/1", "corrected while Bo was printing")
@@ -308,33 +287,11 @@ test "only a current revision can be recorded, and a download records nothing" w
   })
 }
 
-const small_sleeve = `{"outlines":{"S":[[20,20],[170,20],[20,400]]}}`
-const medium_cuff = `{"outlines":{"M":[[400,300],[500,300],[500,400]]}}`
-
-// Returns the path of an empty pattern of two rows and three columns. `fields` begin its JSON.
-fn add_six_sheets(designer: TestClient, title: Str, fields: Str = "") -> Text {
-  body = "\{{fields}\"title\":\"{title}\","
-    + `"grid":{"rows":2,"columns":3,"sheet_width":190,`
-    + `"sheet_height":270,"column_overlap":10,"row_overlap":10}}`
-  "/patterns/{designer.post("/patterns", body).text_at("id")}"
-}
-
-// Returns the path of a pattern of six sheets, with a sleeve on 1/1 and 2/1, and a cuff on 2/3.
-fn add_garment(designer: TestClient, title: Str) -> Text {
-  pattern = add_six_sheets(designer, title)
-  expect designer.put("{pattern}/pieces/sleeve", small_sleeve).status() == 204
-  expect designer.put("{pattern}/pieces/cuff", medium_cuff).status() == 204
-  for cell in ["1/1", "1/2", "1/3", "2/1", "2/2", "2/3"] {
-    expect upload(designer, pattern, cell, "{title} {cell}").status() == 200
-  }
-
-  pattern
-}
-
 test "a sheet isn't recorded from an entry with another sheet's url" with scenarios {
   with_server(() => {
     (ann, bo) = (sign_up("ann"), sign_up("bo"))
-    (robe, cape) = (add_garment(ann, "Robe"), add_garment(ann, "Cape"))
+    robe = add_pattern(ann, robe_with_every_sheet)
+    cape = add_pattern(ann, Design { ..robe_with_every_sheet, title: "Cape" })
     plan = bo.get("{robe}/plan?piece=sleeve:S")
     (first, second) = (plan.json_at("to_print.0"), plan.json_at("to_print.1"))
     expect to_print(bo, robe, "sleeve:S") == "1/1/1 2/1/1"
@@ -364,7 +321,7 @@ test "a sheet isn't recorded from an entry with another sheet's url" with scenar
 test "a plan is refused if its query has any name but piece" with scenarios {
   with_server(() => {
     (ann, bo) = (sign_up("ann"), sign_up("bo"))
-    robe = add_garment(ann, "Robe")
+    robe = add_pattern(ann, robe_with_every_sheet)
     print_piece(bo, robe, "sleeve:S")
     _ = upload(ann, robe, "1/1", "corrected")
     for (query, name) in [
@@ -384,7 +341,7 @@ test "a plan is refused if its query has any name but piece" with scenarios {
 test "a plan's refusal gives the first choice that's unknown" with scenarios {
   with_server(() => {
     ann = sign_up("ann")
-    plan = "{add_garment(ann, "Robe")}/plan?piece=sleeve:S"
+    plan = "{add_pattern(ann, robe_with_every_sheet)}/plan?piece=sleeve:S"
     longest = "{"袖".repeat(60)}:{"大".repeat(20)}"
     for (rest, code, choice) in [
       ("cuf:M&piece=cuff:XL", "unknown_piece", "cuf:M"),
@@ -400,7 +357,7 @@ test "a plan's refusal gives the first choice that's unknown" with scenarios {
 
 test "a sewer can forget one sheet, or all" with scenarios {
   with_server(() => {
-    (pattern, bo) = (add_costume(sign_up("ann")), sign_up("bo"))
+    (pattern, bo) = (add_pattern(sign_up("ann"), costume_with_needed_sheets), sign_up("bo"))
     print_piece(bo, pattern, "sleeve:M")
     expect bo.delete("{pattern}/printed/1/2").status() == 204
     expect bo.delete("{pattern}/printed/1/2").status() == 404
@@ -413,24 +370,18 @@ test "a sewer can forget one sheet, or all" with scenarios {
 test "a sheet of a deleted pattern can't be forgotten" with scenarios {
   with_server(() => {
     (ann, bo) = (sign_up("ann"), sign_up("bo"))
-    robe = add_garment(ann, "Robe")
+    robe = add_pattern(ann, robe_with_every_sheet)
     print_piece(bo, robe, "sleeve:S")
     expect ann.delete(robe).status() == 204
     expect bo.delete("{robe}/printed/2/1").status() == 404
   })
 }
 
-// Returns the path of an unpublished pattern with no pieces or sheets.
-fn add_unpublished(designer: TestClient, title: Str) -> Text {
-  body = pattern_json(title).replace(`{"title"`, `{"draft":true,"title"`)
-  "/patterns/{designer.post("/patterns", body).text_at("id")}"
-}
-
 test "an unpublished pattern works as usual for its designer, and is absent for others"
     with scenarios {
   with_server(() => {
     (ann, bo) = (sign_up("ann"), sign_up("bo"))
-    cape = add_unpublished(ann, "Cape")
+    cape = add_pattern(ann, unpublished_cape)
     expect ann.put("{cape}/pieces/sleeve", sleeve).status() == 204
     for cell in ["1/1", "2/1"] { expect upload(ann, cape, cell, cell).status() == 200 }
     print_piece(ann, cape, "sleeve:S")
@@ -475,7 +426,7 @@ test "others' unpublished patterns leave no gap in the catalog, and no extra pag
   with_server(() => {
     (ann, bo) = (sign_up("ann"), sign_up("bo"))
     for i in 1..=9 {
-      _ = if i % 2 == 0 { add_pattern(ann, "{i}") } else { add_unpublished(ann, "{i}") }
+      _ = add_pattern(ann, Design { title: "{i}", is_draft: i % 2 == 1 })
     }
 
     expect catalog_pages(bo, limit: 2) == ["2 4", "6 8"]
@@ -486,8 +437,9 @@ test "others' unpublished patterns leave no gap in the catalog, and no extra pag
 test "a pattern isn't added, and so published, if `draft` is mistyped" with scenarios {
   with_server(() => {
     ann = sign_up("ann")
+    other_fields = pattern_json(Design {})[1..]
     for field in [`"Draft":true`, `"draft":"true"`, `"draft":null`] {
-      expect ann.post("/patterns", "\{{field},{pattern_json("Cape")[1..]}").status() == 400
+      expect ann.post("/patterns", "\{{field},{other_fields}").status() == 400
     }
   })
 }
@@ -517,7 +469,7 @@ test "a staged file is checked as any other, and kept until the draft is emptied
 test "a draft shows each piece as drafted, and leaves the real one alone" with scenarios {
   with_server(() => {
     ann = sign_up("ann")
-    robe = add_garment(ann, "Robe")
+    robe = add_pattern(ann, robe_with_every_sheet)
     (real, drafted) = ("{robe}/pieces/cuff", "{robe}/draft/pieces/cuff")
     before = ann.get(real).body
     expect ann.get(drafted).body == before
@@ -539,37 +491,11 @@ test "a draft shows each piece as drafted, and leaves the real one alone" with s
   })
 }
 
-const longer_sleeve =
-  `{"outlines":{"S":[[20,20],[170,20],[20,400]],"M":[[20,20],[300,20],[20,420]]}}`
-
-// Returns the path of Ann's robe, which has only the sheets that it needs. Bo has printed its
-// sleeve.
-fn add_printed_robe(ann: TestClient, bo: TestClient) -> Text {
-  robe = add_six_sheets(ann, "Robe")
-  expect ann.put("{robe}/pieces/sleeve", small_sleeve).status() == 204
-  expect ann.put("{robe}/pieces/cuff", medium_cuff).status() == 204
-  for cell in ["1/1", "2/1", "2/3"] { expect upload(ann, robe, cell, cell).status() == 200 }
-  print_piece(bo, robe, "sleeve:S")
-  robe
-}
-
-// Corrects 1/1 but not 2/1, removes the cuff, and lengthens the sleeve onto 1/2, which has no file.
-fn stage_correction(ann: TestClient, robe: Str) {
-  stage(ann, robe, "1/1", "corrected")
-  stage(ann, robe, "2/1", "2/1")
-  expect ann.delete("{robe}/draft/pieces/cuff").status() == 204
-  expect ann.put("{robe}/draft/pieces/sleeve", longer_sleeve).status() == 204
-}
-
-const correction =
-  `{"published":true,"sheets":[{"row":1,"column":1,"revision":2}],"pieces":["sleeve"],`
-    + `"removed":["cuff"],"missing":[{"row":1,"column":2,"needed_by":"sleeve:M"}],`
-    + `"overtaken":{"sheets":[],"pieces":[]}}`
-
 test "a draft says what publishing would do, and changes nothing for a sewer" with scenarios {
   with_server(() => {
     (ann, bo) = (sign_up("ann"), sign_up("bo"))
-    robe = add_printed_robe(ann, bo)
+    robe = add_pattern(ann, robe_with_needed_sheets)
+    print_piece(bo, robe, "sleeve:S")
     pages: List<Text> = [robe, "{robe}/printed"]
     before = pages.map(page => bo.get(page).body)
 
@@ -615,14 +541,12 @@ test "a draft says what publishing would do, and changes nothing for a sewer" wi
   })
 }
 
-const empty_draft = `{"published":true,"sheets":[],"pieces":[],"removed":[],"missing":[],`
-  + `"overtaken":{"sheets":[],"pieces":[]}}`
-
 test "a draft is published once it has its sheets, and only what changed is reprinted"
     with scenarios {
   with_server(() => {
     (ann, bo) = (sign_up("ann"), sign_up("bo"))
-    robe = add_printed_robe(ann, bo)
+    robe = add_pattern(ann, robe_with_needed_sheets)
+    print_piece(bo, robe, "sleeve:S")
     before = bo.get(robe).body
     stage(ann, robe, "1/1", "first try")
     stage_correction(ann, robe)
@@ -667,7 +591,8 @@ const nothing_overtaken = `{"sheets":[],"pieces":[]}`
 test "publishing doesn't undo a file that was uploaded after the staged one" with scenarios {
   with_server(() => {
     (ann, bo) = (sign_up("ann"), sign_up("bo"))
-    robe = add_printed_robe(ann, bo)
+    robe = add_pattern(ann, robe_with_needed_sheets)
+    print_piece(bo, robe, "sleeve:S")
     stage(ann, robe, "1/1", "staged")
     expect upload(ann, robe, "1/1", "fix").int_at("revision") == 2
     for _ in 0..2 {
@@ -686,13 +611,12 @@ test "publishing doesn't undo a file that was uploaded after the staged one" wit
   })
 }
 
-const large_cuff = `{"outlines":{"L":[[400,300],[520,300],[520,400]]}}`
-
 test "publishing doesn't remove a piece that was added after its removal was staged"
     with scenarios {
   with_server(() => {
     (ann, bo) = (sign_up("ann"), sign_up("bo"))
-    robe = add_printed_robe(ann, bo)
+    robe = add_pattern(ann, robe_with_needed_sheets)
+    print_piece(bo, robe, "sleeve:S")
     (real, drafted) = ("{robe}/pieces/cuff", "{robe}/draft/pieces/cuff")
     expect ann.delete(drafted).status() == 204 and ann.delete(real).status() == 204
     expect ann.delete(drafted).status() == 404
@@ -709,7 +633,8 @@ test "publishing doesn't remove a piece that was added after its removal was sta
 test "a staged file isn't overtaken by the old file, by its own, or by a removal" with scenarios {
   with_server(() => {
     (ann, bo) = (sign_up("ann"), sign_up("bo"))
-    robe = add_printed_robe(ann, bo)
+    robe = add_pattern(ann, robe_with_needed_sheets)
+    print_piece(bo, robe, "sleeve:S")
     for cell in ["2/1", "1/2", "2/3"] { stage(ann, robe, cell, "new {cell}") }
     expect upload(ann, robe, "2/1", "2/1").int_at("revision") == 1
     expect upload(ann, robe, "1/2", "new 1/2").int_at("revision") == 1
@@ -725,7 +650,7 @@ test "a staged file isn't overtaken by the old file, by its own, or by a removal
 test "a new pattern reaches the catalog when it's first published" with scenarios {
   with_server(() => {
     (ann, bo) = (sign_up("ann"), sign_up("bo"))
-    cape = add_six_sheets(ann, "Cape", `"draft":true,`)
+    cape = add_pattern(ann, Design { ..empty_robe, title: "Cape", is_draft: true })
     expect ann.put("{cape}/pieces/cuff", medium_cuff).status() == 204
     expect ann.get("{cape}/draft").body
       == `{"published":false,"sheets":[],"pieces":[],"removed":[],`
@@ -740,10 +665,11 @@ test "a new pattern reaches the catalog when it's first published" with scenario
   })
 }
 
-// Returns the path of the printed robe, of which Bo has now printed just 1/1 and 2/3. It has a
-// stray sheet at 1/3, whose second file is the very same as 1/1's.
-fn add_robe_with_stray(ann: TestClient, bo: TestClient) -> Text {
-  robe = add_printed_robe(ann, bo)
+// Returns the path of Ann's robe, of which Bo has printed just 1/1 and 2/3. It has a sheet at 1/3
+// that no piece needs, whose second file is the very same as 1/1's.
+fn add_robe_with_stray_sheet(ann: TestClient, bo: TestClient) -> Text {
+  robe = add_pattern(ann, robe_with_needed_sheets)
+  print_piece(bo, robe, "sleeve:S")
   for text in ["1/3", "1/1"] { expect upload(ann, robe, "1/3", text).status() == 200 }
   expect bo.delete("{robe}/printed/2/1").status() == 204
   print_piece(bo, robe, "cuff:M")
@@ -753,7 +679,7 @@ fn add_robe_with_stray(ann: TestClient, bo: TestClient) -> Text {
 test "a designer removes a sheet that nothing needs, and all else stays" with scenarios {
   with_server(() => {
     (ann, bo) = (sign_up("ann"), sign_up("bo"))
-    robe = add_robe_with_stray(ann, bo)
+    robe = add_robe_with_stray_sheet(ann, bo)
     plan = bo.get("{robe}/plan?piece=sleeve:S&piece=cuff:M").body
     for cell in ["1/3", "1/2"] {
       expect error_of(bo.delete("{robe}/sheets/{cell}")) == "403 not_designer"
@@ -783,7 +709,7 @@ test "a removed sheet that a piece needs is missing, even for a sewer who printe
     with scenarios {
   with_server(() => {
     (ann, bo) = (sign_up("ann"), sign_up("bo"))
-    robe = add_robe_with_stray(ann, bo)
+    robe = add_robe_with_stray_sheet(ann, bo)
     for cell in ["1/3", "2/3"] { remove_sheet(ann, robe, cell) }
     kept = `{"row":1,"column":1,"revision":1,"replaced":false}`
     printed = "[{kept}," + `{"row":2,"column":3,"revision":1,"replaced":true}]`
@@ -819,7 +745,8 @@ test "a removed sheet that a piece needs is missing, even for a sewer who printe
 test "a plan doesn't say that a removed sheet was never uploaded" with scenarios {
   with_server(() => {
     (ann, bo) = (sign_up("ann"), sign_up("bo"))
-    robe = add_printed_robe(ann, bo)
+    robe = add_pattern(ann, robe_with_needed_sheets)
+    print_piece(bo, robe, "sleeve:S")
     remove_sheet(ann, robe, "2/1")
     refusal = bo.get("{robe}/plan?piece=sleeve:S")
     expect error_of(refusal) == "409 missing_sheet"
@@ -831,7 +758,8 @@ test "a piece that leaves the grid is refused with the size at fault" with scena
   with_server(() => {
     ann = sign_up("ann")
     hood = `{"outlines":{"S":[[1,1],[90,1],[1,90]],"XL":[[1,1],[551,1],[1,90]]}}`
-    refusal = ann.put("{add_six_sheets(ann, "Robe")}{each("", "/draft")}/pieces/hood", hood)
+    robe = add_pattern(ann, empty_robe)
+    refusal = ann.put("{robe}{each("", "/draft")}/pieces/hood", hood)
     expect_refusal(refusal, "400 off_grid", :contains("XL"))
   })
 }
@@ -839,7 +767,7 @@ test "a piece that leaves the grid is refused with the size at fault" with scena
 test "removing a sheet leaves the draft alone" with scenarios {
   with_server(() => {
     (ann, bo) = (sign_up("ann"), sign_up("bo"))
-    robe = add_robe_with_stray(ann, bo)
+    robe = add_robe_with_stray_sheet(ann, bo)
     for cell in ["1/2", "2/1"] { stage(ann, robe, cell, "new {cell}") }
     expect ann.delete("{robe}/sheets/1/2").status() == 404
     remove_sheet(ann, robe, "2/1")
@@ -863,7 +791,7 @@ test "a sheet of an unpublished pattern is removed by its designer, and of a del
     with scenarios {
   with_server(() => {
     (ann, bo) = (sign_up("ann"), sign_up("bo"))
-    (robe, cape) = (add_robe_with_stray(ann, bo), add_unpublished(ann, "Cape"))
+    (robe, cape) = (add_robe_with_stray_sheet(ann, bo), add_pattern(ann, unpublished_cape))
     expect upload(ann, cape, "1/1", "cape").status() == 200
     expect bo.delete("{cape}/sheets/1/1").status() == 404
     remove_sheet(ann, cape, "1/1")
@@ -879,7 +807,8 @@ test "a file that takes a removed sheet's place has a new revision, and has to b
     with scenarios {
   with_server(() => {
     (ann, bo) = (sign_up("ann"), sign_up("bo"))
-    robe = add_printed_robe(ann, bo)
+    robe = add_pattern(ann, robe_with_needed_sheets)
+    print_piece(bo, robe, "sleeve:S")
     old_name = bo.get("{robe}/sheets/2/1/1").header("content-disposition")
     remove_sheet(ann, robe, "2/1")
     restart()
@@ -901,13 +830,6 @@ test "a file that takes a removed sheet's place has a new revision, and has to b
   })
 }
 
-// Returns the path of a pattern with room for 1,000 sheets.
-fn add_tent(designer: TestClient) -> Text {
-  body = `{"title":"Tent","grid":{"rows":25,"columns":40,"sheet_width":190,`
-    + `"sheet_height":270,"column_overlap":10,"row_overlap":10}}`
-  "/patterns/{designer.post("/patterns", body).text_at("id")}"
-}
-
 // It's on the first sheet, and has too many corners to check against a tent's grid in a change.
 fn slow_piece() -> Text { piece_json(sizes: 3, corners: 2_000) }
 
@@ -915,7 +837,7 @@ test "a pattern that's slow to check is refused, published and repeated like any
     with scenarios {
   with_server(() => {
     ann = sign_up("ann")
-    tent = add_tent(ann)
+    tent = add_pattern(ann, empty_tent)
     expect ann.put("{tent}/draft/pieces/wall", slow_piece()).status() == 204
     client = ann.with_header("idempotency-key", "publish")
     expect_refusal(publish(client, tent), "409 missing_sheet", :ends_with("row 1, column 1"))
@@ -932,7 +854,7 @@ test "a pattern that's slow to check is refused, published and repeated like any
 test "what races publishing is checked with it, or comes after it" with scenarios {
   with_server(() => {
     ann = sign_up("ann")
-    tent = add_tent(ann)
+    tent = add_pattern(ann, empty_tent)
     expect ann.put("{tent}/pieces/wall", slow_piece()).status() == 204
     stage(ann, tent, "1/1", "wall")
     (method, route, body) = each(
@@ -962,7 +884,7 @@ test "what races publishing is checked with it, or comes after it" with scenario
 test "a correction that races publishing is never lost" with scenarios {
   with_server(() => {
     ann = sign_up("ann")
-    robe = add_six_sheets(ann, "Robe")
+    robe = add_pattern(ann, empty_robe)
     expect ann.put("{robe}/pieces/cuff", medium_cuff).status() == 204
     expect ann.delete("{robe}/draft/pieces/cuff").status() == 204
     stage(ann, robe, "2/3", "staged")
@@ -981,7 +903,8 @@ test "a correction that races publishing is never lost" with scenarios {
 test "a plan that races publishing is wholly from before it or wholly from after" with scenarios {
   with_server(() => {
     (ann, bo) = (sign_up("ann"), sign_up("bo"))
-    robe = add_printed_robe(ann, bo)
+    robe = add_pattern(ann, robe_with_needed_sheets)
+    print_piece(bo, robe, "sleeve:S")
     stage_correction(ann, robe)
     stage(ann, robe, "1/2", "new")
     expect ann.put("{robe}/draft/pieces/sleeve", longer_sleeve.replace("170", "300")).status()
@@ -1004,7 +927,8 @@ test "a plan that races publishing is wholly from before it or wholly from after
 test "whatever fails, a draft is published whole or kept whole" with scenarios {
   with_server(() => {
     ann = sign_up("ann")
-    robe = add_printed_robe(ann, ann)
+    robe = add_pattern(ann, robe_with_needed_sheets)
+    print_piece(ann, robe, "sleeve:S")
     stage_correction(ann, robe)
     stage(ann, robe, "1/2", "new")
     (pattern, draft) = (ann.get(robe).body, ann.get("{robe}/draft").body)
@@ -1029,7 +953,7 @@ test "too many pieces are refused ahead of a missing sheet, and that of an overt
   set_time_limit(5m)
   with_server(() => {
     ann = sign_up("ann")
-    robe = add_six_sheets(ann, "Robe")
+    robe = add_pattern(ann, empty_robe)
     expect ann.put("{robe}/pieces/cuff", medium_cuff).status() == 204
     for name in 0..1_000 {
       expect ann.put("{robe}/draft/pieces/{name}", medium_cuff).status() == 204
@@ -1074,7 +998,7 @@ test "every plan is the model's, whatever came before" (seed: u32) with scenario
 test "a sheet that's replaced just as it's recorded doesn't count as printed" with scenarios {
   with_server(() => {
     (ann, bo) = (sign_up("ann"), sign_up("bo"))
-    pattern = add_costume(ann)
+    pattern = add_pattern(ann, costume_with_needed_sheets)
     plans = ["sleeve:S", "cuff:1:6"].map(choice => bo.get("{pattern}/plan?piece={choice}"))
     replies = simulate(only: [], () => tasks.map_index(3, i => {
       if i < 2 { record_plan(bo, pattern, plans[i]) } else { upload(ann, pattern, "2/1", "new") }
@@ -1101,7 +1025,7 @@ test "two uploads of one sheet at once get a revision each" with scenarios {
 test "what races a pattern's deletion is saved before it, or refused" with scenarios {
   with_server(() => {
     (ann, bo) = (sign_up("ann"), sign_up("bo"))
-    pattern = add_costume(ann)
+    pattern = add_pattern(ann, costume_with_needed_sheets)
     plan = bo.get("{pattern}/plan?piece=sleeve:S")
     statuses = simulate(only: [], () => tasks.map_index(4, i => {
       reply = match i {
@@ -1123,7 +1047,7 @@ test "what races a pattern's deletion is saved before it, or refused" with scena
 test "a download that races a replacement gets the old file, or 410" with scenarios {
   with_server(() => {
     (ann, bo) = (sign_up("ann"), sign_up("bo"))
-    pattern = add_costume(ann)
+    pattern = add_pattern(ann, costume_with_needed_sheets)
     _ = simulate(only: [], () => tasks.map_index(9, i => {
       if i == 0 {
         expect upload(ann, pattern, "1/1", "new").int_at("revision") == 2
@@ -1143,7 +1067,7 @@ test "whatever fails during a replacement, a sheet counts as printed only if its
     with scenarios {
   with_server(() => {
     ann = sign_up("ann")
-    pattern = add_costume(ann)
+    pattern = add_pattern(ann, costume_with_needed_sheets)
     print_piece(ann, pattern, "cuff:1:6")
     reply = simulate(() => upload(ann, pattern, "2/2", "new"))
 
@@ -1163,7 +1087,7 @@ test "whatever fails during a replacement, a sheet counts as printed only if its
 test "an upload and a printout that race a removal come before it or after it" with scenarios {
   with_server(() => {
     (ann, bo) = (sign_up("ann"), sign_up("bo"))
-    pattern = add_costume(ann)
+    pattern = add_pattern(ann, costume_with_needed_sheets)
     plan = bo.get("{pattern}/plan?piece=cuff:1:6")
     replies = simulate(only: [], () => tasks.map_index(3, i => match i {
       0 => ann.delete("{pattern}/sheets/2/2")
@@ -1188,7 +1112,7 @@ test "an upload and a printout that race a removal come before it or after it" w
 test "a download that races a removal gets the file, or 404" with scenarios {
   with_server(() => {
     (ann, bo) = (sign_up("ann"), sign_up("bo"))
-    pattern = add_costume(ann)
+    pattern = add_pattern(ann, costume_with_needed_sheets)
     _ = simulate(only: [], () => tasks.map_index(9, i => {
       if i == 0 { return remove_sheet(ann, pattern, "1/1") }
 
@@ -1205,7 +1129,7 @@ test "whatever fails during a removal, the sheet is kept or gone, and its revisi
     with scenarios {
   with_server(() => {
     ann = sign_up("ann")
-    pattern = add_costume(ann)
+    pattern = add_pattern(ann, costume_with_needed_sheets)
     print_piece(ann, pattern, "cuff:1:6")
     reply = simulate(() => ann.delete("{pattern}/sheets/2/2"))
 
@@ -1239,7 +1163,8 @@ fn damage(text: Str, how: Damage) {
 test "sending a damaged sheet's file again mends it, and nobody reprints it" with scenarios {
   with_server(() => {
     (ann, bo) = (sign_up("ann"), sign_up("bo"))
-    robe = add_printed_robe(ann, bo)
+    robe = add_pattern(ann, robe_with_needed_sheets)
+    print_piece(bo, robe, "sleeve:S")
     link = upload(ann, robe, "1/1", "good").text_at("url")
     print_piece(bo, robe, "sleeve:S")
     _ = upload(ann, robe, "2/1", "corrected")
@@ -1345,22 +1270,17 @@ test "whatever fails while a sheet's file is sent again, it's still served" with
   })
 }
 
-fn piece_json(sizes: Int, corners: Int) -> Text {
-  outline = List.filled(corners, "[1,1]").join(",")
-  `{"outlines":{` + List.filled_by(sizes, i => "\"{i}\":[{outline}]").join(",") + "}}"
-}
-
 test "a request at a limit is taken, and one just past it is refused" with scenarios {
   with_server(() => {
     (ann, over) = (sign_up("ann"), each(0, 1))
-    pattern = add_costume(ann)
+    pattern = add_pattern(ann, costume_with_needed_sheets)
     (piece, taken) = ("{pattern}/pieces/hood", if over == 0 { 204 } else { 400 })
     expect ann.put(piece, piece_json(sizes: 40 + over, corners: 3)).status() == taken
     expect ann.put(piece, piece_json(sizes: 1, corners: 2_000 + over)).status() == taken
     expect ann.put(piece, cuff.replace("1:6", "é".repeat(20 + over))).status() == taken
     expect ann.put("{pattern}/pieces/{"x".repeat(60 + over)}", cuff).status() == taken
     expect ann.put(piece, cuff.replace("380,300", "2010.0{over},2006.35")).status() == taken
-    expect ann.post("/patterns", pattern_json("é".repeat(200 + over))).status()
+    expect ann.post("/patterns", pattern_json(Design { title: "é".repeat(200 + over) })).status()
       == if over == 0 { 201 } else { 400 }
 
     for name in 0..6 {
@@ -1375,14 +1295,15 @@ test "a request at a limit is taken, and one just past it is refused" with scena
 test "no write that's refused for its key changes a pattern or what's printed" with scenarios {
   with_server(() => {
     ann = sign_up("ann")
-    (robe, cape) = (add_garment(ann, "Robe"), add_garment(ann, "Cape"))
+    robe = add_pattern(ann, robe_with_every_sheet)
+    cape = add_pattern(ann, Design { ..robe_with_every_sheet, title: "Cape" })
     print_piece(ann, robe, "sleeve:S")
     client = with_used_key(ann, cape)
     stage(ann, robe, "1/1", "staged")
     pages: List<Text> = ["/patterns", robe, "{robe}/pieces/cuff", "{robe}/printed", "{robe}/draft"]
     before = pages.map(page => ann.get(page).body)
     for reply in [
-      client.post("/patterns", pattern_json("Hat")),
+      client.post("/patterns", pattern_json(Design { title: "Hat" })),
       client.put("{robe}/pieces/cuff", small_sleeve),
       client.delete("{robe}/pieces/sleeve"),
       upload(client, robe, "1/1", "corrected"),
@@ -1408,14 +1329,15 @@ test "a write is refused if it has a query, a condition or a body that it would 
     with scenarios {
   with_server(() => {
     (ann, bo) = (sign_up("ann"), sign_up("bo"))
-    robe = add_printed_robe(ann, bo)
+    robe = add_pattern(ann, robe_with_needed_sheets)
+    print_piece(bo, robe, "sleeve:S")
     stage(ann, robe, "1/2", "staged")
     pages: List<Text> = ["/patterns", robe, "{robe}/printed"]
     before = pages.map(page => bo.get(page).body)
 
     expect_refusal(ann.delete("{robe}?draft=true"), "400 bad_request", :contains("draft"))
     expect_refusal(
-      ann.post("/patterns?draft=true", pattern_json("Cape")),
+      ann.post("/patterns?draft=true", pattern_json(Design { title: "Cape" })),
       "400 bad_request",
       :contains("draft"),
     )
@@ -1472,7 +1394,7 @@ fn body_for(method: Str, route: Str) -> Text {
     "/join" => `{"name":"cy","password":"cy password"}`
     "/login" => `{"name":"ann","password":"ann password"}`
     "/me" => `{"password":"ann password"}`
-    "/patterns" => pattern_json("Cape")
+    "/patterns" => pattern_json(Design { title: "Cape" })
     "/patterns/:id/printed" if method == "POST" => `{"sheets":[{"row":2,"column":3,"revision":1}]}`
     else => ""
   }
@@ -1483,7 +1405,8 @@ test "every write is carried out as it was sent, or refused with nothing changed
   set_time_limit(5m)
   with_server(() => {
     ann = sign_up("ann")
-    robe = add_printed_robe(ann, ann)
+    robe = add_pattern(ann, robe_with_needed_sheets)
+    print_piece(ann, robe, "sleeve:S")
     stage(ann, robe, "1/2", "staged")
     (method, route) = each(scenarios.served_routes().filter(((method, _)) => method != "GET"))
     path =
@@ -1533,7 +1456,8 @@ test "a pattern has at most 1,000 pieces, and is deleted whole or not at all" wi
   set_time_limit(5m)
   with_server(() => {
     ann = sign_up("ann")
-    (robe, cape) = (add_garment(ann, "Robe"), add_garment(ann, "Cape"))
+    robe = add_pattern(ann, robe_with_every_sheet)
+    cape = add_pattern(ann, Design { ..robe_with_every_sheet, title: "Cape" })
     for name in 0..998 {
       expect ann.put("{robe}/pieces/{name}", medium_cuff).status() == 204
     }
@@ -1561,7 +1485,8 @@ test "a pattern has at most 1,000 pieces, and is deleted whole or not at all" wi
 test "a designer's patterns leave with them" with scenarios {
   with_server(() => {
     (ann, bo) = (sign_up("ann"), sign_up("bo"))
-    (gone, kept) = (add_costume(ann), add_costume(bo))
+    gone = add_pattern(ann, costume_with_needed_sheets)
+    kept = add_pattern(bo, costume_with_needed_sheets)
     print_piece(bo, gone, "sleeve:S")
     expect ann.delete("/me").status() == 204
     wait(1m)
@@ -1573,7 +1498,7 @@ test "a designer's patterns leave with them" with scenarios {
 test "a draft's rows and files go with its pattern, or with its designer" with scenarios {
   with_server(() => {
     ann = sign_up("ann")
-    cape = add_unpublished(ann, "Cape")
+    cape = add_pattern(ann, unpublished_cape)
     stage(ann, cape, "1/1", "a secret sheet")
     expect ann.put("{cape}/draft/pieces/cuff", cuff).status() == 204
     tables = ["draft_sheets", "draft_pieces"]
@@ -1608,7 +1533,8 @@ test "a removed sheet's file is deleted, and its revision goes with its pattern 
 test "a wrong password doesn't delete an account, however recent the login" with scenarios {
   with_server(() => {
     (ann, bo) = (sign_up("ann"), sign_up("bo"))
-    robe = add_printed_robe(ann, bo)
+    robe = add_pattern(ann, robe_with_needed_sheets)
+    print_piece(bo, robe, "sleeve:S")
     for body in [`{"password":"not the password"}`, `{"password":""}`] {
       expect error_of(ann.call("DELETE", "/me", body)) == "403 bad_password"
     }
@@ -1684,7 +1610,7 @@ test "an old session needs the password to delete the account" with scenarios {
 // Gives the searches below a working request for each route that they can't guess one for.
 fn set_up_customer(name: Str) -> Customer {
   (owner, spare) = (sign_up(name), log_in(name))
-  pattern = add_costume(owner)
+  pattern = add_pattern(owner, costume_with_needed_sheets)
   plan = owner.get("{pattern}/plan?piece=sleeve:S")
   _ = owner.get(plan.text_at("to_print.0.url"))
   _ = record_plan(owner, pattern, plan)
@@ -1732,7 +1658,7 @@ test "nobody else can tell what Ann has staged, or that she has an unpublished p
     _ = worlds.secretly(owner: ann, outsiders: [bo, anonymous()], () => {
       stage(ann, pattern, "1/1", "2")
       _ = ann.delete("{pattern}/draft/pieces/1")
-      ann.post("/patterns", pattern_json("1").replace(`{"title"`, `{"draft":true,"title"`))
+      ann.post("/patterns", pattern_json(Design { title: "1", is_draft: true }))
     })
   })
 }
