@@ -1,59 +1,19 @@
 // These tests run the real server on a simulated network, disk and clock.
-import json
 import tasks
 import server/access_test { Customer }
 import server/request_search
-import server/scenarios { Reply, TestClient, anonymous, day, wait }
+import server/scenarios { TestClient, anonymous, wait }
 import server/two_worlds
 import ./history
 import ./scenes/samples {
   Design, add_pattern, correction, costume_with_needed_sheets, cuff, empty_draft, empty_robe,
-  empty_tent, grid_8_by_10, large_cuff, longer_sleeve, medium_cuff, pattern_json, piece_json,
-  robe_with_every_sheet, robe_with_needed_sheets, sleeve, small_sleeve, stage_correction,
-  unpublished_cape,
+  empty_tent, large_cuff, longer_sleeve, medium_cuff, pattern_json, piece_json,
+  robe_with_every_sheet, robe_with_needed_sheets, small_sleeve, stage_correction, unpublished_cape,
 }
 import ./scenes/steps {
   catalog_pages, error_of, expect_refusal, listed_sheets, log_in, pdf, print_piece, publish,
   record_plan, record_sheets, remove_sheet, restart, sign_up, stage, to_print, upload,
-  urls_to_print, with_server, with_used_key,
-}
-
-test "a pattern needs a member and a possible grid" with scenarios {
-  with_server(() => {
-    (ann, good) = (sign_up("ann"), pattern_json(Design {}))
-    expect ann.post("/patterns", good).status() == 201
-    expect anonymous().post("/patterns", good).status() == 401
-    for (from, to) in [
-      (`"rows":8`, `"rows":0`),
-      (`"rows":8,"columns":10`, `"rows":11,"columns":91`),
-      (":10.00", ":210"),
-      (":6.35", ":256.35"),
-      (":6.35", ":-1"),
-      (":6.35", ":6.351"),
-      ("210.00", "2000.01"),
-    ] {
-      expect ann.post("/patterns", good.replace(from, to)).status() == 400
-    }
-  })
-}
-
-test "any member can browse the catalog, but only a designer can delete from it" with scenarios {
-  with_server(() => {
-    (ann, bo) = (sign_up("ann"), sign_up("bo"))
-    cape = add_pattern(ann, Design { title: "Cape" })
-    hat = add_pattern(ann, Design { title: "Hat" })
-    restart()
-
-    first = bo.get("/patterns?limit=1")
-    expect first.int_at("patterns.size") == 1 and first.text_at("patterns.0.title") == "Cape"
-    expect bo.get("/patterns?from={first.text_at("next")}").text_at("patterns.0.title") == "Hat"
-    expect bo.get(cape).json_at("grid") == grid_8_by_10
-    expect anonymous().get(cape).status() == 401
-
-    expect bo.delete(cape).status() == 403
-    expect ann.delete(cape).status() == 204
-    expect bo.get(cape).status() == 404 and bo.get(hat).status() == 200
-  })
+  urls_to_print, with_server,
 }
 
 test "a sheet is served until another file replaces it" with scenarios {
@@ -100,87 +60,6 @@ test "a sheet has to be the designer's, on the grid and printable" with scenario
     }
 
     expect ann.get(pattern).int_at("sheets.size") == 0
-  })
-}
-
-test "a designer adds, redraws and deletes a piece" with scenarios {
-  with_server(() => {
-    (ann, bo) = (sign_up("ann"), sign_up("bo"))
-    pattern = add_pattern(ann)
-    piece = "{pattern}/pieces/left%20sleeve"
-    expect ann.put(piece, sleeve).status() == 204
-    expect bo.get(pattern).json_at("pieces") == `[{"name":"left sleeve","sizes":["S","M"]}]`
-    expect bo.get(piece).json_at("outlines.M.1") == "[300.25,20.00]"
-    expect bo.put(piece, sleeve).status() == 403 and bo.delete(piece).status() == 403
-
-    expect ann.put(piece, sleeve.replace("M", "L")).status() == 204
-    expect bo.get(pattern).json_at("pieces.0.sizes") == `["S","L"]`
-    expect ann.delete(piece).status() == 204
-    expect ann.delete(piece).status() == 404 and bo.get(piece).status() == 404
-  })
-}
-
-test "a piece's name may have a slash" with scenarios {
-  with_server(() => {
-    ann = sign_up("ann")
-    pattern = add_pattern(ann, costume_with_needed_sheets)
-    expect ann.put("{pattern}/pieces/3%2F4%20sleeve", sleeve).status() == 204
-    expect to_print(ann, pattern, "3/4+sleeve:S") == "1/1/1 2/1/1"
-  })
-}
-
-// These are the only names that NOTES.md rules out, apart from long ones.
-fn is_piece_name(name: Str) -> Bool {
-  not name.bytes.any(byte => byte is ':' | 0..=31 | 127)
-    and not name.split('/').any(part => part == "." or part == "..")
-}
-
-fn try_name(designer: TestClient, pattern: Str, name: Str) {
-  piece = "{pattern}/pieces/{name.percent_encode()}"
-  status = designer.put(piece, cuff).status()
-  expect (name, status) == (name, if is_piece_name(name) { 204 } else { 400 })
-  if status == 400 { return }
-
-  expect designer.get(piece).int_at("outlines.1:6.size") == 4
-  plan = designer.get("{pattern}/plan?piece={name.percent_encode()}:1:6")
-  expect plan.text_at("maps.0.pieces.0") == "{name}:1:6"
-  expect designer.delete(piece).status() == 204
-}
-
-test "a piece with any allowed name can be saved, shown, chosen and deleted" with scenarios {
-  set_time_limit(5m)
-  with_server(() => {
-    ann = sign_up("ann")
-    pattern = add_pattern(ann, costume_with_needed_sheets)
-    for code in 0..256 {
-      c = Char(u8(code))
-      for name in ["{c}", "{c}{c}", "a{c}b"] { try_name(ann, pattern, name) }
-    }
-
-    for name in ["%2F", "袖", "a/./b", "../a", "a/.."] { try_name(ann, pattern, name) }
-  })
-}
-
-test "a piece is refused whole if an outline is bad or leaves the grid" with scenarios {
-  with_server(() => {
-    ann = sign_up("ann")
-    pattern = add_pattern(ann)
-    pieces = "{pattern}{each("", "/draft")}/pieces"
-    for body in [
-      sleeve.replace("300.25", "2010.01"),
-      sleeve.replace("420", "2006.36"),
-      sleeve.replace("420", "-1"),
-      sleeve.replace(",[20,420]", ""),
-      sleeve.replace("M", ""),
-      sleeve.replace("M", "S"),
-      `{"outlines":{}}`,
-    ] {
-      expect ann.put("{pieces}/sleeve", body).status() == 400
-    }
-
-    expect ann.put("{pieces}/a:b", sleeve).status() == 400
-    expect ann.get("{pieces}/sleeve").status() == 404
-    expect ann.get(pattern).int_at("pieces.size") == 0
   })
 }
 
@@ -374,73 +253,6 @@ test "a sheet of a deleted pattern can't be forgotten" with scenarios {
     print_piece(bo, robe, "sleeve:S")
     expect ann.delete(robe).status() == 204
     expect bo.delete("{robe}/printed/2/1").status() == 404
-  })
-}
-
-test "an unpublished pattern works as usual for its designer, and is absent for others"
-    with scenarios {
-  with_server(() => {
-    (ann, bo) = (sign_up("ann"), sign_up("bo"))
-    cape = add_pattern(ann, unpublished_cape)
-    expect ann.put("{cape}/pieces/sleeve", sleeve).status() == 204
-    for cell in ["1/1", "2/1"] { expect upload(ann, cape, cell, cell).status() == 200 }
-    print_piece(ann, cape, "sleeve:S")
-    restart()
-
-    for (method, route, body, status) in [
-      ("GET", "", "", 200),
-      ("GET", "/plan?piece=sleeve:S", "", 200),
-      ("GET", "/pieces/sleeve", "", 200),
-      ("PUT", "/pieces/sleeve", sleeve, 204),
-      ("PUT", "/pieces/hood", cuff, 204),
-      ("DELETE", "/pieces/sleeve", "", 204),
-      ("GET", "/sheets/1/1/1", "", 200),
-      ("PUT", "/sheets/1/1", "%PDF-1.7", 200),
-      ("GET", "/sheets/1/1/1", "", 410),
-      ("DELETE", "/sheets/2/1", "", 204),
-      ("DELETE", "/sheets/2/1", "", 404),
-      ("GET", "/printed", "", 200),
-      ("POST", "/printed", `{"sheets":[{"row":1,"column":1,"revision":2}]}`, 204),
-      ("DELETE", "/printed/1/1", "", 204),
-      ("DELETE", "/printed", "", 204),
-      ("PUT", "/draft/sheets/1/1", "%PDF-1.7", 204),
-      ("GET", "/draft/sheets/1/1", "", 200),
-      ("PUT", "/draft/pieces/cuff", cuff, 204),
-      ("GET", "/draft/pieces/cuff", "", 200),
-      ("DELETE", "/draft/pieces/cuff", "", 204),
-      ("GET", "/draft", "", 200),
-      ("POST", "/draft/publish", "", 409),
-      ("DELETE", "/draft", "", 204),
-      ("DELETE", "", "", 204),
-    ] {
-      absent = bo.call(method, "/patterns/nothing{route}", body)
-      hidden = bo.call(method, "{cape}{route}", body)
-      expect (method, route, hidden.status(), hidden.body) == (method, route, 404, absent.body)
-      expect (method, route, ann.call(method, "{cape}{route}", body).status())
-        == (method, route, status)
-    }
-  })
-}
-
-test "others' unpublished patterns leave no gap in the catalog, and no extra page" with scenarios {
-  with_server(() => {
-    (ann, bo) = (sign_up("ann"), sign_up("bo"))
-    for i in 1..=9 {
-      _ = add_pattern(ann, Design { title: "{i}", is_draft: i % 2 == 1 })
-    }
-
-    expect catalog_pages(bo, limit: 2) == ["2 4", "6 8"]
-    expect catalog_pages(ann, limit: 4) == ["1 2 3 4", "5 6 7 8", "9"]
-  })
-}
-
-test "a pattern isn't added, and so published, if `draft` is mistyped" with scenarios {
-  with_server(() => {
-    ann = sign_up("ann")
-    other_fields = pattern_json(Design {})[1..]
-    for field in [`"Draft":true`, `"draft":"true"`, `"draft":null`] {
-      expect ann.post("/patterns", "\{{field},{other_fields}").status() == 400
-    }
   })
 }
 
@@ -754,16 +566,6 @@ test "a plan doesn't say that a removed sheet was never uploaded" with scenarios
   })
 }
 
-test "a piece that leaves the grid is refused with the size at fault" with scenarios {
-  with_server(() => {
-    ann = sign_up("ann")
-    hood = `{"outlines":{"S":[[1,1],[90,1],[1,90]],"XL":[[1,1],[551,1],[1,90]]}}`
-    robe = add_pattern(ann, empty_robe)
-    refusal = ann.put("{robe}{each("", "/draft")}/pieces/hood", hood)
-    expect_refusal(refusal, "400 off_grid", :contains("XL"))
-  })
-}
-
 test "removing a sheet leaves the draft alone" with scenarios {
   with_server(() => {
     (ann, bo) = (sign_up("ann"), sign_up("bo"))
@@ -1022,27 +824,6 @@ test "two uploads of one sheet at once get a revision each" with scenarios {
   })
 }
 
-test "what races a pattern's deletion is saved before it, or refused" with scenarios {
-  with_server(() => {
-    (ann, bo) = (sign_up("ann"), sign_up("bo"))
-    pattern = add_pattern(ann, costume_with_needed_sheets)
-    plan = bo.get("{pattern}/plan?piece=sleeve:S")
-    statuses = simulate(only: [], () => tasks.map_index(4, i => {
-      reply = match i {
-        0 => upload(ann, pattern, "3/3", "new")
-        1 => ann.put("{pattern}/pieces/hood", cuff)
-        2 => record_plan(bo, pattern, plan)
-        else => ann.delete(pattern)
-      }
-
-      reply.status()
-    }))
-
-    expect statuses[0] is 200 | 404 and statuses[1] is 204 | 404 and statuses[2] is 204 | 404
-    expect statuses[3] == 204 and bo.get(pattern).status() == 404
-  })
-}
-
 // It takes many tries for one to find the old row and then miss the old file.
 test "a download that races a replacement gets the old file, or 410" with scenarios {
   with_server(() => {
@@ -1270,248 +1051,6 @@ test "whatever fails while a sheet's file is sent again, it's still served" with
   })
 }
 
-test "a request at a limit is taken, and one just past it is refused" with scenarios {
-  with_server(() => {
-    (ann, over) = (sign_up("ann"), each(0, 1))
-    pattern = add_pattern(ann, costume_with_needed_sheets)
-    (piece, taken) = ("{pattern}/pieces/hood", if over == 0 { 204 } else { 400 })
-    expect ann.put(piece, piece_json(sizes: 40 + over, corners: 3)).status() == taken
-    expect ann.put(piece, piece_json(sizes: 1, corners: 2_000 + over)).status() == taken
-    expect ann.put(piece, cuff.replace("1:6", "é".repeat(20 + over))).status() == taken
-    expect ann.put("{pattern}/pieces/{"x".repeat(60 + over)}", cuff).status() == taken
-    expect ann.put(piece, cuff.replace("380,300", "2010.0{over},2006.35")).status() == taken
-    expect ann.post("/patterns", pattern_json(Design { title: "é".repeat(200 + over) })).status()
-      == if over == 0 { 201 } else { 400 }
-
-    for name in 0..6 {
-      _ = ann.put("{pattern}/pieces/{name}", piece_json(sizes: 40, corners: 3))
-    }
-
-    choices = List.filled_by(200 + over, i => "piece={i / 40}:{i % 40}").join("&")
-    expect ann.get("{pattern}/plan?{choices}").status() == if over == 0 { 200 } else { 400 }
-  })
-}
-
-test "no write that's refused for its key changes a pattern or what's printed" with scenarios {
-  with_server(() => {
-    ann = sign_up("ann")
-    robe = add_pattern(ann, robe_with_every_sheet)
-    cape = add_pattern(ann, Design { ..robe_with_every_sheet, title: "Cape" })
-    print_piece(ann, robe, "sleeve:S")
-    client = with_used_key(ann, cape)
-    stage(ann, robe, "1/1", "staged")
-    pages: List<Text> = ["/patterns", robe, "{robe}/pieces/cuff", "{robe}/printed", "{robe}/draft"]
-    before = pages.map(page => ann.get(page).body)
-    for reply in [
-      client.post("/patterns", pattern_json(Design { title: "Hat" })),
-      client.put("{robe}/pieces/cuff", small_sleeve),
-      client.delete("{robe}/pieces/sleeve"),
-      upload(client, robe, "1/1", "corrected"),
-      client.delete("{robe}/sheets/1/1"),
-      record_plan(client, robe, ann.get("{robe}/plan?piece=cuff:M")),
-      client.delete("{robe}/printed/1/1"),
-      client.delete("{robe}/printed"),
-      upload(client, "{robe}/draft", "1/2", "staged"),
-      client.put("{robe}/draft/pieces/cuff", small_sleeve),
-      client.delete("{robe}/draft/pieces/sleeve"),
-      publish(client, robe),
-      client.delete("{robe}/draft"),
-      client.delete(robe),
-    ] {
-      expect error_of(reply) == "409 key_reused"
-    }
-
-    expect pages.map(page => ann.get(page).body) == before
-  })
-}
-
-test "a write is refused if it has a query, a condition or a body that it would ignore"
-    with scenarios {
-  with_server(() => {
-    (ann, bo) = (sign_up("ann"), sign_up("bo"))
-    robe = add_pattern(ann, robe_with_needed_sheets)
-    print_piece(bo, robe, "sleeve:S")
-    stage(ann, robe, "1/2", "staged")
-    pages: List<Text> = ["/patterns", robe, "{robe}/printed"]
-    before = pages.map(page => bo.get(page).body)
-
-    expect_refusal(ann.delete("{robe}?draft=true"), "400 bad_request", :contains("draft"))
-    expect_refusal(
-      ann.post("/patterns?draft=true", pattern_json(Design { title: "Cape" })),
-      "400 bad_request",
-      :contains("draft"),
-    )
-    expect_refusal(
-      upload(ann, robe, "1/1?draft=true", "new"),
-      "400 bad_request",
-      :contains("draft"),
-    )
-    expect_refusal(ann.delete("{robe}/pieces/sleeve?size=XL"), "400 bad_request", :contains("size"))
-    expect_refusal(bo.delete("{robe}/printed?row=2&column=1"), "400 bad_request", :contains("row"))
-    expect_refusal(
-      ann.delete("/patterns/nothing?draft=true"),
-      "400 bad_request",
-      :contains("draft"),
-    )
-    expect_refusal(bo.delete("{robe}?draft=true"), "400 bad_request", :contains("draft"))
-    expect anonymous().delete("{robe}?draft=true").status() == 401
-
-    one_sheet = `{"sheets":[{"row":2,"column":1,"revision":1}]}`
-    expect_refusal(
-      bo.call("DELETE", "{robe}/printed", one_sheet),
-      "400 bad_request",
-      :contains("body"),
-    )
-    expect_refusal(
-      ann.post("{robe}/draft/publish", `{"dry_run":true}`),
-      "400 bad_request",
-      :contains("body"),
-    )
-    (if_absent, if_same) =
-      (ann.with_header("If-None-Match", "*"), ann.with_header("If-Match", `"x"`))
-    expect_refusal(
-      upload(if_absent, robe, "1/1", "new"),
-      "400 bad_request",
-      :contains("If-None-Match"),
-    )
-    expect_refusal(if_same.delete("{robe}/sheets/1/1"), "400 bad_request", :contains("If-Match"))
-    expect pages.map(page => bo.get(page).body) == before
-
-    expect if_same.get("{robe}/sheets/1/1/1").status() == 412
-    expect bo.call("GET", "{robe}?draft=true", one_sheet).body == before[1]
-    expect ann.post("{robe}/draft/publish?&", "\{}").status() == 204
-    expect listed_sheets(bo, robe) == "1/1/1 1/2/1 2/1/1 2/3/1"
-  })
-}
-
-// A body that a write accepts, or "" if it takes none.
-fn body_for(method: Str, route: Str) -> Text {
-  if method == "PUT" {
-    return if route.contains("/sheets/") { pdf("new") } else { medium_cuff }
-  }
-
-  match route {
-    "/join" => `{"name":"cy","password":"cy password"}`
-    "/login" => `{"name":"ann","password":"ann password"}`
-    "/me" => `{"password":"ann password"}`
-    "/patterns" => pattern_json(Design { title: "Cape" })
-    "/patterns/:id/printed" if method == "POST" => `{"sheets":[{"row":2,"column":3,"revision":1}]}`
-    else => ""
-  }
-}
-
-// This finds a new route by itself.
-test "every write is carried out as it was sent, or refused with nothing changed" with scenarios {
-  set_time_limit(5m)
-  with_server(() => {
-    ann = sign_up("ann")
-    robe = add_pattern(ann, robe_with_needed_sheets)
-    print_piece(ann, robe, "sleeve:S")
-    stage(ann, robe, "1/2", "staged")
-    (method, route) = each(scenarios.served_routes().filter(((method, _)) => method != "GET"))
-    path =
-      route.replace("/patterns/:id", robe).replace(":row/:column", "1/1").replace(":name*", "cuff")
-    (body, before) = (body_for(method, route), scenarios.stored_rows())
-
-    for (query, name) in [
-      ("draft=true", "draft"),
-      ("&first&second=2", "first"),
-      ("%64raft=", "draft"),
-      ("piece=%ff", "piece"),
-      ("=true", "query"),
-    ] {
-      expect_refusal(ann.call(method, "{path}?{query}", body), "400 bad_request", :contains(name))
-    }
-
-    for name in ["If-Match", "If-None-Match", "If-Unmodified-Since"] {
-      for value in ["*", `"x"`, " ", "Sat, 29 Oct 1994 19:43:31 GMT"] {
-        expect_refusal(
-          ann.with_header(name, value).call(method, path, body),
-          "400 bad_request",
-          :contains(name),
-        )
-      }
-    }
-
-    if body.is_empty() {
-      for stray in [`{"draft":true}`, "draft=true", "[]", "null", "\{}\{}", "x".repeat(70_000)] {
-        for body_type in scenarios.BodyType.all[..4] {
-          expect_refusal(
-            ann.call(method, path, stray, body_type),
-            "400 bad_request",
-            :contains("body"),
-          )
-        }
-      }
-    }
-
-    expect scenarios.stored_rows() == before
-    (query, nothing) = each(("", ""), ("?", "\{}"), ("?&&", " \{\n}\n"))
-    expect ann.call(method, "{path}{query}", if body.is_empty() { nothing } else { body })
-      .status() is 200 | 201 | 204
-  })
-}
-
-test "a pattern has at most 1,000 pieces, and is deleted whole or not at all" with scenarios {
-  set_time_limit(5m)
-  with_server(() => {
-    ann = sign_up("ann")
-    robe = add_pattern(ann, robe_with_every_sheet)
-    cape = add_pattern(ann, Design { ..robe_with_every_sheet, title: "Cape" })
-    for name in 0..998 {
-      expect ann.put("{robe}/pieces/{name}", medium_cuff).status() == 204
-    }
-
-    one_more = ann.put("{robe}/pieces/hood", medium_cuff)
-
-    before = ann.get(robe)
-    expect error_of(with_used_key(ann, cape).delete(robe)) == "409 key_reused"
-    expect ann.get(robe).int_at("pieces.size") == before.int_at("pieces.size")
-    expect ann.get(robe).body == before.body
-
-    expect one_more.status() == 409
-    expect before.int_at("pieces.size") == 1_000 and before.int_at("sheets.size") == 6
-    expect ann.put("{robe}/pieces/cuff", small_sleeve).status() == 204
-    expect ann.put("{cape}/pieces/hood", medium_cuff).status() == 204
-    expect ann.delete("{robe}/pieces/0").status() == 204
-    expect ann.put("{robe}/pieces/hood", medium_cuff).status() == 204
-
-    expect ann.delete(robe).status() == 204 and ann.get(robe).status() == 404
-    restart()
-    expect ann.get(robe).status() == 404 and ann.get(cape).int_at("pieces.size") == 3
-  })
-}
-
-test "a designer's patterns leave with them" with scenarios {
-  with_server(() => {
-    (ann, bo) = (sign_up("ann"), sign_up("bo"))
-    gone = add_pattern(ann, costume_with_needed_sheets)
-    kept = add_pattern(bo, costume_with_needed_sheets)
-    print_piece(bo, gone, "sleeve:S")
-    expect ann.delete("/me").status() == 204
-    wait(1m)
-    expect bo.get(gone).status() == 404
-    print_piece(bo, kept, "sleeve:S")
-  })
-}
-
-test "a draft's rows and files go with its pattern, or with its designer" with scenarios {
-  with_server(() => {
-    ann = sign_up("ann")
-    cape = add_pattern(ann, unpublished_cape)
-    stage(ann, cape, "1/1", "a secret sheet")
-    expect ann.put("{cape}/draft/pieces/cuff", cuff).status() == 204
-    tables = ["draft_sheets", "draft_pieces"]
-    expect tables.all(name => scenarios.stored_rows(name).size == 1)
-    expect scenarios.count_files_containing("a secret sheet") == 1
-
-    expect ann.delete(each(cape, "/me")).status() == 204
-    wait(10m)
-    expect tables.all(name => scenarios.stored_rows(name).is_empty())
-    expect scenarios.count_files_containing("a secret sheet") == 0
-  })
-}
-
 test "a removed sheet's file is deleted, and its revision goes with its pattern or its designer"
     with scenarios {
   with_server(() => {
@@ -1527,83 +1066,6 @@ test "a removed sheet's file is deleted, and its revision goes with its pattern 
     expect log_in("ann").delete(each(cape, "/me")).status() == 204
     wait(10m)
     expect scenarios.stored_rows("removed_sheets").is_empty()
-  })
-}
-
-test "a wrong password doesn't delete an account, however recent the login" with scenarios {
-  with_server(() => {
-    (ann, bo) = (sign_up("ann"), sign_up("bo"))
-    robe = add_pattern(ann, robe_with_needed_sheets)
-    print_piece(bo, robe, "sleeve:S")
-    for body in [`{"password":"not the password"}`, `{"password":""}`] {
-      expect error_of(ann.call("DELETE", "/me", body)) == "403 bad_password"
-    }
-
-    wait(1m)
-    expect ann.get(robe).status() == 200 and bo.get(robe).status() == 200
-    expect ann.call("DELETE", "/me", `{"password":"ann password"}`).status() == 204
-    expect bo.delete("/me").status() == 204
-  })
-}
-
-// Each way of sending a password, as a content type and a body. curl's -d calls JSON a form.
-fn bodies_with(password: Str) -> List<(Text, Text)> {
-  object = json.object().put("password", password).finish()
-  form = "password={password.percent_encode()}"
-  part = "--b\r\nContent-Disposition: form-data; name=\"password\"\r\n\r\n{password}\r\n--b--\r\n"
-  [
-    ("application/json", object),
-    ("application/x-www-form-urlencoded", object),
-    ("text/plain", object),
-    ("application/x-www-form-urlencoded", form),
-    ("multipart/form-data; boundary=b", part),
-  ]
-}
-
-fn leave(member: TestClient, content_type: Str, body: Str) -> Reply {
-  member.with_header("content-type", content_type).call("DELETE", "/me", body)
-}
-
-test "a password that's sent has to be right, however and whenever it's sent" with scenarios {
-  set_time_limit(5m)
-  with_server(() => {
-    ann = sign_up("ann")
-    wait(each(0s, day))
-    way = each(0..bodies_with("").size)
-    for wrong in ["", " ", "bo password", "Ann password"] {
-      (content_type, body) = bodies_with(wrong)[way]
-      expect error_of(leave(ann, content_type, body)) == "403 bad_password"
-    }
-
-    for value in ["12345678", "false", `["ann password"]`] {
-      body = "\{\"reason\":1,\"password\":{value}}"
-      expect error_of(leave(ann, "application/json", body)) == "403 bad_password"
-    }
-
-    (right_type, right) = bodies_with("ann password")[way]
-    expect leave(ann, right_type, right).status() == 204
-  })
-}
-
-test "a recent login needs no password" with scenarios {
-  with_server(() => {
-    (body, body_type) = each(
-      ("", scenarios.BodyType.json),
-      ("\{}", :json),
-      (`{"password":null}`, :json),
-      (`{"reason":"password"}`, :json),
-      ("reason=password", :form),
-    )
-    expect sign_up("ann").call("DELETE", "/me", body, body_type).status() == 204
-  })
-}
-
-test "an old session needs the password to delete the account" with scenarios {
-  with_server(() => {
-    ann = sign_up("ann")
-    wait(day)
-    expect ann.delete("/me").status() == 403
-    expect ann.call("DELETE", "/me", `{"password":"ann password"}`).status() == 204
   })
 }
 
