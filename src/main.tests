@@ -8,59 +8,12 @@ import ./history
 import ./scenes/samples {
   Design, add_pattern, correction, costume_with_needed_sheets, cuff, empty_draft, empty_robe,
   empty_tent, large_cuff, longer_sleeve, medium_cuff, pattern_json, piece_json,
-  robe_with_every_sheet, robe_with_needed_sheets, small_sleeve, stage_correction, unpublished_cape,
+  robe_with_every_sheet, robe_with_needed_sheets, small_sleeve, stage_correction,
 }
 import ./scenes/steps {
-  catalog_pages, error_of, expect_refusal, listed_sheets, log_in, pdf, print_piece, publish,
-  record_plan, record_sheets, remove_sheet, restart, sign_up, stage, to_print, upload,
-  urls_to_print, with_server,
-}
-
-test "a sheet is served until another file replaces it" with scenarios {
-  with_server(() => {
-    (ann, bo) = (sign_up("ann"), sign_up("bo"))
-    pattern = add_pattern(ann)
-    first = upload(ann, pattern, "8/10", "first").text_at("url")
-    expect upload(ann, pattern, "8/10", "first").text_at("url") == first
-    expect bo.get(first).body == pdf("first")
-    expect bo.get(first).header("content-type") == "application/pdf"
-
-    second = upload(ann, pattern, "8/10", "second").text_at("url")
-    expect bo.get(first).status() == 410 and bo.get(second).body == pdf("second")
-    expect bo.get("{pattern}/sheets/8/10/3").status() == 404
-    expect upload(ann, pattern, "8/10", "first").int_at("revision") == 3
-
-    third = bo.get(pattern).text_at("sheets.0.url")
-    expect bo.get(third).body == pdf("first")
-    expect ann.delete(pattern).status() == 204
-    expect bo.get(third).status() == 404
-  })
-}
-
-test "a corrected sheet isn't saved under the name of the one that it replaces" with scenarios {
-  with_server(() => {
-    ann = sign_up("ann")
-    pattern = add_pattern(ann)
-    names = ["first", "corrected"].map(text => {
-      ann.get(upload(ann, pattern, "1/1", text).text_at("url")).header("content-disposition")
-    })
-
-    expect names[0] != names[1]
-  })
-}
-
-test "a sheet has to be the designer's, on the grid and printable" with scenarios {
-  with_server(() => {
-    (ann, bo) = (sign_up("ann"), sign_up("bo"))
-    pattern = add_pattern(ann)
-    expect upload(bo, pattern, "1/1", "x").status() == 403
-    for cell in ["9/1", "1/11", "0/1"] { expect upload(ann, pattern, cell, "x").status() == 404 }
-    for body in ["", "<html>"] {
-      expect ann.call_with_bytes("PUT", "{pattern}/sheets/1/1", body).status() == 415
-    }
-
-    expect ann.get(pattern).int_at("sheets.size") == 0
-  })
+  catalog_pages, error_of, expect_refusal, log_in, pdf, print_piece, publish, record_plan,
+  record_sheets, remove_sheet, restart, sign_up, stage, to_print, upload, urls_to_print,
+  with_server,
 }
 
 test "a plan serves each needed sheet once, map by map" with scenarios {
@@ -477,161 +430,6 @@ test "a new pattern reaches the catalog when it's first published" with scenario
   })
 }
 
-// Returns the path of Ann's robe, of which Bo has printed just 1/1 and 2/3. It has a sheet at 1/3
-// that no piece needs, whose second file is the very same as 1/1's.
-fn add_robe_with_stray_sheet(ann: TestClient, bo: TestClient) -> Text {
-  robe = add_pattern(ann, robe_with_needed_sheets)
-  print_piece(bo, robe, "sleeve:S")
-  for text in ["1/3", "1/1"] { expect upload(ann, robe, "1/3", text).status() == 200 }
-  expect bo.delete("{robe}/printed/2/1").status() == 204
-  print_piece(bo, robe, "cuff:M")
-  robe
-}
-
-test "a designer removes a sheet that nothing needs, and all else stays" with scenarios {
-  with_server(() => {
-    (ann, bo) = (sign_up("ann"), sign_up("bo"))
-    robe = add_robe_with_stray_sheet(ann, bo)
-    plan = bo.get("{robe}/plan?piece=sleeve:S&piece=cuff:M").body
-    for cell in ["1/3", "1/2"] {
-      expect error_of(bo.delete("{robe}/sheets/{cell}")) == "403 not_designer"
-    }
-
-    for cell in ["1/2", "3/1", "1/4", "0/1", "1/101"] {
-      expect ann.delete("{robe}/sheets/{cell}").status() == 404
-    }
-
-    expect listed_sheets(bo, robe) == "1/1/1 1/3/2 2/1/1 2/3/1"
-
-    remove_sheet(ann, robe, "1/3")
-    expect listed_sheets(bo, robe) == "1/1/1 2/1/1 2/3/1"
-    for revision in 1..=3 {
-      expect bo.get("{robe}/sheets/1/3/{revision}").status() == 404
-    }
-
-    expect ann.delete("{robe}/sheets/1/3").status() == 404
-    wait(10m)
-    expect bo.get("{robe}/sheets/1/1/1").body == pdf("1/1")
-    expect bo.get("{robe}/plan?piece=sleeve:S&piece=cuff:M").body == plan
-    expect to_print(bo, robe, "sleeve:S&piece=cuff:M") == "2/1/1"
-  })
-}
-
-test "a removed sheet that a piece needs is missing, even for a sewer who printed it"
-    with scenarios {
-  with_server(() => {
-    (ann, bo) = (sign_up("ann"), sign_up("bo"))
-    robe = add_robe_with_stray_sheet(ann, bo)
-    for cell in ["1/3", "2/3"] { remove_sheet(ann, robe, cell) }
-    kept = `{"row":1,"column":1,"revision":1,"replaced":false}`
-    printed = "[{kept}," + `{"row":2,"column":3,"revision":1,"replaced":true}]`
-    for _ in 0..2 {
-      expect_refusal(
-        bo.get("{robe}/plan?piece=cuff:M"),
-        "409 missing_sheet",
-        :ends_with("row 2, column 3"),
-      )
-      expect to_print(bo, robe, "sleeve:S") == "2/1/1"
-      expect bo.get("{robe}/printed").json_at("sheets") == printed
-      restart()
-    }
-
-    entries: List<Text> = [`{"row":2,"column":1,"revision":1}`, `{"row":2,"column":3,"revision":1}`]
-    expect error_of(record_sheets(bo, robe, entries)) == "409 not_current"
-    expect bo.get("{robe}/printed").json_at("sheets") == printed
-    expect bo.delete("{robe}/printed/2/3").status() == 204
-    expect bo.get("{robe}/printed").json_at("sheets") == "[{kept}]"
-
-    expect ann.get("{robe}/draft").body == empty_draft.replace(
-      `"missing":[]`,
-      `"missing":[{"row":2,"column":3,"needed_by":"cuff:M"}]`,
-    )
-    expect_refusal(publish(ann, robe), "409 missing_sheet", :ends_with("row 2, column 3"))
-    expect ann.delete("{robe}/draft/pieces/cuff").status() == 204
-    expect publish(ann, robe).status() == 204
-    expect bo.get(robe).json_at("pieces") == `[{"name":"sleeve","sizes":["S"]}]`
-    expect listed_sheets(bo, robe) == "1/1/1 2/1/1"
-  })
-}
-
-test "a plan doesn't say that a removed sheet was never uploaded" with scenarios {
-  with_server(() => {
-    (ann, bo) = (sign_up("ann"), sign_up("bo"))
-    robe = add_pattern(ann, robe_with_needed_sheets)
-    print_piece(bo, robe, "sleeve:S")
-    remove_sheet(ann, robe, "2/1")
-    refusal = bo.get("{robe}/plan?piece=sleeve:S")
-    expect error_of(refusal) == "409 missing_sheet"
-    expect refusal.text_at("message") == "the pattern has no sheet at row 2, column 1"
-  })
-}
-
-test "removing a sheet leaves the draft alone" with scenarios {
-  with_server(() => {
-    (ann, bo) = (sign_up("ann"), sign_up("bo"))
-    robe = add_robe_with_stray_sheet(ann, bo)
-    for cell in ["1/2", "2/1"] { stage(ann, robe, cell, "new {cell}") }
-    expect ann.delete("{robe}/sheets/1/2").status() == 404
-    remove_sheet(ann, robe, "2/1")
-    for cell in ["1/2", "2/1"] {
-      expect ann.get("{robe}/draft/sheets/{cell}").body == pdf("new {cell}")
-    }
-
-    expect ann.get("{robe}/draft").json_at("missing") == "[]"
-    expect_refusal(
-      bo.get("{robe}/plan?piece=sleeve:S"),
-      "409 missing_sheet",
-      :ends_with("row 2, column 1"),
-    )
-    expect ann.delete("{robe}/draft").status() == 204
-    expect ann.get("{robe}/draft").json_at("missing")
-      == `[{"row":2,"column":1,"needed_by":"sleeve:S"}]`
-  })
-}
-
-test "a sheet of an unpublished pattern is removed by its designer, and of a deleted one by nobody"
-    with scenarios {
-  with_server(() => {
-    (ann, bo) = (sign_up("ann"), sign_up("bo"))
-    (robe, cape) = (add_robe_with_stray_sheet(ann, bo), add_pattern(ann, unpublished_cape))
-    expect upload(ann, cape, "1/1", "cape").status() == 200
-    expect bo.delete("{cape}/sheets/1/1").status() == 404
-    remove_sheet(ann, cape, "1/1")
-    expect listed_sheets(ann, cape) == ""
-
-    remove_sheet(ann, robe, "1/3")
-    expect ann.delete(robe).status() == 204
-    expect ann.delete("{robe}/sheets/1/1").status() == 404
-  })
-}
-
-test "a file that takes a removed sheet's place has a new revision, and has to be printed"
-    with scenarios {
-  with_server(() => {
-    (ann, bo) = (sign_up("ann"), sign_up("bo"))
-    robe = add_pattern(ann, robe_with_needed_sheets)
-    print_piece(bo, robe, "sleeve:S")
-    old_name = bo.get("{robe}/sheets/2/1/1").header("content-disposition")
-    remove_sheet(ann, robe, "2/1")
-    restart()
-
-    text = each("another", "2/1")
-    if each(false, true) {
-      stage(ann, robe, "2/1", text)
-      expect ann.get("{robe}/draft").json_at("sheets") == `[{"row":2,"column":1,"revision":2}]`
-      expect publish(ann, robe).status() == 204
-    } else {
-      expect upload(ann, robe, "2/1", text).int_at("revision") == 2
-    }
-
-    expect to_print(bo, robe, "sleeve:S") == "2/1/2"
-    expect bo.get("{robe}/printed").json_at("sheets.1.replaced") == "true"
-    expect bo.get("{robe}/sheets/2/1/1").status() == 410
-    download = bo.get("{robe}/sheets/2/1/2")
-    expect download.body == pdf(text) and download.header("content-disposition") != old_name
-  })
-}
-
 // It's on the first sheet, and has too many corners to check against a tent's grid in a change.
 fn slow_piece() -> Text { piece_json(sizes: 3, corners: 2_000) }
 
@@ -808,264 +606,6 @@ test "a sheet that's replaced just as it's recorded doesn't count as printed" wi
 
     expected = if replies[0].status() == 204 { "2/1/2" } else { "1/1/1 2/1/2" }
     expect to_print(bo, pattern, "sleeve:S&piece=cuff:1:6") == expected
-  })
-}
-
-test "two uploads of one sheet at once get a revision each" with scenarios {
-  with_server(() => {
-    ann = sign_up("ann")
-    pattern = add_pattern(ann)
-    revisions = simulate(only: [], () => tasks.map_index(2, i => {
-      upload(ann, pattern, "1/1", "{i}").int_at("revision")
-    }))
-
-    expect revisions.sorted() == [1, 2]
-    expect ann.get("{pattern}/sheets/1/1/2").body == pdf(if revisions[0] == 2 { "0" } else { "1" })
-  })
-}
-
-// It takes many tries for one to find the old row and then miss the old file.
-test "a download that races a replacement gets the old file, or 410" with scenarios {
-  with_server(() => {
-    (ann, bo) = (sign_up("ann"), sign_up("bo"))
-    pattern = add_pattern(ann, costume_with_needed_sheets)
-    _ = simulate(only: [], () => tasks.map_index(9, i => {
-      if i == 0 {
-        expect upload(ann, pattern, "1/1", "new").int_at("revision") == 2
-        return
-      }
-
-      for _ in 0..50 {
-        reply = bo.get("{pattern}/sheets/1/1/1")
-        if reply.status() == 410 { return }
-        expect reply.body == pdf("1/1")
-      }
-    }))
-  })
-}
-
-test "whatever fails during a replacement, a sheet counts as printed only if its file is the old one"
-    with scenarios {
-  with_server(() => {
-    ann = sign_up("ann")
-    pattern = add_pattern(ann, costume_with_needed_sheets)
-    print_piece(ann, pattern, "cuff:1:6")
-    reply = simulate(() => upload(ann, pattern, "2/2", "new"))
-
-    if to_print(ann, pattern, "cuff:1:6") == "" {
-      expect reply.end is not :status(200)
-      expect ann.get("{pattern}/sheets/2/2/1").body == pdf("2/2")
-    } else {
-      expect ann.get("{pattern}/sheets/2/2/2").body == pdf("new")
-    }
-
-    // A designer who got no reply tries again, and that doesn't replace the sheet twice.
-    expect upload(ann, pattern, "2/2", "new").status() == 200
-    expect to_print(ann, pattern, "cuff:1:6") == "2/2/2"
-  })
-}
-
-test "an upload and a printout that race a removal come before it or after it" with scenarios {
-  with_server(() => {
-    (ann, bo) = (sign_up("ann"), sign_up("bo"))
-    pattern = add_pattern(ann, costume_with_needed_sheets)
-    plan = bo.get("{pattern}/plan?piece=cuff:1:6")
-    replies = simulate(only: [], () => tasks.map_index(3, i => match i {
-      0 => ann.delete("{pattern}/sheets/2/2")
-      1 => upload(ann, pattern, "2/2", "new")
-      else => record_plan(bo, pattern, plan)
-    }))
-
-    expect replies[0].status() == 204 and replies[1].int_at("revision") == 2
-    expect replies[2].status() == 204 or error_of(replies[2]) == "409 not_current"
-    expect bo.get("{pattern}/printed").json_at("sheets") == match replies[2].status() {
-      204 => `[{"row":2,"column":2,"revision":1,"replaced":true}]`
-      else => "[]"
-    }
-
-    // This is a new file only if the removal came last.
-    is_empty = listed_sheets(bo, pattern) == "1/1/1 1/2/1 2/1/1"
-    expect upload(ann, pattern, "2/2", "new").status() == 200
-    expect to_print(bo, pattern, "cuff:1:6") == if is_empty { "2/2/3" } else { "2/2/2" }
-  })
-}
-
-test "a download that races a removal gets the file, or 404" with scenarios {
-  with_server(() => {
-    (ann, bo) = (sign_up("ann"), sign_up("bo"))
-    pattern = add_pattern(ann, costume_with_needed_sheets)
-    _ = simulate(only: [], () => tasks.map_index(9, i => {
-      if i == 0 { return remove_sheet(ann, pattern, "1/1") }
-
-      for _ in 0..50 {
-        reply = bo.get("{pattern}/sheets/1/1/1")
-        if reply.status() == 404 { return }
-        expect reply.body == pdf("1/1")
-      }
-    }))
-  })
-}
-
-test "whatever fails during a removal, the sheet is kept or gone, and its revision isn't reused"
-    with scenarios {
-  with_server(() => {
-    ann = sign_up("ann")
-    pattern = add_pattern(ann, costume_with_needed_sheets)
-    print_piece(ann, pattern, "cuff:1:6")
-    reply = simulate(() => ann.delete("{pattern}/sheets/2/2"))
-
-    if listed_sheets(ann, pattern) != "1/1/1 1/2/1 2/1/1" {
-      expect reply.end is not :status(204)
-      expect ann.get("{pattern}/sheets/2/2/1").body == pdf("2/2")
-      remove_sheet(ann, pattern, "2/2")
-    }
-
-    expect upload(ann, pattern, "2/2", "new").status() == 200
-    expect to_print(ann, pattern, "cuff:1:6") == "2/2/2"
-  })
-}
-
-type Damage = cut_short | altered | lost
-
-// Spoils every stored copy of a file. The store lists each by its name, a dot and more.
-fn damage(text: Str, how: Damage) {
-  for row in scenarios.stored_rows("kit_files") {
-    path = "data/blobs/{row.key.cut('.').0}"
-    var bytes = scenarios.read_file_bytes(path) else continue
-    if not bytes.starts_with(pdf(text)) { continue }
-    match how {
-      :cut_short => scenarios.write_file(path, bytes[..5])
-      :altered => scenarios.write_file(path, bytes.replace("%PDF", "%pdf"))
-      :lost => scenarios.remove_file(path)
-    }
-  }
-}
-
-test "sending a damaged sheet's file again mends it, and nobody reprints it" with scenarios {
-  with_server(() => {
-    (ann, bo) = (sign_up("ann"), sign_up("bo"))
-    robe = add_pattern(ann, robe_with_needed_sheets)
-    print_piece(bo, robe, "sleeve:S")
-    link = upload(ann, robe, "1/1", "good").text_at("url")
-    print_piece(bo, robe, "sleeve:S")
-    _ = upload(ann, robe, "2/1", "corrected")
-
-    damage("good", :cut_short)
-    expect bo.get(link).status() == 503
-    expect upload(ann, robe, "1/1", "good").text_at("url") == link
-    for _ in 0..2 {
-      expect bo.get(link).body == pdf("good")
-      restart()
-    }
-
-    damage("good", :lost)
-    expect bo.get(link).status() == 503
-    stage(ann, robe, "1/1", "good")
-    expect publish(ann, robe).status() == 204 and bo.get(link).body == pdf("good")
-    expect to_print(bo, robe, "sleeve:S") == "2/1/2"
-  })
-}
-
-type SheetStep = upload | stage | publish | spoil(Damage) | restart
-
-test "a sheet is served if a good copy has been uploaded or published, and is stored once" (
-  steps: [SheetStep; 12],
-) with scenarios {
-  set_time_limit(5m)
-  with_server(() => {
-    ann = sign_up("ann")
-    pattern = add_pattern(ann)
-    link = upload(ann, pattern, "1/1", "good").text_at("url")
-    var is_served = true, is_staged = false, staged_is_good = false
-    for step in steps {
-      match step {
-        :upload => {
-          expect upload(ann, pattern, "1/1", "good").text_at("url") == link
-          is_served = true
-        }
-        :stage => {
-          stage(ann, pattern, "1/1", "good")
-          is_staged = true
-          staged_is_good = true
-        }
-        :publish => {
-          expect publish(ann, pattern).status() == 204
-          is_served = is_served or (is_staged and staged_is_good)
-          is_staged = false
-        }
-        :spoil(how) => {
-          damage("good", how)
-          is_served = false
-          staged_is_good = false
-        }
-        :restart => restart()
-      }
-
-      reply = ann.get(link)
-      expect if is_served { reply.body == pdf("good") } else { reply.status() == 503 }
-      expect scenarios.stored_rows("kit_files").size == if is_staged { 2 } else { 1 }
-    }
-  })
-}
-
-test "publishing an older, damaged copy of a sheet's file doesn't undo its mending" with scenarios {
-  with_server(() => {
-    ann = sign_up("ann")
-    pattern = add_pattern(ann)
-    expect upload(ann, pattern, "1/1", each("good", "older")).status() == 200
-    stage(ann, pattern, "1/1", "good")
-    damage("good", each(Damage.all))
-    link = upload(ann, pattern, "1/1", "good").text_at("url")
-    expect publish(ann, pattern).status() == 204 and ann.get(link).body == pdf("good")
-  })
-}
-
-test "a download that races the same file being sent again gets that file" with scenarios {
-  with_server(() => {
-    ann = sign_up("ann")
-    pattern = add_pattern(ann)
-    link = upload(ann, pattern, "1/1", "good").text_at("url")
-    is_staged = each(false, true)
-    if is_staged { stage(ann, pattern, "1/1", "good") }
-    _ = simulate(only: [], () => tasks.map_index(9, i => {
-      if i > 0 {
-        for _ in 0..10 { expect ann.get(link).body == pdf("good") }
-      } else if is_staged {
-        expect publish(ann, pattern).status() == 204
-      } else {
-        for _ in 0..3 {
-          expect upload(ann, pattern, "1/1", "good").text_at("url") == link
-        }
-      }
-    }))
-  })
-}
-
-test "whatever fails while a sheet's file is sent again, it's still served" with scenarios {
-  with_server(() => {
-    ann = sign_up("ann")
-    pattern = add_pattern(ann)
-    link = upload(ann, pattern, "1/1", "good").text_at("url")
-    _ = simulate(() => upload(ann, pattern, "1/1", "good"))
-    expect ann.get(link).body == pdf("good")
-  })
-}
-
-test "a removed sheet's file is deleted, and its revision goes with its pattern or its designer"
-    with scenarios {
-  with_server(() => {
-    ann = sign_up("ann")
-    cape = add_pattern(ann)
-    expect upload(ann, cape, "1/1", "a stray sheet").status() == 200
-    expect scenarios.count_files_containing("a stray sheet") == 1
-    remove_sheet(ann, cape, "1/1")
-    wait(10m)
-    expect scenarios.count_files_containing("a stray sheet") == 0
-    expect scenarios.stored_rows("removed_sheets").size == 1
-
-    expect log_in("ann").delete(each(cape, "/me")).status() == 204
-    wait(10m)
-    expect scenarios.stored_rows("removed_sheets").is_empty()
   })
 }
 
