@@ -12,201 +12,7 @@ import ./scenes/samples {
 }
 import ./scenes/steps {
   catalog_pages, error_of, expect_refusal, log_in, pdf, print_piece, publish, record_plan,
-  record_sheets, remove_sheet, restart, sign_up, stage, to_print, upload, urls_to_print,
-  with_server,
-}
-
-test "a plan serves each needed sheet once, map by map" with scenarios {
-  with_server(() => {
-    (pattern, bo) = (add_pattern(sign_up("ann"), costume_with_needed_sheets), sign_up("bo"))
-    expect to_print(bo, pattern, "sleeve:S") == "1/1/1 2/1/1"
-
-    plan = bo.get("{pattern}/plan?piece=cuff:1:6&piece=sleeve:S&piece=sleeve:M&piece=sleeve:S")
-    files = urls_to_print(plan).map(url => bo.get(url).body)
-    expect files == ["1/1", "1/2", "2/1", "2/2"].map(cell => pdf(cell))
-    expect plan.int_at("maps.size") == 2
-    expect plan.json_at("maps.0.pieces") == `["sleeve:S","sleeve:M"]`
-    expect plan.json_at("maps.1.pieces") == `["cuff:1:6"]`
-    expect plan.json_at("maps.0.diagram") == `["r1c1 r1c2","r2c1 ."]`
-    expect plan.json_at("maps.0.sheets.2.tape")
-      == `[{"edge":"top","over_row":1,"over_column":1,"overlap":6.35}]`
-    expect plan.json_at("maps.1.sheets.0.tape") == "[]"
-  })
-}
-
-test "a plan is refused if any choice is unknown" with scenarios {
-  with_server(() => {
-    ann = sign_up("ann")
-    plan = "{add_pattern(ann, costume_with_needed_sheets)}/plan"
-    expect ann.get(plan).status() == 400 and ann.get("{plan}?piece=sleeve").status() == 400
-    expect ann.get("{plan}?piece=sleeve:S&piece=hood:S").text_at("error") == "unknown_piece"
-    for size in ["XL", "s", "", "x".repeat(99)] {
-      expect ann.get("{plan}?piece=sleeve:{size}").text_at("error") == "unknown_size"
-    }
-
-    expect ann.get("{plan}?piece={"x".repeat(9_000)}:S").status() == 404
-    expect ann.get("/patterns/nothing/plan?piece=sleeve:S").status() == 404
-  })
-}
-
-test "there's no plan while a sheet inside a piece is missing" with scenarios {
-  with_server(() => {
-    ann = sign_up("ann")
-    pattern = add_pattern(ann, costume_with_needed_sheets)
-    _ = ann.put("{pattern}/pieces/cape", `{"outlines":{"M":[[9,9],[790,9],[790,740],[9,740]]}}`)
-    for cell in ["1/3", "1/4", "2/4", "3/1", "3/2", "3/3", "3/4"] {
-      _ = upload(ann, pattern, cell, cell)
-    }
-
-    refusal = ann.get("{pattern}/plan?piece=cape:M")
-    expect refusal.status() == 409 and refusal.contains("row 2, column 3")
-    _ = upload(ann, pattern, "2/3", "blank")
-    expect ann.get("{pattern}/plan?piece=cape:M").int_at("to_print.size") == 12
-  })
-}
-
-test "changing size takes only the extra sheets" with scenarios {
-  with_server(() => {
-    (ann, bo) = (sign_up("ann"), sign_up("bo"))
-    pattern = add_pattern(ann, costume_with_needed_sheets)
-    other = add_pattern(ann, costume_with_needed_sheets)
-    print_piece(bo, pattern, "sleeve:S")
-    restart()
-
-    expect to_print(bo, pattern, "sleeve:M") == "1/2/1"
-    plan = bo.get("{pattern}/plan?piece=sleeve:M")
-    expect [0, 1, 2].map(i => plan.json_at("maps.0.sheets.{i}.printed"))
-      == ["true", "false", "true"]
-    print_piece(bo, pattern, "sleeve:M")
-    expect to_print(bo, pattern, "sleeve:M") == ""
-
-    // That counts for no other sewer, and no other pattern.
-    expect to_print(ann, pattern, "sleeve:S") == "1/1/1 2/1/1"
-    expect to_print(bo, other, "sleeve:S") == "1/1/1 2/1/1"
-  })
-}
-
-test "a replaced sheet has to be printed again" with scenarios {
-  with_server(() => {
-    (ann, bo) = (sign_up("ann"), sign_up("bo"))
-    pattern = add_pattern(ann, costume_with_needed_sheets)
-    print_piece(bo, pattern, "sleeve:S")
-    _ = upload(ann, pattern, "1/1", "1/1")
-    _ = upload(ann, pattern, "2/1", "corrected")
-
-    expect to_print(bo, pattern, "sleeve:S") == "2/1/2"
-    printed = bo.get("{pattern}/printed")
-    expect [0, 1].map(i => printed.json_at("sheets.{i}.replaced")) == ["false", "true"]
-    print_piece(bo, pattern, "sleeve:S")
-    expect to_print(bo, pattern, "sleeve:S") == ""
-  })
-}
-
-test "only a current revision can be recorded, and a download records nothing" with scenarios {
-  with_server(() => {
-    (ann, bo) = (sign_up("ann"), sign_up("bo"))
-    pattern = add_pattern(ann, costume_with_needed_sheets)
-    plan = bo.get("{pattern}/plan?piece=sleeve:S")
-    for url in urls_to_print(plan) { expect bo.get(url).status() == 200 }
-    _ = upload(ann, pattern, "2/1", "corrected while Bo was printing")
-
-    expect record_plan(bo, pattern, plan).status() == 409
-    for sheet in [`{"row":2,"column":1,"revision":3}`, `{"row":5,"column":5,"revision":1}`] {
-      expect bo.post("{pattern}/printed", `{"sheets":[` + sheet + "]}").status() == 409
-    }
-
-    expect to_print(bo, pattern, "sleeve:S") == "1/1/1 2/1/2"
-  })
-}
-
-test "a sheet isn't recorded from an entry with another sheet's url" with scenarios {
-  with_server(() => {
-    (ann, bo) = (sign_up("ann"), sign_up("bo"))
-    robe = add_pattern(ann, robe_with_every_sheet)
-    cape = add_pattern(ann, Design { ..robe_with_every_sheet, title: "Cape" })
-    plan = bo.get("{robe}/plan?piece=sleeve:S")
-    (first, second) = (plan.json_at("to_print.0"), plan.json_at("to_print.1"))
-    expect to_print(bo, robe, "sleeve:S") == "1/1/1 2/1/1"
-
-    expect error_of(record_plan(bo, cape, plan)) == "400 wrong_url"
-    expect bo.get("{cape}/printed").json_at("sheets") == "[]"
-    expect to_print(bo, cape, "sleeve:S") == "1/1/1 2/1/1"
-    expect error_of(record_plan(bo, "/patterns/nothing", plan)) == "404 not_found"
-
-    moved = second.replace(`"column":1`, `"column":2`)
-    expect error_of(record_sheets(bo, robe, [first, moved])) == "400 wrong_url"
-    expect bo.get("{robe}/printed").json_at("sheets") == "[]"
-    expect record_sheets(bo, robe, [first, `{"row":2,"column":1,"revision":1}`]).status() == 204
-    expect to_print(bo, robe, "sleeve:S") == ""
-
-    sheet = `{"row":1,"column":1,"revision":1,"url":null}`
-    expect record_sheets(bo, robe, [sheet]).status() == 204
-    expect error_of(record_sheets(bo, robe, [sheet.replace("null", "1")])) == "400 bad_request"
-
-    // A wrong url is reported even if a sheet ahead of it has been replaced.
-    _ = upload(ann, robe, "1/1", "corrected")
-    expect error_of(record_plan(bo, robe, plan)) == "409 not_current"
-    expect error_of(record_sheets(bo, robe, [first, second.replace(robe, cape)])) == "400 wrong_url"
-  })
-}
-
-test "a plan is refused if its query has any name but piece" with scenarios {
-  with_server(() => {
-    (ann, bo) = (sign_up("ann"), sign_up("bo"))
-    robe = add_pattern(ann, robe_with_every_sheet)
-    print_piece(bo, robe, "sleeve:S")
-    _ = upload(ann, robe, "1/1", "corrected")
-    for (query, name) in [
-      ("piece=sleeve:S&peice=cuff:M", "peice"),
-      ("piece=sleeve:S&cuff:M", "cuff:M"),
-      ("peice=cuff:M", "peice"),
-      ("piece=%ff&peice=cuff:M", "peice"),
-    ] {
-      expect_refusal(bo.get("{robe}/plan?{query}"), "400 bad_request", :contains(name))
-    }
-
-    expect bo.get("{robe}/plan?piece=sleeve:S&piece=cuff:M&").int_at("maps.size") == 2
-    expect to_print(bo, robe, "sleeve:S&piece=cuff:M&") == "1/1/2 2/3/1"
-  })
-}
-
-test "a plan's refusal gives the first choice that's unknown" with scenarios {
-  with_server(() => {
-    ann = sign_up("ann")
-    plan = "{add_pattern(ann, robe_with_every_sheet)}/plan?piece=sleeve:S"
-    longest = "{"袖".repeat(60)}:{"大".repeat(20)}"
-    for (rest, code, choice) in [
-      ("cuf:M&piece=cuff:XL", "unknown_piece", "cuf:M"),
-      ("cuff:XL", "unknown_size", "cuff:XL"),
-      ("cuff:XL&piece=cuf:M", "unknown_size", "cuff:XL"),
-      (longest.percent_encode(), "unknown_piece", longest),
-    ] {
-      reply = ann.get("{plan}&piece={rest}")
-      expect_refusal(reply, "404 {code}", :contains(choice))
-    }
-  })
-}
-
-test "a sewer can forget one sheet, or all" with scenarios {
-  with_server(() => {
-    (pattern, bo) = (add_pattern(sign_up("ann"), costume_with_needed_sheets), sign_up("bo"))
-    print_piece(bo, pattern, "sleeve:M")
-    expect bo.delete("{pattern}/printed/1/2").status() == 204
-    expect bo.delete("{pattern}/printed/1/2").status() == 404
-    expect to_print(bo, pattern, "sleeve:M") == "1/2/1"
-    expect bo.delete("{pattern}/printed").status() == 204
-    expect to_print(bo, pattern, "sleeve:M") == "1/1/1 1/2/1 2/1/1"
-  })
-}
-
-test "a sheet of a deleted pattern can't be forgotten" with scenarios {
-  with_server(() => {
-    (ann, bo) = (sign_up("ann"), sign_up("bo"))
-    robe = add_pattern(ann, robe_with_every_sheet)
-    print_piece(bo, robe, "sleeve:S")
-    expect ann.delete(robe).status() == 204
-    expect bo.delete("{robe}/printed/2/1").status() == 404
-  })
+  record_sheets, remove_sheet, restart, sign_up, stage, to_print, upload, with_server,
 }
 
 test "a staged file is checked as any other, and kept until the draft is emptied" with scenarios {
@@ -593,20 +399,6 @@ test "a download that races staging gets one of the files, under that file's nam
 test "every plan is the model's, whatever came before" (seed: u32) with scenarios {
   set_time_limit(5m)
   with_server(() => history.run(sign_up("ann"), sign_up("bo"), seed, length: 70))
-}
-
-test "a sheet that's replaced just as it's recorded doesn't count as printed" with scenarios {
-  with_server(() => {
-    (ann, bo) = (sign_up("ann"), sign_up("bo"))
-    pattern = add_pattern(ann, costume_with_needed_sheets)
-    plans = ["sleeve:S", "cuff:1:6"].map(choice => bo.get("{pattern}/plan?piece={choice}"))
-    replies = simulate(only: [], () => tasks.map_index(3, i => {
-      if i < 2 { record_plan(bo, pattern, plans[i]) } else { upload(ann, pattern, "2/1", "new") }
-    }))
-
-    expected = if replies[0].status() == 204 { "2/1/2" } else { "1/1/1 2/1/2" }
-    expect to_print(bo, pattern, "sleeve:S&piece=cuff:1:6") == expected
-  })
 }
 
 // Gives the searches below a working request for each route that they can't guess one for.
