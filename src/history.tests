@@ -1,10 +1,9 @@
 // Takes the server and the model through the same drawn history, and compares them at every step.
-// main.tests runs it.
 import json { Json }
 import random
 import server/scenarios { TestClient }
 import ./model { Corners, Entry, Grid, Millimeters, Outlines, Pattern, Place, millimeters }
-import ./scenes/steps { error_of, expect_refusal, restart }
+import ./scenes/steps { error_of, expect_refusal, restart, sign_up, with_server }
 
 // Pieces stay in the last four of eleven columns, where the sheets' names have two lengths.
 const rows = 3
@@ -47,7 +46,12 @@ type History {
   rng: random.Rng,
 }
 
-pub fn run(ann: TestClient, bo: TestClient, seed: u32, length: Int) {
+test "every plan is the model's, whatever came before" (seed: u32) with scenarios {
+  set_time_limit(5m)
+  with_server(() => run(sign_up("ann"), sign_up("bo"), seed, length: 70))
+}
+
+fn run(ann: TestClient, bo: TestClient, seed: u32, length: Int) {
   var history = History { clients: Map.of_pairs([("ann", ann), ("bo", bo)]), rng: random.new(seed) }
   for which in 0..2 { history.add_pattern(which) }
   for _ in 0..length {
