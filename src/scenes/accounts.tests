@@ -2,7 +2,7 @@
 import json
 import server/scenarios { Reply, TestClient, day, wait }
 import ./samples { add_pattern, costume_with_needed_sheets, robe_with_needed_sheets }
-import ./steps { error_of, print_piece, sign_up, with_server }
+import ./steps { error_of, log_in, print_piece, sign_up, with_server }
 
 with scenarios
 
@@ -22,6 +22,15 @@ fn bodies_with(password: Str) -> List<(Text, Text)> {
 
 fn leave(member: TestClient, content_type: Str, body: Str) -> Reply {
   member.with_header("content-type", content_type).call("DELETE", "/me", body)
+}
+
+test "logging out ends just that session" {
+  with_server(() => {
+    (robe, first) = (add_pattern(sign_up("ann"), robe_with_needed_sheets), sign_up("bo"))
+    second = log_in("bo")
+    expect second.post("/logout", "").status() == 204
+    expect second.get(robe).status() == 401 and first.get(robe).status() == 200
+  })
 }
 
 test "a wrong password doesn't delete an account, however recent the login" {
@@ -67,6 +76,7 @@ test "a recent login needs no password" {
       ("", scenarios.BodyType.json),
       ("\{}", :json),
       (`{"password":null}`, :json),
+      (`{"Password":"not the password"}`, :json),
       (`{"reason":"password"}`, :json),
       ("reason=password", :form),
     )

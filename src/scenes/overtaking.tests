@@ -73,6 +73,23 @@ test "a staged file isn't overtaken by the old file, by its own, or by a removal
   })
 }
 
+test "a refusal names the first overtaken sheet in reading order, and only then a piece" {
+  with_server(() => {
+    ann = sign_up("ann")
+    robe = add_pattern(ann, robe_with_needed_sheets)
+    for cell in ["2/3", "1/1"] { stage(ann, robe, cell, "staged {cell}") }
+    expect ann.delete("{robe}/draft/pieces/cuff").status() == 204
+    for cell in ["2/3", "1/1"] { expect upload(ann, robe, cell, "fix {cell}").status() == 200 }
+    expect ann.put("{robe}/pieces/cuff", medium_cuff.replace("M", "L")).status() == 204
+
+    expect_refusal(publish(ann, robe), "409 overtaken", :contains("row 1, column 1"))
+    stage(ann, robe, "1/1", "staged 1/1")
+    expect_refusal(publish(ann, robe), "409 overtaken", :contains("row 2, column 3"))
+    stage(ann, robe, "2/3", "staged 2/3")
+    expect_refusal(publish(ann, robe), "409 overtaken", :field("cuff"))
+  })
+}
+
 test "a correction that races publishing is never lost" {
   with_server(() => {
     ann = sign_up("ann")

@@ -2,11 +2,12 @@
 import tasks
 import server/scenarios { anonymous, wait }
 import ./samples {
-  Design, add_pattern, costume_with_needed_sheets, cuff, grid_8_by_10, pattern_json, sleeve,
-  unpublished_cape,
+  Design, add_pattern, costume_with_needed_sheets, cuff, grid_8_by_10, pattern_json,
+  robe_with_needed_sheets, sleeve, unpublished_cape,
 }
 import ./steps {
-  catalog_pages, print_piece, record_plan, restart, sign_up, stage, upload, with_server,
+  catalog_pages, expect_refusal, print_piece, record_plan, restart, sign_up, stage, upload,
+  with_server,
 }
 
 with scenarios
@@ -56,6 +57,21 @@ test "any member can browse the catalog, but only a designer can delete from it"
     expect bo.delete(cape).status() == 403
     expect ann.delete(cape).status() == 204
     expect bo.get(cape).status() == 404 and bo.get(hat).status() == 200
+  })
+}
+
+test "a page of the catalog has 50 patterns, unless it's given a limit of 1 to 200" {
+  with_server(() => {
+    (ann, bo) = (sign_up("ann"), sign_up("bo"))
+    _ = add_pattern(ann, robe_with_needed_sheets)
+    for _ in 0..50 { _ = add_pattern(ann) }
+
+    (usual, longest) = (bo.get("/patterns"), bo.get("/patterns?limit=200"))
+    expect usual.int_at("patterns.size") == 50 and usual.json_at("next") != "null"
+    expect longest.int_at("patterns.size") == 51 and longest.json_at("next") == "null"
+    for limit in [0, 201] {
+      expect_refusal(bo.get("/patterns?limit={limit}"), "400 bad_request", :field("limit"))
+    }
   })
 }
 

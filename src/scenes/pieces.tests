@@ -1,6 +1,9 @@
 // Drawing, naming and deleting a pattern's pieces.
 import server/scenarios { TestClient }
-import ./samples { add_pattern, costume_with_needed_sheets, cuff, empty_robe, sleeve }
+import ./samples {
+  add_pattern, costume_with_needed_sheets, cuff, empty_robe, robe_with_needed_sheets, sleeve,
+  small_sleeve,
+}
 import ./steps { expect_refusal, sign_up, to_print, with_server }
 
 with scenarios
@@ -8,7 +11,7 @@ with scenarios
 // These are the only names that NOTES.md rules out, apart from long ones.
 fn is_piece_name(name: Str) -> Bool {
   not name.bytes.any(byte => byte is ':' | 0..=31 | 127)
-    and not name.split('/').any(part => part == "." or part == "..")
+    and not name.split_in(ascii_set(`/\;`)).any(part => part == "." or part == "..")
 }
 
 fn try_name(designer: TestClient, pattern: Str, name: Str) {
@@ -46,6 +49,25 @@ test "a piece's name may have a slash" {
     pattern = add_pattern(ann, costume_with_needed_sheets)
     expect ann.put("{pattern}/pieces/3%2F4%20sleeve", sleeve).status() == 204
     expect to_print(ann, pattern, "3/4+sleeve:S") == "1/1/1 2/1/1"
+  })
+}
+
+test "a backslash or a semicolon divides a piece's name into parts, as a slash does" {
+  with_server(() => {
+    ann = sign_up("ann")
+    robe = add_pattern(ann, robe_with_needed_sheets)
+    for (name, status) in [
+      ("a;b", 204),
+      (`a\b`, 204),
+      ("a;..", 400),
+      ("..;a", 400),
+      (`a\..`, 400),
+    ] {
+      reply = ann.put("{robe}/pieces/{name.percent_encode()}", small_sleeve)
+      expect (name, reply.status()) == (name, status)
+    }
+
+    expect ann.get(robe).int_at("pieces.size") == 4
   })
 }
 

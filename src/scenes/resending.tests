@@ -101,6 +101,23 @@ test "publishing an older, damaged copy of a sheet's file doesn't undo its mendi
   })
 }
 
+test "a download can be resumed, until the same file is sent again and has a new ETag" {
+  with_server(() => {
+    (ann, bo) = (sign_up("ann"), sign_up("bo"))
+    robe = add_pattern(ann, robe_with_needed_sheets)
+    link = "{robe}/sheets/1/1/1"
+    tag = bo.get(link).header("etag")
+    resumer = bo.with_header("If-Range", tag).with_header("Range", "bytes=5-")
+    rest = resumer.get(link)
+    expect rest.status() == 206 and rest.body == pdf("1/1")[5..]
+
+    expect upload(ann, robe, "1/1", "1/1").int_at("revision") == 1
+    whole = resumer.get(link)
+    expect whole.status() == 200 and whole.body == pdf("1/1")
+    expect bo.with_header("If-Match", tag).get(link).status() == 412
+  })
+}
+
 test "a download that races the same file being sent again gets that file" {
   with_server(() => {
     ann = sign_up("ann")

@@ -1,10 +1,17 @@
 // Uploading, replacing and downloading sheets.
 import tasks
-import server/scenarios
-import ./samples { add_pattern, costume_with_needed_sheets }
-import ./steps { pdf, print_piece, sign_up, to_print, upload, with_server }
+import server/scenarios { Reply }
+import ./samples { add_pattern, costume_with_needed_sheets, robe_with_needed_sheets }
+import ./steps {
+  error_of, listed_sheets, pdf, print_piece, publish, sign_up, to_print, upload, with_server,
+}
 
 with scenarios
+
+fn expect_download(reply: Reply, file: [u8], media_type: Str, name: Str) {
+  expect reply.bytes() == file and reply.header("content-type") == media_type
+  expect reply.header("content-disposition").contains("filename=\"{name}\"")
+}
 
 test "a sheet is served until another file replaces it" {
   with_server(() => {
@@ -50,6 +57,41 @@ test "a sheet has to be the designer's, on the grid and printable" {
     }
 
     expect ann.get(pattern).int_at("sheets.size") == 0
+  })
+}
+
+test "a sheet's type and name come from its file, whatever its upload says" {
+  with_server(() => {
+    (ann, bo) = (sign_up("ann"), sign_up("bo"))
+    robe = add_pattern(ann, robe_with_needed_sheets)
+    name = "{robe.trim_prefix("/patterns/")}-row-001-column-002"
+    png: List<u8> = [0x89, 'P', 'N', 'G', '\r', '\n', 0x1a, '\n', 0, 0, 0, 13, 'I', 'H', 'D', 'R']
+    jpeg: List<u8> = [0xff, 0xd8, 0xff, 0xe0, 0, 16, 'J', 'F', 'I', 'F', 0]
+    mislabeler = ann.with_header("content-type", "application/pdf")
+
+    expect mislabeler.call_with_bytes("PUT", "{robe}/sheets/1/2", png).status() == 200
+    expect_download(bo.get("{robe}/sheets/1/2/1"), png, "image/png", "{name}-revision-1.png")
+
+    expect ann.call_with_bytes("PUT", "{robe}/draft/sheets/1/2", jpeg).status() == 204
+    expect publish(ann, robe).status() == 204
+    expect_download(bo.get("{robe}/sheets/1/2/2"), jpeg, "image/jpeg", "{name}-revision-2.jpeg")
+
+    expect error_of(ann.call_with_bytes("PUT", "{robe}/sheets/1/3", "GIF89a")) == "415 bad_type"
+  })
+}
+
+test "an upload that repeats its idempotency key gets the first reply, and stores nothing" {
+  with_server(() => {
+    ann = sign_up("ann")
+    robe = add_pattern(ann, robe_with_needed_sheets)
+    with_key = ann.with_header("Idempotency-Key", "k")
+    expect upload(with_key, robe, "1/3", "first").int_at("revision") == 1
+    expect upload(ann, robe, "1/3", "second").int_at("revision") == 2
+
+    repeat = upload(with_key, robe, "1/3", "first")
+    expect repeat.status() == 200 and repeat.int_at("revision") == 1
+    expect listed_sheets(ann, robe) == "1/1/1 1/3/2 2/1/1 2/3/1"
+    expect ann.get("{robe}/sheets/1/3/2").body == pdf("second")
   })
 }
 

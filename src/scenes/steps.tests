@@ -33,8 +33,8 @@ pub fn with_used_key(member: TestClient, other_pattern: Str) -> TestClient {
 // A refusal's status and code, as in "409 missing_sheet".
 pub fn error_of(reply: Reply) -> Text { "{reply.status()} {reply.text_at("error")}" }
 
-// Where a refusal's message names what's at fault.
-pub type Mention = starts_with(Text) | ends_with(Text) | contains(Text)
+// Where a refusal names what's at fault: in some part of its message, or as its `field`.
+pub type Mention = starts_with(Text) | ends_with(Text) | contains(Text) | field(Text)
 
 pub fn expect_refusal(reply: Reply, error: Str, at_fault: Mention) {
   expect error_of(reply) == error
@@ -43,6 +43,7 @@ pub fn expect_refusal(reply: Reply, error: Str, at_fault: Mention) {
     :starts_with(text) => expect message.starts_with(text)
     :ends_with(text) => expect message.ends_with(text)
     :contains(text) => expect message.contains(text)
+    :field(name) => expect reply.text_at("field") == name
   }
 }
 

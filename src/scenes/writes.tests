@@ -85,6 +85,19 @@ test "a write is refused if it has a query, a condition or a body that it would 
   })
 }
 
+test "a write is refused for its query, then its condition, then its body, and then its caller" {
+  with_server(() => {
+    (robe, bo) = (add_pattern(sign_up("ann"), robe_with_needed_sheets), sign_up("bo"))
+    (if_any, body) = (bo.with_header("If-Match", "*"), `{"a":1}`)
+    expect_refusal(if_any.call("DELETE", "{robe}?x=1", body), "400 bad_request", :field("x"))
+    expect_refusal(if_any.call("DELETE", robe, body), "400 bad_request", :field("If-Match"))
+
+    refusal = bo.call("DELETE", robe, body)
+    expect refusal.status() == 400 and refusal.text_at("message") == "this route takes no body"
+    expect error_of(bo.delete(robe)) == "403 not_designer"
+  })
+}
+
 // This finds a new route by itself.
 test "every write is carried out as it was sent, or refused with nothing changed" {
   set_time_limit(5m)
