@@ -47,3 +47,9 @@ pub fn State.last_revision(self, key: (Text, Text, Cell)) -> Int {
   if @sheets.get(key) is some(sheet) { return sheet.revision }
   @removed_sheets.read((key.0, key.1), removed => removed.revisions.get(key.2) else 0) else 0
 }
+
+// Returns none unless the member has a pattern with that id.
+fn State.layout(self, designer: Str, id: Str) -> Layout? {
+  pattern = try @patterns.get(id)
+  if pattern.designer == designer { pattern.layout } else { none }
+}

@@ -1,8 +1,7 @@
-// The rules that every change to the stored data follows.
+// The rules that every change to the stored data follows. Each is a function below, in the order
+// that `rules` lists them. `keeps_rule` checks it at every change, and `proved require` has it
+// proved of every route and job.
 part of state
-
-// Every other writer waits while a change is made.
-const max_rows_per_change = 5_000
 
 pub State is saved_state.Stored {
   keeps_members = true
@@ -10,167 +9,38 @@ pub State is saved_state.Stored {
 
   // This runs after every change, whichever route made it. If a rule is broken, nothing is saved.
   fn rules(before: State, after: State, edit tx: Tx) {
-    // A new table won't compile until it's listed here.
-    State { patterns, sheets, removed_sheets, pieces, draft_sheets, draft_pieces, printed } = after
+    // A new table won't compile until it's listed here, as a reminder to give it its rules.
+    State {
+      patterns: _,
+      sheets: _,
+      removed_sheets: _,
+      pieces: _,
+      draft_sheets: _,
+      draft_pieces: _,
+      printed: _,
+    } = after
 
-    own_patterns = patterns.all_old_rows(before.patterns, row => row.designer == tx.user_id)
-      and patterns.all_new_values(before.patterns, row => row.designer, id => id == tx.user_id)
-    kept_own_patterns = tx.keeps_rule("only its designer can change a pattern", own_patterns)
-    proved require kept_own_patterns
+    only_designer_changes_pattern(before, after, edit tx)
+    layout_never_changes(before, after, edit tx)
+    pattern_stays_published(before, after, edit tx)
+    pattern_leaves_nothing_behind(before, after, edit tx)
 
-    layout_is_fixed = patterns.all_changes(before.patterns, (_, earlier, later) => {
-      earlier is none or later is none or earlier?.layout == later?.layout
-    })
+    only_designer_changes_piece(before, after, edit tx)
+    outline_lies_on_grid(before, after, edit tx)
 
-    kept_layout_is_fixed = tx.keeps_rule("a pattern's layout never changes", layout_is_fixed)
-    proved require kept_layout_is_fixed
+    only_designer_changes_sheet(before, after, edit tx)
+    sheet_lies_on_grid(before, after, edit tx)
+    revision_is_never_reused(before, after, edit tx)
 
-    // Others may have printed it, and would be left with records that they can't see or forget.
-    stays_published = patterns.all_changes(before.patterns, (_, earlier, later) => {
-      not (earlier?.is_published == true and later?.is_published == false)
-    })
+    only_designer_changes_draft(before, after, edit tx)
+    draft_lies_on_grid(before, after, edit tx)
+    staging_changes_only_drafts(before, after, edit tx)
+    staging_records_what_it_replaces(before, after, edit tx)
 
-    kept_stays_published = tx.keeps_rule("a pattern is never unpublished", stays_published)
-    proved require kept_stays_published
+    only_sewer_changes_printouts(before, after, edit tx)
+    printout_is_recorded_when_current(before, after, edit tx)
 
-    own_pieces = pieces.all_changes(before.pieces, (key, _, _) => key.0 == tx.user_id)
-    kept_own_pieces = tx.keeps_rule("only its designer can change a piece", own_pieces)
-    proved require kept_own_pieces
-
-    own_sheets = sheets.all_changes(before.sheets, (key, _, _) => key.0 == tx.user_id)
-      and removed_sheets.all_changes(before.removed_sheets, (key, _, _) => key.0 == tx.user_id)
-    kept_own_sheets = tx.keeps_rule("only its designer can change a sheet", own_sheets)
-    proved require kept_own_sheets
-
-    own_drafts = draft_sheets.all_changes(before.draft_sheets, (key, _, _) => key.0 == tx.user_id)
-      and draft_sheets.all_new_values(before.draft_sheets, row => row.owner, id => id == tx.user_id)
-      and draft_pieces.all_changes(before.draft_pieces, (key, _, _) => key.0 == tx.user_id)
-      and draft_pieces.all_new_values(before.draft_pieces, row => row.owner, id => id == tx.user_id)
-    kept_own_drafts = tx.keeps_rule("only its designer can change a draft", own_drafts)
-    proved require kept_own_drafts
-
-    // The planner requires this. It stays true because a layout never changes, and a pattern takes
-    // its pieces and sheets with it.
-    pieces_on_grid = pieces.all_changes(before.pieces, (key, _, later) => {
-      piece = later else return true
-      after.layout(key.0, key.1) is some(layout) and piece.is_on(layout)
-    })
-
-    kept_pieces_on_grid = tx.keeps_rule("an outline lies on its pattern's grid", pieces_on_grid)
-    proved require kept_pieces_on_grid
-
-    sheets_on_grid = sheets.all_changes(before.sheets, (key, _, later) => {
-      later is none or (after.layout(key.0, key.1) is some(layout) and layout.has(key.2))
-    })
-
-    removals_have_patterns = removed_sheets.all_changes(before.removed_sheets, (key, _, later) => {
-      later is none or after.layout(key.0, key.1) is not none
-    })
-
-    kept_sheets_on_grid =
-      tx.keeps_rule("a sheet lies on its pattern's grid", sheets_on_grid and removals_have_patterns)
-    proved require kept_sheets_on_grid
-
-    staged_sheets_on_grid = draft_sheets.all_changes(before.draft_sheets, (key, _, later) => {
-      later is none or (after.layout(key.0, key.1) is some(layout) and layout.has(key.2))
-    })
-
-    staged_pieces_on_grid = draft_pieces.all_changes(before.draft_pieces, (key, _, later) => {
-      staged = later?.read(private_rows.read_as(key.0)) else return true
-      layout = after.layout(key.0, key.1) else return false
-      :drawn(piece) = staged.change else return true
-      piece.is_on(layout)
-    })
-
-    drafts_on_grid = staged_sheets_on_grid and staged_pieces_on_grid
-    kept_drafts_on_grid = tx.keeps_rule("a draft lies on its pattern's grid", drafts_on_grid)
-    proved require kept_drafts_on_grid
-
-    stages_nothing = draft_sheets.all_changes(before.draft_sheets, (_, _, later) => later is none)
-      and draft_pieces.all_changes(before.draft_pieces, (_, _, later) => later is none)
-    only_drafts = stages_nothing
-      or (patterns.all_changes(before.patterns, (_, _, _) => false)
-        and sheets.all_changes(before.sheets, (_, _, _) => false)
-        and removed_sheets.all_changes(before.removed_sheets, (_, _, _) => false)
-        and pieces.all_changes(before.pieces, (_, _, _) => false)
-        and printed.all_changes(before.printed, (_, _, _) => false))
-    kept_only_drafts = tx.keeps_rule("staging changes nothing but a draft", only_drafts)
-    proved require kept_only_drafts
-
-    // Publishing goes by this to tell what's newer than a staged change.
-    sheets_are_seen = draft_sheets.all_changes(before.draft_sheets, (key, _, later) => {
-      staged = later?.read(private_rows.read_as(key.0)) else return true
-      staged.seen_revision == before.last_revision(key)
-        and staged.seen_resends == (before.sheets.get(key)?.resends else 0)
-    })
-
-    pieces_are_seen = draft_pieces.all_changes(before.draft_pieces, (key, _, later) => {
-      staged = later?.read(private_rows.read_as(key.0)) else return true
-      staged.seen == before.see_piece(key)
-    })
-
-    kept_all_seen =
-      tx.keeps_rule("staging records what it would replace", sheets_are_seen and pieces_are_seen)
-    proved require kept_all_seen
-
-    nothing_left = patterns.all_changes(before.patterns, (id, earlier, later) => {
-      (some(was), none) = (earlier, later) else return true
-      pieces.count_under((was.designer, id)) == 0
-        and sheets.count_under((was.designer, id)) == 0
-        and not removed_sheets.has((was.designer, id))
-        and draft_sheets.count_under((was.designer, id)) == 0
-        and draft_pieces.count_under((was.designer, id)) == 0
-    })
-
-    kept_nothing_left = tx.keeps_rule("a removed pattern leaves nothing behind", nothing_left)
-    proved require kept_nothing_left
-
-    // A cell's last revision is remembered for as long as its pattern exists, or a sheet that was
-    // removed and then uploaded again would start over at revision 1.
-    revisions_rise = sheets.all_changes(before.sheets, (key, earlier, later) => {
-      now = later else return keeps_last_revision(before, after, key)
-      now.revision > before.last_revision(key) or (earlier is some(was) and is_same_sheet(was, now))
-    })
-
-    removals_are_kept = removed_sheets.all_changes(before.removed_sheets, (key, earlier, _) => {
-      was = earlier else return true
-      was.revisions.all((cell, _) => keeps_last_revision(before, after, (key.0, key.1, cell)))
-    })
-
-    kept_revisions_rise =
-      tx.keeps_rule("a sheet's revision is never used again", revisions_rise and removals_are_kept)
-    proved require kept_revisions_rise
-
-    own_printouts = printed.all_changes(before.printed, (key, _, _) => key.0 == tx.user_id)
-      and printed.all_new_values(before.printed, row => row.owner, id => id == tx.user_id)
-    kept_own_printouts =
-      tx.keeps_rule("only a sewer can change what they've printed", own_printouts)
-    proved require kept_own_printouts
-
-    // An earlier revision is of no use, and a later one would count as printed once the designer
-    // got that far.
-    printed_when_current = printed.all_changes(before.printed, (key, earlier, later) => {
-      reader = private_rows.read_as(key.0)
-      now = later?.read(reader) else return true
-      was = earlier?.read(reader)
-      now.revisions.all((cell, revision) => {
-        was?.revisions.get(cell) == revision or after.revision(key.1, cell) == revision
-      })
-    })
-
-    kept_printed_when_current =
-      tx.keeps_rule("a printout is recorded only at the current revision", printed_when_current)
-    proved require kept_printed_when_current
-
-    changed_rows = count_changes(before.patterns, patterns)
-      + count_changes(before.sheets, sheets)
-      + count_changes(before.removed_sheets, removed_sheets)
-      + count_changes(before.pieces, pieces)
-      + count_changes(before.draft_sheets, draft_sheets)
-      + count_changes(before.draft_pieces, draft_pieces)
-      + count_changes(before.printed, printed)
-    tx.guard_rule("a change edits few rows", changed_rows <= max_rows_per_change)
-
+    change_edits_few_rows(before, after, edit tx)
     after.guard_quotas(before, edit tx)
 
     // The rules above look only at the rows that change. These say what they add up to.
@@ -187,6 +57,102 @@ pub State is saved_state.Stored {
   }
 }
 
+fn only_designer_changes_pattern(before: State, after: State, edit tx: Tx) {
+  own_patterns = after.patterns.all_old_rows(before.patterns, row => row.designer == tx.user_id)
+    and after.patterns.all_new_values(before.patterns, row => row.designer, id => id == tx.user_id)
+  kept = tx.keeps_rule("only its designer can change a pattern", own_patterns)
+  proved require kept
+}
+
+fn layout_never_changes(before: State, after: State, edit tx: Tx) {
+  layout_is_fixed = after.patterns.all_changes(before.patterns, (_, earlier, later) => {
+    earlier is none or later is none or earlier?.layout == later?.layout
+  })
+
+  kept = tx.keeps_rule("a pattern's layout never changes", layout_is_fixed)
+  proved require kept
+}
+
+// Others may have printed it, and would be left with records that they can't see or forget.
+fn pattern_stays_published(before: State, after: State, edit tx: Tx) {
+  stays_published = after.patterns.all_changes(before.patterns, (_, earlier, later) => {
+    not (earlier?.is_published == true and later?.is_published == false)
+  })
+
+  kept = tx.keeps_rule("a pattern is never unpublished", stays_published)
+  proved require kept
+}
+
+fn pattern_leaves_nothing_behind(before: State, after: State, edit tx: Tx) {
+  nothing_left = after.patterns.all_changes(before.patterns, (id, earlier, later) => {
+    (some(was), none) = (earlier, later) else return true
+    after.pieces.count_under((was.designer, id)) == 0
+      and after.sheets.count_under((was.designer, id)) == 0
+      and not after.removed_sheets.has((was.designer, id))
+      and after.draft_sheets.count_under((was.designer, id)) == 0
+      and after.draft_pieces.count_under((was.designer, id)) == 0
+  })
+
+  kept = tx.keeps_rule("a removed pattern leaves nothing behind", nothing_left)
+  proved require kept
+}
+
+fn only_designer_changes_piece(before: State, after: State, edit tx: Tx) {
+  own_pieces = after.pieces.all_changes(before.pieces, (key, _, _) => key.0 == tx.user_id)
+  kept = tx.keeps_rule("only its designer can change a piece", own_pieces)
+  proved require kept
+}
+
+// The planner requires this. It stays true because a layout never changes, and a pattern takes
+// its pieces and sheets with it.
+fn outline_lies_on_grid(before: State, after: State, edit tx: Tx) {
+  pieces_on_grid = after.pieces.all_changes(before.pieces, (key, _, later) => {
+    piece = later else return true
+    after.layout(key.0, key.1) is some(layout) and piece.is_on(layout)
+  })
+
+  kept = tx.keeps_rule("an outline lies on its pattern's grid", pieces_on_grid)
+  proved require kept
+}
+
+fn only_designer_changes_sheet(before: State, after: State, edit tx: Tx) {
+  own_sheets = after.sheets.all_changes(before.sheets, (key, _, _) => key.0 == tx.user_id)
+    and after.removed_sheets.all_changes(before.removed_sheets, (key, _, _) => key.0 == tx.user_id)
+  kept = tx.keeps_rule("only its designer can change a sheet", own_sheets)
+  proved require kept
+}
+
+fn sheet_lies_on_grid(before: State, after: State, edit tx: Tx) {
+  sheets_on_grid = after.sheets.all_changes(before.sheets, (key, _, later) => {
+    later is none or (after.layout(key.0, key.1) is some(layout) and layout.has(key.2))
+  })
+
+  have_patterns = after.removed_sheets.all_changes(before.removed_sheets, (key, _, later) => {
+    later is none or after.layout(key.0, key.1) is not none
+  })
+
+  kept = tx.keeps_rule("a sheet lies on its pattern's grid", sheets_on_grid and have_patterns)
+  proved require kept
+}
+
+// A cell's last revision is remembered for as long as its pattern exists, or a sheet that was
+// removed and then uploaded again would start over at revision 1.
+fn revision_is_never_reused(before: State, after: State, edit tx: Tx) {
+  revisions_rise = after.sheets.all_changes(before.sheets, (key, earlier, later) => {
+    now = later else return keeps_last_revision(before, after, key)
+    now.revision > before.last_revision(key) or (earlier is some(was) and is_same_sheet(was, now))
+  })
+
+  removals_are_kept = after.removed_sheets.all_changes(before.removed_sheets, (key, earlier, _) => {
+    was = earlier else return true
+    was.revisions.all((cell, _) => keeps_last_revision(before, after, (key.0, key.1, cell)))
+  })
+
+  kept =
+    tx.keeps_rule("a sheet's revision is never used again", revisions_rise and removals_are_kept)
+  proved require kept
+}
+
 // They differ at most in which copy of the file they have.
 fn is_same_sheet(was: Sheet, now: Sheet) -> Bool {
   now.revision == was.revision
@@ -197,6 +163,107 @@ fn is_same_sheet(was: Sheet, now: Sheet) -> Bool {
 // The cell's last revision doesn't fall, unless its pattern is gone.
 fn keeps_last_revision(before: State, after: State, key: (Text, Text, Cell)) -> Bool {
   after.last_revision(key) >= before.last_revision(key) or after.layout(key.0, key.1) is none
+}
+
+fn only_designer_changes_draft(before: State, after: State, edit tx: Tx) {
+  State { draft_sheets, draft_pieces, .. } = after
+  own_sheets = draft_sheets.all_changes(before.draft_sheets, (key, _, _) => key.0 == tx.user_id)
+    and draft_sheets.all_new_values(before.draft_sheets, row => row.owner, id => id == tx.user_id)
+  own_pieces = draft_pieces.all_changes(before.draft_pieces, (key, _, _) => key.0 == tx.user_id)
+    and draft_pieces.all_new_values(before.draft_pieces, row => row.owner, id => id == tx.user_id)
+  kept = tx.keeps_rule("only its designer can change a draft", own_sheets and own_pieces)
+  proved require kept
+}
+
+fn draft_lies_on_grid(before: State, after: State, edit tx: Tx) {
+  staged_sheets_on_grid = after.draft_sheets.all_changes(before.draft_sheets, (key, _, later) => {
+    later is none or (after.layout(key.0, key.1) is some(layout) and layout.has(key.2))
+  })
+
+  staged_pieces_on_grid = after.draft_pieces.all_changes(before.draft_pieces, (key, _, later) => {
+    staged = later?.read(private_rows.read_as(key.0)) else return true
+    layout = after.layout(key.0, key.1) else return false
+    :drawn(piece) = staged.change else return true
+    piece.is_on(layout)
+  })
+
+  drafts_on_grid = staged_sheets_on_grid and staged_pieces_on_grid
+  kept = tx.keeps_rule("a draft lies on its pattern's grid", drafts_on_grid)
+  proved require kept
+}
+
+fn staging_changes_only_drafts(before: State, after: State, edit tx: Tx) {
+  State { draft_sheets, draft_pieces, .. } = after
+  stages_nothing = draft_sheets.all_changes(before.draft_sheets, (_, _, later) => later is none)
+    and draft_pieces.all_changes(before.draft_pieces, (_, _, later) => later is none)
+  only_drafts = stages_nothing
+    or (after.patterns.all_changes(before.patterns, (_, _, _) => false)
+      and after.sheets.all_changes(before.sheets, (_, _, _) => false)
+      and after.removed_sheets.all_changes(before.removed_sheets, (_, _, _) => false)
+      and after.pieces.all_changes(before.pieces, (_, _, _) => false)
+      and after.printed.all_changes(before.printed, (_, _, _) => false))
+  kept = tx.keeps_rule("staging changes nothing but a draft", only_drafts)
+  proved require kept
+}
+
+// Publishing goes by this to tell what's newer than a staged change.
+fn staging_records_what_it_replaces(before: State, after: State, edit tx: Tx) {
+  sheets_are_seen = after.draft_sheets.all_changes(before.draft_sheets, (key, _, later) => {
+    staged = later?.read(private_rows.read_as(key.0)) else return true
+    staged.seen_revision == before.last_revision(key)
+      and staged.seen_resends == (before.sheets.get(key)?.resends else 0)
+  })
+
+  pieces_are_seen = after.draft_pieces.all_changes(before.draft_pieces, (key, _, later) => {
+    staged = later?.read(private_rows.read_as(key.0)) else return true
+    staged.seen == before.see_piece(key)
+  })
+
+  kept = tx.keeps_rule("staging records what it would replace", sheets_are_seen and pieces_are_seen)
+  proved require kept
+}
+
+fn only_sewer_changes_printouts(before: State, after: State, edit tx: Tx) {
+  own_printouts = after.printed.all_changes(before.printed, (key, _, _) => key.0 == tx.user_id)
+    and after.printed.all_new_values(before.printed, row => row.owner, id => id == tx.user_id)
+  kept = tx.keeps_rule("only a sewer can change what they've printed", own_printouts)
+  proved require kept
+}
+
+// An earlier revision is of no use, and a later one would count as printed once the designer
+// got that far.
+fn printout_is_recorded_when_current(before: State, after: State, edit tx: Tx) {
+  printed_when_current = after.printed.all_changes(before.printed, (key, earlier, later) => {
+    reader = private_rows.read_as(key.0)
+    now = later?.read(reader) else return true
+    was = earlier?.read(reader)
+    now.revisions.all((cell, revision) => {
+      was?.revisions.get(cell) == revision or after.revision(key.1, cell) == revision
+    })
+  })
+
+  kept = tx.keeps_rule("a printout is recorded only at the current revision", printed_when_current)
+  proved require kept
+}
+
+// The revision that a sheet has now, if it has been uploaded.
+fn State.revision(self, id: Str, cell: Cell) -> Revision? {
+  pattern = try @patterns.get(id)
+  @sheets.get((pattern.designer, id, cell))?.revision
+}
+
+// Every other writer waits while a change is made.
+const max_rows_per_change = 5_000
+
+fn change_edits_few_rows(before: State, after: State, edit tx: Tx) {
+  changed_rows = count_changes(before.patterns, after.patterns)
+    + count_changes(before.sheets, after.sheets)
+    + count_changes(before.removed_sheets, after.removed_sheets)
+    + count_changes(before.pieces, after.pieces)
+    + count_changes(before.draft_sheets, after.draft_sheets)
+    + count_changes(before.draft_pieces, after.draft_pieces)
+    + count_changes(before.printed, after.printed)
+  tx.guard_rule("a change edits few rows", changed_rows <= max_rows_per_change)
 }
 
 fn count_changes<K: store.SavedKey, V: Copy + Owned + Equal, By: store.Indexes<K, V>>(
@@ -210,16 +277,4 @@ fn count_changes<K: store.SavedKey, V: Copy + Owned + Equal, By: store.Indexes<K
   })
 
   count
-}
-
-// The revision that a sheet has now, if it has been uploaded.
-fn State.revision(self, id: Str, cell: Cell) -> Revision? {
-  pattern = try @patterns.get(id)
-  @sheets.get((pattern.designer, id, cell))?.revision
-}
-
-// Returns none unless the member has a pattern with that id.
-fn State.layout(self, designer: Str, id: Str) -> Layout? {
-  pattern = try @patterns.get(id)
-  if pattern.designer == designer { pattern.layout } else { none }
 }
