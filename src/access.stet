@@ -56,7 +56,7 @@ pub fn draft_for_writer(state: State, tx: Tx, id: Str) -> Draft {
 }
 
 pub fn printed_by_caller(state: State, caller: SignedIn<Text>, id: Str) -> Map<Cell, Revision> {
-  claim every cell: Cell { result.get(cell) == state.printout(caller.id, id, cell) }
+  claim every cell: Cell { result.get(cell) == state.printout((caller.id, id), cell) }
 
   printed_by(state, private_rows.read_as(caller.id), id)
 }

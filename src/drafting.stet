@@ -24,7 +24,7 @@ pub fn Draft.staged_cells(self, state: State) -> List<Cell> {
 
   claim result.all_distinct(cell => cell)
 
-  state.draft_sheets.keys_in(:under((@designer(), @id))).map(key => key.2)
+  state.draft_sheets.keys_in(:under((@designer(), @id))).map(((_, _, cell)) => cell)
 }
 
 pub fn Draft.staged_sheet(self, state: State, cell: Cell) -> StagedSheet? {
@@ -35,7 +35,7 @@ pub fn Draft.staged_sheet(self, state: State, cell: Cell) -> StagedSheet? {
 pub fn Draft.empty_cells(self, state: State) -> List<Cell> {
   claim every cell: Cell {
     result.has(cell)
-      == (@layout.has(cell) and not state.has_file_as_drafted(@designer(), @id, cell))
+      == (@layout.has(cell) and not state.has_file_as_drafted((@designer(), @id, cell)))
   }
 
   @layout.cells().filter(cell => {
@@ -52,12 +52,12 @@ pub fn Draft.staged_names(self, state: State) -> List<Text> {
 
   claim result.all_distinct(name => name)
 
-  state.draft_pieces.keys_in(:under((@designer(), @id))).map(key => key.2)
+  state.draft_pieces.keys_in(:under((@designer(), @id))).map(((_, _, name)) => name)
 }
 
 // Whether there's such a piece as drafted. Unlike `piece`, this copies no outlines.
 pub fn Draft.has_piece(self, state: State, name: Str) -> Bool {
-  claim result == (state.piece_as_drafted(@designer(), @id, name) is not none)
+  claim result == (state.piece_as_drafted((@designer(), @id, name)) is not none)
 
   key = (@designer(), @id, name)
   state.draft_pieces.read(key, stored => stored.read(@reader)?.change is some(:drawn(_)))
@@ -67,16 +67,16 @@ pub fn Draft.has_piece(self, state: State, name: Str) -> Bool {
 // The name of each piece as drafted.
 pub fn Draft.piece_names(self, state: State) -> List<Text> {
   claim every name: Text {
-    result.has(name) == (state.piece_as_drafted(@designer(), @id, name) is not none)
+    result.has(name) == (state.piece_as_drafted((@designer(), @id, name)) is not none)
   }
 
-  current = state.pieces.keys_in(:under((@designer(), @id))).map(key => key.2)
+  current = state.pieces.keys_in(:under((@designer(), @id))).map(((_, _, name)) => name)
   Set.of(current + @staged_names(state)).keys().filter(name => @has_piece(state, name))
 }
 
 // The piece as drafted, if there is one.
 pub fn Draft.piece(self, state: State, name: Str) -> Piece? {
-  claim identical(result, state.piece_as_drafted(@designer(), @id, name))
+  claim identical(result, state.piece_as_drafted((@designer(), @id, name)))
 
   key = (@designer(), @id, name)
   stored = state.draft_pieces.get(key) else return state.pieces.get(key)
@@ -127,7 +127,7 @@ pub fn Draft.missing(self, state: State, names: [Text], empty_cells: [Cell]) -> 
   claim every cell: Cell {
     result.has(cell)
       == (empty_cells.has(cell) and any name in names {
-        needs_sheet(state.piece_as_drafted(@designer(), @id, name), @layout, cell)
+        needs_sheet(state.piece_as_drafted((@designer(), @id, name)), @layout, cell)
       })
   }
 

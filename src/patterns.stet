@@ -101,9 +101,11 @@ fn show(caller: SignedIn<Text>, request: Request, id: Str) -> Details {
   database.read(request, state => {
     pattern = access.pattern_to_use(state, caller.id, id)
     revisions = state.revisions(pattern.designer, id)
-    pieces = state.pieces.all()
-      .under((pattern.designer, id))
-      .map(row => PieceSizes { name: row.key().2, sizes: row.value().outlines.keys() })
+    pieces = state.pieces.all().under((pattern.designer, id)).map(row => {
+      (_, _, name) = row.key()
+      PieceSizes { name, sizes: row.value().outlines.keys() }
+    })
+
     Details {
       id,
       title: pattern.title,

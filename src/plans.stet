@@ -10,12 +10,12 @@ import ./geometry { Outline }
 import ./layout { Cell, Layout, Millimeters, Position, Revision }
 import ./planner { TapingMap }
 import ./sheets { SheetLink }
-import ./state { database, Piece, PieceTotals, State }
+import ./state { database, Piece, PieceKey, PieceTotals, SheetKey, State }
 import ./taping { Edge, Join }
 
 const max_choices = 200
 
-type Pieces = store.Table<(Text, Text, Text), Piece, store.InMemory, PieceTotals>
+type Pieces = store.Table<PieceKey, Piece, store.InMemory, PieceTotals>
 
 pub fn add_routes(edit router: http.Router<Text>) { router.read("GET /patterns/:id/plan", show) }
 
@@ -81,7 +81,7 @@ pub fn plan_for(state: State, caller: SignedIn<Text>, id: Str, choices: [Text]) 
     every cell: Cell {
       (any link in result.to_print { link.row == cell.row and link.column == cell.column })
         == (is_needed(state, id, choices, cell)
-          and state.printout(caller.id, id, cell) != state.sheet(id, cell)?.revision)
+          and state.printout((caller.id, id), cell) != state.sheet(id, cell)?.revision)
     }
   }
 
@@ -101,7 +101,7 @@ pub fn plan_for(state: State, caller: SignedIn<Text>, id: Str, choices: [Text]) 
     every map in result.maps {
       every sheet in map.sheets {
         cell = Cell { row: sheet.row, column: sheet.column }
-        sheet.printed == (state.printout(caller.id, id, cell) == state.sheet(id, cell)?.revision)
+        sheet.printed == (state.printout((caller.id, id), cell) == state.sheet(id, cell)?.revision)
       }
     }
   }
@@ -155,13 +155,14 @@ pub fn outlasts_removal(
   caller: SignedIn<Text>,
   id: Str,
   choices: [Text],
-  removed: (Text, Text, Cell),
+  removed: SheetKey,
 ) -> ProofOnly<Bool> fails nothing {
   claim result
 
-  spec is_affected = removed.1 == id and is_needed(state, id, choices, removed.2)
+  (_, removed_id, removed_cell) = removed
+  spec is_affected = removed_id == id and is_needed(state, id, choices, removed_cell)
   before: PlanView? = plan_for(state, caller, id, choices) catch _ { none }
-  _ = state.remove_sheet(removed.0, removed.1, removed.2)
+  _ = state.remove_sheet(removed)
   after: PlanView? = plan_for(state, caller, id, choices) catch _ { none }
 
   prove every cell: Cell {

@@ -82,7 +82,7 @@ fn record(caller: SignedIn<Text>, request: Request, id: Str, new: NewPrintouts) 
     }
 
     state.forget_deleted_patterns(tx.user_id)
-    state.set_printed(tx.user_id, id, revisions)
+    state.set_printed((tx.user_id, id), revisions)
     http.empty(204)
   })
 }
@@ -107,7 +107,7 @@ fn forget_sheet(
     _ = access.pattern_to_use(state, tx.user_id, id)
     var revisions = access.printed_by_writer(state, tx, id)
     _ = error.found(revisions.swap_remove(Cell { row, column }))
-    state.set_printed(tx.user_id, id, revisions)
+    state.set_printed((tx.user_id, id), revisions)
     http.empty(204)
   })
 }

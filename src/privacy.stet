@@ -5,7 +5,7 @@ import server/http { SignedIn }
 import server/private_rows { Private }
 import ./plans
 import ./prints
-import ./state { Printed, State }
+import ./state { Printed, PrintedKey, State }
 
 type Outcome<T, E> = replied(T) | refused(E)
 
@@ -20,12 +20,13 @@ pub fn keeps_printouts_secret(
   caller: SignedIn<Text>,
   id: Str,
   choices: [Text],
-  other_key: (Text, Text),
+  other_key: PrintedKey,
   other_row: Private<Printed>?,
 ) -> ProofOnly<Bool> fails nothing {
   claim result
 
-  if other_key.0 == caller.id { return proof_only(true) }
+  (other_sewer, _) = other_key
+  if other_sewer == caller.id { return proof_only(true) }
   plan = outcome(() => plans.plan_for(state, caller, id, choices))
   list = outcome(() => prints.printouts_for(state, caller, id))
 

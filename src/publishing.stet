@@ -8,14 +8,14 @@ import server/private_rows
 import ./drafting { Draft }
 import ./layout { Cell, Layout }
 import ./sheets
-import ./state { State, max_pieces_per_pattern, needs_sheet }
+import ./state { PieceKey, SheetKey, State, max_pieces_per_pattern, needs_sheet }
 
 // How many times a change may test an edge against a sheet. This many take some 30 ms.
 const max_tests_in_change = 5_000_000
 
 // A snapshot in which the pattern as drafted has all of its sheets.
 pub type Checked { state: Frozen<State>, designer: Text, id: Text, layout: Layout }
-  claim every cell: Cell { not @state.value.is_missing(@designer, @id, @layout, cell) }
+  claim every cell: Cell { not @state.value.is_missing((@designer, @id, cell), @layout) }
 
 // Fails if the snapshot's draft has too many pieces, or a missing sheet.
 pub fn check(snapshot: Frozen<State>, draft: Draft) -> Checked {
@@ -40,14 +40,14 @@ pub fn publish(edit state: State, draft: Draft, checked: Checked?) -> Bool {
 
   // The whole draft is put in, and no other piece or sheet changes.
   claim if succeeds and result {
-    (every key: (Text, Text, Cell) { has_drafted_sheet(old state, state, draft, key) })
-      and every key: (Text, Text, Text) { has_drafted_piece(old state, state, draft, key) }
+    (every key: SheetKey { has_drafted_sheet(old state, state, draft, key) })
+      and every key: PieceKey { has_drafted_piece(old state, state, draft, key) }
   }
 
   // Nothing is lost that's newer than its last staging.
   claim if succeeds and result {
-    (every key: (Text, Text, Cell) { keeps_newer_sheet(old state, state, key) })
-      and every key: (Text, Text, Text) { keeps_newer_piece(old state, state, key) }
+    (every key: SheetKey { keeps_newer_sheet(old state, state, key) })
+      and every key: PieceKey { keeps_newer_piece(old state, state, key) }
   }
 
   // Or else nothing is.
@@ -58,7 +58,7 @@ pub fn publish(edit state: State, draft: Draft, checked: Checked?) -> Bool {
     draft.piece_names(old state).size > max_pieces_per_pattern
       or is_overtaken(old state, draft)
       or any cell: Cell {
-        (old state).is_missing(draft.designer(), draft.id, draft.layout, cell)
+        (old state).is_missing((draft.designer(), draft.id, cell), draft.layout)
       }
   }
 
@@ -97,7 +97,7 @@ fn Checked.unchecked(
   require @designer == draft.designer() and @id == draft.id and @layout == draft.layout
   claim every name in names {
     every cell in empty_cells {
-      if needs_sheet(state.piece_as_drafted(@designer, @id, name), @layout, cell) {
+      if needs_sheet(state.piece_as_drafted((@designer, @id, name)), @layout, cell) {
         result.has(name)
       }
     }
@@ -111,7 +111,7 @@ fn Checked.unchecked(
 fn refuse_missing(state: State, draft: Draft, names: [Text], empty_cells: [Cell]) {
   claim fails == any cell in empty_cells {
     any name in names {
-      needs_sheet(state.piece_as_drafted(draft.designer(), draft.id, name), draft.layout, cell)
+      needs_sheet(state.piece_as_drafted((draft.designer(), draft.id, name)), draft.layout, cell)
     }
   }
 
@@ -126,19 +126,21 @@ fn refuse_missing(state: State, draft: Draft, names: [Text], empty_cells: [Cell]
 
 // If the sheet's file was taken away, its revision was there by the time that the change was
 // staged.
-spec fn keeps_newer_sheet(before: State, after: State, key: (Text, Text, Cell)) -> Bool {
+spec fn keeps_newer_sheet(before: State, after: State, key: SheetKey) -> Bool {
+  (designer, _, _) = key
   was = before.sheets.row(key) else return true
   if after.sheets.row(key)?.file.sha256 == was.file.sha256 { return true }
-  staged = before.draft_sheets.row(key)?.read(private_rows.read_as(key.0)) else return false
+  staged = before.draft_sheets.row(key)?.read(private_rows.read_as(designer)) else return false
   seen = staged.seen_revision else return true
   was.revision <= seen
 }
 
 // If the piece's outlines were taken away, they're the ones that it had when the change was staged.
-spec fn keeps_newer_piece(before: State, after: State, key: (Text, Text, Text)) -> Bool {
+spec fn keeps_newer_piece(before: State, after: State, key: PieceKey) -> Bool {
+  (designer, _, _) = key
   was = before.pieces.row(key) else return true
   if after.pieces.row(key) == was { return true }
-  staged = before.draft_pieces.row(key)?.read(private_rows.read_as(key.0)) else return false
+  staged = before.draft_pieces.row(key)?.read(private_rows.read_as(designer)) else return false
   staged.seen is :unknown or staged.seen == before.see_piece(key)
 }
 
@@ -165,30 +167,27 @@ fn refuse_overtaken(state: State, draft: Draft) {
 
 // In `after`, the row has any file that's staged for it in this draft, in the copy that was sent
 // last, and is otherwise unchanged.
-spec fn has_drafted_sheet(
-  before: State,
-  after: State,
-  draft: Draft,
-  key: (Text, Text, Cell),
-) -> Bool {
+spec fn has_drafted_sheet(before: State, after: State, draft: Draft, key: SheetKey) -> Bool {
+  (designer, id, cell) = key
   (was, now) = (before.sheets.row(key), after.sheets.row(key))
-  if key.0 != draft.designer() or key.1 != draft.id { return identical(now, was) }
+  if designer != draft.designer() or id != draft.id { return identical(now, was) }
   stored = before.draft_sheets.row(key) else return identical(now, was)
-  staged = stored.read(private_rows.read_as(key.0)) else return false
+  staged = stored.read(private_rows.read_as(designer)) else return false
   if was is some(sheet) and sheet.has_later_copy(staged) {
     return sheet.file.sha256 == staged.file.sha256 and identical(now, was)
   }
 
-  draft.layout.has(key.2) and sheets.takes_file(before, key, staged.file, staged.media_type, now)
+  draft.layout.has(cell) and sheets.takes_file(before, key, staged.file, staged.media_type, now)
 }
 
 fn put_sheets(edit state: State, draft: Draft) {
-  claim every key: (Text, Text, Cell) { has_drafted_sheet(old state, state, draft, key) }
+  claim every key: SheetKey { has_drafted_sheet(old state, state, draft, key) }
 
   cells = draft.staged_cells(state)
   for done, cell in cells {
-    invariant every key: (Text, Text, Cell) {
-      if cells[done..].has(key.2) {
+    invariant every key: SheetKey {
+      (_, _, its_cell) = key
+      if cells[done..].has(its_cell) {
         identical(state.sheets.row(key), (old state).sheets.row(key))
       } else {
         has_drafted_sheet(old state, state, draft, key)
@@ -206,30 +205,27 @@ fn put_sheets(edit state: State, draft: Draft) {
 }
 
 // In `after`, the row is as drafted if it's of this draft's pattern, and is otherwise unchanged.
-spec fn has_drafted_piece(
-  before: State,
-  after: State,
-  draft: Draft,
-  key: (Text, Text, Text),
-) -> Bool {
-  is_own = key.0 == draft.designer() and key.1 == draft.id
+spec fn has_drafted_piece(before: State, after: State, draft: Draft, key: PieceKey) -> Bool {
+  (designer, id, _) = key
+  is_own = designer == draft.designer() and id == draft.id
   identical(
     after.pieces.row(key),
-    if is_own { before.piece_as_drafted(key.0, key.1, key.2) } else { before.pieces.row(key) },
+    if is_own { before.piece_as_drafted(key) } else { before.pieces.row(key) },
   )
 }
 
 fn put_pieces(edit state: State, draft: Draft) {
-  claim every key: (Text, Text, Text) { has_drafted_piece(old state, state, draft, key) }
-  claim every key: (Text, Text, Text) {
+  claim every key: PieceKey { has_drafted_piece(old state, state, draft, key) }
+  claim every key: PieceKey {
     identical(state.pieces.row(key), (old state).pieces.row(key))
       or state.pieces.row(key)?.is_on(draft.layout) != false
   }
 
   names = draft.staged_names(state)
   for done, name in names {
-    invariant every key: (Text, Text, Text) {
-      if names[done..].has(key.2) {
+    invariant every key: PieceKey {
+      (_, _, its_name) = key
+      if names[done..].has(its_name) {
         identical(state.pieces.row(key), (old state).pieces.row(key))
       } else {
         has_drafted_piece(old state, state, draft, key)

@@ -76,7 +76,7 @@ test "a sheet that has been removed since the check is missed" {
   put_piece(edit state, "door", piece_in(2, sizes: 1), is_staged: false)
   checked = check(Frozen.of(copy state), draft())
 
-  expect state.remove_sheet("ann", "tent", door)
+  expect state.remove_sheet(("ann", "tent", door))
   expect not publish(edit state, draft(), checked)
   expect check(Frozen.of(copy state), draft()) fails error.Error { status: 409, .. }
 }
@@ -84,7 +84,7 @@ test "a sheet that has been removed since the check is missed" {
 test "a change that has been overtaken since the check is refused" {
   expect publish_after(state => {
     if each(false, true) {
-      key: (Text, Text, Cell) = ("ann", "tent", Cell { row: 1, column: 1 })
+      key: SheetKey = ("ann", "tent", Cell { row: 1, column: 1 })
       _ = sheets.save(edit state, key, attachments.fake_file("fix"), "image/png")
     } else {
       state.stage_piece(("ann", "tent", "wall"), :removed)
@@ -95,7 +95,7 @@ test "a change that has been overtaken since the check is refused" {
 
 test "what an older release staged is never overtaken" {
   var state = sample_state()
-  key: (Text, Text, Cell) = ("ann", "tent", Cell { row: 1, column: 1 })
+  key: SheetKey = ("ann", "tent", Cell { row: 1, column: 1 })
   (file, door) = (attachments.fake_file("staged"), piece_in(1, sizes: 1))
   state.draft_sheets.put(key, Private("ann", StagedSheet { file, media_type: "image/png" }))
   state.draft_pieces.put(("ann", "tent", "wall"), Private("ann", StagedPiece.upgrade(:removed)))

@@ -8,7 +8,7 @@ import server/saved_state { Tx }
 import server/verbs { Verbs }
 import ./access
 import ./layout { Cell, Position, Revision }
-import ./state { database, Sheet, StagedSheet, State }
+import ./state { database, Sheet, SheetKey, StagedSheet, State }
 
 const max_sheet_bytes = 20 << 20
 
@@ -74,7 +74,7 @@ inline fn receive(
   request: Request,
   id: Str,
   cell: Cell,
-  keep: pure fn(edit State, (Text, Text, Cell), attachments.File, Str) -> http.Response,
+  keep: pure fn(edit State, SheetKey, attachments.File, Str) -> http.Response,
 ) {
   attachments.receive_only(
     [:pdf, :png, :jpeg],
@@ -118,13 +118,14 @@ fn uploader(state: State, tx: Tx, id: Str, cell: Cell) -> Text {
 // its cell's next, starting at 1.
 pub spec fn takes_file(
   before: State,
-  key: (Text, Text, Cell),
+  key: SheetKey,
   file: attachments.File,
   media_type: Str,
   now: Sheet?,
 ) -> Bool {
+  (designer, id, cell) = key
   was = before.sheets.row(key)
-  removed = before.removed_sheets.row((key.0, key.1))?.revisions.get(key.2)
+  removed = before.removed_sheets.row((designer, id))?.revisions.get(cell)
   sheet = now else return false
   if was is some(same) and same.file.sha256 == file.sha256 {
     return identical(sheet.file, file)
@@ -140,12 +141,7 @@ pub spec fn takes_file(
 
 // Returns the sheet's revision, which is a new one unless it already had this very file. Even then
 // it takes the new copy, since its own may have been damaged.
-pub fn save(
-  edit state: State,
-  key: (Text, Text, Cell),
-  file: attachments.File,
-  media_type: Str,
-) -> Revision {
+pub fn save(edit state: State, key: SheetKey, file: attachments.File, media_type: Str) -> Revision {
   claim state.sheets.row(key) is some(sheet)
     and sheet.revision == result
     and sheet.file.sha256 == file.sha256
@@ -167,7 +163,7 @@ pub fn save(
 }
 
 // The revision that a sheet would have once it's given this file.
-pub fn revision_with(state: State, key: (Text, Text, Cell), file: attachments.File) -> Revision {
+pub fn revision_with(state: State, key: SheetKey, file: attachments.File) -> Revision {
   last = state.last_revision(key)
   if state.sheets.get(key)?.file.sha256 == file.sha256 { last } else { last + 1 }
 }
@@ -181,7 +177,7 @@ fn remove(
 ) -> http.Response {
   database.write(request, caller, (state, tx) => {
     _ = access.pattern_to_change(state, tx, id)
-    if not state.remove_sheet(tx.user_id, id, Cell { row, column }) { fail error.not_found() }
+    if not state.remove_sheet((tx.user_id, id, Cell { row, column })) { fail error.not_found() }
     http.empty(204)
   })
 }

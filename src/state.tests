@@ -43,7 +43,7 @@ fn stage_piece(
   id: Str = "cape",
   owner: Str = "ann",
 ) {
-  key: (Text, Text, Text) = ("ann", id, name)
+  key: PieceKey = ("ann", id, name)
   state.draft_pieces.put(key, Private(owner, StagedPiece { change, seen: state.see_piece(key) }))
 }
 
@@ -54,7 +54,7 @@ fn stage_sheet(
   id: Str = "cape",
   owner: Str = "ann",
 ) {
-  key: (Text, Text, Cell) = ("ann", id, cell)
+  key: SheetKey = ("ann", id, cell)
   file = attachments.fake_file(contents)
   sheet = StagedSheet { file, media_type: "image/png", seen_revision: state.last_revision(key) }
   state.draft_sheets.put(key, Private(owner, sheet))
@@ -118,7 +118,7 @@ test "only its designer can change a sheet" {
   rule = "only its designer can change a sheet"
   expect is_allowed("ann", state => put_sheet(edit state, "third", 3))
   expect refusal("bo", state => put_sheet(edit state, "third", 3)) == rule
-  expect refusal("bo", state => { expect state.remove_sheet("ann", "cape", corner) }) == rule
+  expect refusal("bo", state => { expect state.remove_sheet(("ann", "cape", corner)) }) == rule
   expect refusal("bo", state => note_removal(edit state, 4)) == rule
 }
 
@@ -139,7 +139,7 @@ test "a sheet's revision is never used again" {
 
 test "a removed sheet's revision is remembered, and never used again" {
   rule = "a sheet's revision is never used again"
-  expect is_allowed("ann", state => { expect state.remove_sheet("ann", "cape", corner) })
+  expect is_allowed("ann", state => { expect state.remove_sheet(("ann", "cape", corner)) })
   expect is_allowed("ann", state => put_sheet(edit state, "new", 4, below))
   expect refusal("ann", state => put_sheet(edit state, "new", each(1, 3), below)) == rule
   expect refusal("ann", state => state.removed_sheets.remove(("ann", "cape"))) == rule
@@ -428,7 +428,7 @@ test "a sewer's quota is 2,000 patterns, and deleted ones are dropped from it" {
 
 test "a pattern whose every sheet is forgotten leaves the sewer's quota" {
   expect is_allowed("bo", state => {
-    state.set_printed("bo", "cape", Map())
+    state.set_printed(("bo", "cape"), Map())
     for i in 0..2_000 { state.printed.put(("bo", "{i}"), printed_by("bo", [])) }
   })
 }

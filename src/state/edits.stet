@@ -1,12 +1,8 @@
 // The edits that take more than putting or removing one row.
 part of state
 
-pub fn State.stage_sheet(
-  edit self,
-  key: (Text, Text, Cell),
-  file: attachments.File,
-  media_type: Str,
-) {
+pub fn State.stage_sheet(edit self, key: SheetKey, file: attachments.File, media_type: Str) {
+  (designer, _, _) = key
   staged = StagedSheet {
     file,
     media_type,
@@ -14,31 +10,33 @@ pub fn State.stage_sheet(
     seen_resends: @sheets.get(key)?.resends else 0,
   }
 
-  @draft_sheets.put(key, Private(key.0, staged))
+  @draft_sheets.put(key, Private(designer, staged))
 }
 
-pub fn State.stage_piece(edit self, key: (Text, Text, Text), take change: PieceChange) {
-  @draft_pieces.put(key, Private(key.0, StagedPiece { change, seen: @see_piece(key) }))
+pub fn State.stage_piece(edit self, key: PieceKey, take change: PieceChange) {
+  (designer, _, _) = key
+  @draft_pieces.put(key, Private(designer, StagedPiece { change, seen: @see_piece(key) }))
 }
 
 // Returns false, and changes nothing, if the cell has no sheet.
-pub fn State.remove_sheet(edit self, designer: Str, id: Str, cell: Cell) -> Bool {
-  claim result == (old self).sheets.has((designer, id, cell))
-  claim not @sheets.has((designer, id, cell))
+pub fn State.remove_sheet(edit self, key: SheetKey) -> Bool {
+  claim result == (old self).sheets.has(key)
+  claim not @sheets.has(key)
   claim if not result { identical(self, old self) }
 
   // No other sheet changes, and no pattern, piece, draft or record of printing.
-  claim @sheets.differs_only_at(old @sheets, (designer, id, cell))
+  claim @sheets.differs_only_at(old @sheets, key)
   claim identical(self, State { ..old self, sheets: @sheets, removed_sheets: @removed_sheets })
 
   // Nor does the revision that any cell's next file will get.
-  claim every key: (Text, Text, Cell) { @last_revision(key) == (old self).last_revision(key) }
+  claim every other: SheetKey { @last_revision(other) == (old self).last_revision(other) }
 
-  sheet = @sheets.get((designer, id, cell)) else return false
+  sheet = @sheets.get(key) else return false
+  (designer, id, cell) = key
   var removed = @removed_sheets.get((designer, id)) else RemovedSheets { revisions: Map() }
   removed.revisions[cell] = sheet.revision
   @removed_sheets.put((designer, id), removed)
-  @sheets.remove((designer, id, cell))
+  @sheets.remove(key)
   true
 }
 
@@ -56,11 +54,12 @@ pub fn State.empty_draft(edit self, designer: Str, id: Str) {
 }
 
 // An empty record isn't kept, since it would count toward the sewer's quota.
-pub fn State.set_printed(edit self, sewer: Str, id: Str, take revisions: Map<Cell, Revision>) {
+pub fn State.set_printed(edit self, key: PrintedKey, take revisions: Map<Cell, Revision>) {
+  (sewer, _) = key
   if revisions.is_empty() {
-    @printed.remove((sewer, id))
+    @printed.remove(key)
   } else {
-    @printed.put((sewer, id), Private(sewer, Printed { revisions }))
+    @printed.put(key, Private(sewer, Printed { revisions }))
   }
 }
 
@@ -68,7 +67,8 @@ pub fn State.set_printed(edit self, sewer: Str, id: Str, take revisions: Map<Cel
 // This keeps those from using up a sewer's quota.
 pub fn State.forget_deleted_patterns(edit self, sewer: Str) {
   for key in @printed.keys_in(:under(sewer)) {
-    if not @patterns.has(key.1) { @printed.remove(key) }
+    (_, id) = key
+    if not @patterns.has(id) { @printed.remove(key) }
   }
 }
 

@@ -18,6 +18,6 @@ pub fn Piece.fingerprint(self) -> [u8; 32] {
   sha256.sha256(bytes)
 }
 
-pub fn State.see_piece(self, key: (Text, Text, Text)) -> SeenPiece {
+pub fn State.see_piece(self, key: PieceKey) -> SeenPiece {
   @pieces.read(key, piece => SeenPiece.fingerprint(piece.fingerprint())) else :absent
 }

@@ -14,18 +14,20 @@ const max_pieces_per_draft = 1_000
 // What each designer's pieces count toward the quotas.
 pub data PieceTotals { outlines: store.Index<Text>, corners: store.Index<Text> }
 
-pub PieceTotals is store.Indexes<(Text, Text, Text), Piece> {
-  fn add_keys(edit self, key: (Text, Text, Text), piece: Piece) {
-    @outlines.add_amount(key.0, piece.outlines.size)
-    @corners.add_amount(key.0, piece.corner_count())
+pub PieceTotals is store.Indexes<PieceKey, Piece> {
+  fn add_keys(edit self, key: PieceKey, piece: Piece) {
+    (designer, _, _) = key
+    @outlines.add_amount(designer, piece.outlines.size)
+    @corners.add_amount(designer, piece.corner_count())
   }
 }
 
-pub PieceTotals is store.Indexes<(Text, Text, Text), Private<StagedPiece>> {
-  fn add_keys(edit self, key: (Text, Text, Text), staged: Private<StagedPiece>) {
+pub PieceTotals is store.Indexes<PieceKey, Private<StagedPiece>> {
+  fn add_keys(edit self, key: PieceKey, staged: Private<StagedPiece>) {
+    (designer, _, _) = key
     :drawn(piece) = staged.read_for_index(@outlines).change else return
-    @outlines.add_amount(key.0, piece.outlines.size)
-    @corners.add_amount(key.0, piece.corner_count())
+    @outlines.add_amount(designer, piece.outlines.size)
+    @corners.add_amount(designer, piece.corner_count())
   }
 }
 
@@ -34,14 +36,14 @@ fn State.guard_quotas(self, before: State, edit tx: Tx) {
   patterns_fit = @patterns.count_by(it => it.designer, tx.user_id) <= max_patterns
   tx.guard_rule("the quota of patterns", patterns_fit, message: "You have too many patterns.")
 
-  pieces_fit = @pieces.all_changes(before.pieces, (key, earlier, _) => {
-    earlier is not none or @pieces.count_under((key.0, key.1)) <= max_pieces_per_pattern
+  pieces_fit = @pieces.all_changes(before.pieces, ((designer, id, _), earlier, _) => {
+    earlier is not none or @pieces.count_under((designer, id)) <= max_pieces_per_pattern
   })
 
   tx.guard_rule("the quota of pieces", pieces_fit, message: "The pattern has too many pieces.")
 
-  drafts_fit = @draft_pieces.all_changes(before.draft_pieces, (key, earlier, _) => {
-    earlier is not none or @draft_pieces.count_under((key.0, key.1)) <= max_pieces_per_draft
+  drafts_fit = @draft_pieces.all_changes(before.draft_pieces, ((designer, id, _), earlier, _) => {
+    earlier is not none or @draft_pieces.count_under((designer, id)) <= max_pieces_per_draft
   })
 
   tx.guard_rule(

@@ -98,7 +98,8 @@ fn pattern_leaves_nothing_behind(before: State, after: State, edit tx: Tx) {
 }
 
 fn only_designer_changes_piece(before: State, after: State, edit tx: Tx) {
-  own_pieces = after.pieces.all_changes(before.pieces, (key, _, _) => key.0 == tx.user_id)
+  own_pieces =
+    after.pieces.all_changes(before.pieces, ((designer, _, _), _, _) => designer == tx.user_id)
   kept = tx.keeps_rule("only its designer can change a piece", own_pieces)
   proved require kept
 }
@@ -106,9 +107,9 @@ fn only_designer_changes_piece(before: State, after: State, edit tx: Tx) {
 // The planner requires this. It stays true because a layout never changes, and a pattern takes
 // its pieces and sheets with it.
 fn outline_lies_on_grid(before: State, after: State, edit tx: Tx) {
-  pieces_on_grid = after.pieces.all_changes(before.pieces, (key, _, later) => {
+  pieces_on_grid = after.pieces.all_changes(before.pieces, ((designer, id, _), _, later) => {
     piece = later else return true
-    after.layout(key.0, key.1) is some(layout) and piece.is_on(layout)
+    after.layout(designer, id) is some(layout) and piece.is_on(layout)
   })
 
   kept = tx.keeps_rule("an outline lies on its pattern's grid", pieces_on_grid)
@@ -116,23 +117,33 @@ fn outline_lies_on_grid(before: State, after: State, edit tx: Tx) {
 }
 
 fn only_designer_changes_sheet(before: State, after: State, edit tx: Tx) {
-  own_sheets = after.sheets.all_changes(before.sheets, (key, _, _) => key.0 == tx.user_id)
-    and after.removed_sheets.all_changes(before.removed_sheets, (key, _, _) => key.0 == tx.user_id)
-  kept = tx.keeps_rule("only its designer can change a sheet", own_sheets)
+  own_sheets =
+    after.sheets.all_changes(before.sheets, ((designer, _, _), _, _) => designer == tx.user_id)
+  own_removals = after.removed_sheets.all_changes(before.removed_sheets, ((designer, _), _, _) => {
+    designer == tx.user_id
+  })
+
+  kept = tx.keeps_rule("only its designer can change a sheet", own_sheets and own_removals)
   proved require kept
 }
 
 fn sheet_lies_on_grid(before: State, after: State, edit tx: Tx) {
   sheets_on_grid = after.sheets.all_changes(before.sheets, (key, _, later) => {
-    later is none or (after.layout(key.0, key.1) is some(layout) and layout.has(key.2))
+    later is none or after.is_on_grid(key)
   })
 
   have_patterns = after.removed_sheets.all_changes(before.removed_sheets, (key, _, later) => {
-    later is none or after.layout(key.0, key.1) is not none
+    (designer, id) = key
+    later is none or after.layout(designer, id) is not none
   })
 
   kept = tx.keeps_rule("a sheet lies on its pattern's grid", sheets_on_grid and have_patterns)
   proved require kept
+}
+
+fn State.is_on_grid(self, key: SheetKey) -> Bool {
+  (designer, id, cell) = key
+  @layout(designer, id) is some(layout) and layout.has(cell)
 }
 
 // A cell's last revision is remembered for as long as its pattern exists, or a sheet that was
@@ -144,8 +155,9 @@ fn revision_is_never_reused(before: State, after: State, edit tx: Tx) {
   })
 
   removals_are_kept = after.removed_sheets.all_changes(before.removed_sheets, (key, earlier, _) => {
+    (designer, id) = key
     was = earlier else return true
-    was.revisions.all((cell, _) => keeps_last_revision(before, after, (key.0, key.1, cell)))
+    was.revisions.all((cell, _) => keeps_last_revision(before, after, (designer, id, cell)))
   })
 
   kept =
@@ -161,28 +173,31 @@ fn is_same_sheet(was: Sheet, now: Sheet) -> Bool {
 }
 
 // The cell's last revision doesn't fall, unless its pattern is gone.
-fn keeps_last_revision(before: State, after: State, key: (Text, Text, Cell)) -> Bool {
-  after.last_revision(key) >= before.last_revision(key) or after.layout(key.0, key.1) is none
+fn keeps_last_revision(before: State, after: State, key: SheetKey) -> Bool {
+  (designer, id, _) = key
+  after.last_revision(key) >= before.last_revision(key) or after.layout(designer, id) is none
 }
 
 fn only_designer_changes_draft(before: State, after: State, edit tx: Tx) {
   State { draft_sheets, draft_pieces, .. } = after
-  own_sheets = draft_sheets.all_changes(before.draft_sheets, (key, _, _) => key.0 == tx.user_id)
-    and draft_sheets.all_new_values(before.draft_sheets, row => row.owner, id => id == tx.user_id)
-  own_pieces = draft_pieces.all_changes(before.draft_pieces, (key, _, _) => key.0 == tx.user_id)
-    and draft_pieces.all_new_values(before.draft_pieces, row => row.owner, id => id == tx.user_id)
+  user = tx.user_id
+  own_sheets = draft_sheets.all_new_values(before.draft_sheets, row => row.owner, id => id == user)
+    and draft_sheets.all_changes(before.draft_sheets, ((designer, _, _), _, _) => designer == user)
+  own_pieces = draft_pieces.all_new_values(before.draft_pieces, row => row.owner, id => id == user)
+    and draft_pieces.all_changes(before.draft_pieces, ((designer, _, _), _, _) => designer == user)
   kept = tx.keeps_rule("only its designer can change a draft", own_sheets and own_pieces)
   proved require kept
 }
 
 fn draft_lies_on_grid(before: State, after: State, edit tx: Tx) {
   staged_sheets_on_grid = after.draft_sheets.all_changes(before.draft_sheets, (key, _, later) => {
-    later is none or (after.layout(key.0, key.1) is some(layout) and layout.has(key.2))
+    later is none or after.is_on_grid(key)
   })
 
   staged_pieces_on_grid = after.draft_pieces.all_changes(before.draft_pieces, (key, _, later) => {
-    staged = later?.read(private_rows.read_as(key.0)) else return true
-    layout = after.layout(key.0, key.1) else return false
+    (designer, id, _) = key
+    staged = later?.read(private_rows.read_as(designer)) else return true
+    layout = after.layout(designer, id) else return false
     :drawn(piece) = staged.change else return true
     piece.is_on(layout)
   })
@@ -209,13 +224,15 @@ fn staging_changes_only_drafts(before: State, after: State, edit tx: Tx) {
 // Publishing goes by this to tell what's newer than a staged change.
 fn staging_records_what_it_replaces(before: State, after: State, edit tx: Tx) {
   sheets_are_seen = after.draft_sheets.all_changes(before.draft_sheets, (key, _, later) => {
-    staged = later?.read(private_rows.read_as(key.0)) else return true
+    (designer, _, _) = key
+    staged = later?.read(private_rows.read_as(designer)) else return true
     staged.seen_revision == before.last_revision(key)
       and staged.seen_resends == (before.sheets.get(key)?.resends else 0)
   })
 
   pieces_are_seen = after.draft_pieces.all_changes(before.draft_pieces, (key, _, later) => {
-    staged = later?.read(private_rows.read_as(key.0)) else return true
+    (designer, _, _) = key
+    staged = later?.read(private_rows.read_as(designer)) else return true
     staged.seen == before.see_piece(key)
   })
 
@@ -224,9 +241,9 @@ fn staging_records_what_it_replaces(before: State, after: State, edit tx: Tx) {
 }
 
 fn only_sewer_changes_printouts(before: State, after: State, edit tx: Tx) {
-  own_printouts = after.printed.all_changes(before.printed, (key, _, _) => key.0 == tx.user_id)
+  own_rows = after.printed.all_changes(before.printed, ((sewer, _), _, _) => sewer == tx.user_id)
     and after.printed.all_new_values(before.printed, row => row.owner, id => id == tx.user_id)
-  kept = tx.keeps_rule("only a sewer can change what they've printed", own_printouts)
+  kept = tx.keeps_rule("only a sewer can change what they've printed", own_rows)
   proved require kept
 }
 
@@ -234,11 +251,12 @@ fn only_sewer_changes_printouts(before: State, after: State, edit tx: Tx) {
 // got that far.
 fn printout_is_recorded_when_current(before: State, after: State, edit tx: Tx) {
   printed_when_current = after.printed.all_changes(before.printed, (key, earlier, later) => {
-    reader = private_rows.read_as(key.0)
+    (sewer, id) = key
+    reader = private_rows.read_as(sewer)
     now = later?.read(reader) else return true
     was = earlier?.read(reader)
     now.revisions.all((cell, revision) => {
-      was?.revisions.get(cell) == revision or after.revision(key.1, cell) == revision
+      was?.revisions.get(cell) == revision or after.revision(id, cell) == revision
     })
   })
 
