@@ -8,7 +8,7 @@ import ./access
 import ./drafting { Draft }
 import ./layout { Position, Revision }
 import ./publishing { Checked }
-import ./sheets
+import ./revisions
 import ./state { database, State }
 
 pub fn add_routes(edit router: http.Router<Text>) {
@@ -59,9 +59,8 @@ fn show(caller: SignedIn<Text>, request: Request, id: Str) -> Preview {
 
 fn changed_sheets(state: State, draft: Draft) -> List<ChangedSheet> {
   draft.staged_cells(state).filter_map(cell => {
-    key = (draft.designer(), draft.id, cell)
-    revision = sheets.revision_with(state, key, try draft.staged_sheet(state, cell)?.file)
-    if state.sheets.get(key)?.revision == revision { return none }
+    staged = try draft.staged_sheet(state, cell)
+    revision = try revisions.new_revision(state, (draft.designer(), draft.id, cell), staged.file)
     ChangedSheet { row: cell.row, column: cell.column, revision }
   })
 }

@@ -7,7 +7,7 @@ import error
 import server/private_rows
 import ./drafting { Draft }
 import ./layout { Cell, Layout }
-import ./sheets
+import ./revisions
 import ./state { PieceKey, SheetKey, State, max_pieces_per_pattern, needs_sheet }
 
 // How many times a change may test an edge against a sheet. This many take some 30 ms.
@@ -173,11 +173,7 @@ spec fn has_drafted_sheet(before: State, after: State, draft: Draft, key: SheetK
   if designer != draft.designer() or id != draft.id { return identical(now, was) }
   stored = before.draft_sheets.row(key) else return identical(now, was)
   staged = stored.read(private_rows.read_as(designer)) else return false
-  if was is some(sheet) and sheet.has_later_copy(staged) {
-    return sheet.file.sha256 == staged.file.sha256 and identical(now, was)
-  }
-
-  draft.layout.has(cell) and sheets.takes_file(before, key, staged.file, staged.media_type, now)
+  draft.layout.has(cell) and revisions.takes_staged_file(before, key, staged, now)
 }
 
 fn put_sheets(edit state: State, draft: Draft) {
@@ -196,11 +192,7 @@ fn put_sheets(edit state: State, draft: Draft) {
 
     staged = draft.staged_sheet(state, cell) else panic("the cell has a staged file")
     if not draft.layout.has(cell) { panic("a draft lies on its pattern's grid") }
-
-    // A later copy may have been sent to mend the sheet, and the staged one may be damaged too.
-    key = (draft.designer(), draft.id, cell)
-    if state.sheets.get(key)?.has_later_copy(staged) == true { continue }
-    _ = sheets.save(edit state, key, staged.file, staged.media_type)
+    revisions.save_staged(edit state, (draft.designer(), draft.id, cell), staged)
   }
 }
 

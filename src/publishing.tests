@@ -72,7 +72,7 @@ test "a slow piece that has changed since the check, or has lost a sheet, takes 
 test "a sheet that has been removed since the check is missed" {
   var state = sample_state()
   (door, file) = (Cell { row: 1, column: 2 }, attachments.fake_file("door"))
-  _ = sheets.save(edit state, ("ann", "tent", door), file, "image/png")
+  _ = revisions.save(edit state, ("ann", "tent", door), file, "image/png")
   put_piece(edit state, "door", piece_in(2, sizes: 1), is_staged: false)
   checked = check(Frozen.of(copy state), draft())
 
@@ -85,7 +85,7 @@ test "a change that has been overtaken since the check is refused" {
   expect publish_after(state => {
     if each(false, true) {
       key: SheetKey = ("ann", "tent", Cell { row: 1, column: 1 })
-      _ = sheets.save(edit state, key, attachments.fake_file("fix"), "image/png")
+      _ = revisions.save(edit state, key, attachments.fake_file("fix"), "image/png")
     } else {
       state.stage_piece(("ann", "tent", "wall"), :removed)
       put_piece(edit state, "wall", piece_in(1, sizes: 1), is_staged: false)
@@ -100,7 +100,7 @@ test "what an older release staged is never overtaken" {
   state.draft_sheets.put(key, Private("ann", StagedSheet { file, media_type: "image/png" }))
   state.draft_pieces.put(("ann", "tent", "wall"), Private("ann", StagedPiece.upgrade(:removed)))
   state.draft_pieces.put(("ann", "tent", "door"), Private("ann", StagedPiece.upgrade(:drawn(door))))
-  _ = sheets.save(edit state, key, attachments.fake_file("fix"), "image/png")
+  _ = revisions.save(edit state, key, attachments.fake_file("fix"), "image/png")
   put_piece(edit state, "door", piece_in(1, sizes: 2), is_staged: false)
 
   expect publish(edit state, draft(), none)

@@ -8,6 +8,7 @@ import server/saved_state { Tx }
 import server/verbs { Verbs }
 import ./access
 import ./layout { Cell, Position, Revision }
+import ./revisions
 import ./state { database, Sheet, SheetKey, StagedSheet, State }
 
 const max_sheet_bytes = 20 << 20
@@ -48,7 +49,7 @@ fn upload(
 ) {
   cell = Cell { row, column }
   receive(caller, edit out, request, id, cell, (state, key, file, media_type) => {
-    revision = save(edit state, key, file, media_type)
+    revision = revisions.save(edit state, key, file, media_type)
     http.json_of(200, link(id, cell, revision))
   })
 }
@@ -112,60 +113,6 @@ fn uploader(state: State, tx: Tx, id: Str, cell: Cell) -> Text {
   pattern = access.pattern_to_change(state, tx, id)
   if not pattern.layout.has(cell) { fail error.not_found("the grid has no such position") }
   pattern.designer
-}
-
-// The sheet has the copy that was sent. The very same file keeps its revision, and any other gets
-// its cell's next, starting at 1.
-pub spec fn takes_file(
-  before: State,
-  key: SheetKey,
-  file: attachments.File,
-  media_type: Str,
-  now: Sheet?,
-) -> Bool {
-  (designer, id, cell) = key
-  was = before.sheets.row(key)
-  removed = before.removed_sheets.row((designer, id))?.revisions.get(cell)
-  sheet = now else return false
-  if was is some(same) and same.file.sha256 == file.sha256 {
-    return identical(sheet.file, file)
-      and sheet.media_type == same.media_type
-      and sheet.revision == same.revision
-      and sheet.resends > same.resends
-  }
-
-  identical(sheet.file, file)
-    and sheet.media_type == media_type
-    and sheet.revision == (was?.revision else removed else 0) + 1
-}
-
-// Returns the sheet's revision, which is a new one unless it already had this very file. Even then
-// it takes the new copy, since its own may have been damaged.
-pub fn save(edit state: State, key: SheetKey, file: attachments.File, media_type: Str) -> Revision {
-  claim state.sheets.row(key) is some(sheet)
-    and sheet.revision == result
-    and sheet.file.sha256 == file.sha256
-  claim if (old state).sheets.row(key) is some(was) {
-    if was.file.sha256 == file.sha256 { result == was.revision } else { result > was.revision }
-  }
-
-  claim takes_file(old state, key, file, media_type, state.sheets.row(key))
-  claim state.sheets.differs_only_at(old state.sheets, key)
-
-  revision = revision_with(state, key, file)
-  if state.sheets.get(key) is some(same) and same.revision == revision {
-    state.sheets.put(key, Sheet { ..same, file, resends: same.resends + 1 })
-  } else {
-    state.sheets.put(key, Sheet { file, media_type, revision })
-  }
-
-  revision
-}
-
-// The revision that a sheet would have once it's given this file.
-pub fn revision_with(state: State, key: SheetKey, file: attachments.File) -> Revision {
-  last = state.last_revision(key)
-  if state.sheets.get(key)?.file.sha256 == file.sha256 { last } else { last + 1 }
 }
 
 fn remove(

@@ -33,12 +33,6 @@ pub data StagedSheet {
   seen_resends: Int = 0,
 }
 
-// Whether the sheet has been given this very file since it was staged.
-pub fn Sheet.has_later_copy(self, staged: StagedSheet) -> Bool {
-  is_newer = staged.seen_revision is some(seen) and @revision > seen
-  @file.sha256 == staged.file.sha256 and (is_newer or @resends > staged.seen_resends)
-}
-
 pub data Piece { outlines: Map<SizeName, Outline> }
 
 pub fn Piece.is_on(self, layout: Layout) -> Bool {
