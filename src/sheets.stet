@@ -9,7 +9,7 @@ import server/verbs { Verbs }
 import ./access
 import ./layout { Cell, Position, Revision }
 import ./revisions
-import ./state { database, Sheet, SheetKey, StagedSheet, State }
+import ./state { database, SheetKey, State }
 
 const max_sheet_bytes = 20 << 20
 
@@ -139,47 +139,21 @@ fn download(
   column: Position,
   revision: Revision,
 ) {
-  (cell, folder) = (Cell { row, column }, database.upload_folder())
-  loop {
-    sheet = sheet_at_revision(caller, request, id, cell, revision)
-    name = file_name(id, cell, "revision-{revision}", sheet.media_type)
-    attachments.send(request, folder, sheet.file, sheet.media_type, name, edit out) catch failure {
-      // The file is gone if the sheet has just been replaced or removed, and then that's the
-      // reason. If it has just been given a fresh copy, that's the one to send.
-      now = sheet_at_revision(caller, request, id, cell, revision)
-      if out.status() == 0 and now != sheet { continue }
-      fail failure
+  cell = Cell { row, column }
+  send(edit out, request, id, cell, state => {
+    pattern = access.pattern_to_use(state, caller.id, id)
+    sheet = error.found(state.sheets.get((pattern.designer, id, cell)))
+    if revision > sheet.revision { fail error.not_found() }
+    if revision < sheet.revision {
+      fail error.new(
+        410,
+        "the designer has replaced this sheet, so get a new plan",
+        code: "replaced",
+      )
     }
 
-    return
-  }
-}
-
-// `version` makes the name this file's alone, so that an earlier download isn't printed in its
-// place.
-fn file_name(id: Str, cell: Cell, version: Str, media_type: Str) -> Text {
-  extension = media_type.cut('/').1 else panic("a media type has a slash")
-  "{id}-row-{cell.row.zero_pad(3)}-column-{cell.column.zero_pad(3)}-{version}.{extension}"
-}
-
-fn sheet_at_revision(
-  caller: SignedIn<Text>,
-  request: Request,
-  id: Str,
-  cell: Cell,
-  revision: Revision,
-) -> Sheet {
-  sheet = database.read(request, state => {
-    pattern = access.pattern_to_use(state, caller.id, id)
-    error.found(state.sheets.get((pattern.designer, id, cell)))
+    Download { file: sheet.file, media_type: sheet.media_type, version: "revision-{revision}" }
   })
-
-  if revision > sheet.revision { fail error.not_found() }
-  if revision < sheet.revision {
-    fail error.new(410, "the designer has replaced this sheet, so get a new plan", code: "replaced")
-  }
-
-  sheet
 }
 
 fn download_staged(
@@ -190,22 +164,45 @@ fn download_staged(
   row: Position,
   column: Position,
 ) {
-  (cell, folder) = (Cell { row, column }, database.upload_folder())
+  cell = Cell { row, column }
+  send(edit out, request, id, cell, state => {
+    staged = error.found(access.draft_for_caller(state, caller, id).staged_sheet(state, cell))
+    Download {
+      file: staged.file,
+      media_type: staged.media_type,
+      version: "draft-{staged.file.sha256}",
+    }
+  })
+}
+
+// `version` makes the name this file's alone, so that an earlier download isn't printed in its
+// place.
+data Download { file: attachments.File, media_type: Text, version: Text }
+
+fn Download.name(self, id: Str, cell: Cell) -> Text {
+  extension = @media_type.cut('/').1 else panic("a media type has a slash")
+  "{id}-row-{cell.row.zero_pad(3)}-column-{cell.column.zero_pad(3)}-{@version}.{extension}"
+}
+
+// Sends the file that `find` looks up. That's gone if its row has just changed, so then this looks
+// again, for the file that has taken its place or for the reason that there's none.
+fn send(
+  edit out: http.Stream,
+  request: Request,
+  id: Str,
+  cell: Cell,
+  find: pure fn(State) -> Download fails error.Error,
+) {
+  folder = database.upload_folder()
   loop {
-    sheet = staged_sheet(caller, request, id, cell)
-    name = file_name(id, cell, "draft-{sheet.file.sha256}", sheet.media_type)
-    attachments.send(request, folder, sheet.file, sheet.media_type, name, edit out) catch failure {
-      // The file is gone if another has just been staged, and then that's the one to send.
-      if out.status() == 0 and staged_sheet(caller, request, id, cell) != sheet { continue }
+    found = database.read(request, state => find(state))
+    name = found.name(id, cell)
+    attachments.send(request, folder, found.file, found.media_type, name, edit out) catch failure {
+      now = database.read(request, state => find(state))
+      if out.status() == 0 and now != found { continue }
       fail failure
     }
 
     return
   }
-}
-
-fn staged_sheet(caller: SignedIn<Text>, request: Request, id: Str, cell: Cell) -> StagedSheet {
-  database.read(request, state => {
-    error.found(access.draft_for_caller(state, caller, id).staged_sheet(state, cell))
-  })
 }
