@@ -13,9 +13,31 @@ import ./state { database, SheetKey, State }
 
 const max_sheet_bytes = 20 << 20
 
-// Each designer's quotas, which `explain_quota` puts in words. One who leaves has all of their
-// sheets removed in one change, which the limit on files keeps short.
-pub const quotas = attachments.Options { max_bytes_per_owner: 1 << 30, max_files_per_owner: 20_000 }
+// Each designer's quotas of files, which count the staged ones too.
+const max_total_gib = 1
+const max_files = 20_000
+
+pub const quotas = attachments.Options {
+  max_bytes_per_owner: max_total_gib << 30,
+  max_files_per_owner: max_files,
+}
+
+// The library's refusals for a full quota have only a code.
+fn explain_quota(take failure: error.Error) -> error.Error {
+  match failure.client_code() {
+    "over_quota" =>
+      error.forbidden("your files can't total more than {max_total_gib} GiB", code: "over_quota")
+    "too_many_files" => error.with_client_message(failure, "you can't have more than 20,000 files")
+    else => failure
+  }
+}
+
+// A 507's message has to be a literal, so this keeps its number the same as the quota's.
+expect explain_quota(error.new(507, code: "too_many_files")).public_message()
+  == "you can't have more than {max_files.with_commas()} files"
+
+expect explain_quota(error.new(403, code: "over_quota")).public_message()
+  == "your files can't total more than 1 GiB"
 
 pub fn add_routes(edit router: http.Router<Text>) {
   router.with(
@@ -96,17 +118,6 @@ inline fn receive(
     fail explain_quota(failure)
   }
 }
-
-// The library's refusals for a full quota have only a code.
-fn explain_quota(take failure: error.Error) -> error.Error {
-  match failure.client_code() {
-    "over_quota" => error.forbidden("your files can't total more than 1 GiB", code: "over_quota")
-    "too_many_files" => error.with_client_message(failure, "you can't have more than 20,000 files")
-    else => failure
-  }
-}
-
-expect explain_quota(error.new(507, code: "too_many_files")).public_message().contains("20,000")
 
 // Returns the pattern's designer, or fails unless the change is theirs and the cell is on the grid.
 fn uploader(state: State, tx: Tx, id: Str, cell: Cell) -> Text {
