@@ -6,7 +6,7 @@ import server/verbs { Verbs }
 import ./access
 import ./geometry { Outline, Point }
 import ./layout { Layout, Millimeters }
-import ./state { database, Piece, PieceName, SizeName }
+import ./state { database, Piece, PieceKey, PieceName, SizeName, State }
 
 const max_sizes = 40
 
@@ -68,10 +68,36 @@ fn put(
   name: WithSlashes,
   drawing: Drawing,
 ) -> Response {
-  piece = drawing.to_piece(name.text)
+  receive(caller, request, id, name.text, drawing, (state, key, piece) => {
+    state.pieces.put(key, piece)
+  })
+}
+
+fn stage(
+  caller: SignedIn<Text>,
+  request: Request,
+  id: Str,
+  name: WithSlashes,
+  drawing: Drawing,
+) -> Response {
+  receive(caller, request, id, name.text, drawing, (state, key, piece) => {
+    state.stage_piece(key, :drawn(piece))
+  })
+}
+
+// Checks a drawing, and gives `keep` its row's key and the piece.
+inline fn receive(
+  caller: SignedIn<Text>,
+  request: Request,
+  id: Str,
+  name: Str,
+  drawing: Drawing,
+  keep: pure fn(edit State, PieceKey, Piece),
+) -> Response {
+  piece = drawing.to_piece(name)
   database.write(request, caller, (state, tx) => {
     check_on_grid(piece, access.pattern_to_change(state, tx, id).layout)
-    state.pieces.put((tx.user_id, id, name.text), piece)
+    keep(edit state, (tx.user_id, id, name), piece)
     http.empty(204)
   })
 }
@@ -88,21 +114,6 @@ fn delete(caller: SignedIn<Text>, request: Request, id: Str, name: WithSlashes) 
     _ = access.pattern_to_change(state, tx, id)
     if not state.pieces.has((tx.user_id, id, name.text)) { fail error.not_found() }
     state.pieces.remove((tx.user_id, id, name.text))
-    http.empty(204)
-  })
-}
-
-fn stage(
-  caller: SignedIn<Text>,
-  request: Request,
-  id: Str,
-  name: WithSlashes,
-  drawing: Drawing,
-) -> Response {
-  piece = drawing.to_piece(name.text)
-  database.write(request, caller, (state, tx) => {
-    check_on_grid(piece, access.pattern_to_change(state, tx, id).layout)
-    state.stage_piece((tx.user_id, id, name.text), :drawn(piece))
     http.empty(204)
   })
 }

@@ -8,7 +8,7 @@ import server/private_rows
 import ./drafting { Draft }
 import ./layout { Cell, Layout }
 import ./revisions
-import ./state { PieceKey, SheetKey, State, max_pieces_per_pattern, needs_sheet }
+import ./state { PieceKey, SheetKey, State, max_pieces_per_pattern, needs_sheet, too_many_pieces }
 
 // How many times a change may test an edge against a sheet. This many take some 30 ms.
 const max_tests_in_change = 5_000_000
@@ -81,7 +81,7 @@ pub fn publish(edit state: State, draft: Draft, checked: Checked?) -> Bool {
 // The name of each piece as drafted. It fails if there are too many.
 fn names_to_publish(state: State, draft: Draft) -> List<Text> {
   names = draft.piece_names(state)
-  if names.size > max_pieces_per_pattern { fail error.conflict("The pattern has too many pieces.") }
+  if names.size > max_pieces_per_pattern { fail error.conflict("{too_many_pieces}") }
   names
 }
 

@@ -85,7 +85,11 @@ test "too many pieces are refused ahead of a missing sheet, and that of an overt
 
     stage(ann, robe, "1/3", "staged")
     expect upload(ann, robe, "1/3", "fix").status() == 200
-    expect error_of(publish(ann, robe)) == "409 conflict"
+    expect_refusal(
+      publish(ann, robe),
+      "409 conflict",
+      :contains("The pattern has too many pieces."),
+    )
 
     // A removal is one more change, but dropping a staged piece is one fewer.
     expect ann.delete("{robe}/draft/pieces/cuff").status() == 409

@@ -11,6 +11,8 @@ const max_printed_patterns = 2_000
 pub const max_pieces_per_pattern = 1_000
 const max_pieces_per_draft = 1_000
 
+pub const too_many_pieces: Literal = "The pattern has too many pieces."
+
 // What each designer's pieces count toward the quotas.
 pub data PieceTotals { outlines: store.Index<Text>, corners: store.Index<Text> }
 
@@ -40,7 +42,7 @@ fn State.guard_quotas(self, before: State, edit tx: Tx) {
     earlier is not none or @pieces.count_under((designer, id)) <= max_pieces_per_pattern
   })
 
-  tx.guard_rule("the quota of pieces", pieces_fit, message: "The pattern has too many pieces.")
+  tx.guard_rule("the quota of pieces", pieces_fit, message: too_many_pieces)
 
   drafts_fit = @draft_pieces.all_changes(before.draft_pieces, ((designer, id, _), earlier, _) => {
     earlier is not none or @draft_pieces.count_under((designer, id)) <= max_pieces_per_draft
