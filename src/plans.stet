@@ -1,7 +1,6 @@
 // The route that tells a sewer which sheets to print, and how to tape them together.
 import error
 import json { Json }
-import url
 import server/http { Later, Request, SignedIn }
 import server/store
 import server/verbs { Verbs }
@@ -9,6 +8,7 @@ import ./access
 import ./geometry { Outline }
 import ./layout { Cell, Layout, Millimeters, Position, Revision }
 import ./planner { TapingMap }
+import ./queries
 import ./sheets { SheetLink }
 import ./state { database, Piece, PieceKey, PieceTotals, SheetKey, State }
 import ./taping { Edge, Join }
@@ -36,7 +36,10 @@ data SheetView {
 data JoinView { edge: Edge, over_row: Int, over_column: Int, overlap: Millimeters }
 
 fn show(caller: SignedIn<Text>, request: Request, id: Str, query: Later<Choices>) -> PlanView {
-  check_query_names(request)
+  // Reading `Choices` skips any other name, which would leave a piece out of the plan.
+  reason: Literal = "a plan's only parameter is piece, as in ?piece=sleeve:M"
+  queries.refuse_other_names(request, ["piece"], reason)
+
   choices = Set.of(query.read().piece).keys()
   error.check(
     1 <= choices.size <= max_choices,
@@ -44,15 +47,6 @@ fn show(caller: SignedIn<Text>, request: Request, id: Str, query: Later<Choices>
   )
 
   database.read(request, state => plan_for(state, caller, id, choices))
-}
-
-// Reading `Choices` skips any other name, which would leave a piece out of the plan.
-fn check_query_names(request: Request) {
-  query = request.target().cut('?').1 else return
-  if url.parse_query(query).first_where(param => param.name != "piece") is some(unknown) {
-    refusal = error.bad_request("a plan's only parameter is piece, as in ?piece=sleeve:M")
-    fail error.with_field(refusal, unknown.name)
-  }
 }
 
 // The stored outline that a choice such as "sleeve:M" names.

@@ -1,8 +1,8 @@
 // Refuses a write that has anything which its route would ignore. Every request comes through here,
 // so that covers a new route too.
 import error
-import url
 import server/http { Request }
+import ./queries
 
 // Any other write is taken to have no use for a body.
 const routes_with_bodies = [
@@ -26,7 +26,7 @@ pub NothingIgnored is http.Order<Text> {
     route = arrived.require_route()
     if route.writes {
       arrived.require_caller()
-      refuse_query(arrived.request())
+      queries.refuse_other_names(arrived.request(), [], "a write takes no query")
       refuse_conditions(arrived.request())
       if not routes_with_bodies.has("{route.method} {arrived.pattern(route)}") {
         arrived.read_body(steps, @max_body) catch error.Error { status: 413, .. } {
@@ -38,13 +38,6 @@ pub NothingIgnored is http.Order<Text> {
     }
 
     arrived.run(steps, route)
-  }
-}
-
-fn refuse_query(request: Request) {
-  query = request.target().cut('?').1 else return
-  if url.parse_query(query).first() is some(first) {
-    fail error.with_field(error.bad_request("a write takes no query"), first.name)
   }
 }
 
