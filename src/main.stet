@@ -17,7 +17,8 @@ import ./patterns
 import ./pieces
 import ./plans
 import ./prints
-import ./privacy
+import ./proofs/privacy
+import ./proofs/removal
 import ./sheets
 import ./state { database }
 import ./writes

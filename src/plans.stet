@@ -10,7 +10,7 @@ import ./layout { Cell, Layout, Millimeters, Position, Revision }
 import ./planner { TapingMap }
 import ./queries
 import ./sheets { SheetLink }
-import ./state { database, Piece, PieceKey, PieceTotals, SheetKey, State }
+import ./state { database, Piece, PieceKey, PieceTotals, State }
 import ./taping { Edge, Join }
 
 const max_choices = 200
@@ -62,7 +62,7 @@ spec fn outline_among(pieces: Pieces, designer: Str, id: Str, choice: Str) -> Ou
 }
 
 // Some part of a chosen piece is on the sheet.
-spec fn is_needed(state: State, id: Str, choices: [Text], cell: Cell) -> Bool {
+pub spec fn is_needed(state: State, id: Str, choices: [Text], cell: Cell) -> Bool {
   pattern = state.patterns.row(id) else return false
   any choice in choices {
     stored_outline(state, id, choice) is some(outline) and pattern.layout.needs(outline, cell)
@@ -142,43 +142,7 @@ pub fn plan_for(state: State, caller: SignedIn<Text>, id: Str, choices: [Text]) 
   }
 }
 
-// Removing a sheet that a plan doesn't need changes neither whether it's refused, nor which sheets
-// it says to print. Nothing calls this.
-pub fn outlasts_removal(
-  edit state: State,
-  caller: SignedIn<Text>,
-  id: Str,
-  choices: [Text],
-  removed: SheetKey,
-) -> ProofOnly<Bool> fails nothing {
-  claim result
-
-  (_, removed_id, removed_cell) = removed
-  spec is_affected = removed_id == id and is_needed(state, id, choices, removed_cell)
-  before: PlanView? = plan_for(state, caller, id, choices) catch _ { none }
-  _ = state.remove_sheet(removed)
-  after: PlanView? = plan_for(state, caller, id, choices) catch _ { none }
-
-  prove every cell: Cell {
-    is_needed(state, id, choices, cell) == is_needed(old state, id, choices, cell)
-  }
-
-  spec has_same_sheets = every cell: Cell {
-    every revision: Int {
-      tells_to_print(before, cell, revision) == tells_to_print(after, cell, revision)
-    }
-  }
-
-  proof_only(is_affected or ((before is none) == (after is none) and has_same_sheets))
-}
-
-spec fn tells_to_print(plan: PlanView?, cell: Cell, revision: Int) -> Bool {
-  plan is some(view) and any link in view.to_print {
-    link.row == cell.row and link.column == cell.column and link.revision == revision
-  }
-}
-
-// This isn't given the whole State, so that privacy.stet's proof needn't look inside it.
+// This isn't given the whole State, so that proofs/privacy.stet's proof needn't look inside it.
 fn chosen_outline(pieces: Pieces, designer: Str, id: Str, choice: Str) -> Outline {
   claim succeeds == (outline_among(pieces, designer, id, choice) is not none)
   claim if succeeds { outline_among(pieces, designer, id, choice) == result }

@@ -3,9 +3,9 @@
 // new reply that reads `State.printed`.
 import server/http { SignedIn }
 import server/private_rows { Private }
-import ./plans
-import ./prints
-import ./state { Printed, PrintedKey, State }
+import ../plans
+import ../prints
+import ../state { Printed, PrintedKey, State }
 
 type Outcome<T, E> = replied(T) | refused(E)
 
