@@ -53,6 +53,8 @@ fn Drawing.of_piece(piece: Piece) -> Drawing {
 }
 
 fn check_on_grid(piece: Piece, layout: Layout) {
+  claim succeeds == piece.is_on(layout)
+
   for size, outline in piece.outlines {
     if not layout.holds(outline) {
       refusal = error.bad_request("this size's outline goes past the last sheet", code: "off_grid")
