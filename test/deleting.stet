@@ -1,31 +1,21 @@
 // One designer deletes the largest pattern, which has 1,000 sheets and 1,000 pieces with their
 // whole quota of corners. Another fills their quota of outlines with 50 patterns, and deletes their
 // account.
-import exec
 import io
-import json { Json }
 import tasks
 import web
-import ./built { sign_up, start, upload }
-
-data Pattern is Json { id: Text }
-data Piece { name: Text }
-data Details is Json { pieces: List<Piece> }
-
-const pattern = `{"title":"Quilt","grid":{"rows":25,"columns":40,"sheet_width":190,`
-  + `"sheet_height":270,"column_overlap":0,"row_overlap":0}}`
+import ./built {
+  add_pattern, details, expect_status, nth_cell, pdf, put, sign_up, start, stop, upload,
+}
 
 // Adds a pattern of 1,000 pieces, each with that many sizes and corners.
 fn add_quilt(api: web.Client, sizes: Int, corners: Int) -> Text {
-  id = copy api.post_json<Pattern>("/patterns", pattern).id
+  id = add_pattern(api)
   outline = List.filled(corners, "[1,1]").join(",")
   drawing = `{"outlines":{` + List.filled_by(sizes, i => "\"{i}\":[{outline}]").join(",") + "}}"
   _ = tasks.map_index(1_000, max_tasks: 32, i => {
     name = "{i}".pad_start(60, '0')
-    _ = api.request("/patterns/{id}/pieces/{name}", web.Request {
-      method: "PUT",
-      body: :bytes("application/json", drawing),
-    })
+    put(api, "/patterns/{id}/pieces/{name}", drawing)
   })
 
   id
@@ -39,15 +29,12 @@ fn main() {
   server = start(log: :file("server.log", :truncate))
   (ann, bo) = (sign_up("ann"), sign_up("bo"))
   deleted = add_quilt(ann, sizes: 40, corners: 125)
-  for i in 0..1_000 {
-    upload(ann, deleted, i / 40 + 1, i % 40 + 1, "%PDF-1.7\n% sheet {i}\n")
-  }
+  for i in 0..1_000 { upload(ann, deleted, nth_cell(i), pdf("sheet {i}")) }
 
   left = List.filled_by(50, _ => add_quilt(bo, sizes: 1, corners: 100))
 
-  refusal = bo.send("/patterns/{deleted}", web.Request { method: "DELETE" })
-  if refusal.status() != some(403) { panic("only its designer can delete a pattern") }
-  if ann.get_json<Details>("/patterns/{deleted}").pieces.size != 1_000 {
+  expect_status(bo, "DELETE", "/patterns/{deleted}", 403)
+  if details(ann, deleted).pieces.size != 1_000 {
     panic("a deletion that was refused removed some pieces")
   }
 
@@ -61,7 +48,7 @@ fn main() {
     _ = tasks.sleep(100ms)
   }
 
-  if exec.stop(server, :term, 10s) is not :exited(0) { panic("the server didn't stop cleanly") }
+  stop(server)
 
   // How long others wait depends on the machine, but the store says when a change is too large.
   logged = io.read("server.log")

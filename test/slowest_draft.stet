@@ -1,21 +1,13 @@
+// Checking and publishing the slowest draft mustn't hold up other members.
+//
 // Ann checks and publishes a draft with her whole quota of corners, on a grid that's mostly empty.
 // Meanwhile Bo keeps writing, and she keeps staging a small piece.
-import exec
 import json { Json }
 import tasks
 import web
-import ./built { sign_up, start }
+import ./built { Cell, add_pattern, put, sign_up, staged_sheet_path, start, stop }
 
-data Pattern is Json { id: Text }
-data Position { row: Int, column: Int }
-data Preview is Json { published: Bool, missing: List<Position> }
-
-const tent = `{"title":"Tent","draft":true,"grid":{"rows":25,"columns":40,"sheet_width":2000,`
-  + `"sheet_height":2000,"column_overlap":0,"row_overlap":0}}`
-
-fn put(api: web.Client, path: Url, body: Str) {
-  _ = api.request(path, web.Request { method: "PUT", body: :bytes("application/json", body) })
-}
+data Preview is Json { published: Bool, missing: List<Cell> }
 
 // Each edge spans the grid and misses most of its sheets, which is the slowest kind.
 fn slow_drawing() -> Text {
@@ -55,8 +47,7 @@ fn run_beside<E>(what: Str, slow: fn() fails E, meanwhile: concurrent fn(Int) fa
 fn main() {
   server = start(log: :file("server.log", :truncate))
   (ann, bo) = (sign_up("ann"), sign_up("bo"))
-  (id, other) =
-    (ann.post_json<Pattern>("/patterns", tent).id, bo.post_json<Pattern>("/patterns", tent).id)
+  (id, other) = (add_pattern(ann, is_draft: true), add_pattern(bo, is_draft: true))
   drawing = slow_drawing()
   _ = tasks.map_index(999, max_tasks: 8, i => put(ann, "/patterns/{id}/draft/pieces/{i}", drawing))
 
@@ -65,7 +56,7 @@ fn main() {
     () => {
       reply = ann.request("/patterns/{id}/draft", web.Request { timeout: 5m })
       for cell in json.decode<Preview>(reply.body).missing {
-        put(ann, "/patterns/{id}/draft/sheets/{cell.row}/{cell.column}", "%PDF-1.7")
+        put(ann, staged_sheet_path(id, cell), "%PDF-1.7")
       }
     },
     i => put(bo, "/patterns/{other}/pieces/cuff", small_drawing(i)),
@@ -83,5 +74,5 @@ fn main() {
   )
 
   _ = bo.get("/patterns/{id}/plan?piece=0:0&piece=998:39&piece=cuff:M")
-  if exec.stop(server, :term, 10s) is not :exited(0) { panic("the server didn't stop cleanly") }
+  stop(server)
 }

@@ -1,18 +1,15 @@
-// Runs the built server at its largest sizes: a grid of 1,000 sheets, a sheet of 20 MiB, pieces of
-// 40 sizes with 2,000 corners each, and a plan for 200 of those outlines.
+// Makes the largest plan, for 200 outlines of 2,000 corners on a grid of 1,000 sheets. Then it
+// replaces one sheet with a file of 20 MiB, and plans again after a crash.
 import exec
 import json { Json }
 import web
-import ./built { sign_up, start, upload }
+import ./built {
+  Cell, Sheet, add_pattern, largest_pdf, nth_cell, pdf, put, sign_up, start, stop, upload,
+}
 
-data Pattern is Json { id: Text }
 data Drawing is Json { outlines: Map<Text, List<(Int, Int)>> }
-data Sheet { row: Int, column: Int, revision: Int }
 data Plan is Json { to_print: List<Sheet> }
 data Printed is Json { sheets: List<Sheet> }
-
-const largest_pattern = `{"title":"Tent","grid":{"rows":25,"columns":40,"sheet_width":2000,`
-  + `"sheet_height":2000,"column_overlap":0,"row_overlap":0}}`
 
 // Size 0 covers the whole grid. The others are the slowest kind, whose every edge spans the grid
 // and misses most of its sheets.
@@ -40,16 +37,11 @@ fn main() {
   var server = start()
   api = sign_up("ann")
 
-  id = api.post_json<Pattern>("/patterns", largest_pattern).id
-  for i in 0..1_000 {
-    upload(api, id, i / 40 + 1, i % 40 + 1, "%PDF-1.7\n% sheet {i}\n")
-  }
+  id = add_pattern(api)
+  for i in 0..1_000 { upload(api, id, nth_cell(i), pdf("sheet {i}")) }
 
   drawing = largest_drawing()
-  for name in 0..5 {
-    request = web.Request { method: "PUT", body: :bytes("application/json", drawing) }
-    _ = api.request("/patterns/{id}/pieces/{name}", request)
-  }
+  for name in 0..5 { put(api, "/patterns/{id}/pieces/{name}", drawing) }
 
   _ = api.get("/patterns/{id}/pieces/0")
   sheets = to_print(api, id)
@@ -58,8 +50,8 @@ fn main() {
     sheets,
   })))
 
-  largest_file = "%PDF-1.7\n".pad_end(20 << 20)
-  upload(api, id, 7, 9, largest_file)
+  largest_file = largest_pdf("replaced")
+  upload(api, id, Cell { row: 7, column: 9 }, largest_file)
 
   // All of that is really on the disk.
   _ = exec.stop(server, :kill, 0s)
@@ -71,5 +63,5 @@ fn main() {
   download = api.request("/patterns/{id}/sheets/7/9/2", web.Request { max_body: 20 << 20 })
   if download.body != largest_file.bytes { panic("the sheet came back changed") }
 
-  if exec.stop(server, :term, 10s) is not :exited(0) { panic("the server didn't stop cleanly") }
+  stop(server)
 }
