@@ -34,12 +34,11 @@
 - An outline may cross itself. Whatever it winds around, once or more, is inside the piece.
 - Pieces share a map only if they share a sheet, directly or through other chosen pieces.
 - Sheets come map by map, in reading order. Maps are in the order of their first sheets.
-- Names of pieces and sizes are matched exactly. The first unknown choice is the error's `field`, and
-  its message begins with that.
+- Names of pieces and sizes are matched exactly. The first unknown choice is the error's `field`,
+  and its message begins with that.
 - A plan's query with any name but `piece`, even an empty one, gets its 400 whatever else is wrong
   with it. The first such name is given in the same way. A stray `&` is harmless.
 - A plan that needs a removed sheet is refused even for a sewer who has printed it.
-- A sheet is printed when the sewer says so. A download doesn't count, since printers jam.
 - A sheet may be recorded with no `url`, or a null one. If it has one, that must be exactly what a
   plan gives for this pattern and the entry's row, column and revision, or the whole list gets 400
   `wrong_url`. That comes after an unknown pattern's 404, and before any sheet's `not_current`.
@@ -64,7 +63,8 @@
 - A sheet that's replaced and then put back overtakes a staged file, since it has a new revision. A
   piece that's changed or deleted and then put back doesn't. Nor does the order of its sizes count.
 - Publishing a sheet's own file keeps whichever copy was sent last, so it never undoes a mend. It
-  doesn't check that copy, so a staged one that has been damaged has to be sent again like any other.
+  doesn't check that copy, so a staged one that has been damaged has to be sent again like any
+  other.
 - A staged removal stays, and counts toward the draft's limit, even if the piece is then deleted
   outside the draft. Staging it again gets 404 until there's a piece of that name.
 - A staged piece is listed in `pieces` even if it's the same as the current one.
@@ -80,9 +80,9 @@
 - For `DELETE /me`, a null `password` is none, and so is a misspelled field such as `Password`. Any
   other `password` that isn't a string gets 403 `bad_password`.
 - A designer's patterns are deleted with their account, one after another, each with its draft.
-- A write's 400 for a query, a condition or a stray body is for the first of those, in that order. It
-  comes after a stranger's 401, and before any other refusal of its route. An empty name or header
-  counts. Spaces in an empty body or `{}` are harmless.
+- A write's 400 for a query, a condition or a stray body is for the first of those, in that order.
+  It comes after a stranger's 401, and before any other refusal of its route. An empty name or
+  header counts. Spaces in an empty body or `{}` are harmless.
 
 ### Limits
 - A title has up to 200 characters, a size's name 20, and a piece's name 60.
